@@ -1,0 +1,3 @@
+# handmade
+
+A Stet package that redraws clean shapes as wobbling pen strokes and hatching.

@@ -1,0 +1,3 @@
+// Redraws clean shapes as wobbling pen strokes and hatching.
+
+pub module
