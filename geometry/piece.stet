@@ -1,0 +1,96 @@
+// Breaks a contour at its corners, into the pieces that a hand would draw in one movement each.
+import ./contour { Contour, Point, distance }
+
+// A line through some points. `distances` says how far along it each of them is.
+pub type Piece { pub readonly points: List<Point>, pub readonly distances: List<F64> }
+  where points.size >= 1 and distances.size == points.size
+
+pub fn Piece.new(take points: List<Point>) -> Piece {
+  require points.size >= 1
+
+  var distances = List.filled(points.size, 0.0)
+  for index in 1..points.size {
+    distances[index] = distances[index - 1] + distance(points[index - 1], points[index])
+  }
+
+  Piece { points, distances }
+}
+
+pub fn Piece.length(self) -> F64 { @distances[@distances.size - 1] }
+
+// The point that's this far along the piece, or the nearer end for a distance that's off it.
+pub fn Piece.at(self, along: F64) -> Point {
+  next = @distances.partition_point(reached => reached <= along)
+  if next == 0 { return @points[0] }
+  if next == @points.size { return @points[next - 1] }
+  fraction = (along - @distances[next - 1]) / (@distances[next] - @distances[next - 1])
+  @points[next - 1].mix(@points[next], fraction)
+}
+
+// The average direction of the piece within `radius` of a place on it. Its length is 1 where the
+// piece is straight, and falls toward 0 where it doubles back.
+pub fn Piece.heading(self, along: F64, radius: F64) -> Point {
+  from = max(along - radius, 0.0)
+  to = min(along + radius, @length())
+  if from < to { (@at(to) - @at(from)) / (to - from) } else { Point.zero() }
+}
+
+// A corner is a point where the contour turns by more than `corner_angle` degrees. A closed contour
+// that has none is one piece, which ends where it starts.
+pub fn split_at_corners(contour: Contour, corner_angle: F64) -> List<Piece> {
+  var points = distinct_points(contour)
+  if points.is_empty() { return [] }
+  if contour.is_closed and points.size > 1 {
+    // Start at a corner if there is one, or the seam would cut a piece in two.
+    start = first_corner(points, corner_angle) else 0
+    points = points[start..] + points[..start + 1]
+  }
+
+  var pieces = List<Piece>(), from = 0
+  for index in 1..points.size - 1 {
+    if is_corner(points, index, corner_angle) {
+      pieces.push(Piece(points[from..index + 1]))
+      from = index
+    }
+  }
+
+  pieces.push(Piece(points[from..]))
+  pieces
+}
+
+fn first_corner(points: [Point], corner_angle: F64) -> Int? {
+  for index in 0..points.size {
+    if is_corner(points, index, corner_angle) { return index }
+  }
+
+  none
+}
+
+fn is_corner(points: [Point], index: Int, corner_angle: F64) -> Bool {
+  arriving = points[index] - points[(index - 1).floor_mod(points.size)]
+  leaving = points[(index + 1) % points.size] - points[index]
+  arriving.cross(leaving).abs().atan2(arriving.dot(leaving)) > corner_angle.to_radians()
+}
+
+// Drops each point that repeats the one before it, apart from rounding. The step between two such
+// points has a random direction, which would look like a corner.
+fn distinct_points(contour: Contour) -> List<Point> {
+  var rounding = 0.0
+  for at in contour.points {
+    rounding = max(rounding, at.max_abs_component() * 8.0 * F64.epsilon())
+  }
+
+  var points = List<Point>()
+  for at in contour.points {
+    if points.last() is some(last) and distance(last, at) <= rounding { continue }
+    points.push(at)
+  }
+
+  if contour.is_closed
+      and points.size > 1
+      and distance(points[0], points[points.size - 1]) <= rounding {
+    _ = points.pop()
+  }
+
+  points
+}

@@ -1,0 +1,45 @@
+import ./contour { point }
+
+const origin = point(0.0, 0.0)
+const elbow = [origin, point(40.0, 0.0), point(40.0, 30.0)]
+
+fn lengths(contour: Contour, corner_angle: F64 = 30.0) -> List<F64> {
+  split_at_corners(contour, corner_angle).map(piece => piece.length())
+}
+
+expect lengths(Contour.polyline(elbow)) == [40.0, 30.0]
+expect lengths(Contour.polygon(elbow)) == [40.0, 30.0, 50.0]
+expect lengths(Contour.polygon(elbow[..2])) == [40.0, 40.0]
+expect lengths(Contour.polygon([origin, origin])) == [0.0]
+expect lengths(Contour.polygon([])).is_empty()
+
+test "a turn is a corner only if it's sharper than the corner angle" {
+  expect lengths(Contour.polyline(elbow), 89.0) == [40.0, 30.0]
+  expect lengths(Contour.polyline(elbow), 90.0) == [70.0]
+  expect lengths(Contour.polygon(elbow[..2]), 180.0) == [80.0]
+}
+
+test "a contour that starts in the middle of a side keeps that side whole" {
+  expect lengths(Contour.polygon([point(10.0, 0.0), elbow[1], elbow[2], origin]))
+    == [30.0, 50.0, 40.0]
+}
+
+test "repeated points neither make a corner nor hide one" {
+  expect lengths(Contour.polygon([origin, elbow[1], elbow[1], elbow[2], origin]))
+    == [40.0, 30.0, 50.0]
+}
+
+test "a pill has no corners, however its arcs round" (x: i16, width: u8, height: u8) {
+  corner = point(F64(x) / 7.0, 0.1)
+  pill = Contour.rounded_rectangle(corner, 1.1 + F64(width) / 3.0, 1.3 + F64(height) / 7.0, 999.0)
+  expect lengths(pill).size == 1
+}
+
+test "a piece is measured along its bends" {
+  piece = Piece(elbow)
+  expect piece.at(55.0) == point(40.0, 15.0)
+  expect piece.at(-1.0) == origin and piece.at(99.0) == elbow[2]
+  expect piece.heading(0.0, 5.0) == point(1.0, 0.0)
+  expect piece.heading(40.0, 15.0) == point(0.5, 0.5)
+  expect Piece([origin]).heading(0.0, 5.0) == origin
+}
