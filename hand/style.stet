@@ -23,6 +23,9 @@ pub data Style {
   corner_angle: F64 = 30.0,
 }
 
+// The farthest that the pen may stray on a feature of this length.
+pub fn Style.stray_limit(self, length: F64) -> F64 { min(@max_stray, @max_stray_fraction * length) }
+
 pub data BadSetting { name: Text, low: F64, high: F64 }
 
 pub BadSetting is Shown {

@@ -1,0 +1,127 @@
+// Draws one feature, as a hand would.
+import ../geometry/contour { Point, distance }
+import ../geometry/piece { Piece }
+import ./dice { Dice, ease }
+import ./stroke { StrokePoint }
+import ./style { Style }
+
+// Enough points that a tremor, or the bow of a short stroke, looks like a curve.
+const points_per_tremor = 3.0
+const min_points_per_stroke = 6.0
+
+// These lengths are in multiples of the style's tremor_spacing, so that they scale with the style.
+const drift_spacing = 7.0
+const pressure_spacing = 5.0
+const landing_length = 0.7
+const lifting_length = 2.0
+
+// A piece to draw, and the lengths of the ones that it meets at each end. An end that meets nothing
+// has the piece's own length.
+pub data Feature { piece: read Piece, length_before: F64, length_after: F64 }
+
+// The part of a feature that's drawn without lifting the pen, and the dice that shape it.
+data Gesture { from: F64, to: F64, arch: F64, drift: Dice, tremor: Dice, pressure: Dice }
+
+// The two limits that a style puts on the points of a feature of this length.
+pub spec fn keeps_limits(points: [StrokePoint], length: F64, style: Style) -> Bool {
+  every point in points {
+    point.is_within(style.max_stray) and point.is_within(style.max_stray_fraction * length)
+  }
+}
+
+// Draws the whole feature without lifting the pen.
+pub fn draw_unbroken(feature: Feature, style: Style, dice: Dice) -> List<StrokePoint> {
+  claim keeps_limits(result, feature.piece.length(), style)
+
+  draw_gesture(feature, Gesture(0.0, feature.piece.length(), dice), style)
+}
+
+fn draw_gesture(feature: Feature, gesture: Gesture, style: Style) -> List<StrokePoint> {
+  claim keeps_limits(result, feature.piece.length(), style)
+
+  var points = List<StrokePoint>()
+  for along in gesture.stops(feature.piece, style) {
+    invariant keeps_limits(points, feature.piece.length(), style)
+
+    wobble = gesture.wobble(feature.piece, along, style)
+    points.push(feature.place(along, wobble, gesture.width(along, style), style))
+  }
+
+  points
+}
+
+// Every point is made here. Where there's no room for the hand's full reach, all of its movements
+// shrink alike, since cutting off just the large ones would leave flat spots.
+fn Feature.place(self, along: F64, offset: Point, width: F64, style: Style) -> StrokePoint {
+  claim result.is_within(style.max_stray)
+  claim result.is_within(style.max_stray_fraction * @piece.length())
+
+  room = @room(along, style)
+  reach = style.bow + style.tremor
+  ideal = @piece.at(along)
+  at = ideal + offset * if reach > room { room / reach } else { 1.0 }
+
+  // The offset is within the hand's reach, but rounding can still carry a point past the limit.
+  StrokePoint { at: if distance(at, ideal) <= room { at } else { ideal }, width, ideal }
+}
+
+// How far the pen may stray here. The hand steadies as it nears a smaller neighbor, so that a long
+// edge doesn't bury the notch at its end.
+fn Feature.room(self, along: F64, style: Style) -> F64 {
+  length = @piece.length()
+  nearby = min(@length_before + along, @length_after + (length - along))
+  min(style.stray_limit(length), style.stray_limit(nearby))
+}
+
+fn Gesture.new(from: F64, to: F64, dice: Dice) -> Gesture {
+  // An arch near 0 would look ruled, so the square root moves it away.
+  lean = dice.named("arch").between(-1.0, 1.0)
+  Gesture {
+    from,
+    to,
+    arch: lean.abs().sqrt().copysign(lean),
+    drift: dice.named("drift"),
+    tremor: dice.named("tremor"),
+    pressure: dice.named("pressure"),
+  }
+}
+
+// How far along the piece each point goes. There's one at each of the piece's own points, so that
+// the ink between two of them never cuts across a bend.
+fn Gesture.stops(self, piece: Piece, style: Style) -> List<F64> {
+  spacing = min(style.tremor_spacing / points_per_tremor, (@to - @from) / min_points_per_stroke)
+  var stops: List<F64> = [@from], start = @from
+  for bend in piece.distances[piece.distances.partition_point(reached => reached <= @from)..] {
+    if start >= @to { break }
+    end = min(bend, @to)
+    steps = ((end - start) / spacing).ceil().to_int() else panic("too many points to count")
+    for step in 1..steps { stops.push(start + (end - start) * (F64(step) / F64(steps))) }
+    stops.push(end)
+    start = end
+  }
+
+  stops
+}
+
+// The sideways error of the hand, which is at most bow + tremor.
+fn Gesture.wobble(self, piece: Piece, along: F64, style: Style) -> Point {
+  progress = if @to > @from { (along - @from) / (@to - @from) } else { 0.0 }
+  phase = along / style.tremor_spacing
+  bow = (@arch * 4.0 * progress * (1.0 - progress) + @drift.wave(phase / drift_spacing)) / 2.0
+
+  // Averaging over more than the wobble's size keeps it from tying a loop inside a tight bend.
+  size = min(style.bow + style.tremor, style.stray_limit(piece.length()))
+  heading = piece.heading(along, 2.0 * size)
+  heading.perpendicular() * (style.bow * bow + style.tremor * @tremor.wave(phase))
+}
+
+// The pen lands quickly, presses unevenly, and lifts slowly. Both ends have the least pressure.
+fn Gesture.width(self, along: F64, style: Style) -> F64 {
+  if @to <= @from { return style.width }
+  half = (@to - @from) / 2.0
+  landed = (along - @from) / min(landing_length * style.tremor_spacing, half)
+  unlifted = (@to - along) / min(lifting_length * style.tremor_spacing, half)
+  contact = ease(min(1.0, min(landed, unlifted)))
+  force = 1.2 + 0.8 * @pressure.wave(along / style.tremor_spacing / pressure_spacing)
+  style.width * (1.0 + style.pressure_variation * (contact * force - 1.0))
+}

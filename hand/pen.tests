@@ -1,0 +1,51 @@
+import ../geometry/contour { point }
+
+fn level_line(length: F64) -> Piece { Piece([point(0.0, 0.0), point(length, 0.0)]) }
+
+fn alone(piece: Piece) -> Feature {
+  Feature { piece, length_before: piece.length(), length_after: piece.length() }
+}
+
+fn height(points: [StrokePoint]) -> F64 { points.map(one => one.at.y.abs()).max() else 0.0 }
+
+test "a long line visibly wobbles, by no more than its bow and tremor" (seed: Int) {
+  expect 0.1 < height(draw_unbroken(alone(level_line(300.0)), Style {}, Dice(seed))) <= 3.0
+}
+
+test "a short line still wobbles, but by less" (seed: Int) {
+  length = each(0.001, 1.0, 10.0)
+  expect 0.0
+    < height(draw_unbroken(alone(level_line(length)), Style {}, Dice(seed)))
+    <= length / 10.0
+}
+
+test "a steady hand draws the ideal line" {
+  style = each(
+    Style { bow: 0.0, tremor: 0.0 },
+    Style { max_stray: 0.0 },
+    Style { max_stray_fraction: 0.0 },
+  )
+  expect draw_unbroken(alone(level_line(90.0)), style, Dice(1)).all(one => one.at == one.ideal)
+}
+
+test "the hand steadies near a small neighbor" (seed: Int) {
+  piece = level_line(300.0)
+  points =
+    draw_unbroken(Feature { piece, length_before: 2.0, length_after: 0.0 }, Style {}, Dice(seed))
+  expect points[0].at.length() <= 0.2
+  expect points.last()?.at == point(300.0, 0.0)
+}
+
+test "a stroke is thinnest at its ends, and its pressure stays in range" (seed: Int) {
+  style = Style { width: 2.0, pressure_variation: 0.5 }
+  widths = draw_unbroken(alone(level_line(300.0)), style, Dice(seed)).map(one => one.width)
+  expect widths.first() == 1.0 and widths.last() == 1.0
+  expect widths.all(width => 1.0 <= width <= 3.0)
+  expect widths[30] > 1.3 and widths[30] != widths[60]
+}
+
+test "a piece with no length is a dot" {
+  at = point(3.0, 4.0)
+  expect draw_unbroken(alone(Piece([at])), Style {}, Dice(1))
+    == [StrokePoint { at, width: 1.8, ideal: at }]
+}
