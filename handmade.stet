@@ -1,3 +1,144 @@
 // Redraws clean shapes as wobbling pen strokes and hatching.
+//
+//     box = Shape { id: "server", outline: Contour.rectangle(point(20.0, 20.0), 160.0, 90.0) }
+//     strokes = handmade.sketch([box], seed: 7)
 
 pub module
+
+import ./geometry/contour
+import ./hand/dice { Dice }
+import ./hand/outline { draw_outline }
+import ./hand/stroke { stay_within }
+import ./hand/style
+
+pub type Point = contour.Point
+pub type Contour = contour.Contour
+pub type Style = style.Style
+pub type BadSetting = style.BadSetting
+pub type Stroke = stroke.Stroke
+pub type StrokePoint = stroke.StrokePoint
+pub type Role = stroke.Role
+
+// A shape keeps its look for as long as it keeps its id.
+pub data Shape { id: Text, outline: Contour, holes: List<Contour> = [] }
+
+// Each Text is the id of the shape that's at fault.
+pub type Problem = bad_style(BadSetting) | duplicate_id(Text) | bad_coordinate(Text)
+
+Problem is Shown {
+  fn text(self) -> Text {
+    match self {
+      :bad_style(setting) => "the style's {setting}"
+      :duplicate_id(id) => "more than one shape has the id '{id}'"
+      :bad_coordinate(id) =>
+        "shape '{id}' has a coordinate that isn't within {contour.max_magnitude} of 0"
+    }
+  }
+}
+
+pub fn point(x: F64, y: F64) -> Point { contour.point(x, y) }
+
+// Returns the strokes in the order that a hand would draw them, one shape after another.
+pub fn sketch(shapes: [Shape], seed: Int, style: Style = Style {}) -> List<Stroke> fails Problem {
+  claim succeeds == can_sketch(shapes, style)
+  claim if succeeds {
+    every drawn in result { stay_within(drawn.points, style.max_stray) }
+  }
+
+  claim if succeeds {
+    every shape in shapes {
+      identical(strokes_of(result, shape.id), shape.draw(seed, style))
+    }
+  }
+
+  if first_problem(shapes, style) is some(problem) { fail problem }
+  var strokes = List<Stroke>()
+  for index, shape in shapes {
+    invariant every done in 0..index {
+      identical(strokes_of(strokes, shapes[done].id), shapes[done].draw(seed, style))
+    }
+
+    invariant every later in index..shapes.size { strokes_of(strokes, shapes[later].id).size == 0 }
+
+    strokes.append(shape.draw(seed, style))
+  }
+
+  strokes
+}
+
+fn first_problem(shapes: [Shape], style: Style) -> Problem? {
+  claim (result is none) == can_sketch(shapes, style)
+
+  if style.bad_setting() is some(setting) { return :bad_style(setting) }
+  var ids = Set<Text>()
+  for index, shape in shapes {
+    invariant every id: Text {
+      ids.has(id) == any done in 0..index { shapes[done].id == id }
+    }
+
+    if shape.problem() is some(problem) { return problem }
+    if ids.has(shape.id) { return :duplicate_id(shape.id) }
+    ids.add(shape.id)
+  }
+
+  none
+}
+
+fn Shape.problem(self) -> Problem? {
+  if not contour.is_in_range(@outline) or not @holes.all(contour.is_in_range) {
+    return :bad_coordinate(@id)
+  }
+
+  none
+}
+
+fn Shape.draw(self, seed: Int, style: Style) -> List<Stroke> {
+  claim every drawn in result {
+    drawn.shape_id == @id and stay_within(drawn.points, style.max_stray)
+  }
+
+  dice = Dice(seed).named(@id)
+  var outlines = draw_outline(@outline, style, dice.named("outline"))
+  for index, hole in @holes {
+    outlines.append(draw_outline(hole, style, dice.named("holes").numbered(index)))
+  }
+
+  var strokes = List<Stroke>()
+  for points in take outlines {
+    strokes.push(Stroke { shape_id: @id, role: :outline, points })
+  }
+
+  strokes
+}
+
+// A shape has the same strokes in any two drawings, whatever else is in them.
+pub proof fn other_shapes_never_matter(
+  before: [Shape],
+  after: [Shape],
+  was_at: Size,
+  is_at: Size,
+  seed: Int,
+  style: Style,
+) {
+  require was_at < before.size, is_at < after.size, identical(before[was_at], after[is_at])
+
+  claim if sketch(before, seed, style) returns first and sketch(after, seed, style) returns second {
+    identical(strokes_of(first, before[was_at].id), strokes_of(second, before[was_at].id))
+  }
+}
+
+spec fn strokes_of(strokes: [Stroke], id: Str) -> [Stroke] {
+  strokes.filter(drawn => drawn.shape_id == id)
+}
+
+spec fn can_sketch(shapes: [Shape], style: Style) -> Bool {
+  style.bad_setting() is none
+    and have_distinct_ids(shapes)
+    and every shape in shapes { shape.problem() is none }
+}
+
+spec fn have_distinct_ids(shapes: [Shape]) -> Bool {
+  every i in 0..shapes.size {
+    every j in 0..i { shapes[i].id != shapes[j].id }
+  }
+}

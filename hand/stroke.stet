@@ -1,10 +1,20 @@
 // What the hand leaves on the paper.
 import ../geometry/contour { Point, distance }
 
+// One movement, from putting the pen down to lifting it. A stroke of one point is a dot.
+pub data Stroke { shape_id: Text, role: Role, points: List<StrokePoint> }
+
+// The edge of a hole is an outline too.
+pub type Role = outline | hatching
+
 // The pen was at `at`, while it was aiming for `ideal` on the clean line.
 pub data StrokePoint { at: Point, width: F64, ideal: Point }
 
 // Whether the pen is on its target, or misses it by no more than the limit.
 pub spec fn StrokePoint.is_within(self, limit: F64) -> Bool {
   identical(@at, @ideal) or distance(@at, @ideal) <= limit
+}
+
+pub spec fn stay_within(points: [StrokePoint], limit: F64) -> Bool {
+  every point in points { point.is_within(limit) }
 }

@@ -1,0 +1,75 @@
+// Generated drawings, and plain geometry that shares no code with the package.
+import handmade { Contour, Point, Shape, Style, point }
+
+// Corners are on a coarse grid, so that edges often touch, overlap and repeat.
+pub type Cell = Int where 0 <= it <= 8
+pub type Level = Int where 0 <= it <= 3
+
+pub type Figure =
+  | polygon(List<(Cell, Cell)>)
+  | box(Cell, Cell, Cell, Cell)
+  | rounded(Cell, Cell, Cell)
+  | ellipse(Cell, Cell, Cell, Cell)
+
+pub fn Figure.contour(self) -> Contour {
+  match self {
+    :polygon(corners) => Contour.polygon(corners.first_items(12).map(((x, y)) => on_grid(x, y)))
+    :box(x, y, far_x, far_y) =>
+      Contour.rectangle(on_grid(x, y), F64(far_x - x) * 12.0, F64(far_y - y) * 12.0)
+    :rounded(width, height, radius) =>
+      Contour.rounded_rectangle(on_grid(0, 0), F64(width) * 12.0, F64(height) * 12.0, F64(radius))
+    :ellipse(x, y, wide, tall) => Contour.ellipse(on_grid(x, y), F64(wide * wide), F64(tall * tall))
+  }
+}
+
+fn on_grid(x: Cell, y: Cell) -> Point { point(F64(x), F64(y)) * 12.0 }
+
+pub data Hand { bow: Level, tremor: Level, stray: Level, fraction: Level, corner: Level }
+
+pub fn Hand.style(self) -> Style {
+  Style {
+    bow: [2.5, 0.0, 30.0, 1e12][@bow],
+    tremor: [0.5, 0.0, 8.0, 1e12][@tremor],
+    max_stray: [8.0, 0.0, 0.5, 1e12][@stray],
+    max_stray_fraction: [0.1, 0.0, 0.01, 1.0][@fraction],
+    corner_angle: [30.0, 0.0, 100.0, 180.0][@corner],
+  }
+}
+
+// What this file's own rounding may add to a distance.
+pub const slack = 1e-9
+
+pub fn box(id: Str, x: F64, y: F64, width: F64, height: F64) -> Shape {
+  Shape { id, outline: Contour.rectangle(point(x, y), width, height) }
+}
+
+pub fn edges(contour: Contour) -> List<(Point, Point)> {
+  var found = List<(Point, Point)>()
+  for index, from in contour.points {
+    next = contour.points.get(index + 1)
+      else if contour.is_closed { contour.points[0] } else { from }
+    found.push((from, next))
+  }
+
+  found
+}
+
+pub fn distance_to(at: Point, lines: [(Point, Point)]) -> F64 {
+  var nearest = F64.infinity()
+  for (from, to) in lines {
+    step = to - from
+    t = if from == to { 0.0 } else { ((at - from).dot(step) / step.dot(step)).clamp(0.0, 1.0) }
+    nearest = min(nearest, (from + step * t - at).length())
+  }
+
+  nearest
+}
+
+// The start of each line, and a place partway along it.
+pub fn probes(lines: [(Point, Point)]) -> List<Point> {
+  lines.map(line => line.0) + lines.map(line => line.0.mix(line.1, 0.4))
+}
+
+pub fn ink(strokes: [handmade.Stroke]) -> List<(Point, Point)> {
+  strokes.flat_map(stroke => edges(Contour.polyline(stroke.points.map(one => one.at))))
+}

@@ -1,0 +1,24 @@
+import handmade { Contour, Shape, Style, point, sketch }
+import ./helpers { box }
+
+const square = box("a", 0.0, 0.0, 50.0, 50.0)
+
+fn message(shapes: [Shape], style: Style = Style {}) -> Text {
+  _ = sketch(shapes, 1, style) catch problem { return "{problem}" }
+  "drawn"
+}
+
+expect sketch([], 1).is_empty()
+
+expect message([square], Style { max_stray_fraction: 1.5 })
+  == "the style's max_stray_fraction must be from 0 to 1"
+
+expect message([square, Shape { ..square, id: "b" }, square])
+  == "more than one shape has the id 'a'"
+
+test "a bad coordinate is refused, in an outline or a hole" {
+  bad = Contour.line(point(0.0, 0.0), point(5.0, each(F64.nan(), F64.infinity(), -1.1e12)))
+  expect sketch([Shape { ..square, outline: bad }], 1) fails :bad_coordinate("a")
+  expect message([Shape { ..square, holes: [bad] }])
+    == "shape 'a' has a coordinate that isn't within 1000000000000 of 0"
+}
