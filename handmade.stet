@@ -10,6 +10,7 @@ import ./hand/dice { Dice }
 import ./hand/outline { draw_outline }
 import ./hand/stroke { stay_within }
 import ./hand/style
+import ./output/ink
 
 pub type Point = contour.Point
 pub type Contour = contour.Contour
@@ -64,6 +65,17 @@ pub fn sketch(shapes: [Shape], seed: Int, style: Style = Style {}) -> List<Strok
   }
 
   strokes
+}
+
+// The edge of a stroke's ink, with round ends. It may overlap itself, so fill it by the nonzero
+// rule, as SVG and canvas do by default.
+pub fn silhouette(stroke: Stroke) -> List<Point> { ink.silhouette(stroke) }
+
+// The silhouette as the `d` of an SVG path, with this many decimal places.
+pub fn svg_path(stroke: Stroke, places: Int = 2) -> Text {
+  require 0 <= places <= 100
+
+  ink.svg_path(stroke, places)
 }
 
 fn first_problem(shapes: [Shape], style: Style) -> Problem? {

@@ -73,3 +73,13 @@ pub fn probes(lines: [(Point, Point)]) -> List<Point> {
 pub fn ink(strokes: [handmade.Stroke]) -> List<(Point, Point)> {
   strokes.flat_map(stroke => edges(Contour.polyline(stroke.points.map(one => one.at))))
 }
+
+// How many times a ring of lines goes around a point.
+pub fn winding(at: Point, ring: [(Point, Point)]) -> Int {
+  var angle = 0.0
+  for (from, to) in ring {
+    angle += (from - at).cross(to - at).atan2((from - at).dot(to - at))
+  }
+
+  (angle.to_degrees() / 360.0).round().to_int() else panic("the ring has a NaN")
+}

@@ -1,0 +1,46 @@
+import handmade { Contour, Point, Stroke, StrokePoint, point, silhouette, svg_path }
+import ./helpers { Cell, distance_to, edges, winding }
+
+fn stroke_through(points: [Point], width: F64) -> Stroke {
+  Stroke {
+    shape_id: "a",
+    role: :outline,
+    points: points.map(at => StrokePoint { at, width, ideal: at }),
+  }
+}
+
+test "a silhouette covers what a round pen would, however sharply it turns" (
+  cells: List<(Cell, Cell)>,
+) {
+  points = cells.first_items(8).map(((x, y)) => point(F64(x), F64(y)))
+  edge = edges(Contour.polygon(silhouette(stroke_through(points, 3.0))))
+  spine = edges(Contour.polyline(points))
+  for x in -4..20 {
+    for y in -4..20 {
+      at = point(F64(x) * 0.5 + 0.013, F64(y) * 0.5 + 0.029)
+      if distance_to(at, spine) < 1.4 { expect winding(at, edge) != 0 }
+      if distance_to(at, spine) > 1.5 { expect winding(at, edge) == 0 }
+    }
+  }
+}
+
+test "a silhouette swells with the pressure" {
+  var stroke = stroke_through([point(0.0, 0.0), point(10.0, 0.0), point(20.0, 0.0)], 1.0)
+  stroke.points[1].width = 6.0
+  expect silhouette(stroke).has(point(10.0, 3.0)) and silhouette(stroke).has(point(10.0, -3.0))
+}
+
+test "a path is closed, and has as many decimal places as were asked for" {
+  dot = stroke_through([point(5.0, 5.0)], 2.0)
+  expect svg_path(dot).starts_with("M6.00 5.00L5.81 5.59L")
+  expect svg_path(dot, 1).ends_with("L5.8 4.4L6.0 5.0Z")
+  expect svg_path(stroke_through([], 2.0)) == ""
+}
+
+test "a loop that's tighter than the pen is wide has no pinhole" {
+  ring = Contour.circle(point(0.0, 0.0), 0.3).points
+  var stroke = stroke_through(ring, 3.0)
+  for end in [0, ring.size - 1] { stroke.points[end].width = 0.1 }
+  edge = edges(Contour.polygon(silhouette(stroke)))
+  expect Contour.circle(point(0.01, 0.0), 0.6).points.all(at => winding(at, edge) != 0)
+}
