@@ -20,7 +20,7 @@ pub fn draw_outline(contour: Contour, style: Style, dice: Dice) -> List<List<Str
     }
 
     // The dice go by a piece's number and not its place, so it keeps its look while it's dragged.
-    strokes.push(pen.draw_unbroken(feature, style, dice.numbered(index)))
+    strokes.append(pen.draw_with_lifts(feature, style, dice.numbered(index)))
   }
 
   strokes

@@ -29,7 +29,67 @@ pub spec fn keeps_limits(points: [StrokePoint], length: F64, style: Style) -> Bo
   }
 }
 
-// Draws the whole feature without lifting the pen.
+// Draws a feature of an outline, running past both of its ends. A long one takes several strokes.
+pub fn draw_with_lifts(feature: Feature, style: Style, dice: Dice) -> List<List<StrokePoint>> {
+  claim every points in result { keeps_limits(points, feature.piece.length(), style) }
+
+  gestures = plan_gestures(feature.piece.length(), style, dice)
+  gestures.map(gesture => draw_overshooting(feature, gesture, style, dice))
+}
+
+// Lifts are measured from the feature's start, so making it longer doesn't move them. After each,
+// the pen lands a little way back, so that nothing is left out.
+fn plan_gestures(length: F64, style: Style, dice: Dice) -> List<Gesture> {
+  var gestures = List<Gesture>(), from = 0.0
+  loop {
+    own = dice.numbered(gestures.size)
+    lift = (F64(gestures.size) + own.named("lift").between(0.75, 1.25)) * style.lift_spacing
+    is_last = length - lift < style.lift_spacing / 4.0
+    gestures.push(Gesture(from, if is_last { length } else { lift }, own))
+    if is_last { return gestures }
+    from = lift - own.named("overlap").between(0.01, 0.05) * style.lift_spacing
+  }
+}
+
+fn draw_overshooting(
+  feature: Feature,
+  gesture: Gesture,
+  style: Style,
+  dice: Dice,
+) -> List<StrokePoint> {
+  claim keeps_limits(result, feature.piece.length(), style)
+
+  var points = draw_gesture(feature, gesture, style)
+  if style.overshoot == 0.0 or points.size < 2 { return points }
+  if gesture.from == 0.0 {
+    backward = -dice.named("start").between(0.0, 0.8)
+    points.insert(0, overshoot(feature, gesture, gesture.from, backward, style))
+  }
+
+  if gesture.to == feature.piece.length() {
+    forward = dice.named("end").between(0.2, 1.0)
+    points.push(overshoot(feature, gesture, gesture.to, forward, style))
+  }
+
+  points
+}
+
+// A point that's straight on from one end of a feature, by a share of the style's overshoot.
+fn overshoot(
+  feature: Feature,
+  gesture: Gesture,
+  end: F64,
+  share: F64,
+  style: Style,
+) -> StrokePoint {
+  claim keeps_limits([result], feature.piece.length(), style)
+
+  onward = feature.piece.heading(end, style.overshoot) * (style.overshoot * share)
+  offset = gesture.wobble(feature.piece, end, style) + onward
+  feature.place(end, offset, gesture.width(end, style), style)
+}
+
+// Draws the whole feature without lifting the pen or running past its ends.
 pub fn draw_unbroken(feature: Feature, style: Style, dice: Dice) -> List<StrokePoint> {
   claim keeps_limits(result, feature.piece.length(), style)
 
@@ -57,7 +117,7 @@ fn Feature.place(self, along: F64, offset: Point, width: F64, style: Style) -> S
   claim result.is_within(style.max_stray_fraction * @piece.length())
 
   room = @room(along, style)
-  reach = style.bow + style.tremor
+  reach = style.bow + style.tremor + style.overshoot
   ideal = @piece.at(along)
   at = ideal + offset * if reach > room { room / reach } else { 1.0 }
 

@@ -49,3 +49,34 @@ test "a piece with no length is a dot" {
   expect draw_unbroken(alone(Piece([at])), Style {}, Dice(1))
     == [StrokePoint { at, width: 1.8, ideal: at }]
 }
+
+test "a stroke runs past both ends, by no more than the overshoot" (seed: Int) {
+  points = draw_with_lifts(alone(level_line(100.0)), Style {}, Dice(seed))[0]
+  expect -5.0 <= points[0].at.x < 0.0
+  expect 100.0 < points[points.size - 1].at.x <= 105.0
+}
+
+test "an overshoot doesn't bury a small neighbor" (seed: Int) {
+  piece = level_line(100.0)
+  points = draw_with_lifts(
+    Feature { piece, length_before: 2.0, length_after: 3.0 },
+    Style {},
+    Dice(seed),
+  )[0]
+  expect points.all(one => -0.2 <= one.at.x <= 100.3)
+}
+
+test "a long line takes several strokes, which overlap a little" (seed: Int) {
+  strokes = draw_with_lifts(alone(level_line(1000.0)), Style { lift_spacing: 100.0 }, Dice(seed))
+  expect strokes.size == 10
+  for index in 1..strokes.size {
+    lifted = strokes[index - 1].last() else panic("a stroke has no points")
+    expect 0.9 < lifted.at.x - strokes[index][0].at.x < 5.1
+  }
+}
+
+test "making a line longer leaves its earlier lifts and its first overshoot in place" (seed: Int) {
+  short = draw_with_lifts(alone(level_line(1024.0)), Style {}, Dice(seed))
+  long = draw_with_lifts(alone(level_line(2048.0)), Style {}, Dice(seed))
+  expect short.size == 4 and short[..3] == long[..3]
+}

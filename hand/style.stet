@@ -12,6 +12,10 @@ pub data Style {
   // The most that a stroke shakes, and the distance from one shake to the next.
   tremor: F64 = 0.5,
   tremor_spacing: F64 = 9.0,
+  // The most that a stroke runs past a corner or an end.
+  overshoot: F64 = 5.0,
+  // About how far the pen goes along an outline before it's lifted and put down again.
+  lift_spacing: F64 = 260.0,
   // No point is ever farther than this from its ideal line, whatever the settings above ask for.
   max_stray: F64 = 8.0,
   // Nor is it farther than this fraction of the length of the feature that it's on.
@@ -41,6 +45,8 @@ pub fn Style.bad_setting(self) -> BadSetting? {
   check_setting("bow", @bow, 0.0)
     else check_setting("tremor", @tremor, 0.0)
     else check_setting("tremor_spacing", @tremor_spacing, min_spacing)
+    else check_setting("overshoot", @overshoot, 0.0)
+    else check_setting("lift_spacing", @lift_spacing, min_spacing)
     else check_setting("max_stray", @max_stray, 0.0)
     else check_setting("max_stray_fraction", @max_stray_fraction, 0.0, 1.0)
     else check_setting("width", @width, 0.0)

@@ -6,6 +6,8 @@ test "a setting that's out of range is named" {
   expect Style { bow: bad }.bad_setting()?.name == "bow"
   expect Style { tremor: bad }.bad_setting()?.name == "tremor"
   expect Style { tremor_spacing: bad }.bad_setting()?.name == "tremor_spacing"
+  expect Style { overshoot: bad }.bad_setting()?.name == "overshoot"
+  expect Style { lift_spacing: bad }.bad_setting()?.name == "lift_spacing"
   expect Style { max_stray: bad }.bad_setting()?.name == "max_stray"
   expect Style { max_stray_fraction: bad }.bad_setting()?.name == "max_stray_fraction"
   expect Style { width: bad }.bad_setting()?.name == "width"
@@ -14,5 +16,6 @@ test "a setting that's out of range is named" {
 }
 
 test "a spacing can't be zero" {
+  expect Style { lift_spacing: 0.0 }.bad_setting()?.name == "lift_spacing"
   expect Style { tremor_spacing: 0.0 }.bad_setting()?.name == "tremor_spacing"
 }
