@@ -7,6 +7,7 @@ pub module
 
 import ./geometry/contour
 import ./hand/dice { Dice }
+import ./hand/hatching { draw_hatching }
 import ./hand/outline { draw_outline }
 import ./hand/stroke { stay_within }
 import ./hand/style
@@ -14,6 +15,8 @@ import ./output/ink
 
 pub type Point = contour.Point
 pub type Contour = contour.Contour
+pub type Fill = hatching.Fill
+pub type Pattern = hatching.Pattern
 pub type Style = style.Style
 pub type BadSetting = style.BadSetting
 pub type Stroke = stroke.Stroke
@@ -21,10 +24,15 @@ pub type StrokePoint = stroke.StrokePoint
 pub type Role = stroke.Role
 
 // A shape keeps its look for as long as it keeps its id.
-pub data Shape { id: Text, outline: Contour, holes: List<Contour> = [] }
+pub data Shape { id: Text, outline: Contour, holes: List<Contour> = [], fill: Fill? = none }
 
 // Each Text is the id of the shape that's at fault.
-pub type Problem = bad_style(BadSetting) | duplicate_id(Text) | bad_coordinate(Text)
+pub type Problem =
+  | bad_style(BadSetting)
+  | duplicate_id(Text)
+  | bad_coordinate(Text)
+  | bad_fill(Text, BadSetting)
+  | not_closed(Text)
 
 Problem is Shown {
   fn text(self) -> Text {
@@ -33,6 +41,8 @@ Problem is Shown {
       :duplicate_id(id) => "more than one shape has the id '{id}'"
       :bad_coordinate(id) =>
         "shape '{id}' has a coordinate that isn't within {contour.max_magnitude} of 0"
+      :bad_fill(id, setting) => "shape '{id}' has a fill whose {setting}"
+      :not_closed(id) => "shape '{id}' has a fill, so its outline and holes must be closed"
     }
   }
 }
@@ -101,6 +111,10 @@ fn Shape.problem(self) -> Problem? {
     return :bad_coordinate(@id)
   }
 
+  fill = try @fill
+  if fill.bad_setting() is some(setting) { return :bad_fill(@id, setting) }
+  if not @outline.is_closed or @holes.any(hole => not hole.is_closed) { return :not_closed(@id) }
+
   none
 }
 
@@ -118,6 +132,14 @@ fn Shape.draw(self, seed: Int, style: Style) -> List<Stroke> {
   var strokes = List<Stroke>()
   for points in take outlines {
     strokes.push(Stroke { shape_id: @id, role: :outline, points })
+  }
+
+  if @fill is some(fill) {
+    var rings = @holes.map(hole => hole.points)
+    rings.insert(0, @outline.points)
+    for points in draw_hatching(rings, fill, style, dice.named("fill")) {
+      strokes.push(Stroke { shape_id: @id, role: :hatching, points })
+    }
   }
 
   strokes

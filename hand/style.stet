@@ -20,8 +20,10 @@ pub data Style {
   max_stray: F64 = 8.0,
   // Nor is it farther than this fraction of the length of the feature that it's on.
   max_stray_fraction: F64 = 0.1,
-  // The pen's usual width, and the fraction of that which changes in pressure add or take away.
+  // The pen's usual width, for outlines and for hatching.
   width: F64 = 1.8,
+  hatching_width: F64 = 0.9,
+  // The fraction of its width that changes in pressure may add to a stroke or take away.
   pressure_variation: F64 = 0.45,
   // An outline is broken wherever it turns by more than this many degrees.
   corner_angle: F64 = 30.0,
@@ -50,6 +52,7 @@ pub fn Style.bad_setting(self) -> BadSetting? {
     else check_setting("max_stray", @max_stray, 0.0)
     else check_setting("max_stray_fraction", @max_stray_fraction, 0.0, 1.0)
     else check_setting("width", @width, 0.0)
+    else check_setting("hatching_width", @hatching_width, 0.0)
     else check_setting("pressure_variation", @pressure_variation, 0.0, 1.0)
     else check_setting("corner_angle", @corner_angle, 0.0, 180.0)
 }

@@ -11,6 +11,7 @@ test "a setting that's out of range is named" {
   expect Style { max_stray: bad }.bad_setting()?.name == "max_stray"
   expect Style { max_stray_fraction: bad }.bad_setting()?.name == "max_stray_fraction"
   expect Style { width: bad }.bad_setting()?.name == "width"
+  expect Style { hatching_width: bad }.bad_setting()?.name == "hatching_width"
   expect Style { pressure_variation: bad }.bad_setting()?.name == "pressure_variation"
   expect Style { corner_angle: bad }.bad_setting()?.name == "corner_angle"
 }

@@ -1,4 +1,4 @@
-import handmade { Contour, Shape, Style, point, sketch }
+import handmade { Contour, Fill, Shape, Style, point, sketch }
 import ./helpers { box }
 
 const square = box("a", 0.0, 0.0, 50.0, 50.0)
@@ -21,4 +21,19 @@ test "a bad coordinate is refused, in an outline or a hole" {
   expect sketch([Shape { ..square, outline: bad }], 1) fails :bad_coordinate("a")
   expect message([Shape { ..square, holes: [bad] }])
     == "shape 'a' has a coordinate that isn't within 1000000000000 of 0"
+}
+
+test "a fill needs a gap and an angle" {
+  flat = Shape { ..square, fill: Fill { pattern: :crossed, gap: each(0.0, -1.0, F64.nan()) } }
+  expect message([flat]) == "shape 'a' has a fill whose gap must be from 0.000001 to 1000000000000"
+  aimless = Shape { ..square, fill: Fill { pattern: :crossed, angle: F64.infinity() } }
+  expect sketch([aimless], 1) fails :bad_fill("a", _)
+}
+
+test "only a closed shape can be filled" {
+  open = Contour { ..square.outline, is_closed: false }
+  shape = each(Shape { ..square, outline: open }, Shape { ..square, holes: [open] })
+  expect message([shape]) == "drawn"
+  expect message([Shape { ..shape, fill: Fill { pattern: :crossed } }])
+    == "shape 'a' has a fill, so its outline and holes must be closed"
 }

@@ -1,4 +1,4 @@
-import handmade { Contour, Shape, point, sketch }
+import handmade { Contour, Fill, Shape, point, sketch }
 import ./helpers { Figure, box }
 
 test "other shapes never change a shape's strokes" (
@@ -7,9 +7,9 @@ test "other shapes never change a shape's strokes" (
   after: Figure,
   seed: Int,
 ) {
-  shape = Shape { id: "mine", outline: mine.contour() }
+  shape = Shape { id: "mine", outline: mine.contour(), fill: Fill { pattern: :crossed } }
   crowd = [
-    Shape { id: "min", outline: before.contour() },
+    Shape { id: "min", outline: before.contour(), fill: Fill { pattern: :crossed } },
     shape,
     Shape { id: "", outline: after.contour() },
   ]

@@ -1,0 +1,95 @@
+import handmade { Contour, Fill, Pattern, Point, Shape, Stroke, Style, point, sketch }
+import ./helpers { Cell, Figure, Hand, Level, box, distance_to, edges, ink, probes, slack, winding }
+
+data Filled { outline: Figure, holes: List<Figure>, pattern: Pattern, gap: Level, angle: Cell }
+
+fn Filled.shape(self) -> Shape {
+  Shape {
+    id: "a",
+    outline: @outline.contour(),
+    holes: @holes.first_items(3).map(hole => hole.contour()),
+    fill: Fill { pattern: @pattern, gap: @spacing(), angle: F64(@angle) * 22.5 },
+  }
+}
+
+// Gaps of 8 and 24 put rows right through the grid's corners.
+fn Filled.spacing(self) -> F64 { [8.0, 24.0, 5.3, 11.0][@gap] }
+
+fn hatching(shape: Shape, seed: Int, style: Style = Style {}) -> List<Stroke> {
+  sketch([shape], seed, style).filter(stroke => stroke.role == :hatching)
+}
+
+fn rings(shape: Shape) -> List<List<(Point, Point)>> { ([shape.outline] + shape.holes).map(edges) }
+
+fn is_inside(at: Point, all_rings: [List<(Point, Point)>]) -> Bool {
+  winding(at, all_rings[0]) % 2 != 0 and all_rings[1..].all(hole => winding(at, hole) % 2 == 0)
+}
+
+test "hatching aims only inside, and its ink enters a hole only by its stray" (
+  filled: Filled,
+  hand: Hand,
+  seed: Int,
+) {
+  set_time_limit(120s)
+  all_rings = rings(filled.shape())
+  border = all_rings.flat_map(ring => ring)
+  limit = min(hand.style().max_stray, 0.45 * filled.spacing())
+  for stroke in hatching(filled.shape(), seed, hand.style()) {
+    expect stroke.points.all(one => (one.at - one.ideal).length() <= limit)
+    for at in probes(edges(Contour.polyline(stroke.points.map(one => one.ideal)))) {
+      expect is_inside(at, all_rings) or distance_to(at, border) <= slack
+    }
+  }
+}
+
+test "hatching leaves no bald patch" (filled: Filled, seed: Int) {
+  set_time_limit(120s)
+  all_rings = rings(filled.shape())
+  border = all_rings.flat_map(ring => ring)
+  drawn = ink(hatching(filled.shape(), seed))
+  for x in 0..16 {
+    for y in 0..16 {
+      at = point(F64(x), F64(y)) * 6.1
+      if is_inside(at, all_rings) and distance_to(at, border) >= filled.spacing() {
+        expect distance_to(at, drawn) <= filled.spacing()
+      }
+    }
+  }
+}
+
+test "a short line of hatching strays by at most a fraction of its length" (
+  filled: Filled,
+  hand: Hand,
+  seed: Int,
+) {
+  for stroke in hatching(Filled { ..filled, pattern: :crossed }.shape(), seed, hand.style()) {
+    line = (stroke.points[0].at, stroke.points[stroke.points.size - 1].at)
+    limit = hand.style().max_stray_fraction * (line.1 - line.0).length()
+    expect stroke.points.all(one => distance_to(one.at, [line]) <= limit + slack)
+  }
+}
+
+test "crossed hatching is two layers at right angles, drawn after the outline with a finer pen" {
+  shape = Shape {
+    ..box("a", 0.0, 0.0, 30.0, 20.0),
+    fill: Fill { pattern: :crossed, gap: 10.0, angle: 0.0 },
+  }
+
+  strokes = sketch([shape], 1, Style { max_stray: 0.0, pressure_variation: 0.0 })
+  expect strokes.size == 9
+  for index, y in [5.0, 15.0] { expect strokes[4 + index].points.all(one => one.at.y == y) }
+  for index, x in [25.0, 15.0, 5.0] {
+    expect strokes[6 + index].points.all(one => one.at.x.is_near(x, slack) and one.width == 0.9)
+  }
+}
+
+test "a new hole changes only the lines that it cuts" (seed: Int) {
+  shape = Shape {
+    ..box("a", 0.0, 0.0, 90.0, 90.0),
+    fill: Fill { pattern: :parallel, gap: 10.0, angle: 0.0 },
+  }
+
+  before = hatching(shape, seed)
+  after = hatching(Shape { ..shape, holes: [Contour.circle(point(45.0, 45.0), 8.0)] }, seed)
+  expect after[..4] == before[..4] and after[6..] == before[5..]
+}
