@@ -34,8 +34,18 @@ pub fn scan(rings: [List<Point>]) -> List<Row> {
 
 fn strip_of(at: Point) -> Int { at.y.floor().to_int() else panic("too many rows to count") }
 
+// The part of the edge that's in a row's strip, which it must touch.
+pub fn Edge.in_strip(self, number: Int) -> Edge {
+  (y, next_y) = (F64(number), F64(number + 1))
+  Edge {
+    top: if @top.y < y { Point { x: @x_at(y), y } } else { @top },
+    bottom: if @bottom.y > next_y { Point { x: @x_at(next_y), y: next_y } } else { @bottom },
+    ring: @ring,
+  }
+}
+
 // The edge mustn't be level.
-pub fn Edge.x_at(self, y: F64) -> F64 {
+fn Edge.x_at(self, y: F64) -> F64 {
   @top.x + (@bottom.x - @top.x) * ((y - @top.y) / (@bottom.y - @top.y))
 }
 

@@ -8,11 +8,17 @@ import ./routes { Leg }
 import ./stroke { StrokePoint, stay_within }
 import ./style { BadSetting, Style, check_setting, min_spacing }
 
-// These are shares of the gap. Lines that each stray by less than half of it can't run together.
-const max_stray_share = 0.45
+// How far a line stops short of the edge, as a share of the gap.
+const min_shortfall_share = 0.0001
 const max_shortfall_share = 0.7
 
-pub type Pattern = parallel | crossed
+pub type Pattern = parallel | crossed | zigzag
+
+// The share of the gap that a line may stray by, so that it doesn't run into its neighbors.
+table stray_share(pattern: Pattern) -> F64 {
+  :parallel or :crossed => 0.45
+  :zigzag               => 0.2
+}
 
 // `gap` is the distance between lines, and `angle` is in degrees from the x axis toward the y axis.
 pub data Fill { pattern: Pattern, gap: F64 = 8.0, angle: F64 = -45.0 }
@@ -38,7 +44,7 @@ pub fn draw_hatching(
   lighter = Style {
     ..style,
     overshoot: 0.0,
-    max_stray: min(style.max_stray, max_stray_share * fill.gap),
+    max_stray: min(style.max_stray, stray_share(fill.pattern) * fill.gap),
     width: style.hatching_width,
   }
 
@@ -48,7 +54,8 @@ pub fn draw_hatching(
     own = dice.numbered(layer)
     var rows = scan(rings.map(ring => ring.map(at => frame.to_rows(at))))
     fray(edit rows, fill.gap, style, own.named("ends"))
-    for route in routes.separate(rows) { strokes.push(draw_route(route, frame, lighter, own)) }
+    planned = if fill.pattern is :zigzag { routes.zigzag(rows) } else { routes.separate(rows) }
+    for route in planned { strokes.push(draw_route(route, frame, lighter, own)) }
   }
 
   strokes
@@ -58,15 +65,17 @@ fn Fill.angles(self) -> List<F64> {
   if @pattern is :crossed { [@angle, @angle + 90.0] } else { [@angle] }
 }
 
-// A hand stops a little short of the edge, and by a different amount each time.
+// A hand stops a little short of the edge, and by a different amount each time. Even a steady
+// one stays just clear, since a zigzag can't turn on the edge itself.
 fn fray(edit rows: [Row], gap: F64, style: Style, dice: Dice) {
   for edit row in rows {
     row_dice = dice.numbered(row.number)
     for index, edit span in row.spans {
       length = span.right - span.left
+      least = min(length, 1.0) * min_shortfall_share
       most = min(style.stray_limit(length * gap) / gap, min(max_shortfall_share, length / 4.0))
-      span.left += row_dice.numbered(2 * index).between(0.0, most)
-      span.right -= row_dice.numbered(2 * index + 1).between(0.0, most)
+      span.left += row_dice.numbered(2 * index).between(least, least + most)
+      span.right -= row_dice.numbered(2 * index + 1).between(least, least + most)
     }
   }
 }

@@ -5,6 +5,9 @@ import ../geometry/rows { Row }
 // `row` and `number` pick the leg's dice, so it keeps its look when other rows change.
 pub data Leg { from: Point, to: Point, row: Int, number: Int }
 
+// A zigzag's way back, from a span to one that overlaps it in the next row.
+data Backstroke { upper: Size, lower: Size, leg: Leg, is_blocked: Bool = false }
+
 // One route for each span.
 pub fn separate(rows: [Row]) -> List<List<Leg>> {
   var routes = List<List<Leg>>()
@@ -14,6 +17,87 @@ pub fn separate(rows: [Row]) -> List<List<Leg>> {
 
   routes
 }
+
+// Goes along each span and slants back to the next, for as long as nothing is in the way.
+pub fn zigzag(rows: [Row]) -> List<List<Leg>> {
+  var routes = List<List<Leg>>()
+
+  // The route that has reached the start of each span in this row, if one has.
+  var arrivals = Map<Size, Size>()
+  for at, row in rows {
+    var owners = List<Size>()
+    for index in 0..row.spans.size {
+      owners.push(add_leg(edit routes, arrivals.get(index), leg_along(row, index)))
+    }
+
+    arrivals = Map()
+    next = rows.get(at + 1) else break
+    for back in clear_backstrokes(row, next) {
+      is_continuing = back.leg.from.x == row.spans[back.upper].right
+      route = add_leg(edit routes, if is_continuing { owners[back.upper] } else { none }, back.leg)
+      if back.leg.to.x == next.spans[back.lower].left { arrivals[back.lower] = route }
+    }
+  }
+
+  routes
+}
+
+// Adds a leg to a route, or else to a new one, and returns that route's position.
+fn add_leg(edit routes: List<List<Leg>>, route: Size?, leg: Leg) -> Size {
+  if route is some(index) {
+    routes[index].push(leg)
+    return index
+  }
+
+  routes.push([leg])
+  routes.size - 1
+}
+
+// A backstroke starts inside the shape, so it stays inside unless it meets an edge. Both ends move
+// rightward from each one to the next, so an edge only has to try a short run of them.
+fn clear_backstrokes(row: Row, next: Row) -> List<Backstroke> {
+  var backs = backstrokes(row, next)
+  for whole in row.edges {
+    edge = whole.in_strip(row.number)
+    first = backs.partition_point(back => back.leg.from.x < min(edge.top.x, edge.bottom.x))
+    for edit back in backs[first..] {
+      if back.leg.to.x > max(edge.top.x, edge.bottom.x) { break }
+      if back.leg.side_of(edge.top) * back.leg.side_of(edge.bottom) <= 0.0 {
+        back.is_blocked = true
+      }
+    }
+  }
+
+  backs.filter(back => not back.is_blocked)
+}
+
+// Each goes from the end of one span to the start of another. Where shading parts or meets around a
+// hole, a span has several neighbors, and each backstroke crosses just its own share.
+fn backstrokes(row: Row, next: Row) -> List<Backstroke> {
+  var backs = List<Backstroke>(), upper = 0, lower = 0
+  while upper < row.spans.size and lower < next.spans.size {
+    (above, below) = (row.spans[upper], next.spans[lower])
+    if max(above.left, below.left) < min(above.right, below.right) {
+      is_parting = next.spans.get(lower + 1) is some(later) and later.left < above.right
+      is_meeting = row.spans.get(upper - 1) is some(earlier) and earlier.right > below.left
+      from = point(if is_parting { below.right } else { above.right }, F64(row.number))
+      to = point(if is_meeting { above.left } else { below.left }, F64(next.number))
+
+      // The spans have taken the numbers from 0 up.
+      backs.push(Backstroke {
+        upper,
+        lower,
+        leg: Leg { from, to, row: row.number, number: -1 - backs.size },
+      })
+    }
+
+    if above.right < below.right { upper += 1 } else { lower += 1 }
+  }
+
+  backs
+}
+
+fn Leg.side_of(self, at: Point) -> F64 { (@to - @from).cross(at - @from) }
 
 fn leg_along(row: Row, index: Size) -> Leg {
   span = row.spans[index]

@@ -93,3 +93,26 @@ test "a new hole changes only the lines that it cuts" (seed: Int) {
   after = hatching(Shape { ..shape, holes: [Contour.circle(point(45.0, 45.0), 8.0)] }, seed)
   expect after[..4] == before[..4] and after[6..] == before[5..]
 }
+
+test "a zigzag fills a convex shape without lifting the pen" (angle: Cell, hand: Hand, seed: Int) {
+  outline = each(Figure.box(0, 0, 8, 5), Figure.ellipse(4, 4, 6, 5))
+  shape = Filled { outline, holes: [], pattern: :zigzag, gap: 2, angle }.shape()
+  strokes = hatching(shape, seed, hand.style())
+
+  // A scrap of a row at either tip may not overlap its neighbor, and is then drawn by itself.
+  expect 1 <= strokes.size <= 3
+}
+
+test "a zigzag is lifted over a slot that lies between two of its rows" (hand: Hand, seed: Int) {
+  shape = Shape {
+    ..box("a", 0.0, 0.0, 90.0, 90.0),
+    fill: Fill { pattern: :zigzag, gap: 10.0, angle: 0.0 },
+  }
+
+  slot = Contour.rectangle(point(5.0, 49.0), 80.0, 2.0)
+  expect hatching(shape, seed, hand.style()).size == 1
+  strokes = hatching(Shape { ..shape, holes: [slot] }, seed, hand.style())
+  expect strokes.size == 2
+  expect strokes[0].points.all(one => one.ideal.y <= 45.0)
+  expect strokes[1].points.all(one => one.ideal.y >= 55.0)
+}
