@@ -12,6 +12,7 @@ import ./hand/outline { draw_outline }
 import ./hand/stroke { stay_within }
 import ./hand/style
 import ./output/ink
+import ./output/progress
 
 pub type Point = contour.Point
 pub type Contour = contour.Contour
@@ -86,6 +87,16 @@ pub fn svg_path(stroke: Stroke, places: Int = 2) -> Text {
   require 0 <= places <= 100
 
   ink.svg_path(stroke, places)
+}
+
+// How far the pen travels on the paper to draw these strokes.
+pub fn pen_distance(strokes: [Stroke]) -> F64 { progress.pen_distance(strokes) }
+
+// What's on the paper once the pen has traveled this far. The last stroke may be cut short.
+pub fn drawn_so_far(strokes: [Stroke], distance: F64) -> List<Stroke> {
+  claim progress.is_start_of(result, strokes)
+
+  progress.drawn_so_far(strokes, distance)
 }
 
 fn first_problem(shapes: [Shape], style: Style) -> Problem? {
