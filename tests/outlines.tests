@@ -4,11 +4,12 @@ import ./helpers { Figure, Hand, box, distance_to, edges, ink, probes, slack }
 test "all the ink is near the outline, and all the outline is near ink" (
   figure: Figure,
   is_closed: Bool,
+  lifts_often: Bool,
   hand: Hand,
   seed: Int,
 ) {
   outline = Contour { ..figure.contour(), is_closed }
-  style = hand.style()
+  style = Style { ..hand.style(), lift_spacing: if lifts_often { 20.0 } else { 260.0 } }
   drawn = ink(sketch([Shape { id: "a", outline }], seed, style))
   ideal = edges(outline)
   expect probes(drawn).all(at => distance_to(at, ideal) <= style.max_stray + slack)
