@@ -1,6 +1,10 @@
 // Breaks a contour at its corners, into the pieces that a hand would draw in one movement each.
 import ./contour { Contour, Point, distance }
 
+// Round sizes and angles often land right on a threshold. Without a margin, rounding would pick the
+// side, and a shape would flicker as it was dragged.
+pub const tie_margin = 1e-7
+
 // A line through some points. `distances` says how far along it each of them is.
 pub type Piece { pub readonly points: List<Point>, pub readonly distances: List<F64> }
   where points.size >= 1 and distances.size == points.size
@@ -69,7 +73,8 @@ fn first_corner(points: [Point], corner_angle: F64) -> Int? {
 fn is_corner(points: [Point], index: Int, corner_angle: F64) -> Bool {
   arriving = points[index] - points[(index - 1).floor_mod(points.size)]
   leaving = points[(index + 1) % points.size] - points[index]
-  arriving.cross(leaving).abs().atan2(arriving.dot(leaving)) > corner_angle.to_radians()
+  arriving.cross(leaving).abs().atan2(arriving.dot(leaving))
+    > corner_angle.to_radians() + tie_margin
 }
 
 // Drops each point that repeats the one before it, apart from rounding. The step between two such

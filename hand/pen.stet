@@ -1,6 +1,6 @@
 // Draws one feature, as a hand would.
 import ../geometry/contour { Point, distance }
-import ../geometry/piece { Piece }
+import ../geometry/piece { Piece, tie_margin }
 import ./dice { Dice, ease }
 import ./stroke { StrokePoint }
 import ./style { Style }
@@ -154,7 +154,8 @@ fn Gesture.stops(self, piece: Piece, style: Style) -> List<F64> {
   for bend in piece.distances[piece.distances.partition_point(reached => reached <= @from)..] {
     if start >= @to { break }
     end = min(bend, @to)
-    steps = ((end - start) / spacing).ceil().to_int() else panic("too many points to count")
+    steps =
+      ((end - start) / spacing - tie_margin).ceil().to_int() else panic("too many points to count")
     for step in 1..steps { stops.push(start + (end - start) * (F64(step) / F64(steps))) }
     stops.push(end)
     start = end

@@ -42,3 +42,19 @@ test "adding a hole leaves the outline alone" (hole: Figure, seed: Int) {
   shape = box("a", 0.0, 0.0, 96.0, 96.0)
   expect sketch([Shape { ..shape, holes: [hole.contour()] }], seed)[..4] == sketch([shape], seed)
 }
+
+// A dodecagon turns by exactly the corner angle, and these sides hold a whole number of steps.
+test "rounding doesn't break a tie differently as a shape is dragged" (x: i16, y: i16) {
+  ring = Contour.circle(point(0.0, 0.0), 31.0).points
+  corners = each(
+    List.filled_by(12, index => ring[8 * index]),
+    box("a", 0.0, 0.0, 90.0, 30.0).outline.points,
+  )
+  shift = point(F64(x), F64(y)) / 7.0
+  shape = Shape { id: "a", outline: Contour.polygon(corners), fill: Fill { pattern: :zigzag } }
+  moved = Shape { ..shape, outline: Contour.polygon(corners.map(at => at + shift)) }
+  here = sketch([shape], 1).flat_map(stroke => stroke.points)
+  there = sketch([moved], 1).flat_map(stroke => stroke.points)
+  expect here.size == there.size
+  for index, one in here { expect (there[index].at - one.at - shift).length() < 1e-9 }
+}
