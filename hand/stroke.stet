@@ -1,5 +1,5 @@
 // What the hand leaves on the paper.
-import ../geometry/contour { Point, distance }
+import ../geometry/contour { Point }
 
 // One movement, from putting the pen down to lifting it. A stroke of one point is a dot.
 pub data Stroke { shape_id: Text, role: Role, points: List<StrokePoint> }
@@ -12,7 +12,7 @@ pub data StrokePoint { at: Point, width: F64, ideal: Point }
 
 // Whether the pen is on its target, or misses it by no more than the limit.
 pub spec fn StrokePoint.is_within(self, limit: F64) -> Bool {
-  identical(@at, @ideal) or distance(@at, @ideal) <= limit
+  identical(@at, @ideal) or (@at - @ideal).length() <= limit
 }
 
 pub spec fn stay_within(points: [StrokePoint], limit: F64) -> Bool {
