@@ -11,3 +11,14 @@
 4. Hatching follows lines that stay inside my shape and out of its holes.
 5. Nothing is left out: every part of an outline is drawn, and a filled shape has no bald patch.
 6. Revealing more of a drawing never moves or removes the ink that's already there.
+
+## Other rules
+- Near a corner, the limit on wobble and overshoot comes from the shorter of the two sides, so a long edge doesn't bury a small notch.
+- Within a shape, a side's look goes by its number, and so does a hole's. Adding or removing a corner or a hole gives the later ones a new look.
+- Hatching is laid out from the outline's first point, so moving that point shifts all of it.
+- Hatching stops a little short of edges, and strays by less than half its gap. Its ink can cross into a hole by that much.
+- A zigzag lifts where an edge is in its way. An area that's narrower than the gap may get no hatching.
+- Holes may overlap or stick out of the outline, and each one's whole edge is drawn. A contour that crosses itself is filled by the even-odd rule.
+- The ideal line of an ellipse or a curve is its contour's straight lines: 96 for an ellipse and 64 for a curve.
+- A contour with one point is a dot, and one with none draws nothing.
+- Lengths in a style go from 0 to 10¹², spacings and gaps start at 0.000001, and fractions go from 0 to 1.

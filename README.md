@@ -1,3 +1,74 @@
 # handmade
 
-A Stet package that redraws clean shapes as wobbling pen strokes and hatching.
+A Stet package that redraws clean shapes as wobbling pen strokes and hatching. Give it shapes with stable ids, a seed and a style. It returns strokes in drawing order, with a width at each point. A shape's strokes stay put however the rest of the drawing changes.
+
+Add it to your program with `stet add PATH/TO/THIS/FOLDER drawing/handmade`. This prints a shaded card with a hole in it, as SVG:
+
+```stet
+import drawing/handmade { Contour, Fill, Shape, Style, point }
+
+fn main() {
+  card = Shape {
+    id: "card",
+    outline: Contour.rectangle(point(20.0, 20.0), 160.0, 90.0),
+    holes: [Contour.circle(point(100.0, 65.0), 25.0)],
+    fill: Fill { pattern: :zigzag },
+  }
+
+  strokes = handmade.sketch([card], seed: 7, style: Style { bow: 4.0 })
+
+  Console.print("<svg xmlns='http://www.w3.org/2000/svg' viewBox='0 0 200 130'>")
+  for stroke in strokes { Console.print("<path d='{handmade.svg_path(stroke)}'/>") }
+  Console.print("</svg>")
+}
+```
+
+demo/main.stet draws a whole diagram in color: `stet run demo/main.stet > sketch.svg`.
+
+## Shapes
+A `Shape` has an `id`, an `outline`, and optionally `holes` and a `fill`. Make an outline or a hole with `Contour.line`, `polyline`, `polygon`, `rectangle`, `rounded_rectangle`, `ellipse`, `circle` or `curve` (a cubic Bézier). A contour is just a list of `points`, so you can join several or supply your own.
+
+A `Fill` has a `pattern` (`:zigzag`, `:crossed` or `:parallel`), a `gap` between its rows (8) and an `angle` in degrees (-45).
+
+## Calls
+| Call | What it returns |
+|-|-|
+| `sketch(shapes, seed, style)` | The strokes of each shape in turn: its outline, its holes and then its hatching |
+| `silhouette(stroke)` | A polygon to fill by the nonzero rule, for renderers whose lines can't vary in width |
+| `svg_path(stroke, places = 2)` | That polygon as the `d` of an SVG path |
+| `pen_distance(strokes)` | How far the pen travels on the paper |
+| `drawn_so_far(strokes, distance)` | The strokes after the pen has gone that far. To animate, run it from 0 to `pen_distance` |
+
+A `Stroke` has a `shape_id`, a `role` (`:outline` or `:hatching`) and `points`. Each point has a place `at`, a `width`, and the `ideal` place that the pen was aiming for. Shapes don't affect each other, so you can sketch just the one that changed, or sketch each with its own style.
+
+`sketch` fails with a `Problem` if two shapes share an id, a setting is out of range, a coordinate is NaN or beyond ±10¹², or a filled shape isn't closed.
+
+## Style
+Lengths are in your shapes' units. The defaults suit pixels, so for other units scale them all, and the fill's gap too.
+
+| Setting | Default | What it sets |
+|-|-|-|
+| `bow` | 2.5 | The most that a stroke slowly curves away from its line |
+| `tremor`, `tremor_spacing` | 0.5, 9 | The most that it shakes, and the distance between shakes |
+| `overshoot` | 5 | The most that it runs past a corner or an end |
+| `lift_spacing` | 260 | About how far the pen goes along an outline before it lifts |
+| `max_stray` | 8 | The farthest that any point may be from its ideal line |
+| `max_stray_fraction` | 0.1 | The same, as a fraction of the length of its side, loop or line of hatching |
+| `width`, `hatching_width` | 1.8, 0.9 | The pen's usual width |
+| `pressure_variation` | 0.45 | The fraction of that width which pressure may add or take away |
+| `corner_angle` | 30 | A turn of more degrees than this is a corner |
+
+There's about one point for every third of `tremor_spacing` that the pen travels. 10,000 small hatched boxes make 3.8 million points, in about 0.7 s and 240 MB. The package doesn't limit that, so check the size of shapes that come from strangers.
+
+## What's proved and what's tested
+**Proved,** for calls that return:
+- With the same seed and style, a shape has identical strokes in any two drawings, whatever else is in them and in whatever order.
+- `drawn_so_far` returns a beginning of the drawing, unchanged apart from the point at the pen's tip. Where it stops is only tested.
+
+**Checked for every point as it's made:** it's within `max_stray` of its `ideal` place, and within `max_stray_fraction` of its feature's length. Wobble is scaled to fit, and a point that rounding still carries too far is put on its ideal place. It's proved that no point that `sketch` returns escapes the first limit, and that none of a single feature's points escapes the second.
+
+**Only tested,** mostly on generated shapes, styles and seeds:
+- Corners are found, features are measured correctly, and the ink between points keeps to both limits when it's measured from the shape that you gave.
+- All of an outline is drawn. Hatching aims only inside a shape and outside its holes, and leaves no bald patch.
+- Strokes move with their shape, and dragging a corner or adding a hole leaves its other sides alone.
+- Pressure, overshoots, lifts, silhouettes, and which numbers are refused.
