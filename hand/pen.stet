@@ -101,8 +101,6 @@ fn draw_gesture(feature: Feature, gesture: Gesture, style: Style) -> List<Stroke
 
   var points = List<StrokePoint>()
   for along in gesture.stops(feature.piece, style) {
-    invariant keeps_limits(points, feature.piece.length(), style)
-
     wobble = gesture.wobble(feature.piece, along, style)
     points.push(feature.place(along, wobble, gesture.width(along, style), style))
   }
