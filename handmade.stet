@@ -140,17 +140,13 @@ fn Shape.draw(self, seed: Int, style: Style) -> List<Stroke> {
     outlines.append(draw_outline(hole, style, dice.named("holes").numbered(index)))
   }
 
-  var strokes = List<Stroke>()
-  for points in take outlines {
-    strokes.push(Stroke { shape_id: @id, role: :outline, points })
-  }
+  var strokes = outlines.map(points => Stroke { shape_id: @id, role: :outline, points })
 
   if @fill is some(fill) {
     var rings = @holes.map(hole => hole.points)
     rings.insert(0, @outline.points)
-    for points in draw_hatching(rings, fill, style, dice.named("fill")) {
-      strokes.push(Stroke { shape_id: @id, role: :hatching, points })
-    }
+    shading = draw_hatching(rings, fill, style, dice.named("fill"))
+    strokes.append(shading.map(points => Stroke { shape_id: @id, role: :hatching, points }))
   }
 
   strokes
