@@ -83,3 +83,17 @@ pub fn winding(at: Point, ring: [(Point, Point)]) -> Int {
 
   (angle.to_degrees() / 360.0).round().to_int() else panic("the ring has a NaN")
 }
+
+// Expects the same strokes in both, point for point, with those `there` moved by `shift`.
+pub fn expect_carried(here: [handmade.Stroke], there: [handmade.Stroke], shift: Point) {
+  expect there.map(stroke => (stroke.role, stroke.points.size))
+    == here.map(stroke => (stroke.role, stroke.points.size))
+  for number, stroke in here {
+    for index, one in stroke.points {
+      other = there[number].points[index]
+      expect (other.at - shift - one.at).length() <= 1e-6
+      expect (other.ideal - shift - one.ideal).length() <= 1e-6
+      expect (other.width - one.width).abs() <= 1e-6
+    }
+  }
+}

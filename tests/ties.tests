@@ -1,0 +1,84 @@
+// Shapes whose round sizes leave a choice on a knife's edge, where rounding mustn't decide it.
+import handmade { Contour, Fill, Pattern, Point, Shape, Stroke, Style, point, sketch }
+import ./helpers { expect_carried }
+
+const origin = point(0.0, 0.0)
+
+fn shaded(outline: Contour, pattern: Pattern = :parallel, angle: F64 = 0.0) -> Shape {
+  Shape { id: "a", outline, fill: Fill { pattern, angle } }
+}
+
+fn card(at: Point) -> Contour { Contour.rectangle(at, 100.0, 60.0) }
+
+fn polygon(at: Point, corners: [(Int, Int)]) -> Contour {
+  Contour.polygon(corners.map(((x, y)) => at + point(F64(x), F64(y))))
+}
+
+// Expects a shape to have the same strokes at several places, and returns its hatching at the
+// origin.
+fn dragged(shape_at: fn(Point) -> Shape, style: Style = Style {}) -> List<Stroke> {
+  here = sketch([shape_at(origin)], 7, style)
+  for d in [4.4, 12.2, 28.2, 68.3, -999999.7] {
+    expect_carried(here, sketch([shape_at(point(d, d))], 7, style), point(d, d))
+  }
+
+  here.filter(stroke => stroke.role is :hatching)
+}
+
+fn expect_lines_at(lines: [Stroke], places: [Int], coordinate: fn(Point) -> F64) {
+  expect lines.size == places.size
+  for index, line in lines {
+    expect line.points.all(one => coordinate(one.ideal).is_near(F64(places[index]), 1e-6))
+  }
+}
+
+test "no line is drawn along a box's bottom edge" {
+  expect_lines_at(dragged(at => shaded(card(at))), [4, 12, 20, 28, 36, 44, 52], at => at.y)
+}
+
+test "no line is drawn along a box's right edge" {
+  lines = dragged(at => shaded(card(at), angle: 90.0))
+  expect_lines_at(lines, [92, 84, 76, 68, 60, 52, 44, 36, 28, 20, 12, 4], at => at.x)
+}
+
+test "crossed hatching keeps off both edges" {
+  expect dragged(at => shaded(card(at), :crossed)).size == 19
+}
+
+test "a zigzag takes no extra turn to the bottom edge" {
+  strokes = dragged(at => shaded(card(at), :zigzag))
+  expect strokes.size == 1
+  expect strokes[0].points.last()?.ideal.y == 52.0
+}
+
+test "rows part at a hole's top and bottom edges" {
+  lines = dragged(at => Shape {
+    ..shaded(Contour.rectangle(at, 120.0, 80.0)),
+    holes: [Contour.rectangle(at + point(40.0, 20.0), 40.0, 24.0)],
+  })
+
+  expect_lines_at(lines, [4, 12, 20, 20, 28, 28, 36, 36, 44, 44, 52, 60, 68, 76], at => at.y)
+  for index in 2..10 by 2 {
+    expect lines[index].points.all(one => one.ideal.x < 40.0)
+    expect lines[index + 1].points.all(one => one.ideal.x > 80.0)
+  }
+}
+
+test "no line is drawn along a rounded box's bottom edge" {
+  lines = dragged(at => shaded(Contour.rounded_rectangle(at, 100.0, 60.0, 8.0)))
+  expect_lines_at(lines, [4, 12, 20, 28, 36, 44, 52], at => at.y)
+}
+
+test "nothing is drawn at a diamond's tip" {
+  lines = dragged(at => shaded(polygon(at, [(50, 0), (100, 30), (50, 60), (0, 30)])))
+  expect_lines_at(lines, [4, 12, 20, 28, 36, 44, 52], at => at.y)
+}
+
+test "a box's shading never blinks in a drag through 3,000 places" {
+  pattern = each(Pattern.all)
+  here = sketch([shaded(card(origin), pattern)], 7)
+  for step in 0..3000 {
+    shift = point(0.0, F64(step) / 10.0)
+    expect_carried(here, sketch([shaded(card(shift), pattern)], 7), shift)
+  }
+}
