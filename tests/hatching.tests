@@ -1,5 +1,8 @@
 import handmade { Contour, Fill, Pattern, Point, Shape, Stroke, Style, point, sketch }
-import ./helpers { Cell, Figure, Hand, Level, box, distance_to, edges, ink, probes, slack, winding }
+import ./helpers {
+  Cell, Drag, Figure, Hand, Level, box, distance_to, edges, expect_carried, ink, moved, probes,
+  slack, winding,
+}
 
 data Filled { outline: Figure, holes: List<Figure>, pattern: Pattern, gap: Level, angle: Cell }
 
@@ -25,6 +28,23 @@ fn is_inside(at: Point, all_rings: [List<(Point, Point)>]) -> Bool {
   winding(at, all_rings[0]) % 2 != 0 and all_rings[1..].all(hole => winding(at, hole) % 2 == 0)
 }
 
+fn aims(strokes: [Stroke]) -> List<(Point, Point)> {
+  strokes.flat_map(stroke => edges(Contour.polyline(stroke.points.map(one => one.ideal))))
+}
+
+test "moving a shape carries its strokes along, and changes nothing else" (
+  filled: Filled,
+  hand: Hand,
+  drag: Drag,
+  seed: Int,
+) {
+  set_time_limit(120s)
+  here = sketch([filled.shape()], seed, hand.style())
+  for shift in drag.shifts() {
+    expect_carried(here, sketch([moved(filled.shape(), shift)], seed, hand.style()), shift)
+  }
+}
+
 test "hatching aims only inside, and its ink enters a hole only by its stray" (
   filled: Filled,
   hand: Hand,
@@ -36,8 +56,28 @@ test "hatching aims only inside, and its ink enters a hole only by its stray" (
   limit = min(hand.style().max_stray, 0.45 * filled.spacing())
   for stroke in hatching(filled.shape(), seed, hand.style()) {
     expect stroke.points.all(one => (one.at - one.ideal).length() <= limit)
-    for at in probes(edges(Contour.polyline(stroke.points.map(one => one.ideal)))) {
-      expect is_inside(at, all_rings) or distance_to(at, border) <= slack
+    for at in probes(aims([stroke])) {
+      expect is_inside(at, all_rings) and distance_to(at, border) > slack
+    }
+  }
+}
+
+test "a steady hand draws a row just where it's inside and off every edge" (filled: Filled) {
+  set_time_limit(120s)
+  level = Filled { ..filled, pattern: :parallel, gap: 0, angle: each(0, 8) }.shape()
+  first = level.outline.points.first() else return
+  all_rings = rings(level)
+  border = all_rings.flat_map(ring => ring)
+  drawn = aims(hatching(level, 1, Style { max_stray: 0.0 }))
+  for row in -12..12 {
+    for column in 0..=16 {
+      at = point(F64(column) * 6.0, first.y + 4.0 + F64(row) * 8.0)
+      clearance = distance_to(at, border)
+      is_drawn = distance_to(at, drawn) <= slack
+      if clearance <= slack { expect not is_drawn }
+
+      // Even a steady hand stops short, by a ten-thousandth of the gap.
+      if clearance > 0.001 { expect is_drawn == is_inside(at, all_rings) }
     }
   }
 }

@@ -36,6 +36,27 @@ pub fn Hand.style(self) -> Style {
   }
 }
 
+// A drag in tenths, which floats can't hold exactly.
+pub data Drag { x: i16, y: i16 }
+
+// Where it ends if it starts at the origin, or at places up to nearly a million units away.
+pub fn Drag.shifts(self) -> List<Point> {
+  [point(0.0, 0.0), point(4.4, 68.3), point(-65530.1, 1020.7), point(996000.3, -524290.9)]
+    .map(start => start + point(F64(@x), F64(@y)) / 10.0)
+}
+
+pub fn moved(shape: Shape, shift: Point) -> Shape {
+  Shape {
+    ..shape,
+    outline: moved_contour(shape.outline, shift),
+    holes: shape.holes.map(hole => moved_contour(hole, shift)),
+  }
+}
+
+fn moved_contour(contour: Contour, shift: Point) -> Contour {
+  Contour { ..contour, points: contour.points.map(at => at + shift) }
+}
+
 // What this file's own rounding may add to a distance.
 pub const slack = 1e-9
 
