@@ -7,11 +7,15 @@
 4. Hatching follows lines that stay inside my shape and out of its holes.
 5. Nothing is left out: every part of an outline is drawn, and a filled shape has no bald patch.
 6. Revealing more of a drawing never moves or removes the ink that's already there.
+7. Moving my shape carries its strokes along, and changes nothing else about them. README.md gives the limit.
+8. No line of hatching is aimed along an edge of my shape or of its holes.
 
 ## Other rules
 - Near a corner, the limit on wobble and overshoot comes from the shorter of the two sides, so a long edge doesn't bury a small notch.
 - Within a shape, a side's look goes by its number, and so does a hole's. Adding or removing a corner or a hole gives the later ones a new look.
 - Hatching is laid out from the outline's first point, so moving that point shifts all of it.
+- Where a row of hatching falls right on an edge, of the outline or of a hole, that stretch isn't drawn, whichever side the shading is on. "Right on" is within 2⁻²⁶ of the gap, or about 0.0000001 at the usual gap.
+- A row that only touches a tip draws nothing there, not even a dot. If the tip points into the shading, as a hole's or a notch's does, the row is drawn in two parts, one on each side.
 - Hatching stops a little short of edges, and strays by less than half its gap. Its ink can cross into a hole by that much.
 - A zigzag lifts where an edge is in its way. An area that's narrower than the gap may get no hatching.
 - Holes may overlap or stick out of the outline, and each one's whole edge is drawn. A contour that crosses itself is filled by the even-odd rule.

@@ -2,6 +2,12 @@
 // whole y, so the caller turns and scales the shape to suit.
 import ./contour { Point }
 
+// Things that are this near each other, in rows, are touching. Round sizes often put a row right on
+// an edge, and rounding mustn't pick the side. With rows a tenth of a unit apart, this is still
+// several times the rounding at a million units from the origin. It's not a round number, so that
+// no round size lands on the margin itself.
+const touch_margin = 1.0 / F64(1 << 26)
+
 // The part of a row between two values of x.
 pub data Span { left: F64, right: F64 }
 
@@ -11,14 +17,18 @@ pub data Row { number: Int, spans: List<Span>, edges: List<Edge> }
 // `top` is the end with the lesser y. Ring 0 is the outline, and the others are holes.
 pub data Edge { top: Point, bottom: Point, ring: Size }
 
+// Where an edge meets a row: at one x, or along a stretch if the edge is level.
+data Contact { left: F64, right: F64, edge: Edge }
+
 // Returns the rows whose strips any ring touches, in order. The first ring is the outline. Holes
 // may overlap each other or stick out of it, and a ring that crosses itself goes by the even-odd
-// rule.
+// rule. A span is strictly inside: it never runs along an edge or through a corner.
 pub fn scan(rings: [List<Point>]) -> List<Row> {
   var strips = Map<Int, List<Edge>>()
   for ring, points in rings {
-    for index, from in points {
-      to = points[(index + 1) % points.size]
+    corners = points.map(snap_to_row)
+    for index, from in corners {
+      to = corners[(index + 1) % corners.size]
       (top, bottom) = if from.y <= to.y { (from, to) } else { (to, from) }
       for number in strip_of(top)..=strip_of(bottom) {
         strips.get_or_insert(number, []).push(Edge { top, bottom, ring })
@@ -30,6 +40,20 @@ pub fn scan(rings: [List<Point>]) -> List<Row> {
     strips.map((number, edges) => Row { number, spans: spans_at(F64(number), edges), edges })
   rows.sort_by_int(row => row.number)
   rows
+}
+
+// Puts a corner that's touching a row exactly on it, so that later steps can compare y exactly.
+fn snap_to_row(at: Point) -> Point {
+  y = at.y.round()
+  if (at.y - y).abs() <= touch_margin { Point { x: at.x, y } } else { at }
+}
+
+// Whether a point is on the straight line between two others, apart from rounding.
+fn touches(at: Point, from: Point, to: Point) -> Bool {
+  step = to - from
+  along = (at - from).dot(step)
+  share = if along <= 0.0 { 0.0 } else { min(along / step.length_squared(), 1.0) }
+  (at - from - step * share).length() <= touch_margin
 }
 
 fn strip_of(at: Point) -> Int { at.y.floor().to_int() else panic("too many rows to count") }
@@ -49,18 +73,45 @@ fn Edge.x_at(self, y: F64) -> F64 {
   @top.x + (@bottom.x - @top.x) * ((y - @top.y) / (@bottom.y - @top.y))
 }
 
-fn spans_at(y: F64, edges: [Edge]) -> List<Span> {
-  // An edge has its top and not its bottom, so a row that goes through a corner crosses it once.
-  var crossings =
-    edges.filter(edge => edge.top.y <= y < edge.bottom.y).map(edge => (edge.x_at(y), edge.ring))
-  crossings.sort_by(crossing => crossing.0)
+fn Edge.contact(self, y: F64) -> Contact? {
+  if y < @top.y or y > @bottom.y { return none }
+  if @top.y == @bottom.y {
+    return Contact { left: min(@top.x, @bottom.x), right: max(@top.x, @bottom.x), edge: self }
+  }
 
-  var spans = List<Span>(), entered = Set<Size>(), left = 0.0
-  for (x, ring) in crossings {
-    if entered.size == 1 and entered.has(0) and left < x { spans.push(Span { left, right: x }) }
-    if entered.has(ring) { _ = entered.swap_remove(ring) } else { entered.add(ring) }
-    left = x
+  x = @x_at(y)
+  Contact { left: x, right: x, edge: self }
+}
+
+fn spans_at(y: F64, edges: [Edge]) -> List<Span> {
+  var contacts = edges.filter_map(edge => edge.contact(y))
+  contacts.sort_by(contact => contact.left)
+
+  // Of the contacts so far, this one reaches farthest to the right.
+  var last = contacts.first() else return []
+  var spans = List<Span>(), entered = Set<Size>()
+  for contact in contacts {
+    if entered.size == 1 and entered.has(0) and are_apart(last, contact, y) {
+      spans.push(Span { left: last.right, right: contact.left })
+    }
+
+    if contact.right >= last.right { last = contact }
+
+    // Only an edge that goes on below the row is crossed, so a row through a corner crosses it
+    // once.
+    if contact.edge.bottom.y > y {
+      ring = contact.edge.ring
+      if entered.has(ring) { _ = entered.swap_remove(ring) } else { entered.add(ring) }
+    }
   }
 
   spans
+}
+
+// Where two edges meet a row at one place, rounding can open a sliver between them. It's wider the
+// more nearly level they are, so this measures to the edges and not along the row.
+fn are_apart(before: Contact, after: Contact, y: F64) -> Bool {
+  middle = Point { x: (before.right + after.left) / 2.0, y }
+  before.right < after.left
+    and not [before.edge, after.edge].any(edge => touches(middle, edge.top, edge.bottom))
 }

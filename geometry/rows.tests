@@ -28,3 +28,24 @@ test "a row may go straight through corners" {
   diamond = [point(0.0, -2.0), point(2.0, 0.0), point(0.0, 2.0), point(-2.0, 0.0)]
   expect found([copy diamond[..]]) == "-1:-1..1 0:-2..2 1:-1..1"
 }
+
+// Rounding may leave a corner a little to either side of its row.
+fn rounded_ring(corners: [(Int, Int)]) -> List<Point> {
+  error = each(0.0, 1e-9, -1e-9)
+  corners.map(((x, y)) => point(F64(x), F64(y) + error))
+}
+
+test "a row leaves out an edge that it runs along, whichever side is inside" {
+  steps = [(0, 0), (2, 0), (2, -1), (6, -1), (6, 0), (4, 0), (4, 1), (0, 1)]
+  expect found([rounded_ring(steps)]) == "0:2..4"
+  far = each(-1, 1)
+  expect found([bar(0.0, 9.0), rounded_ring([(2, 0), (7, 0), (4, far)]), bar(3.0, 5.0)])
+    == "0:0..2 0:7..9"
+}
+
+test "a row has nothing at a tip, and parts at one that points into the shape" {
+  far = each(-1, 1)
+  wedge = rounded_ring([(4, 0), (2, far), (7, far)])
+  expect found([wedge]) == ""
+  expect found([bar(0.0, 9.0), wedge]) == "0:0..4 0:4..9"
+}

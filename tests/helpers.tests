@@ -41,8 +41,9 @@ pub data Drag { x: i16, y: i16 }
 
 // Where it ends if it starts at the origin, or at places up to nearly a million units away.
 pub fn Drag.shifts(self) -> List<Point> {
-  [point(0.0, 0.0), point(4.4, 68.3), point(-65530.1, 1020.7), point(996000.3, -524290.9)]
-    .map(start => start + point(F64(@x), F64(@y)) / 10.0)
+  [point(0.0, 0.0), point(4.4, 68.3), point(-65530.1, 1020.7), point(996000.3, -524290.9)].map(
+    start => start + point(F64(@x), F64(@y)) / 10.0
+  )
 }
 
 pub fn moved(shape: Shape, shift: Point) -> Shape {

@@ -82,3 +82,29 @@ test "a box's shading never blinks in a drag through 3,000 places" {
     expect_carried(here, sketch([shaded(card(shift), pattern)], 7), shift)
   }
 }
+
+test "a row that's a millionth inside an edge or a tip is still drawn" {
+  height = 60.000001
+  corners = each(Contour.rectangle(origin, 100.0, height).points, [
+    origin,
+    point(100.0, 0.0),
+    point(50.0, height),
+  ])
+
+  expect dragged(at => shaded(Contour.polygon(corners.map(corner => at + corner)))).size == 8
+}
+
+test "there's no dot where a hole's edge lies on the outline's, however gentle their slope" {
+  run = each(7, 70, 7000)
+  lines = dragged(at => Shape {
+    ..shaded(polygon(at, [(0, 0), (3 * run, 9), (0, 9)])),
+    holes: [polygon(at, [(run, 3), (2 * run, 6), (run, 6)])],
+  })
+
+  expect_lines_at(lines, [4], at => at.y)
+}
+
+test "an outline with no area has no hatching" {
+  angle = each(0.0, 22.5, 90.0, 180.0)
+  expect dragged(at => shaded(polygon(at, [(0, 0), (0, 12), (0, 24)]), angle: angle)).is_empty()
+}
