@@ -108,3 +108,38 @@ test "an outline with no area has no hatching" {
   angle = each(0.0, 22.5, 90.0, 180.0)
   expect dragged(at => shaded(polygon(at, [(0, 0), (0, 12), (0, 24)]), angle: angle)).is_empty()
 }
+
+// A steady hand turns at the same distance from each edge, so its zigzag has ties of its own.
+const steady = Style { max_stray: 0.0 }
+
+test "a zigzag lifts where its way back would graze a corner" {
+  strokes = dragged(
+    at => Shape {
+      ..shaded(card(at), :zigzag),
+      holes: [polygon(at, [(50, 16), (70, 18), (60, 18)])],
+    },
+    steady,
+  )
+
+  expect strokes.size == 2
+}
+
+test "a zigzag lifts where one line ends just above the start of the next" {
+  // Each line stops 0.0008 short, so these two reach the same x.
+  neck = 0.0016
+  corners = [
+    (0.0, 0.0),
+    (50.0 + neck, 0.0),
+    (50.0 + neck, 8.0),
+    (100.0, 8.0),
+    (100.0, 16.0),
+    (50.0, 16.0),
+    (50.0, 8.0),
+    (0.0, 8.0),
+  ]
+  strokes = dragged(
+    at => shaded(Contour.polygon(corners.map(((x, y)) => at + point(x, y))), :zigzag),
+    steady,
+  )
+  expect strokes.size == 2
+}
