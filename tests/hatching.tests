@@ -156,3 +156,25 @@ test "a zigzag is lifted over a slot that lies between two of its rows" (hand: H
   expect strokes[0].points.all(one => one.ideal.y <= 45.0)
   expect strokes[1].points.all(one => one.ideal.y >= 55.0)
 }
+
+test "a zigzag keeps off a hole that touches its path, wherever the shape is moved" (
+  angle: Cell,
+  hand: Hand,
+  step: u16,
+  drag: Drag,
+  seed: Int,
+) {
+  plain = Filled { outline: :box(0, 0, 5, 3), holes: [], pattern: :zigzag, gap: 0, angle }.shape()
+  path = aims(hatching(plain, seed, hand.style()))
+  (from, to) = path[Int(step) % path.size]
+
+  // The hole has a corner on the path, or else an edge along it.
+  aside = (to - from).perpendicular() / 4.0
+  hole = Contour.polygon([from, each(to + aside, to), from + aside])
+  shape = Shape { ..plain, holes: [hole] }
+  here = hatching(shape, seed, hand.style())
+  expect probes(edges(hole)).all(at => distance_to(at, aims(here)) > slack)
+  for shift in drag.shifts() {
+    expect_carried(here, hatching(moved(shape, shift), seed, hand.style()), shift)
+  }
+}
