@@ -49,11 +49,16 @@ fn snap_to_row(at: Point) -> Point {
 }
 
 // Whether a point is on the straight line between two others, apart from rounding.
-fn touches(at: Point, from: Point, to: Point) -> Bool {
+pub fn touches(at: Point, from: Point, to: Point) -> Bool {
   step = to - from
   along = (at - from).dot(step)
   share = if along <= 0.0 { 0.0 } else { min(along / step.length_squared(), 1.0) }
   (at - from - step * share).length() <= touch_margin
+}
+
+// Whether two spans share a stretch of x, and don't just touch.
+pub fn Span.overlaps(self, other: Span) -> Bool {
+  min(@right, other.right) - max(@left, other.left) > touch_margin
 }
 
 fn strip_of(at: Point) -> Int { at.y.floor().to_int() else panic("too many rows to count") }

@@ -1,6 +1,6 @@
 // Plans the straight lines that hatching follows. A route is the legs of one stroke, end to end.
 import ../geometry/contour { Point, point }
-import ../geometry/rows { Row }
+import ../geometry/rows { Row, touches }
 
 // `row` and `number` pick the leg's dice, so it keeps its look when other rows change.
 pub data Leg { from: Point, to: Point, row: Int, number: Int }
@@ -62,9 +62,9 @@ fn clear_backstrokes(row: Row, next: Row) -> List<Backstroke> {
     first = backs.partition_point(back => back.leg.from.x < min(edge.top.x, edge.bottom.x))
     for edit back in backs[first..] {
       if back.leg.to.x > max(edge.top.x, edge.bottom.x) { break }
-      if back.leg.side_of(edge.top) * back.leg.side_of(edge.bottom) <= 0.0 {
-        back.is_blocked = true
-      }
+      crosses = back.leg.side_of(edge.top) * back.leg.side_of(edge.bottom) <= 0.0
+      grazes = [whole.top, whole.bottom].any(corner => touches(corner, back.leg.from, back.leg.to))
+      if crosses or grazes { back.is_blocked = true }
     }
   }
 
@@ -77,9 +77,9 @@ fn backstrokes(row: Row, next: Row) -> List<Backstroke> {
   var backs = List<Backstroke>(), upper = 0, lower = 0
   while upper < row.spans.size and lower < next.spans.size {
     (above, below) = (row.spans[upper], next.spans[lower])
-    if max(above.left, below.left) < min(above.right, below.right) {
-      is_parting = next.spans.get(lower + 1) is some(later) and later.left < above.right
-      is_meeting = row.spans.get(upper - 1) is some(earlier) and earlier.right > below.left
+    if above.overlaps(below) {
+      is_parting = next.spans.get(lower + 1) is some(later) and later.overlaps(above)
+      is_meeting = row.spans.get(upper - 1) is some(earlier) and earlier.overlaps(below)
       from = point(if is_parting { below.right } else { above.right }, F64(row.number))
       to = point(if is_meeting { above.left } else { below.left }, F64(next.number))
 
