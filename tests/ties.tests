@@ -1,5 +1,6 @@
 // Shapes whose round sizes leave a choice on a knife's edge, where rounding mustn't decide it.
 import handmade { Contour, Fill, Pattern, Point, Shape, Stroke, Style, point, sketch }
+import math { tau }
 import ./helpers { expect_carried }
 
 const origin = point(0.0, 0.0)
@@ -142,4 +143,14 @@ test "a zigzag lifts where one line ends just above the start of the next" {
     steady,
   )
   expect strokes.size == 2
+}
+
+test "a ring whose last point has drifted from its first doesn't gain a point" {
+  var ring = List<Point>(), angle = 0.0
+  for _ in 0..=60 {
+    ring.push(point(50.0, 50.0) + point(angle.cos(), angle.sin()) * 50.0)
+    angle += tau / 60.0
+  }
+
+  expect not dragged(at => shaded(Contour.polygon(ring.map(corner => at + corner)))).is_empty()
 }
