@@ -1,5 +1,5 @@
 import handmade { Contour, Fill, Shape, point, sketch }
-import ./helpers { Figure, box }
+import ./helpers { Cell, Drag, Figure, box, expect_carried, moved }
 
 test "other shapes never change a shape's strokes" (
   mine: Figure,
@@ -57,4 +57,25 @@ test "rounding doesn't break a tie differently as a shape is dragged" (x: i16, y
   there = sketch([moved], 1).flat_map(stroke => stroke.points)
   expect here.size == there.size
   for index, one in here { expect (there[index].at - one.at - shift).length() < 1e-9 }
+}
+
+test "a point that repeats another, apart from rounding, changes nothing at any place" (
+  figure: Figure,
+  is_closed: Bool,
+  which: u8,
+  digits: Cell,
+  drag: Drag,
+) {
+  clean = Shape { id: "a", outline: Contour { ..figure.contour(), is_closed } }
+  var points = clean.outline.points
+
+  // A dot with a second point is a real line, in tiny units.
+  if points.is_empty() or points.all(at => at == points[0]) { return }
+  index = Int(which) % points.size
+  points.insert(index + 1, points[index] + point(0.6, -0.8) * 1e-9 / F64(10.pow(digits)))
+
+  drifted = Shape { id: "a", outline: Contour { points, is_closed } }
+  for shift in drag.shifts() {
+    expect_carried(sketch([clean], 1), sketch([moved(drifted, shift)], 1), shift)
+  }
 }
