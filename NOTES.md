@@ -20,5 +20,6 @@
 - A zigzag lifts where an edge is in its way, even if it would only graze a corner. An area that's narrower than the gap may get no hatching.
 - Holes may overlap or stick out of the outline, and each one's whole edge is drawn. A contour that crosses itself is filled by the even-odd rule.
 - The ideal line of an ellipse or a curve is its contour's straight lines: 96 for an ellipse and 64 for a curve.
+- A point that's within about 0.000000002 of the one before it is a repeat, and adds nothing to the outline. That distance shrinks for a contour that's smaller than a unit, and grows beyond a million units from the origin.
 - A contour with one point is a dot, and one with none draws nothing.
 - Lengths in a style go from 0 to 10¹², spacings and gaps start at 0.000001, and fractions go from 0 to 1.

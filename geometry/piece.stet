@@ -5,6 +5,9 @@ import ./contour { Contour, Point, distance }
 // side, and a shape would flicker as it was dragged.
 pub const tie_margin = 1e-7
 
+// A shape keeps its look while it's this near the origin: a million units, and room for its size.
+const drag_range = F64(1 << 20)
+
 // A line through some points. `distances` says how far along it each of them is.
 pub type Piece { pub readonly points: List<Point>, pub readonly distances: List<F64> }
   where points.size >= 1 and distances.size == points.size
@@ -80,11 +83,7 @@ fn is_corner(points: [Point], index: Int, corner_angle: F64) -> Bool {
 // Drops each point that repeats the one before it, apart from rounding. The step between two such
 // points has a random direction, which would look like a corner.
 fn distinct_points(contour: Contour) -> List<Point> {
-  var rounding = 0.0
-  for at in contour.points {
-    rounding = max(rounding, at.max_abs_component() * 8.0 * F64.epsilon())
-  }
-
+  rounding = rounding_error(contour.points)
   var points = List<Point>()
   for at in contour.points {
     if points.last() is some(last) and distance(last, at) <= rounding { continue }
@@ -98,4 +97,16 @@ fn distinct_points(contour: Contour) -> List<Point> {
   }
 
   points
+}
+
+// Points may have been anywhere in the drag range, so they get the error at its edge wherever they
+// are now. A contour that's smaller than a unit gets less, or one in tiny units would lose points.
+fn rounding_error(points: [Point]) -> F64 {
+  var magnitude = 0.0, size = 0.0
+  for at in points {
+    magnitude = max(magnitude, at.max_abs_component())
+    size = max(size, (at - points[0]).max_abs_component())
+  }
+
+  max(magnitude, drag_range * min(size, 1.0)) * 8.0 * F64.epsilon()
 }
