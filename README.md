@@ -28,7 +28,9 @@ demo/main.stet draws a whole diagram in color: `stet run demo/main.stet > sketch
 ## Shapes
 A `Shape` has an `id`, an `outline`, and optionally `holes` and a `fill`. Make an outline or a hole with `Contour.line`, `polyline`, `polygon`, `rectangle`, `rounded_rectangle`, `ellipse`, `circle` or `curve` (a cubic Bézier). A contour is just a list of `points`, so you can join several or supply your own.
 
-A `Fill` has a `pattern` (`:zigzag`, `:crossed` or `:parallel`), a `gap` between its rows (8) and an `angle` in degrees (-45).
+A `Fill` has a `pattern` (`:zigzag`, `:crossed` or `:parallel`), a `gap` between its rows (8) and an `angle` in degrees (-45). A row isn't drawn where it falls right on an edge or only touches a tip.
+
+A shape that's only moved, with its holes, has the same strokes: as many, in the same order, with as many points, each moved along with it to within 0.000001. **That holds for shapes of ordinary pixel sizes, up to a million units from the origin.** There, rounding bends the shape itself by about 10⁻¹⁰. So keep its sides longer than 0.01 and its gap at least 0.1, and if a row crosses an edge at less than about 0.01°, expect that line's end to slide by more than 0.000001.
 
 ## Calls
 | Call | What it returns |
@@ -69,6 +71,7 @@ There's about one point for every third of `tremor_spacing` that the pen travels
 
 **Only tested,** mostly on generated shapes, styles and seeds:
 - Corners are found, features are measured correctly, and the ink between points keeps to both limits when it's measured from the shape that you gave.
-- All of an outline is drawn. Hatching aims only inside a shape and outside its holes, and leaves no bald patch.
-- Strokes move with their shape, and dragging a corner or adding a hole leaves its other sides alone.
+- All of an outline is drawn. Hatching aims only inside a shape and outside its holes, never along an edge, and leaves no bald patch.
+- Strokes move with their shape, within the limit above, even where hatching meets an edge or a corner.
+- Dragging a corner or adding a hole leaves its other sides alone.
 - Pressure, overshoots, lifts, silhouettes, and which numbers are refused.
