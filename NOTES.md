@@ -17,7 +17,7 @@
 - Where a row of hatching falls right on an edge, of the outline or of a hole, that stretch isn't drawn, whichever side the shading is on. "Right on" is within 2⁻²⁶ of the gap, or about 0.0000001 at the usual gap.
 - A row that only touches a tip draws nothing there, not even a dot. If the tip points into the shading, as a hole's or a notch's does, the row is drawn in two parts, one on each side.
 - Hatching stops a little short of edges, and strays by less than half its gap. Its ink can cross into a hole by that much.
-- A zigzag lifts where an edge is in its way, even if it would only graze a corner. An area that's narrower than the gap may get no hatching.
+- A zigzag lifts where an edge is in its way, even if it would only graze a corner. An area that's no wider than the gap may get no hatching.
 - Holes may overlap or stick out of the outline, and each one's whole edge is drawn. A contour that crosses itself is filled by the even-odd rule.
 - The ideal line of an ellipse or a curve is its contour's straight lines: 96 for an ellipse and 64 for a curve.
 - A point that's within about 0.000000002 of the one before it is a repeat, and adds nothing to the outline. That distance shrinks for a contour that's smaller than a unit, and grows beyond a million units from the origin.
