@@ -1,4 +1,4 @@
-import handmade { Contour, Fill, Shape, point, sketch }
+import handmade { Contour, Fill, Pattern, Shape, point, sketch }
 import ./helpers { Cell, Drag, Figure, box, expect_carried, moved }
 
 test "other shapes never change a shape's strokes" (
@@ -41,6 +41,42 @@ test "dragging one corner leaves the far sides alone" (seed: Int) {
 test "adding a hole leaves the outline alone" (hole: Figure, seed: Int) {
   shape = box("a", 0.0, 0.0, 96.0, 96.0)
   expect sketch([Shape { ..shape, holes: [hole.contour()] }], seed)[..4] == sketch([shape], seed)
+}
+
+fn frame(holes: [Figure]) -> Shape {
+  Shape { ..box("a", 0.0, 0.0, 96.0, 96.0), holes: holes.map(hole => hole.contour()) }
+}
+
+test "adding a last hole or a fill leaves the earlier strokes alone" (
+  figures: List<Figure>,
+  pattern: Pattern,
+  seed: Int,
+) {
+  holes = figures.first_items(4)
+  whole = sketch([Shape { ..frame(holes), fill: Fill { pattern } }], seed)
+  for count in 0..=holes.size {
+    earlier = sketch([frame(holes[..count])], seed)
+    expect whole.first_items(earlier.size) == earlier
+  }
+}
+
+test "reshaping the outline or a hole leaves a later hole alone" (
+  outline: Figure,
+  first: Figure,
+  mine: Figure,
+  seed: Int,
+) {
+  expected = sketch([frame([:polygon([]), mine])], seed)[4..]
+  strokes = sketch([Shape { ..frame([first, mine]), outline: outline.contour() }], seed)
+  expect strokes.last_items(expected.size) == expected
+}
+
+test "adding a last corner leaves the sides that are away from it alone" (seed: Int) {
+  var shape = box("a", 0.0, 0.0, 120.0, 100.0)
+  before = sketch([shape], seed)
+  shape.outline.points.push(point(-60.0, 50.0))
+  after = sketch([shape], seed)
+  expect after.size == 5 and after[1] == before[1]
 }
 
 // A dodecagon turns by exactly the corner angle, and these sides hold a whole number of steps.
