@@ -1,7 +1,7 @@
 import handmade { Contour, Fill, Pattern, Point, Shape, Stroke, Style, point, sketch }
 import ./helpers {
-  Cell, Drag, Figure, Hand, Level, box, distance_to, edges, expect_carried, ink, moved, probes,
-  slack, winding,
+  Cell, Drag, Figure, Hand, Level, aims, box, distance_to, edges, expect_carried, ink, moved,
+  probes, slack, winding,
 }
 
 data Filled { outline: Figure, holes: List<Figure>, pattern: Pattern, gap: Level, angle: Cell }
@@ -26,10 +26,6 @@ fn rings(shape: Shape) -> List<List<(Point, Point)>> { ([shape.outline] + shape.
 
 fn is_inside(at: Point, all_rings: [List<(Point, Point)>]) -> Bool {
   winding(at, all_rings[0]) % 2 != 0 and all_rings[1..].all(hole => winding(at, hole) % 2 == 0)
-}
-
-fn aims(strokes: [Stroke]) -> List<(Point, Point)> {
-  strokes.flat_map(stroke => edges(Contour.polyline(stroke.points.map(one => one.ideal))))
 }
 
 test "moving a shape carries its strokes along, and changes nothing else" (

@@ -96,6 +96,10 @@ pub fn ink(strokes: [handmade.Stroke]) -> List<(Point, Point)> {
   strokes.flat_map(stroke => edges(Contour.polyline(stroke.points.map(one => one.at))))
 }
 
+pub fn aims(strokes: [handmade.Stroke]) -> List<(Point, Point)> {
+  strokes.flat_map(stroke => edges(Contour.polyline(stroke.points.map(one => one.ideal))))
+}
+
 // How many times a ring of lines goes around a point.
 pub fn winding(at: Point, ring: [(Point, Point)]) -> Int {
   var angle = 0.0
