@@ -1,4 +1,4 @@
-import handmade { Contour, Fill, Pattern, Point, Shape, Stroke, Style, point, sketch }
+import handmade { Contour, Fill, Pattern, Point, Shape, Stroke, StrokePoint, Style, point, sketch }
 import ./helpers {
   Cell, Drag, Figure, Hand, Level, aims, box, distance_to, edges, expect_carried, ink, moved,
   probes, slack, winding,
@@ -102,6 +102,96 @@ test "a short line of hatching strays by at most a fraction of its length" (
     line = (stroke.points[0].at, stroke.points[stroke.points.size - 1].at)
     limit = hand.style().max_stray_fraction * (line.1 - line.0).length()
     expect stroke.points.all(one => distance_to(one.at, [line]) <= limit + slack)
+  }
+}
+
+// Cuts a stroke wherever its aim turns. Each turn of a zigzag is at least a right angle.
+fn straight_lines(stroke: Stroke) -> List<List<StrokePoint>> {
+  var lines = List<List<StrokePoint>>(), from = 0
+  for index in 1..stroke.points.size - 1 {
+    arriving = stroke.points[index].ideal - stroke.points[index - 1].ideal
+    leaving = stroke.points[index + 1].ideal - stroke.points[index].ideal
+    if arriving.dot(leaving) < arriving.cross(leaving).abs() {
+      lines.push(stroke.points[from..index + 1])
+      from = index
+    }
+  }
+
+  lines.push(stroke.points[from..])
+  lines
+}
+
+test "each line of any pattern keeps within a fraction of its own length" (
+  filled: Filled,
+  hand: Hand,
+  seed: Int,
+) {
+  set_time_limit(120s)
+  for points in hatching(filled.shape(), seed, hand.style()).flat_map(straight_lines) {
+    line = (points[0].ideal, points[points.size - 1].ideal)
+    limit = hand.style().max_stray_fraction * (line.1 - line.0).length()
+    expect points.all(one => distance_to(one.ideal, [line]) <= slack)
+    expect points.all(one => distance_to(one.at, [line]) <= limit + slack)
+  }
+}
+
+fn straddles(line: (Point, Point), other: (Point, Point)) -> Bool {
+  step = other.1 - other.0
+  (first, second) = (step.cross(line.0 - other.0), step.cross(line.1 - other.0))
+  min(first, second) < -slack and max(first, second) > slack
+}
+
+test "no line of hatching is aimed across an edge, even of a hole that has no width" (
+  filled: Filled,
+  slit: ((Cell, Cell), (Cell, Cell)),
+  hand: Hand,
+  seed: Int,
+) {
+  set_time_limit(120s)
+  var shape = filled.shape()
+  shape.holes.push(Figure.polygon([slit.0, slit.1]).contour())
+  border = rings(shape).flat_map(ring => ring)
+  for points in hatching(shape, seed, hand.style()).flat_map(straight_lines) {
+    line = (points[0].ideal, points[points.size - 1].ideal)
+    expect not border.any(edge => straddles(line, edge) and straddles(edge, line))
+  }
+}
+
+test "rows run at the fill's angle, a gap apart, and crossed and zigzag draw them all too" (
+  filled: Filled,
+  hand: Hand,
+  seed: Int,
+) {
+  set_time_limit(120s)
+  parallel = Filled { ..filled, pattern: :parallel }.shape()
+  radians = (F64(filled.angle) * 22.5).to_radians()
+  direction = point(radians.cos(), radians.sin())
+  drawn = aims(hatching(filled.shape(), seed, hand.style()))
+  for row in hatching(parallel, seed, hand.style()) {
+    (from, to) = (row.points[0].ideal, row.points[row.points.size - 1].ideal)
+    gaps = direction.cross(from - parallel.outline.points[0]) / filled.spacing()
+    expect direction.cross(to - from).abs() <= slack
+    expect (gaps - gaps.floor()).is_near(0.5, slack)
+    expect [from, from.mix(to, 0.5), to].all(at => distance_to(at, drawn) <= slack)
+  }
+}
+
+test "a row stops short of each edge by an amount of its own, which the style limits" (
+  hand: Hand,
+  seed: Int,
+) {
+  width = each(0.5, 20.0, 200.0)
+  shape = Shape { ..box("a", 0.0, 0.0, width, 24.0), fill: Fill { pattern: :parallel, angle: 0.0 } }
+  shortfalls = hatching(shape, seed, hand.style())
+    .flat_map(row => [row.points[0].at.x, width - row.points[row.points.size - 1].at.x])
+    .sorted()
+  limit = min(hand.style().max_stray, hand.style().max_stray_fraction * width)
+
+  // Even a steady hand stops short, by a ten-thousandth of the gap.
+  expect shortfalls.size == 6
+  expect shortfalls.all(short => 0.0 < short <= min(limit + 0.0008 + slack, min(6.0, width / 3.0)))
+  if limit > 0.0 {
+    for index in 1..6 { expect shortfalls[index] - shortfalls[index - 1] > 1e-12 }
   }
 }
 
