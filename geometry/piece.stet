@@ -1,5 +1,6 @@
 // Breaks a contour at its corners, into the pieces that a hand would draw in one movement each.
 import ./contour { Contour, Point, distance }
+import ./path { are_finite, lies_between, lies_on }
 
 // Round sizes and angles often land right on a threshold. Without a margin, rounding would pick the
 // side, and a shape would flicker as it was dragged.
@@ -11,12 +12,28 @@ const drag_range = F64(1 << 20)
 // A line through some points. `distances` says how far along it each of them is.
 pub type Piece { pub readonly points: List<Point>, pub readonly distances: List<F64> }
   where points.size >= 1 and distances.size == points.size
+  claim identical(@distances[0], 0.0)
+  claim every to in 1..@points.size {
+    identical(@distances[to], @distances[to - 1] + (@points[to - 1] - @points[to]).length())
+  }
+  claim if are_finite(@points) {
+    every reached in @distances { reached >= 0.0 }
+  }
 
 pub fn Piece.new(take points: List<Point>) -> Piece {
   require points.size >= 1
 
   var distances = List.filled(points.size, 0.0)
   for index in 1..points.size {
+    invariant identical(distances[0], 0.0)
+    invariant every to in 1..index {
+      identical(distances[to], distances[to - 1] + (points[to - 1] - points[to]).length())
+    }
+
+    invariant if are_finite(points) {
+      every reached in distances { reached >= 0.0 }
+    }
+
     distances[index] = distances[index - 1] + distance(points[index - 1], points[index])
   }
 
@@ -27,10 +44,13 @@ pub fn Piece.length(self) -> F64 { @distances[@distances.size - 1] }
 
 // The point that's this far along the piece, or the nearer end for a distance that's off it.
 pub fn Piece.at(self, along: F64) -> Point {
+  claim if are_finite(@points) { lies_on(result, @points) }
+
   next = @distances.partition_point(reached => reached <= along)
   if next == 0 { return @points[0] }
   if next == @points.size { return @points[next - 1] }
   fraction = (along - @distances[next - 1]) / (@distances[next] - @distances[next - 1])
+  prove if are_finite(@points) { 0.0 <= fraction <= 1.0 }
   @points[next - 1].mix(@points[next], fraction)
 }
 
