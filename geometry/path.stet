@@ -14,3 +14,26 @@ pub spec fn lies_between(at: Point, from: Point, to: Point) -> Bool {
 pub spec fn are_finite(points: [Point]) -> Bool {
   every at in points { at.x.is_finite() and at.y.is_finite() }
 }
+
+pub spec fn are_within(points: [Point], magnitude: F64) -> Bool {
+  every at in points { at.x.abs() <= magnitude and at.y.abs() <= magnitude }
+}
+
+pub proof fn may_be_cut(path: [Point], cut: Int) {
+  require 0 <= cut < path.size
+
+  claim every at: Point {
+    lies_on(at, path) == (lies_on(at, path[..cut + 1]) or lies_on(at, path[cut..]))
+  }
+}
+
+pub proof fn ring_may_start_anywhere(ring: [Point], start: Int) {
+  require 0 <= start < ring.size
+
+  claim every at: Point {
+    lies_on(at, ring + [ring[0]]) == lies_on(at, ring[start..] + ring[..start + 1])
+  }
+
+  may_be_cut(ring + [ring[0]], start)
+  may_be_cut(ring[start..] + ring[..start + 1], ring.size - start)
+}

@@ -1,6 +1,6 @@
 // Breaks a contour at its corners, into the pieces that a hand would draw in one movement each.
 import ./contour { Contour, Point, distance }
-import ./path { are_finite, lies_between, lies_on }
+import ./path { are_finite, are_within, lies_on }
 
 // Round sizes and angles often land right on a threshold. Without a margin, rounding would pick the
 // side, and a shape would flicker as it was dragged.
@@ -65,17 +65,43 @@ pub fn Piece.heading(self, along: F64, radius: F64) -> Point {
 // A corner is a point where the contour turns by more than `corner_angle` degrees. A closed contour
 // that has none is one piece, which ends where it starts.
 pub fn split_at_corners(contour: Contour, corner_angle: F64) -> List<Piece> {
+  // The pieces make up the whole contour and nothing else, and none runs on past a corner.
+  claim every at: Point { lies_on(at, ideal_path(contour)) == lies_on_any(at, result) }
+  claim every piece in result { has_no_corner(piece.points, corner_angle) }
+  claim if are_finite(contour.points) {
+    every piece in result { are_finite(piece.points) }
+  }
+
   var points = distinct_points(contour)
   if points.is_empty() { return [] }
   if contour.is_closed and points.size > 1 {
     // Start at a corner if there is one, or the seam would cut a piece in two.
     start = first_corner(points, corner_angle) else 0
+    proof path.ring_may_start_anywhere(points, start)
     points = points[start..] + points[..start + 1]
   }
 
+  prove every at: Point { lies_on(at, ideal_path(contour)) == lies_on(at, points) }
+  prove if are_finite(contour.points) { are_finite(points) }
+
   var pieces = List<Piece>(), from = 0
   for index in 1..points.size - 1 {
+    invariant 0 <= from < index and from < points.size
+    invariant every at: Point {
+      lies_on(at, points) == (lies_on_any(at, pieces) or lies_on(at, points[from..]))
+    }
+
+    invariant every piece in pieces { has_no_corner(piece.points, corner_angle) }
+    invariant every passed in from + 1..index {
+      not turns_sharply(points[passed - 1], points[passed], points[passed + 1], corner_angle)
+    }
+
+    invariant if are_finite(points) {
+      every piece in pieces { are_finite(piece.points) }
+    }
+
     if is_corner(points, index, corner_angle) {
+      proof path.may_be_cut(points[from..], index - from)
       pieces.push(Piece(points[from..index + 1]))
       from = index
     }
@@ -94,8 +120,12 @@ fn first_corner(points: [Point], corner_angle: F64) -> Int? {
 }
 
 fn is_corner(points: [Point], index: Int, corner_angle: F64) -> Bool {
-  arriving = points[index] - points[(index - 1).floor_mod(points.size)]
-  leaving = points[(index + 1) % points.size] - points[index]
+  before = points[(index - 1).floor_mod(points.size)]
+  turns_sharply(before, points[index], points[(index + 1) % points.size], corner_angle)
+}
+
+fn turns_sharply(from: Point, at: Point, to: Point, corner_angle: F64) -> Bool {
+  (arriving, leaving) = (at - from, to - at)
   arriving.cross(leaving).abs().atan2(arriving.dot(leaving))
     > corner_angle.to_radians() + tie_margin
 }
@@ -103,9 +133,15 @@ fn is_corner(points: [Point], index: Int, corner_angle: F64) -> Bool {
 // Drops each point that repeats the one before it, apart from rounding. The step between two such
 // points has a random direction, which would look like a corner.
 fn distinct_points(contour: Contour) -> List<Point> {
+  claim identical(result, kept_points(contour))
+  claim if are_finite(contour.points) { are_finite(result) }
+
   rounding = rounding_error(contour.points)
   var points = List<Point>()
-  for at in contour.points {
+  for index, at in contour.points {
+    invariant identical(points, without_repeats(contour.points[..index], rounding))
+    invariant if are_finite(contour.points) { are_finite(points) }
+
     if points.last() is some(last) and distance(last, at) <= rounding { continue }
     points.push(at)
   }
@@ -122,11 +158,68 @@ fn distinct_points(contour: Contour) -> List<Point> {
 // Points may have been anywhere in the drag range, so they get the error at its edge wherever they
 // are now. A contour that's smaller than a unit gets less, or one in tiny units would lose points.
 fn rounding_error(points: [Point]) -> F64 {
+  claim if are_within(points, 1e6) { result <= 2e-9 }
+
   var magnitude = 0.0, size = 0.0
   for at in points {
+    invariant if are_within(points, 1e6) { 0.0 <= magnitude <= 1e6 and size >= 0.0 }
+
     magnitude = max(magnitude, at.max_abs_component())
     size = max(size, (at - points[0]).max_abs_component())
   }
 
   max(magnitude, drag_range * min(size, 1.0)) * 8.0 * F64.epsilon()
+}
+
+// The line that a contour stands for: its points less any repeats, and back to the first if it's
+// closed.
+pub spec fn ideal_path(contour: Contour) -> [Point] {
+  kept = kept_points(contour)
+  if contour.is_closed and kept.size > 1 { kept + [kept[0]] } else { kept }
+}
+
+// Unless a contour repeats a point, its ideal path is just the one that the caller gave.
+pub proof fn only_repeats_are_dropped(contour: Contour) {
+  spec points = contour.points
+
+  require points.size > 1, are_within(points, 1e6)
+  require every to in 1..points.size { (points[to - 1] - points[to]).length() > 2e-9 }
+  require not contour.is_closed or (points[0] - points[points.size - 1]).length() > 2e-9
+
+  claim identical(
+    ideal_path(contour),
+    if contour.is_closed { points + [points[0]] } else { points },
+  )
+
+  spaced_points_are_kept(points, rounding_error(points))
+}
+
+proof fn spaced_points_are_kept(points: [Point], rounding: F64) {
+  require every to in 1..points.size { (points[to - 1] - points[to]).length() > rounding }
+
+  claim identical(without_repeats(points, rounding), points)
+}
+
+spec fn kept_points(contour: Contour) -> [Point] {
+  rounding = rounding_error(contour.points)
+  kept = without_repeats(contour.points, rounding)
+  last = kept.size - 1
+  ends_on_start = contour.is_closed and last > 0 and (kept[0] - kept[last]).length() <= rounding
+  if ends_on_start { kept[..last] } else { kept }
+}
+
+spec fn without_repeats(points: [Point], rounding: F64) -> [Point] {
+  at = points.last() else return []
+  kept = without_repeats(points[..points.size - 1], rounding)
+  if kept.last() is some(last) and (last - at).length() <= rounding { kept } else { kept + [at] }
+}
+
+spec fn lies_on_any(at: Point, pieces: [Piece]) -> Bool {
+  any piece in pieces { lies_on(at, piece.points) }
+}
+
+spec fn has_no_corner(points: [Point], corner_angle: F64) -> Bool {
+  every index in 1..points.size - 1 {
+    not turns_sharply(points[index - 1], points[index], points[index + 1], corner_angle)
+  }
 }
