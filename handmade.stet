@@ -8,7 +8,7 @@ pub module
 import ./geometry/contour
 import ./hand/dice { Dice }
 import ./hand/hatching { draw_hatching }
-import ./hand/outline { draw_outline }
+import ./hand/outline { draw_outline, follows_a_side }
 import ./hand/stroke { stay_within }
 import ./hand/style
 import ./output/ink
@@ -58,6 +58,12 @@ pub fn sketch(shapes: [Shape], seed: Int, style: Style = Style {}) -> List<Strok
   }
 
   claim if succeeds {
+    every drawn in result {
+      any shape in shapes { shape.allows(drawn, style) }
+    }
+  }
+
+  claim if succeeds {
     every shape in shapes {
       identical(strokes_of(result, shape.id), shape.draw(seed, style))
     }
@@ -71,6 +77,10 @@ pub fn sketch(shapes: [Shape], seed: Int, style: Style = Style {}) -> List<Strok
     }
 
     invariant every later in index..shapes.size { strokes_of(strokes, shapes[later].id).size == 0 }
+
+    invariant every drawn in strokes {
+      any done in shapes { done.allows(drawn, style) }
+    }
 
     strokes.append(shape.draw(seed, style))
   }
@@ -134,9 +144,13 @@ fn Shape.draw(self, seed: Int, style: Style) -> List<Stroke> {
     drawn.shape_id == @id and stay_within(drawn.points, style.max_stray)
   }
 
+  claim every drawn in result { @allows(drawn, style) }
+
   dice = Dice(seed).named(@id)
   var outlines = draw_outline(@outline, style, dice.named("outline"))
   for index, hole in @holes {
+    invariant every points in outlines { @is_edged_by(points, style) }
+
     outlines.append(draw_outline(hole, style, dice.named("holes").numbered(index)))
   }
 
@@ -166,6 +180,18 @@ pub proof fn other_shapes_never_matter(
   claim if sketch(before, seed, style) returns first and sketch(after, seed, style) returns second {
     identical(strokes_of(first, before[was_at].id), strokes_of(second, before[was_at].id))
   }
+}
+
+spec fn Shape.allows(self, drawn: Stroke, style: Style) -> Bool {
+  drawn.shape_id == @id and match drawn.role {
+    :outline => @is_edged_by(drawn.points, style)
+    :hatching => @fill is not none
+  }
+}
+
+spec fn Shape.is_edged_by(self, points: [StrokePoint], style: Style) -> Bool {
+  follows_a_side(points, @outline, style)
+    or any hole in @holes { follows_a_side(points, hole, style) }
 }
 
 spec fn strokes_of(strokes: [Stroke], id: Str) -> [Stroke] {

@@ -1,23 +1,29 @@
 // Draws a contour, lifting the pen at each corner.
 import ../geometry/contour { Contour }
-import ../geometry/piece { split_at_corners }
+import ../geometry/piece { Piece, split_at_corners }
 import ./dice { Dice }
 import ./pen { Feature }
 import ./stroke { StrokePoint, stay_within }
 import ./style { Style }
+import ./tracing { follows }
 
 // Returns the points of each stroke.
 pub fn draw_outline(contour: Contour, style: Style, dice: Dice) -> List<List<StrokePoint>> {
   claim every points in result { stay_within(points, style.max_stray) }
+  claim every points in result { follows_a_side(points, contour, style) }
 
   pieces = split_at_corners(contour, style.corner_angle)
   var strokes = List<List<StrokePoint>>()
   for index, piece in pieces {
+    invariant every points in strokes { follows_a_side(points, contour, style) }
+
     feature = Feature {
       piece,
       length_before: pieces[neighbor(index - 1, pieces.size, contour.is_closed)].length(),
       length_after: pieces[neighbor(index + 1, pieces.size, contour.is_closed)].length(),
     }
+
+    prove identical(feature, side(pieces, index, contour.is_closed))
 
     // The dice go by a piece's number and not its place, so it keeps its look while it's dragged.
     strokes.append(pen.draw_with_lifts(feature, style, dice.numbered(index)))
@@ -31,4 +37,25 @@ fn neighbor(index: Int, count: Int, is_closed: Bool) -> Int {
   require count > 0
 
   if is_closed { index.floor_mod(count) } else { index.clamp(0, count - 1) }
+}
+
+pub spec fn follows_a_side(points: [StrokePoint], contour: Contour, style: Style) -> Bool {
+  pieces = split_at_corners(contour, style.corner_angle)
+  any index in 0..pieces.size {
+    follows(points, side(pieces, index, contour.is_closed), style)
+  }
+}
+
+// This finds the neighbors in its own way, so that a slip in `neighbor` doesn't change the claim.
+spec fn side(pieces: [Piece], index: Int, is_closed: Bool) -> Feature {
+  require 0 <= index < pieces.size
+
+  last = pieces.size - 1
+  before = if index > 0 { index - 1 } else if is_closed { last } else { index }
+  after = if index < last { index + 1 } else if is_closed { 0 } else { index }
+  Feature {
+    piece: pieces[index],
+    length_before: pieces[before].length(),
+    length_after: pieces[after].length(),
+  }
 }

@@ -4,6 +4,7 @@ import ../geometry/piece { Piece, tie_margin }
 import ./dice { Dice, ease }
 import ./stroke { StrokePoint }
 import ./style { Style }
+import ./tracing { follows, is_allowed }
 
 // Enough points that a tremor, or the bow of a short stroke, looks like a curve.
 const points_per_tremor = 3.0
@@ -22,16 +23,9 @@ pub data Feature { piece: read Piece, length_before: F64, length_after: F64 }
 // The part of a feature that's drawn without lifting the pen, and the dice that shape it.
 data Gesture { from: F64, to: F64, arch: F64, drift: Dice, tremor: Dice, pressure: Dice }
 
-// The two limits that a style puts on the points of a feature of this length.
-pub spec fn keeps_limits(points: [StrokePoint], length: F64, style: Style) -> Bool {
-  every point in points {
-    point.is_within(style.max_stray) and point.is_within(style.max_stray_fraction * length)
-  }
-}
-
 // Draws a feature of an outline, running past both of its ends. A long one takes several strokes.
 pub fn draw_with_lifts(feature: Feature, style: Style, dice: Dice) -> List<List<StrokePoint>> {
-  claim every points in result { keeps_limits(points, feature.piece.length(), style) }
+  claim every points in result { follows(points, feature, style) }
 
   gestures = plan_gestures(feature.piece.length(), style, dice)
   gestures.map(gesture => draw_overshooting(feature, gesture, style, dice))
@@ -57,7 +51,7 @@ fn draw_overshooting(
   style: Style,
   dice: Dice,
 ) -> List<StrokePoint> {
-  claim keeps_limits(result, feature.piece.length(), style)
+  claim follows(result, feature, style)
 
   var points = draw_gesture(feature, gesture, style)
   if style.overshoot == 0.0 or points.size < 2 { return points }
@@ -82,7 +76,7 @@ fn overshoot(
   share: F64,
   style: Style,
 ) -> StrokePoint {
-  claim keeps_limits([result], feature.piece.length(), style)
+  claim is_allowed(result, feature, style)
 
   onward = feature.piece.heading(end, style.overshoot) * (style.overshoot * share)
   offset = gesture.wobble(feature.piece, end, style) + onward
@@ -91,13 +85,13 @@ fn overshoot(
 
 // Draws the whole feature without lifting the pen or running past its ends.
 pub fn draw_unbroken(feature: Feature, style: Style, dice: Dice) -> List<StrokePoint> {
-  claim keeps_limits(result, feature.piece.length(), style)
+  claim follows(result, feature, style)
 
   draw_gesture(feature, Gesture(0.0, feature.piece.length(), dice), style)
 }
 
 fn draw_gesture(feature: Feature, gesture: Gesture, style: Style) -> List<StrokePoint> {
-  claim keeps_limits(result, feature.piece.length(), style)
+  claim follows(result, feature, style)
 
   var points = List<StrokePoint>()
   for along in gesture.stops(feature.piece, style) {
@@ -111,8 +105,7 @@ fn draw_gesture(feature: Feature, gesture: Gesture, style: Style) -> List<Stroke
 // Every point is made here. Where there's no room for the hand's full reach, all of its movements
 // shrink alike, since cutting off just the large ones would leave flat spots.
 fn Feature.place(self, along: F64, offset: Point, width: F64, style: Style) -> StrokePoint {
-  claim result.is_within(style.max_stray)
-  claim result.is_within(style.max_stray_fraction * @piece.length())
+  claim is_allowed(result, self, style)
 
   room = @room(along, style)
   reach = style.bow + style.tremor + style.overshoot
