@@ -7,7 +7,7 @@ pub module
 
 import ./geometry/contour
 import ./hand/dice { Dice }
-import ./hand/hatching { draw_hatching }
+import ./hand/hatching { Line, draw_hatching, follows_route, plan_hatching }
 import ./hand/outline { draw_outline, follows_a_side }
 import ./hand/stroke { stay_within }
 import ./hand/style
@@ -59,7 +59,7 @@ pub fn sketch(shapes: [Shape], seed: Int, style: Style = Style {}) -> List<Strok
 
   claim if succeeds {
     every drawn in result {
-      any shape in shapes { shape.allows(drawn, style) }
+      any shape in shapes { shape.allows(drawn, seed, style) }
     }
   }
 
@@ -79,7 +79,7 @@ pub fn sketch(shapes: [Shape], seed: Int, style: Style = Style {}) -> List<Strok
     invariant every later in index..shapes.size { strokes_of(strokes, shapes[later].id).size == 0 }
 
     invariant every drawn in strokes {
-      any done in shapes { done.allows(drawn, style) }
+      any done in shapes { done.allows(drawn, seed, style) }
     }
 
     strokes.append(shape.draw(seed, style))
@@ -144,9 +144,9 @@ fn Shape.draw(self, seed: Int, style: Style) -> List<Stroke> {
     drawn.shape_id == @id and stay_within(drawn.points, style.max_stray)
   }
 
-  claim every drawn in result { @allows(drawn, style) }
+  claim every drawn in result { @allows(drawn, seed, style) }
 
-  dice = Dice(seed).named(@id)
+  dice = @dice(seed)
   var outlines = draw_outline(@outline, style, dice.named("outline"))
   for index, hole in @holes {
     invariant every points in outlines { @is_edged_by(points, style) }
@@ -157,13 +157,19 @@ fn Shape.draw(self, seed: Int, style: Style) -> List<Stroke> {
   var strokes = outlines.map(points => Stroke { shape_id: @id, role: :outline, points })
 
   if @fill is some(fill) {
-    var rings = @holes.map(hole => hole.points)
-    rings.insert(0, @outline.points)
-    shading = draw_hatching(rings, fill, style, dice.named("fill"))
+    shading = draw_hatching(@hatching_plan(fill, seed, style), fill, style)
     strokes.append(shading.map(points => Stroke { shape_id: @id, role: :hatching, points }))
   }
 
   strokes
+}
+
+fn Shape.dice(self, seed: Int) -> Dice { Dice(seed).named(@id) }
+
+fn Shape.hatching_plan(self, fill: Fill, seed: Int, style: Style) -> List<List<Line>> {
+  var rings = @holes.map(hole => hole.points)
+  rings.insert(0, @outline.points)
+  plan_hatching(rings, fill, style, @dice(seed).named("fill"))
 }
 
 // A shape has the same strokes in any two drawings, whatever else is in them.
@@ -182,16 +188,21 @@ pub proof fn other_shapes_never_matter(
   }
 }
 
-spec fn Shape.allows(self, drawn: Stroke, style: Style) -> Bool {
+spec fn Shape.allows(self, drawn: Stroke, seed: Int, style: Style) -> Bool {
   drawn.shape_id == @id and match drawn.role {
     :outline => @is_edged_by(drawn.points, style)
-    :hatching => @fill is not none
+    :hatching => @is_shaded_by(drawn.points, seed, style)
   }
 }
 
 spec fn Shape.is_edged_by(self, points: [StrokePoint], style: Style) -> Bool {
   follows_a_side(points, @outline, style)
     or any hole in @holes { follows_a_side(points, hole, style) }
+}
+
+spec fn Shape.is_shaded_by(self, points: [StrokePoint], seed: Int, style: Style) -> Bool {
+  fill = @fill else return false
+  any route in @hatching_plan(fill, seed, style) { follows_route(points, route, fill, style) }
 }
 
 spec fn strokes_of(strokes: [Stroke], id: Str) -> [Stroke] {

@@ -23,6 +23,8 @@ pub type Piece { pub readonly points: List<Point>, pub readonly distances: List<
 pub fn Piece.new(take points: List<Point>) -> Piece {
   require points.size >= 1
 
+  claim identical(result.points, old points)
+
   var distances = List.filled(points.size, 0.0)
   for index in 1..points.size {
     invariant identical(distances[0], 0.0)

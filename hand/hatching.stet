@@ -1,5 +1,6 @@
 // Shades the inside of a shape.
 import ../geometry/contour { Point, max_magnitude, point }
+import ../geometry/path { are_finite, lies_on }
 import ../geometry/piece { Piece }
 import ../geometry/rows { Row, scan }
 import ./dice { Dice }
@@ -23,6 +24,9 @@ table stray_share(pattern: Pattern) -> F64 {
 // `gap` is the distance between lines, and `angle` is in degrees from the x axis toward the y axis.
 pub data Fill { pattern: Pattern, gap: F64 = 8.0, angle: F64 = -45.0 }
 
+// One straight line of hatching on the page, and the dice that shape it.
+pub data Line { from: Point, to: Point, dice: Dice }
+
 // Takes a shape to the space where its rows are level and 1 apart, and back.
 data Frame { origin: Point, direction: Point, gap: F64 }
 
@@ -30,35 +34,35 @@ pub fn Fill.bad_setting(self) -> BadSetting? {
   check_setting("gap", @gap, min_spacing) else check_setting("angle", @angle, -max_magnitude)
 }
 
-// Returns the points of each stroke. The first ring is the outline, and the others are holes.
-pub fn draw_hatching(
+// Returns the lines of each stroke. The first ring is the outline, and the others are holes.
+pub fn plan_hatching(
   rings: [List<Point>],
   fill: Fill,
   style: Style,
   dice: Dice,
-) -> List<List<StrokePoint>> {
-  claim every points in result { stay_within(points, style.max_stray) }
-
+) -> List<List<Line>> {
   // Rows are laid out from the shape's own first point, so that they move with it.
   origin = rings.first()?.first() else return []
-  lighter = Style {
-    ..style,
-    overshoot: 0.0,
-    max_stray: min(style.max_stray, stray_share(fill.pattern) * fill.gap),
-    width: style.hatching_width,
-  }
-
-  var strokes = List<List<StrokePoint>>()
+  var plan = List<List<Line>>()
   for layer, angle in fill.angles() {
     frame = Frame(origin, angle, fill.gap)
     own = dice.numbered(layer)
     var rows = scan(rings.map(ring => ring.map(at => frame.to_rows(at))))
     fray(edit rows, fill.gap, style, own.named("ends"))
     planned = if fill.pattern is :zigzag { routes.zigzag(rows) } else { routes.separate(rows) }
-    for route in planned { strokes.push(draw_route(route, frame, lighter, own)) }
+    for route in planned { plan.push(route.map(leg => Line(leg, frame, own))) }
   }
 
-  strokes
+  plan
+}
+
+// Returns the points of each stroke.
+pub fn draw_hatching(plan: [List<Line>], fill: Fill, style: Style) -> List<List<StrokePoint>> {
+  claim every points in result { stay_within(points, style.max_stray) }
+  claim result.size == plan.size
+  claim every index, points in result { follows_route(points, plan[index], fill, style) }
+
+  plan.map(route => draw_route(route, fill, style))
 }
 
 fn Fill.angles(self) -> List<F64> {
@@ -80,20 +84,53 @@ fn fray(edit rows: [Row], gap: F64, style: Style, dice: Dice) {
   }
 }
 
-fn draw_route(route: [Leg], frame: Frame, style: Style, dice: Dice) -> List<StrokePoint> {
+fn draw_route(route: [Line], fill: Fill, style: Style) -> List<StrokePoint> {
   claim stay_within(result, style.max_stray)
+  claim follows_route(result, route, fill, style)
 
   var points = List<StrokePoint>()
-  for leg in route {
-    // Neighbors with no length pin both ends, so each leg starts on the last point of the one
-    // before.
-    piece = Piece([frame.to_page(leg.from), frame.to_page(leg.to)])
-    feature = Feature { piece, length_before: 0.0, length_after: 0.0 }
+  for line in route {
+    invariant follows_route(points, route, fill, style)
+
+    // Each line starts on the last point of the one before.
     _ = points.pop()
-    points.append(pen.draw_unbroken(feature, style, dice.numbered(leg.row).numbered(leg.number)))
+    points.append(line.draw(fill, style))
   }
 
   points
+}
+
+fn Line.new(leg: Leg, frame: Frame, dice: Dice) -> Line {
+  Line {
+    from: frame.to_page(leg.from),
+    to: frame.to_page(leg.to),
+    dice: dice.numbered(leg.row).numbered(leg.number),
+  }
+}
+
+fn Line.draw(self, fill: Fill, style: Style) -> List<StrokePoint> {
+  claim stay_within(result, style.max_stray)
+  claim every one in result { @allows(one, fill, style) }
+
+  lighter = Style {
+    ..style,
+    overshoot: 0.0,
+    max_stray: min(style.max_stray, stray_share(fill.pattern) * fill.gap),
+    width: style.hatching_width,
+  }
+
+  // Neighbors with no length pin both ends, so that a zigzag's lines meet.
+  piece = Piece([@from, @to])
+  prove identical(piece.points, [@from, @to])
+  prove identical(piece.length(), 0.0 + (@from - @to).length())
+  prove every stray: F64 {
+    if stray <= style.max_stray_fraction * piece.length() {
+      stray <= style.max_stray_fraction * (@from - @to).length()
+    }
+  }
+
+  prove if fill.gap >= 0.0 { stray_share(fill.pattern) * fill.gap <= 0.5 * fill.gap }
+  pen.draw_unbroken(Feature { piece, length_before: 0.0, length_after: 0.0 }, lighter, @dice)
 }
 
 fn Frame.new(origin: Point, degrees: F64, gap: F64) -> Frame {
@@ -110,4 +147,19 @@ fn Frame.to_rows(self, at: Point) -> Point {
 
 fn Frame.to_page(self, at: Point) -> Point {
   @origin + (at - origin_in_rows).rotate(@direction) * @gap
+}
+
+pub spec fn follows_route(points: [StrokePoint], route: [Line], fill: Fill, style: Style) -> Bool {
+  every one in points {
+    any line in route { line.allows(one, fill, style) }
+  }
+}
+
+// The point is aimed at this line, and misses by no more than the fraction, or half the gap.
+spec fn Line.allows(self, one: StrokePoint, fill: Fill, style: Style) -> Bool {
+  opaque
+
+  (not are_finite([@from, @to]) or lies_on(one.ideal, [@from, @to]))
+    and one.is_within(style.max_stray_fraction * (@from - @to).length())
+    and (fill.gap < 0.0 or one.is_within(0.5 * fill.gap))
 }
