@@ -19,6 +19,7 @@ pub type Piece { pub readonly points: List<Point>, pub readonly distances: List<
   claim if are_finite(@points) {
     every reached in @distances { reached >= 0.0 }
   }
+  claim if are_finite(@points) { never_fall(@distances) }
 
 pub fn Piece.new(take points: List<Point>) -> Piece {
   require points.size >= 1
@@ -35,6 +36,8 @@ pub fn Piece.new(take points: List<Point>) -> Piece {
     invariant if are_finite(points) {
       every reached in distances { reached >= 0.0 }
     }
+
+    invariant if are_finite(points) { never_fall(distances[..index]) }
 
     distances[index] = distances[index - 1] + distance(points[index - 1], points[index])
   }
@@ -223,5 +226,11 @@ spec fn lies_on_any(at: Point, pieces: [Piece]) -> Bool {
 spec fn has_no_corner(points: [Point], corner_angle: F64) -> Bool {
   every index in 1..points.size - 1 {
     not turns_sharply(points[index - 1], points[index], points[index + 1], corner_angle)
+  }
+}
+
+pub spec fn never_fall(distances: [F64]) -> Bool {
+  every later in 0..distances.size {
+    every earlier in 0..later { distances[earlier] <= distances[later] }
   }
 }

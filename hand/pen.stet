@@ -1,10 +1,11 @@
 // Draws one feature, as a hand would.
 import ../geometry/contour { Point, distance }
+import ../geometry/path { are_finite }
 import ../geometry/piece { Piece, tie_margin }
 import ./dice { Dice, ease }
 import ./stroke { StrokePoint }
 import ./style { Style }
-import ./tracing { follows, is_allowed }
+import ./tracing { aims_at, covers, follows, is_allowed, passes, runs_over }
 
 // Enough points that a tremor, or the bow of a short stroke, looks like a curve.
 const points_per_tremor = 3.0
@@ -26,6 +27,7 @@ data Gesture { from: F64, to: F64, arch: F64, drift: Dice, tremor: Dice, pressur
 // Draws a feature of an outline, running past both of its ends. A long one takes several strokes.
 pub fn draw_with_lifts(feature: Feature, style: Style, dice: Dice) -> List<List<StrokePoint>> {
   claim every points in result { follows(points, feature, style) }
+  claim if are_finite(feature.piece.points) and style.is_valid() { covers(result, feature.piece) }
 
   gestures = plan_gestures(feature.piece.length(), style, dice)
   gestures.map(gesture => draw_overshooting(feature, gesture, style, dice))
@@ -34,8 +36,34 @@ pub fn draw_with_lifts(feature: Feature, style: Style, dice: Dice) -> List<List<
 // Lifts are measured from the feature's start, so making it longer doesn't move them. After each,
 // the pen lands a little way back, so that nothing is left out.
 fn plan_gestures(length: F64, style: Style, dice: Dice) -> List<Gesture> {
+  spec is_sound = length >= 0.0 and style.is_valid()
+
+  claim if is_sound {
+    every gesture in result { gesture.to <= length }
+  }
+
+  claim if is_sound {
+    every along: F64 {
+      if 0.0 <= along <= length {
+        any gesture in result { gesture.from <= along <= gesture.to }
+      }
+    }
+  }
+
   var gestures = List<Gesture>(), from = 0.0
   loop {
+    invariant if is_sound {
+      not from.is_nan() and every gesture in gestures { gesture.to <= length }
+    }
+
+    invariant if is_sound {
+      every along: F64 {
+        if 0.0 <= along < from {
+          any gesture in gestures { gesture.from <= along <= gesture.to }
+        }
+      }
+    }
+
     own = dice.numbered(gestures.size)
     lift = (F64(gestures.size) + own.named("lift").between(0.75, 1.25)) * style.lift_spacing
     is_last = length - lift < style.lift_spacing / 4.0
@@ -52,6 +80,9 @@ fn draw_overshooting(
   dice: Dice,
 ) -> List<StrokePoint> {
   claim follows(result, feature, style)
+  claim if gesture.fits(feature.piece) {
+    runs_over(result, feature.piece, gesture.from, gesture.to)
+  }
 
   var points = draw_gesture(feature, gesture, style)
   if style.overshoot == 0.0 or points.size < 2 { return points }
@@ -92,9 +123,18 @@ pub fn draw_unbroken(feature: Feature, style: Style, dice: Dice) -> List<StrokeP
 
 fn draw_gesture(feature: Feature, gesture: Gesture, style: Style) -> List<StrokePoint> {
   claim follows(result, feature, style)
+  claim if gesture.fits(feature.piece) {
+    runs_over(result, feature.piece, gesture.from, gesture.to)
+  }
 
+  stops = gesture.stops(feature.piece, style)
   var points = List<StrokePoint>()
-  for along in gesture.stops(feature.piece, style) {
+  for index, along in stops {
+    invariant points.size == index
+    invariant every done in 0..index {
+      identical(points[done].ideal, feature.piece.at(stops[done]))
+    }
+
     wobble = gesture.wobble(feature.piece, along, style)
     points.push(feature.place(along, wobble, gesture.width(along, style), style))
   }
@@ -140,9 +180,28 @@ fn Gesture.new(from: F64, to: F64, dice: Dice) -> Gesture {
 // How far along the piece each point goes. There's one at each of the piece's own points, so that
 // the ink between two of them never cuts across a bend.
 fn Gesture.stops(self, piece: Piece, style: Style) -> List<F64> {
+  claim if @fits(piece) { result.has(@from) and result.has(@to) }
+  claim if @fits(piece) {
+    every bend in piece.distances {
+      if @from < bend < @to { result.has(bend) }
+    }
+  }
+
   spacing = min(style.tremor_spacing / points_per_tremor, (@to - @from) / min_points_per_stroke)
   var stops: List<F64> = [@from], start = @from
-  for bend in piece.distances[piece.distances.partition_point(reached => reached <= @from)..] {
+  first = piece.distances.partition_point(reached => reached <= @from)
+  for index, bend in piece.distances[first..] {
+    invariant if @fits(piece) { stops.has(@from) and stops.has(start) and start <= @to }
+    invariant identical(
+      start,
+      if index == 0 { @from } else { min(piece.distances[first + index - 1], @to) },
+    )
+    invariant if @fits(piece) {
+      every passed in piece.distances[..first + index] {
+        if @from < passed < @to { stops.has(passed) }
+      }
+    }
+
     if start >= @to { break }
     end = min(bend, @to)
     steps =
@@ -176,4 +235,8 @@ fn Gesture.width(self, along: F64, style: Style) -> F64 {
   contact = ease(min(1.0, min(landed, unlifted)))
   force = 1.2 + 0.8 * @pressure.wave(along / style.tremor_spacing / pressure_spacing)
   style.width * (1.0 + style.pressure_variation * (contact * force - 1.0))
+}
+
+spec fn Gesture.fits(self, piece: Piece) -> Bool {
+  are_finite(piece.points) and @from <= @to <= piece.length()
 }

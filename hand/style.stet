@@ -44,6 +44,8 @@ pub fn check_setting(name: Str, value: F64, low: F64, high: F64 = max_magnitude)
 
 // The first setting that's out of its range, if there is one.
 pub fn Style.bad_setting(self) -> BadSetting? {
+  claim (result is none) == @is_valid()
+
   check_setting("bow", @bow, 0.0)
     else check_setting("tremor", @tremor, 0.0)
     else check_setting("tremor_spacing", @tremor_spacing, min_spacing)
@@ -55,4 +57,15 @@ pub fn Style.bad_setting(self) -> BadSetting? {
     else check_setting("hatching_width", @hatching_width, 0.0)
     else check_setting("pressure_variation", @pressure_variation, 0.0, 1.0)
     else check_setting("corner_angle", @corner_angle, 0.0, 180.0)
+}
+
+// The limits are written out, so that a slip in a constant doesn't change the claim too.
+pub spec fn Style.is_valid(self) -> Bool {
+  lengths = [@bow, @tremor, @overshoot, @max_stray, @width, @hatching_width]
+  (every length in lengths { 0.0 <= length <= 1e12 })
+    and 1e-6 <= @tremor_spacing <= 1e12
+    and 1e-6 <= @lift_spacing <= 1e12
+    and 0.0 <= @max_stray_fraction <= 1.0
+    and 0.0 <= @pressure_variation <= 1.0
+    and 0.0 <= @corner_angle <= 180.0
 }

@@ -1,5 +1,6 @@
-// What claims mean by a stroke that follows a feature.
+// What claims mean by a stroke that follows a feature, and by strokes that cover one.
 import ../geometry/path { are_finite, lies_on }
+import ../geometry/piece { Piece }
 import ./pen { Feature }
 import ./stroke { StrokePoint }
 import ./style { Style }
@@ -24,4 +25,35 @@ spec fn spares_neighbors(point: StrokePoint, feature: Feature, along: F64, style
   ahead = feature.length_after + (feature.piece.length() - along)
   identical(point.ideal, feature.piece.at(along))
     and point.is_within(style.max_stray_fraction * min(behind, ahead))
+}
+
+// No part of the piece is left out, however the pen is lifted along it.
+pub spec fn covers(strokes: [List<StrokePoint>], piece: Piece) -> Bool {
+  every along: F64 {
+    if 0.0 <= along <= piece.length() {
+      any points in strokes { passes(points, piece, along) }
+    }
+  }
+}
+
+pub spec fn passes(points: [StrokePoint], piece: Piece, along: F64) -> Bool {
+  opaque
+
+  any from: F64 {
+    any to: F64 { from <= along <= to and runs_over(points, piece, from, to) }
+  }
+}
+
+// The stroke aims at both ends of this stretch, and at each of the piece's own points between them.
+pub spec fn runs_over(points: [StrokePoint], piece: Piece, from: F64, to: F64) -> Bool {
+  aims_at(points, piece, from) and aims_at(points, piece, to) and every bend in piece.distances {
+    if from < bend < to { aims_at(points, piece, bend) }
+  }
+}
+
+// `stop` can differ from `along` only in the sign of a zero.
+pub spec fn aims_at(points: [StrokePoint], piece: Piece, along: F64) -> Bool {
+  any point in points {
+    any stop: F64 { stop == along and identical(point.ideal, piece.at(stop)) }
+  }
 }
