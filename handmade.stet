@@ -6,9 +6,10 @@
 pub module
 
 import ./geometry/contour
+import ./geometry/path { are_finite, are_within }
 import ./hand/dice { Dice }
 import ./hand/hatching { Line, draw_hatching, follows_route, plan_hatching }
-import ./hand/outline { draw_outline, follows_a_side }
+import ./hand/outline { covers_every_side, draw_outline, follows_a_side }
 import ./hand/stroke { stay_within }
 import ./hand/style
 import ./output/ink
@@ -69,6 +70,12 @@ pub fn sketch(shapes: [Shape], seed: Int, style: Style = Style {}) -> List<Strok
     }
   }
 
+  claim if succeeds {
+    every shape in shapes {
+      shape.is_covered_by(outlines_in(strokes_of(result, shape.id)), style)
+    }
+  }
+
   if first_problem(shapes, style) is some(problem) { fail problem }
   var strokes = List<Stroke>()
   for index, shape in shapes {
@@ -82,6 +89,11 @@ pub fn sketch(shapes: [Shape], seed: Int, style: Style = Style {}) -> List<Strok
       any done in shapes { done.allows(drawn, seed, style) }
     }
 
+    invariant every done in 0..index {
+      shapes[done].is_covered_by(outlines_in(shapes[done].draw(seed, style)), style)
+    }
+
+    prove shape.is_sound(style)
     strokes.append(shape.draw(seed, style))
   }
 
@@ -128,6 +140,8 @@ fn first_problem(shapes: [Shape], style: Style) -> Problem? {
 }
 
 fn Shape.problem(self) -> Problem? {
+  claim (result is none) == @is_valid()
+
   if not contour.is_in_range(@outline) or not @holes.all(contour.is_in_range) {
     return :bad_coordinate(@id)
   }
@@ -146,14 +160,9 @@ fn Shape.draw(self, seed: Int, style: Style) -> List<Stroke> {
 
   claim every drawn in result { @allows(drawn, seed, style) }
 
-  dice = @dice(seed)
-  var outlines = draw_outline(@outline, style, dice.named("outline"))
-  for index, hole in @holes {
-    invariant every points in outlines { @is_edged_by(points, style) }
+  claim if @is_sound(style) { @is_covered_by(outlines_in(result), style) }
 
-    outlines.append(draw_outline(hole, style, dice.named("holes").numbered(index)))
-  }
-
+  outlines = @outlines(seed, style)
   var strokes = outlines.map(points => Stroke { shape_id: @id, role: :outline, points })
 
   if @fill is some(fill) {
@@ -161,7 +170,31 @@ fn Shape.draw(self, seed: Int, style: Style) -> List<Stroke> {
     strokes.append(shading.map(points => Stroke { shape_id: @id, role: :hatching, points }))
   }
 
+  prove identical(outlines_in(strokes), outlines)
   strokes
+}
+
+// The points of each stroke of the outline, and then of the holes.
+fn Shape.outlines(self, seed: Int, style: Style) -> List<List<StrokePoint>> {
+  claim every points in result {
+    stay_within(points, style.max_stray) and @is_edged_by(points, style)
+  }
+
+  claim if @is_sound(style) { @is_covered_by(result, style) }
+
+  dice = @dice(seed)
+  var outlines = draw_outline(@outline, style, dice.named("outline"))
+  for index, hole in @holes {
+    invariant every points in outlines { @is_edged_by(points, style) }
+    invariant if @is_sound(style) {
+      covers_every_side(outlines, @outline, style)
+        and every done in 0..index { covers_every_side(outlines, @holes[done], style) }
+    }
+
+    outlines.append(draw_outline(hole, style, dice.named("holes").numbered(index)))
+  }
+
+  outlines
 }
 
 fn Shape.dice(self, seed: Int) -> Dice { Dice(seed).named(@id) }
@@ -205,14 +238,37 @@ spec fn Shape.is_shaded_by(self, points: [StrokePoint], seed: Int, style: Style)
   any route in @hatching_plan(fill, seed, style) { follows_route(points, route, fill, style) }
 }
 
+spec fn Shape.is_covered_by(self, outlines: [List<StrokePoint>], style: Style) -> Bool {
+  opaque
+
+  covers_every_side(outlines, @outline, style)
+    and every hole in @holes { covers_every_side(outlines, hole, style) }
+}
+
+spec fn Shape.is_sound(self, style: Style) -> Bool {
+  style.is_valid()
+    and are_finite(@outline.points)
+    and every hole in @holes { are_finite(hole.points) }
+}
+
+spec fn outlines_in(strokes: [Stroke]) -> [List<StrokePoint>] {
+  strokes.filter(drawn => drawn.role is :outline).map(drawn => drawn.points)
+}
+
 spec fn strokes_of(strokes: [Stroke], id: Str) -> [Stroke] {
   strokes.filter(drawn => drawn.shape_id == id)
 }
 
 spec fn can_sketch(shapes: [Shape], style: Style) -> Bool {
-  style.bad_setting() is none
-    and have_distinct_ids(shapes)
-    and every shape in shapes { shape.problem() is none }
+  style.is_valid() and have_distinct_ids(shapes) and every shape in shapes { shape.is_valid() }
+}
+
+spec fn Shape.is_valid(self) -> Bool {
+  is_in_range = are_within(@outline.points, 1e12)
+    and every hole in @holes { are_within(hole.points, 1e12) }
+  fill = @fill else return is_in_range
+  is_closed = @outline.is_closed and every hole in @holes { hole.is_closed }
+  is_in_range and is_closed and 1e-6 <= fill.gap <= 1e12 and -1e12 <= fill.angle <= 1e12
 }
 
 spec fn have_distinct_ids(shapes: [Shape]) -> Bool {

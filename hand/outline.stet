@@ -1,21 +1,28 @@
 // Draws a contour, lifting the pen at each corner.
 import ../geometry/contour { Contour }
+import ../geometry/path { are_finite }
 import ../geometry/piece { Piece, split_at_corners }
 import ./dice { Dice }
 import ./pen { Feature }
 import ./stroke { StrokePoint, stay_within }
 import ./style { Style }
-import ./tracing { follows }
+import ./tracing { covers, follows }
 
 // Returns the points of each stroke.
 pub fn draw_outline(contour: Contour, style: Style, dice: Dice) -> List<List<StrokePoint>> {
+  spec is_sound = are_finite(contour.points) and style.is_valid()
+
   claim every points in result { stay_within(points, style.max_stray) }
   claim every points in result { follows_a_side(points, contour, style) }
+  claim if is_sound { covers_every_side(result, contour, style) }
 
   pieces = split_at_corners(contour, style.corner_angle)
   var strokes = List<List<StrokePoint>>()
   for index, piece in pieces {
     invariant every points in strokes { follows_a_side(points, contour, style) }
+    invariant if is_sound {
+      every done in 0..index { covers(strokes, pieces[done]) }
+    }
 
     feature = Feature {
       piece,
@@ -44,6 +51,14 @@ pub spec fn follows_a_side(points: [StrokePoint], contour: Contour, style: Style
   any index in 0..pieces.size {
     follows(points, side(pieces, index, contour.is_closed), style)
   }
+}
+
+pub spec fn covers_every_side(
+  strokes: [List<StrokePoint>],
+  contour: Contour,
+  style: Style,
+) -> Bool {
+  every piece in split_at_corners(contour, style.corner_angle) { covers(strokes, piece) }
 }
 
 // This finds the neighbors in its own way, so that a slip in `neighbor` doesn't change the claim.
