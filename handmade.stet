@@ -117,6 +117,7 @@ pub fn pen_distance(strokes: [Stroke]) -> F64 { progress.pen_distance(strokes) }
 // What's on the paper once the pen has traveled this far. The last stroke may be cut short.
 pub fn drawn_so_far(strokes: [Stroke], distance: F64) -> List<Stroke> {
   claim progress.is_start_of(result, strokes)
+  claim if distance > 0.0 { progress.stops_at(result, strokes, distance) }
 
   progress.drawn_so_far(strokes, distance)
 }
@@ -219,6 +220,13 @@ pub proof fn other_shapes_never_matter(
   claim if sketch(before, seed, style) returns first and sketch(after, seed, style) returns second {
     identical(strokes_of(first, before[was_at].id), strokes_of(second, before[was_at].id))
   }
+}
+
+// What the pen has drawn is a beginning of what it has drawn later.
+pub proof fn revealed_ink_stays(strokes: [Stroke], sooner: F64, later: F64) {
+  require 0.0 < sooner <= later
+
+  claim progress.is_start_of(drawn_so_far(strokes, sooner), drawn_so_far(strokes, later))
 }
 
 spec fn Shape.allows(self, drawn: Stroke, seed: Int, style: Style) -> Bool {

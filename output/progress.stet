@@ -14,12 +14,19 @@ pub fn pen_distance(strokes: [Stroke]) -> F64 {
 
 pub fn drawn_so_far(strokes: [Stroke], limit: F64) -> List<Stroke> {
   claim is_start_of(result, strokes)
+  claim if limit > 0.0 { stops_at(result, strokes, limit) }
 
   // A drawing of nothing but dots is finished as soon as it starts.
   if not (limit > 0.0 or limit == pen_distance(strokes)) { return [] }
   var traveled = 0.0
   for finished, stroke in strokes {
+    invariant identical(traveled, distance_before(strokes, finished))
+    invariant finishes(strokes, finished, limit)
+
     for index in 1..stroke.points.size {
+      invariant identical(traveled, distance_to(strokes, finished, index - 1))
+      invariant passes(strokes, finished, index, limit)
+
       step = step_length(stroke, index)
       if traveled + step > limit {
         var shown = copy strokes[..finished]
@@ -48,6 +55,45 @@ spec fn is_cut_from(cut: Stroke, whole: Stroke) -> Bool {
     and cut.role == whole.role
     and 0 <= tip < whole.points.size
     and identical(cut.points[..tip], whole.points[..tip])
+}
+
+// The pen stops in the first step that would take it past the limit, or else it draws everything.
+pub spec fn stops_at(shown: [Stroke], strokes: [Stroke], limit: F64) -> Bool {
+  if finishes(strokes, strokes.size, limit) { return identical(shown, strokes) }
+  last = shown.size - 1
+  if not (0 <= last < strokes.size) { return false }
+  tip = shown[last].points.size - 1
+  1 <= tip < strokes[last].points.size
+    and finishes(strokes, last, limit)
+    and passes(strokes, last, tip, limit)
+    and distance_to(strokes, last, tip) > limit
+}
+
+// Whether the limit lets the pen through this many strokes.
+spec fn finishes(strokes: [Stroke], count: Int, limit: F64) -> Bool {
+  every number, stroke in strokes {
+    number >= count or passes(strokes, number, stroke.points.size, limit)
+  }
+}
+
+// Whether the limit lets the pen through this many of one stroke's points.
+spec fn passes(strokes: [Stroke], number: Int, count: Int, limit: F64) -> Bool {
+  every to in 1..count { not (distance_to(strokes, number, to) > limit) }
+}
+
+spec fn distance_to(strokes: [Stroke], number: Int, to: Int) -> F64 {
+  stroke = strokes.get(number) else return 0.0
+  add_steps(distance_before(strokes, number), stroke.points, to)
+}
+
+spec fn distance_before(strokes: [Stroke], number: Int) -> F64 {
+  stroke = strokes.get(number - 1) else return 0.0
+  add_steps(distance_before(strokes, number - 1), stroke.points, stroke.points.size - 1)
+}
+
+spec fn add_steps(start: F64, points: [StrokePoint], to: Int) -> F64 {
+  if not (1 <= to < points.size) { return start }
+  add_steps(start, points, to - 1) + (points[to - 1].at - points[to].at).length()
 }
 
 fn step_length(stroke: Stroke, to: Int) -> F64 {
