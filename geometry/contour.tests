@@ -34,3 +34,10 @@ test "a bad number isn't lost on its way into a contour" {
   expect not is_in_range(Contour.rounded_rectangle(origin, bad, 5.0, 1.0))
   expect not is_in_range(Contour.rounded_rectangle(origin, 5.0, 5.0, F64.nan()))
 }
+
+test "an ellipse has 96 lines around its two radii, and a curve has 64" {
+  points = Contour.ellipse(origin, 30.0, 10.0).points
+  expect points.size == 96
+  expect points.all(at => (at / point(30.0, 10.0)).length().is_near(1.0, 1e-9))
+  expect Contour.curve(origin, origin, origin, origin).points.size == 65
+}

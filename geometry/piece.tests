@@ -15,6 +15,7 @@ expect lengths(Contour.polygon([])).is_empty()
 
 test "a turn is a corner only if it's sharper than the corner angle" {
   expect lengths(Contour.polyline(elbow), 89.0) == [40.0, 30.0]
+  expect lengths(Contour.polyline(elbow), 89.9999) == [40.0, 30.0]
   expect lengths(Contour.polyline(elbow), 90.0) == [70.0]
   expect lengths(Contour.polygon(elbow[..2]), 180.0) == [80.0]
 }
@@ -42,4 +43,24 @@ test "a piece is measured along its bends" {
   expect piece.heading(0.0, 5.0) == point(1.0, 0.0)
   expect piece.heading(40.0, 15.0) == point(0.5, 0.5)
   expect Piece([origin]).heading(0.0, 5.0) == origin
+}
+
+// Whether a sideways step in the middle of a line is a side of its own, and not a repeated point.
+fn keeps_step(x: F64, length: F64, step: F64) -> Bool {
+  middle = x + length / 2.0
+  points = [point(x, 0.0), point(middle, 0.0), point(middle, step), point(x + length, step)]
+  lengths(Contour.polyline(points)).size == 3
+}
+
+test keeps_step {
+  0.0, 100.0, 1.8e-9       => false
+  0.0, 100.0, 2e-9         => true
+  999_000.0, 100.0, 1.8e-9 => false
+  999_000.0, 100.0, 2e-9   => true
+
+  // The distance shrinks for a tiny contour, and grows far from the origin.
+  0.0, 1e-6, 1.8e-15       => false
+  0.0, 1e-6, 2e-15         => true
+  1e9, 100.0, 1.7e-6       => false
+  1e9, 100.0, 2e-6         => true
 }

@@ -49,3 +49,11 @@ test "a row has nothing at a tip, and parts at one that points into the shape" {
   expect found([wedge]) == ""
   expect found([bar(0.0, 9.0), wedge]) == "0:0..4 0:4..9"
 }
+
+test "a row is on an edge only if it's within 2^-26 of a gap" {
+  margin = 1.0 / 67_108_864.0
+  far = each(-0.5, 0.5)
+  (share, expected) = each((0.9, ""), (1.1, "0:0..9"))
+  edge = point(0.0, -(share * margin).copysign(far))
+  expect found([Contour.rectangle(edge, 9.0, far).points]) == expected
+}

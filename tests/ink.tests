@@ -44,3 +44,16 @@ test "a loop that's tighter than the pen is wide has no pinhole" {
   edge = edges(Contour.polygon(silhouette(stroke)))
   expect Contour.circle(point(0.01, 0.0), 0.6).points.all(at => winding(at, edge) != 0)
 }
+
+test "a path reads back as the whole silhouette" (cells: List<(Cell, Cell)>) {
+  points = cells.first_items(8).map(((x, y)) => point(F64(x), F64(y)))
+  stroke = stroke_through(points + [point(-3.0, 2.0)], 3.0)
+  path = svg_path(stroke, 4)
+  pairs = path.trim_prefix("M").trim_suffix("Z").split('L').list()
+  edge = silhouette(stroke)
+  expect pairs.size == edge.size
+  for index, pair in pairs {
+    [x, y] = pair.split(' ').filter_map(word => word.to_float()) else panic("not two numbers")
+    expect (point(x, y) - edge[index]).length() < 0.0001
+  }
+}

@@ -38,6 +38,14 @@ test "rounding never carries a point past the limit, even far from the origin" (
   expect ink(strokes).all(line => (line.0.y - 1e12).abs() <= 0.00012)
 }
 
+// Floats are 0.000122 apart here, so any wobble of over half that rounds to beyond the limit.
+test "a point that rounding would carry past the limit is put on its line" (seed: Int) {
+  outline = Contour.line(point(0.0, 1e12), point(300.0, 1e12))
+  style = Style { bow: 0.0, overshoot: 0.0, max_stray: 0.00012 }
+  strokes = sketch([Shape { id: "a", outline }], seed, style)
+  expect ink(strokes).all(line => line.0.y == 1e12)
+}
+
 test "shapes are drawn in order, each with its holes after its outline" {
   frame = Shape {
     ..box("frame", 0.0, 0.0, 90.0, 90.0),
