@@ -42,8 +42,9 @@ test "no two sides overshoot alike" (seed: Int) {
 }
 
 test "no two lines of hatching press alike, in either layer" {
+  // From this corner, both layers give their rows the same numbers.
   shape = Shape {
-    ..box("a", 0.0, 0.0, 400.0, 400.0),
+    ..box("a", 400.0, 0.0, -400.0, 400.0),
     holes: [
       Contour.rectangle(point(180.0, -10.0), 40.0, 420.0),
       Contour.rectangle(point(-10.0, 180.0), 420.0, 40.0),
@@ -56,6 +57,20 @@ test "no two lines of hatching press alike, in either layer" {
   lines = strokes.filter(stroke => stroke.role is :hatching)
   expect lines.size == 16
   expect_all_different(lines.map(widths), 0.05)
+}
+
+test "a zigzag's way back doesn't press like its way out" {
+  shape = Shape { ..box("a", 0.0, 0.0, 400.0, 16.0), fill: Fill { pattern: :zigzag, angle: 0.0 } }
+  strokes = sketch([shape], each(0..20), Style { max_stray: 0.0 })
+  all = widths(strokes[strokes.size - 1])
+  expect all.size == 3 * 134 + 1
+  expect_all_different(List.filled_by(3, line => copy all[134 * line..134 * (line + 1)]), 0.5)
+}
+
+test "the pen isn't lifted at even intervals" (seed: Int) {
+  line = Shape { id: "a", outline: Contour.line(point(0.0, 0.0), point(1800.0, 0.0)) }
+  lifts = sketch([line], seed).map(stroke => stroke.points[stroke.points.size - 1].ideal.x)
+  expect not (lifts[2] - lifts[1]).is_near(lifts[1] - lifts[0], 1e-9)
 }
 
 // How far a long level line is above or below its aim, at each point.
