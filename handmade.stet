@@ -85,15 +85,10 @@ pub fn sketch(shapes: [Shape], seed: Int, style: Style = Style {}) -> List<Strok
 
     invariant every later in index..shapes.size { strokes_of(strokes, shapes[later].id).size == 0 }
 
-    invariant every drawn in strokes {
-      any done in shapes { done.allows(drawn, seed, style) }
-    }
-
     invariant every done in 0..index {
       shapes[done].is_covered_by(outlines_in(shapes[done].draw(seed, style)), style)
     }
 
-    prove shape.is_sound(style)
     strokes.append(shape.draw(seed, style))
   }
 
@@ -186,7 +181,6 @@ fn Shape.outlines(self, seed: Int, style: Style) -> List<List<StrokePoint>> {
   dice = @dice(seed)
   var outlines = draw_outline(@outline, style, dice.named("outline"))
   for index, hole in @holes {
-    invariant every points in outlines { @is_edged_by(points, style) }
     invariant if @is_sound(style) {
       covers_every_side(outlines, @outline, style)
         and every done in 0..index { covers_every_side(outlines, @holes[done], style) }

@@ -34,6 +34,7 @@ pub proof fn ring_may_start_anywhere(ring: [Point], start: Int) {
     lies_on(at, ring + [ring[0]]) == lies_on(at, ring[start..] + ring[..start + 1])
   }
 
+  // Both rings are the same two halves, in a different order.
   may_be_cut(ring + [ring[0]], start)
   may_be_cut(ring[start..] + ring[..start + 1], ring.size - start)
 }

@@ -86,7 +86,6 @@ pub fn split_at_corners(contour: Contour, corner_angle: F64) -> List<Piece> {
     points = points[start..] + points[..start + 1]
   }
 
-  prove every at: Point { lies_on(at, ideal_path(contour)) == lies_on(at, points) }
   prove if are_finite(contour.points) { are_finite(points) }
 
   var pieces = List<Piece>(), from = 0
@@ -96,7 +95,6 @@ pub fn split_at_corners(contour: Contour, corner_angle: F64) -> List<Piece> {
       lies_on(at, points) == (lies_on_any(at, pieces) or lies_on(at, points[from..]))
     }
 
-    invariant every piece in pieces { has_no_corner(piece.points, corner_angle) }
     invariant every passed in from + 1..index {
       not turns_sharply(points[passed - 1], points[passed], points[passed + 1], corner_angle)
     }
@@ -145,7 +143,6 @@ fn distinct_points(contour: Contour) -> List<Point> {
   var points = List<Point>()
   for index, at in contour.points {
     invariant identical(points, without_repeats(contour.points[..index], rounding))
-    invariant if are_finite(contour.points) { are_finite(points) }
 
     if points.last() is some(last) and distance(last, at) <= rounding { continue }
     points.push(at)

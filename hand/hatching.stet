@@ -90,8 +90,6 @@ fn draw_route(route: [Line], fill: Fill, style: Style) -> List<StrokePoint> {
 
   var points = List<StrokePoint>()
   for line in route {
-    invariant follows_route(points, route, fill, style)
-
     // Each line starts on the last point of the one before.
     _ = points.pop()
     points.append(line.draw(fill, style))

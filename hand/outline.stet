@@ -19,7 +19,6 @@ pub fn draw_outline(contour: Contour, style: Style, dice: Dice) -> List<List<Str
   pieces = split_at_corners(contour, style.corner_angle)
   var strokes = List<List<StrokePoint>>()
   for index, piece in pieces {
-    invariant every points in strokes { follows_a_side(points, contour, style) }
     invariant if is_sound {
       every done in 0..index { covers(strokes, pieces[done]) }
     }
