@@ -9,7 +9,7 @@ import ./geometry/contour
 import ./geometry/path { are_finite, are_within }
 import ./hand/dice { Dice }
 import ./hand/hatching { Line, draw_hatching, follows_route, plan_hatching }
-import ./hand/outline { covers_every_side, draw_outline, follows_a_side }
+import ./hand/outline { aims_along, covers_every_side, draw_outline, follows_a_side }
 import ./hand/stroke { stay_within }
 import ./hand/style
 import ./output/ink
@@ -58,6 +58,7 @@ pub fn sketch(shapes: [Shape], seed: Int, style: Style = Style {}) -> List<Strok
     every drawn in result { stay_within(drawn.points, style.max_stray) }
   }
 
+  // Each stroke follows a feature of its own shape, within the fraction of that feature's length.
   claim if succeeds {
     every drawn in result {
       any shape in shapes { shape.allows(drawn, seed, style) }
@@ -70,6 +71,7 @@ pub fn sketch(shapes: [Shape], seed: Int, style: Style = Style {}) -> List<Strok
     }
   }
 
+  // No part of an outline or a hole is left out.
   claim if succeeds {
     every shape in shapes {
       shape.is_covered_by(outlines_in(strokes_of(result, shape.id)), style)
@@ -155,7 +157,6 @@ fn Shape.draw(self, seed: Int, style: Style) -> List<Stroke> {
   }
 
   claim every drawn in result { @allows(drawn, seed, style) }
-
   claim if @is_sound(style) { @is_covered_by(outlines_in(result), style) }
 
   outlines = @outlines(seed, style)
@@ -216,6 +217,17 @@ pub proof fn other_shapes_never_matter(
   }
 }
 
+// Stray is measured from `ideal`, and in an outline that's on a contour that the caller gave.
+pub proof fn outlines_aim_at_their_contours(shapes: [Shape], seed: Int, style: Style) {
+  claim if sketch(shapes, seed, style) returns strokes {
+    every drawn in strokes {
+      drawn.role is :hatching or any shape in shapes {
+        shape.id == drawn.shape_id and shape.is_target_of(drawn.points)
+      }
+    }
+  }
+}
+
 // What the pen has drawn is a beginning of what it has drawn later.
 pub proof fn revealed_ink_stays(strokes: [Stroke], sooner: F64, later: F64) {
   require 0.0 < sooner <= later
@@ -235,6 +247,10 @@ spec fn Shape.is_edged_by(self, points: [StrokePoint], style: Style) -> Bool {
     or any hole in @holes { follows_a_side(points, hole, style) }
 }
 
+spec fn Shape.is_target_of(self, points: [StrokePoint]) -> Bool {
+  aims_along(points, @outline) or any hole in @holes { aims_along(points, hole) }
+}
+
 spec fn Shape.is_shaded_by(self, points: [StrokePoint], seed: Int, style: Style) -> Bool {
   fill = @fill else return false
   any route in @hatching_plan(fill, seed, style) { follows_route(points, route, fill, style) }
@@ -247,6 +263,7 @@ spec fn Shape.is_covered_by(self, outlines: [List<StrokePoint>], style: Style) -
     and every hole in @holes { covers_every_side(outlines, hole, style) }
 }
 
+// What drawing relies on. It follows from what `sketch` checks.
 spec fn Shape.is_sound(self, style: Style) -> Bool {
   style.is_valid()
     and are_finite(@outline.points)

@@ -1,7 +1,7 @@
 // Draws a contour, lifting the pen at each corner.
 import ../geometry/contour { Contour }
-import ../geometry/path { are_finite }
-import ../geometry/piece { Piece, split_at_corners }
+import ../geometry/path { are_finite, lies_on }
+import ../geometry/piece { Piece, ideal_path, split_at_corners }
 import ./dice { Dice }
 import ./pen { Feature }
 import ./stroke { StrokePoint, stay_within }
@@ -46,10 +46,15 @@ fn neighbor(index: Int, count: Int, is_closed: Bool) -> Int {
 }
 
 pub spec fn follows_a_side(points: [StrokePoint], contour: Contour, style: Style) -> Bool {
+  if are_finite(contour.points) and not aims_along(points, contour) { return false }
   pieces = split_at_corners(contour, style.corner_angle)
   any index in 0..pieces.size {
     follows(points, side(pieces, index, contour.is_closed), style)
   }
+}
+
+pub spec fn aims_along(points: [StrokePoint], contour: Contour) -> Bool {
+  every point in points { lies_on(point.ideal, ideal_path(contour)) }
 }
 
 pub spec fn covers_every_side(
