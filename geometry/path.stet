@@ -34,7 +34,9 @@ pub proof fn ring_may_start_anywhere(ring: [Point], start: Int) {
     lies_on(at, ring + [ring[0]]) == lies_on(at, ring[start..] + ring[..start + 1])
   }
 
-  // Both rings are the same two halves, in a different order.
+  // Cut at the new start, the ring is two halves.
   may_be_cut(ring + [ring[0]], start)
+
+  // The turned ring is the same two, in the other order.
   may_be_cut(ring[start..] + ring[..start + 1], ring.size - start)
 }

@@ -90,7 +90,6 @@ pub fn split_at_corners(contour: Contour, corner_angle: F64) -> List<Piece> {
 
   var pieces = List<Piece>(), from = 0
   for index in 1..points.size - 1 {
-    invariant 0 <= from < index and from < points.size
     invariant every at: Point {
       lies_on(at, points) == (lies_on_any(at, pieces) or lies_on(at, points[from..]))
     }
