@@ -9,9 +9,11 @@
 6. Revealing more of a drawing never moves or removes the ink that's already there.
 7. Moving my shape carries its strokes along, and changes nothing else about them. README.md gives the limit.
 8. No line of hatching is aimed along an edge of my shape or of its holes.
+9. A drawing that I saved as shapes, a seed and a style looks the same in the next version.
 
 ## Other rules
 - Near a corner, the limit on wobble and overshoot comes from the shorter of the two sides, so a long edge doesn't bury a small notch.
+- Each side, hole and line of hatching has a look of its own, even if another is the same size.
 - Within a shape, a side's look goes by its number, and so does a hole's. Adding or removing a corner or a hole gives the later ones a new look.
 - Hatching is laid out from the outline's first point, so moving that point shifts all of it.
 - Where a row of hatching falls right on an edge, of the outline or of a hole, that stretch isn't drawn, whichever side the shading is on. "Right on" is within 2⁻²⁶ of the gap, or about 0.0000001 at the usual gap.

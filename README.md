@@ -63,15 +63,28 @@ Lengths are in your shapes' units. The defaults suit pixels, so for other units 
 There's about one point for every third of `tremor_spacing` that the pen travels. 10,000 small hatched boxes make 3.8 million points, in about 0.7 s and 240 MB. The package doesn't limit that, so check the size of shapes that come from strangers.
 
 ## What's proved and what's tested
+A *side* here runs from corner to corner of an outline or a hole, or is the whole of one that has no corners.
+
 **Proved,** for calls that return:
 - With the same seed and style, a shape has identical strokes in any two drawings, whatever else is in them and in whatever order.
-- `drawn_so_far` returns a beginning of the drawing, unchanged apart from the point at the pen's tip. Where it stops is only tested.
+- In an outline or a hole, each point's `ideal` place is on the contour that you gave, apart from the rounding of one interpolation. That contour leaves out only repeated points. Within a million units of the origin, a repeat is at most 0.000000002 from the point that it repeats.
+- The sides make up the whole contour, and none runs on past a corner. Telling whether a turn is a corner is only tested, and so is starting a closed contour at one.
+- Every part of every side is within some stroke, which aims at both ends of its stretch and at each bend between them. The order of those points is only tested.
+- In hatching, each point's `ideal` place is on one of the lines that were planned for its stroke, if their ends are finite. Where those lines are, and that all of each is drawn, is only tested.
+- `sketch` fails for just the reasons above, and accepts everything else. Which `Problem` it gives is only tested.
+- `drawn_so_far` returns a beginning of the drawing, unchanged apart from the point at the pen's tip. For a distance above 0, it stops in the first step that would go past it, and is a beginning of what any greater distance gives. Where the tip is within that step is only tested.
 
-**Checked for every point as it's made:** it's within `max_stray` of its `ideal` place, and within `max_stray_fraction` of its feature's length. Wobble is scaled to fit, and a point that rounding still carries too far is put on its ideal place. It's proved that no point that `sketch` returns escapes the first limit, and that none of a single feature's points escapes the second.
+**Checked for every point as it's made.** Wobble is scaled to fit these limits, and a point that rounding still carries too far is put on its `ideal` place. It's proved that no point that `sketch` returns is farther from that place than:
+- `max_stray`.
+- `max_stray_fraction` of the length of its side, or of its line of hatching.
+- On a side, that fraction of a neighboring side's length plus the distance along to it.
+- In hatching, half the gap.
 
 **Only tested,** mostly on generated shapes, styles and seeds:
-- Corners are found, features are measured correctly, and the ink between points keeps to both limits when it's measured from the shape that you gave.
-- All of an outline is drawn. Hatching aims only inside a shape and outside its holes, never along an edge, and leaves no bald patch.
+- The sides agree with a plain model, and the ink between points keeps to the first two limits.
+- Hatching aims only inside a shape and outside its holes, never along or across an edge, and leaves no bald patch.
 - Strokes move with their shape, within the limit above, even where hatching meets an edge or a corner.
-- Dragging a corner or adding a hole leaves its other sides alone.
-- Pressure, overshoots, lifts, silhouettes, and which numbers are refused.
+- Dragging a corner, or adding a last hole or a fill, leaves a shape's far sides and earlier holes alone.
+- Bow and tremor each show, and sides, holes and lines of hatching each have their own look.
+- Pressure, overshoots, lifts and silhouettes.
+- Seven recorded drawings keep every point and width, to six decimal places (tests/saved.tests).
