@@ -1,4 +1,7 @@
-import handmade { Contour, Point, Stroke, StrokePoint, point, silhouette, svg_path }
+import handmade {
+  Contour, Point, Shape, Stroke, StrokePoint, Style, drawn_so_far, point, silhouette, sketch,
+  svg_path,
+}
 import ./helpers { Cell, distance_to, edges, winding }
 
 fn stroke_through(points: [Point], width: F64) -> Stroke {
@@ -56,4 +59,29 @@ test "a path reads back as the whole silhouette" (cells: List<(Cell, Cell)>) {
     [x, y] = pair.split(' ').filter_map(word => word.to_float()) else panic("not two numbers")
     expect (point(x, y) - edge[index]).length() < 0.0001
   }
+}
+
+fn is_inked(at: Point, stroke: Stroke) -> Bool {
+  winding(at, edges(Contour.polygon(silhouette(stroke)))) != 0
+}
+
+fn dash(length: F64, style: Style) -> Stroke {
+  sketch(
+    [Shape { id: "a", outline: Contour.line(point(0.0, 0.0), point(length, 0.0)) }],
+    7,
+    style,
+  )[0]
+}
+
+test "a side that's shorter than the pen is wide makes a round blot, with no spikes" {
+  stroke = dash(0.1, Style {})
+  widest = stroke.points.max_by(one => one.width) else panic("a stroke has no points")
+  expect Contour.circle(widest.at, 0.45 * widest.width).points.all(at => is_inked(at, stroke))
+}
+
+test "a marker's ink doesn't vanish as the rest of its stroke is revealed" {
+  stroke = dash(4.0, Style { width: 30.0 })
+  at = point(10.0, 8.0)
+  expect is_inked(at, drawn_so_far([stroke], 2.2)[0])
+  expect is_inked(at, stroke)
 }
