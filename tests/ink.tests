@@ -1,8 +1,8 @@
 import handmade {
-  Contour, Point, Shape, Stroke, StrokePoint, Style, drawn_so_far, point, silhouette, sketch,
-  svg_path,
+  Contour, Fill, Point, Shape, Stroke, StrokePoint, Style, drawn_so_far, pen_distance, point,
+  silhouette, sketch, svg_path,
 }
-import ./helpers { Cell, distance_to, edges, winding }
+import ./helpers { Cell, Figure, Hand, Level, distance_to, edges, probes, winding }
 
 fn stroke_through(points: [Point], width: F64) -> Stroke {
   Stroke {
@@ -84,4 +84,85 @@ test "a marker's ink doesn't vanish as the rest of its stroke is revealed" {
   at = point(10.0, 8.0)
   expect is_inked(at, drawn_so_far([stroke], 2.2)[0])
   expect is_inked(at, stroke)
+}
+
+// The round pen, a share of the way from one point to the next.
+fn pen_between(from: StrokePoint, to: StrokePoint, share: F64) -> StrokePoint {
+  at = from.at.mix(to.at, share)
+  StrokePoint { at, width: from.width + (to.width - from.width) * share, ideal: at }
+}
+
+fn miss(pen: StrokePoint, at: Point) -> F64 { (at - pen.at).length() - pen.width / 2.0 }
+
+// The miss falls and then rises along a step, so this closes in on the least.
+fn is_touched(at: Point, from: StrokePoint, to: StrokePoint) -> Bool {
+  var low = 0.0, high = 1.0
+  for _ in 0..60 {
+    (early, late) = (low + (high - low) / 3.0, high - (high - low) / 3.0)
+    if miss(pen_between(from, to, early), at) < miss(pen_between(from, to, late), at) {
+      high = late
+    } else {
+      low = early
+    }
+  }
+
+  miss(pen_between(from, to, low), at) <= 1e-6
+}
+
+fn steps_of(stroke: Stroke) -> List<(StrokePoint, StrokePoint)> {
+  List.filled_by(stroke.points.size, to => (stroke.points[max(to - 1, 0)], stroke.points[to]))
+}
+
+// Arcs are drawn as straight lines, which may cut 5% off the pen's radius.
+fn expect_covered(pen: StrokePoint, edge: [(Point, Point)]) {
+  if pen.width == 0.0 { return }
+  for turn in 0..16 {
+    angle = F64(turn) * 0.39 + 0.013
+    radius = pen.width / 2.0 * if turn % 4 == 3 { 0.37 } else { 0.94 }
+    expect winding(pen.at + point(angle.cos(), angle.sin()) * radius, edge) != 0
+  }
+}
+
+test "a silhouette is the ink of a round pen, however fast its width changes" (
+  marks: List<(Cell, Cell, Cell)>,
+  zoom: Level,
+) {
+  var stroke = stroke_through([], 0.0)
+  for (x, y, width) in marks.first_items(6) {
+    at = point(F64(x), F64(y)) * [1.0, 0.0, 0.1, 5.0][zoom]
+    stroke.points.push(StrokePoint { at, width: F64(width), ideal: at })
+  }
+
+  edge = edges(Contour.polygon(silhouette(stroke)))
+  steps = steps_of(stroke)
+  for (from, to) in steps {
+    for share in [0.1, 0.5, 0.9, 1.0] { expect_covered(pen_between(from, to, share), edge) }
+  }
+
+  for at in probes(edge) { expect steps.any(((from, to)) => is_touched(at, from, to)) }
+}
+
+test "what the pen's tip has inked is still inked in each later frame, at any width" (
+  figure: Figure,
+  hand: Hand,
+  size: Level,
+  pen: Level,
+  which: u8,
+  seed: Int,
+) {
+  scale = [1.0, 0.1, 0.01, 0.001][size]
+  outline = Contour.polygon(figure.contour().points.map(at => at * scale))
+  shape = Shape { id: "a", outline, fill: Fill { pattern: :zigzag, gap: 24.0 * scale } }
+  width = [1.8, 0.2, 8.0, 30.0][pen]
+  strokes = sketch([shape], seed, Style { ..hand.style(), width, hatching_width: width })
+  if strokes.is_empty() { return }
+  stroke = strokes[Int(which) % strokes.size]
+
+  var tips = List<StrokePoint>()
+  for frame in 1..=7 {
+    shown = drawn_so_far([stroke], pen_distance([stroke]) * F64(frame) / 7.0)[0]
+    tips.push(shown.points[shown.points.size - 1])
+    edge = edges(Contour.polygon(silhouette(shown)))
+    for tip in tips { expect_covered(tip, edge) }
+  }
 }
