@@ -24,4 +24,5 @@
 - The ideal line of an ellipse or a curve is its contour's straight lines: 96 for an ellipse and 64 for a curve.
 - A point that's within about 0.000000002 of the one before it is a repeat, and adds nothing to the outline. That distance shrinks for a contour that's smaller than a unit, and grows beyond a million units from the origin.
 - A contour with one point is a dot, and one with none draws nothing.
+- A silhouette is the ink of a round pen whose width changes evenly from each point to the next. Its arcs are straight lines, which may cut about 5% off the pen's radius.
 - Lengths in a style go from 0 to 10¹², spacings and gaps start at 0.000001, and fractions go from 0 to 1.

@@ -6,11 +6,15 @@ import ../hand/stroke { Stroke, StrokePoint }
 // The most that one side of a round end or join turns through, in radians.
 const arc_step = pi / 5.0
 
+// One side of the ink from a point to the next: the straight line, of this length, that touches the
+// pen's circle at both. It faces sideways, and leans forward by `lean` radians as the pen narrows.
+data Flank { heading: Point, lean: F64, length: F64 }
+
 // Runs up one side of the stroke and back down the other, so each end is just a half turn.
 pub fn silhouette(stroke: Stroke) -> List<Point> {
   var spine = List<StrokePoint>()
   for next in stroke.points {
-    if spine.last() is some(last) and (next.at - last.at).normalize() is none { continue }
+    if spine.last() is some(last) and heading(last, next) is none { continue }
     spine.push(next)
   }
 
@@ -21,32 +25,57 @@ pub fn silhouette(stroke: Stroke) -> List<Point> {
   }
 
   round_trip = spine + spine[1..spine.size - 1].reversed()
+  var arriving = Flank(spine[1], spine[0])
   for index, here in round_trip {
-    arriving = here.at - round_trip[(index - 1).floor_mod(round_trip.size)].at
-    leaving = round_trip[(index + 1) % round_trip.size].at - here.at
+    leaving = Flank(here, round_trip[(index + 1) % round_trip.size])
     add_join(edit edge, here, arriving, leaving)
+    arriving = leaving
   }
 
   edge
 }
 
-fn add_join(edit edge: List<Point>, here: StrokePoint, arriving: Point, leaving: Point) {
-  side = -arriving.perpendicular() / arriving.length()
-  sine = arriving.cross(leaving)
-  angle = sine.abs().atan2(arriving.dot(leaving))
+// A change of width on the spot counts as a step with no length, which may head any way so long as
+// the step back is its opposite.
+fn heading(from: StrokePoint, to: StrokePoint) -> Point? {
+  step = if from.at == to.at { point(to.width - from.width, 0.0) } else { to.at - from.at }
+  step.normalize()
+}
+
+// If one circle is inside the other, the flank has no length and leans by a quarter turn.
+fn Flank.new(from: StrokePoint, to: StrokePoint) -> Flank {
+  narrowing = (from.width - to.width) / 2.0
+  length = max((to.at - from.at).length_squared() - narrowing * narrowing, 0.0).sqrt()
+  Flank {
+    heading: heading(from, to) else panic("a spine has no repeated points"),
+    lean: narrowing.atan2(length),
+    length,
+  }
+}
+
+fn Flank.facing(self, turn: F64) -> Point { turned(-@heading.perpendicular(), @lean + turn) }
+
+fn add_join(edit edge: List<Point>, here: StrokePoint, arriving: Flank, leaving: Flank) {
+  sine = arriving.heading.cross(leaving.heading)
+  bend = sine.abs().atan2(arriving.heading.dot(leaving.heading))
+  angle = (if sine < 0.0 { -bend } else { bend }) + (leaving.lean - arriving.lean)
   radius = here.width / 2.0
-  is_gentle = angle < arc_step / 2.0 and angle * radius <= min(arriving.length(), leaving.length())
+
+  // One point will do for a gentle turn. On the inside it cuts deeper, so the limit is lower.
+  is_gentle = -arc_step / 2.0 < angle < arc_step
+    and angle.abs() * radius <= min(arriving.length, leaving.length)
   if is_gentle {
-    edge.push(here.at + turned(side, angle.copysign(sine) / 2.0) * radius)
-  } else if sine < 0.0 {
+    edge.push(here.at + arriving.facing(angle / 2.0) * radius)
+  } else if angle < 0.0 {
     // Inside a sharp turn the edge doubles back, which would cancel the ink that it overlaps. So it
-    // goes by way of the middle, and takes the arc in the same direction as every other.
-    next_side = turned(side, -angle)
-    edge.extend([here.at + side * radius, here.at])
-    add_arc(edit edge, here, next_side, angle)
-    edge.extend([here.at, here.at + next_side * radius])
+    // goes by way of the middle.
+    edge.extend([
+      here.at + arriving.facing(0.0) * radius,
+      here.at,
+      here.at + leaving.facing(0.0) * radius,
+    ])
   } else {
-    add_arc(edit edge, here, side, angle)
+    add_arc(edit edge, here, arriving.facing(0.0), angle)
   }
 }
 

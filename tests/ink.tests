@@ -142,6 +142,16 @@ test "a silhouette is the ink of a round pen, however fast its width changes" (
   for at in probes(edge) { expect steps.any(((from, to)) => is_touched(at, from, to)) }
 }
 
+test "a turn doesn't cut into the taper that follows it" {
+  var stroke = stroke_through([point(4.0, 1.0), point(1.0, 4.0), point(6.0, 5.0)], 0.0)
+  stroke.points[0].width = 1.0
+  stroke.points[1].width = 7.0
+  edge = edges(Contour.polygon(silhouette(stroke)))
+  for (from, to) in steps_of(stroke) {
+    expect_covered(pen_between(from, to, each(0.1, 0.5, 0.9)), edge)
+  }
+}
+
 test "what the pen's tip has inked is still inked in each later frame, at any width" (
   figure: Figure,
   hand: Hand,
