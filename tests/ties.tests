@@ -154,3 +154,25 @@ test "a ring whose last point has drifted from its first doesn't gain a point" {
 
   expect not dragged(at => shaded(Contour.polygon(ring.map(corner => at + corner)))).is_empty()
 }
+
+test "a row goes on beyond a hole whose edge is a hair from level" {
+  // The edge starts on the row at y = 4, and ends just too far off to count as on it.
+  corners = [point(10.0, 4.0), point(10.0, 7.0), point(210.0, 7.0), point(210.0, 4.00000015)]
+  shape = Shape {
+    ..shaded(Contour.rectangle(origin, 300.0, 8.0)),
+    holes: [Contour.polygon(corners)],
+  }
+
+  lines = sketch([shape], 7).filter(stroke => stroke.role is :hatching)
+  expect lines.any(line => line.points.any(one => 240.0 < one.ideal.x < 270.0))
+}
+
+test "a line doesn't blink beside a hole whose edge is a hair from level" {
+  corners = [point(10.0, 4.0), point(10.0, 1.0), point(210.0, 1.0), point(210.0, 3.999999)]
+  for step in 0..300 {
+    at = point(F64(step) / 10.0, 0.0)
+    hole = Contour.polygon(corners.map(corner => at + corner))
+    shape = Shape { ..shaded(Contour.rectangle(at, 30.0, 8.0)), holes: [hole] }
+    expect sketch([shape], 7).count(stroke => stroke.role is :hatching) == 1
+  }
+}
