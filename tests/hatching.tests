@@ -78,6 +78,58 @@ test "a steady hand draws a row just where it's inside and off every edge" (fill
   }
 }
 
+// A triangle that has one edge a hair from the row at y = 4, as a hole in a box or as an outline.
+data Tilted {
+  walls: (Cell, Cell),
+  corners: (Cell, Cell, Cell),
+  crosses_row: Bool,
+  points_up: Bool,
+  is_hole: Bool,
+}
+
+fn Tilted.shape(self, tilt: F64, is_reversed: Bool) -> Shape {
+  var triangle: List<Point> = [
+    point(F64(@corners.0) * 12.0, if @points_up { 0.0 } else { 8.0 }),
+    point(F64(@corners.1) * 12.0, if @crosses_row { 4.0 - tilt } else { 4.0 }),
+    point(F64(@corners.2) * 12.0, 4.0 + tilt),
+  ]
+
+  if is_reversed { triangle.swap(1, 2) }
+  walls = box("a", F64(@walls.0) * 12.0, 0.0, F64(@walls.1 - @walls.0) * 12.0, 8.0).outline
+  (outline, hole) = if @is_hole { (walls.points, triangle) } else { (triangle, walls.points) }
+  Shape {
+    id: "a",
+    outline: Contour.polygon(outline),
+    holes: [Contour.polygon(hole)],
+    fill: Fill { pattern: :parallel, angle: 0.0 },
+  }
+}
+
+test "a nearly level edge hides no clear part of a row, gets no line, and makes none blink" (
+  tilted: Tilted,
+  drag: Drag,
+) {
+  set_time_limit(120s)
+  shape = tilted.shape(each(1.5e-7, -1.5e-7, 1e-6, -1e-6), each(false, true))
+  all_rings = rings(shape)
+  border = all_rings.flat_map(ring => ring)
+  lines = hatching(shape, 1, Style { max_stray: 0.0 })
+  for column in 0..=32 {
+    at = point(F64(column) * 3.0, 4.0)
+    if distance_to(at, border) > 0.001 {
+      expect (distance_to(at, aims(lines)) <= slack) == is_inside(at, all_rings)
+    }
+  }
+
+  for line in lines {
+    expect border.all(edge => line.points.any(one => distance_to(one.ideal, [edge]) > 1e-7))
+  }
+
+  for shift in drag.shifts() {
+    expect hatching(moved(shape, shift), 1, Style { max_stray: 0.0 }).size == lines.size
+  }
+}
+
 test "hatching leaves no bald patch" (filled: Filled, seed: Int) {
   set_time_limit(120s)
   all_rings = rings(filled.shape())
