@@ -16,7 +16,7 @@
 - Each side, hole and line of hatching has a look of its own, even if another is the same size.
 - Within a shape, a side's look goes by its number, and so does a hole's. Adding or removing a corner or a hole gives the later ones a new look.
 - Hatching is laid out from the outline's first point, so moving that point shifts all of it.
-- Where a row of hatching falls right on an edge, of the outline or of a hole, that stretch isn't drawn, whichever side the shading is on. "Right on" is within 2⁻²⁶ of the gap, or about 0.0000001 at the usual gap.
+- Where a row of hatching falls right on an edge, of the outline or of a hole, that stretch isn't drawn, whichever side the shading is on. "Right on" is within 2⁻²⁶ of the gap, or about 0.0000001 at the usual gap. If an edge leaves the row by more than that, however gently, a line beside it is dropped only if all of the line is that near.
 - A row that only touches a tip draws nothing there, not even a dot. If the tip points into the shading, as a hole's or a notch's does, the row is drawn in two parts, one on each side.
 - Hatching stops a little short of edges, and strays by less than half its gap. Its ink can cross into a hole by that much.
 - A zigzag lifts where an edge is in its way, even if it would only graze a corner. An area that's no wider than the gap may get no hatching.

@@ -17,8 +17,9 @@ pub data Row { number: Int, spans: List<Span>, edges: List<Edge> }
 // `top` is the end with the lesser y. Ring 0 is the outline, and the others are holes.
 pub data Edge { top: Point, bottom: Point, ring: Size }
 
-// Where an edge meets a row: at one x, or along a stretch if the edge is level.
-data Contact { left: F64, right: F64, edge: Edge }
+// An edge meets a row `on` one x, or on a stretch if the edge is level. It's touching the row all
+// along `near`, which is wider the more nearly level it is.
+data Contact { on: Span, near: Span, edge: Edge }
 
 // Returns the rows whose strips any ring touches, in order. The first ring is the outline. Holes
 // may overlap each other or stick out of it, and a ring that crosses itself goes by the even-odd
@@ -78,29 +79,43 @@ fn Edge.x_at(self, y: F64) -> F64 {
   @top.x + (@bottom.x - @top.x) * ((y - @top.y) / (@bottom.y - @top.y))
 }
 
-fn Edge.contact(self, y: F64) -> Contact? {
-  if y < @top.y or y > @bottom.y { return none }
-  if @top.y == @bottom.y {
-    return Contact { left: min(@top.x, @bottom.x), right: max(@top.x, @bottom.x), edge: self }
+// The values of x that the edge has within this distance of a y.
+fn Edge.spread(self, y: F64, distance: F64) -> Span {
+  (first, second) = if @top.y == @bottom.y {
+    (@top.x, @bottom.x)
+  } else {
+    (@x_at(max(y - distance, @top.y)), @x_at(min(y + distance, @bottom.y)))
   }
 
-  x = @x_at(y)
-  Contact { left: x, right: x, edge: self }
+  Span { left: min(first, second) - distance, right: max(first, second) + distance }
 }
 
+fn Edge.contact(self, y: F64) -> Contact? {
+  if y < @top.y or y > @bottom.y { return none }
+  Contact { on: @spread(y, 0.0), near: @spread(y, touch_margin), edge: self }
+}
+
+// Where two edges meet a row at one place, rounding can open a sliver between them, or swap them.
+// So a span needs a part that's clear of every edge, and not just of the two that end it.
 fn spans_at(y: F64, edges: [Edge]) -> List<Span> {
   var contacts = edges.filter_map(edge => edge.contact(y))
-  contacts.sort_by(contact => contact.left)
+  contacts.sort_by(contact => contact.on.left)
 
-  // Of the contacts so far, this one reaches farthest to the right.
-  var last = contacts.first() else return []
+  // How far to the left each contact, or any later one, is touching the row.
+  var clear_until = contacts.map(contact => contact.near.left)
+  for index in reverse 1..contacts.size {
+    clear_until[index - 1] = min(clear_until[index - 1], clear_until[index])
+  }
+
+  var left = -F64.infinity(), clear_from = -F64.infinity()
   var spans = List<Span>(), entered = Set<Size>()
-  for contact in contacts {
-    if entered.size == 1 and entered.has(0) and are_apart(last, contact, y) {
-      spans.push(Span { left: last.right, right: contact.left })
+  for index, contact in contacts {
+    if entered.size == 1 and entered.has(0) and clear_from < clear_until[index] {
+      spans.push(Span { left, right: contact.on.left })
     }
 
-    if contact.right >= last.right { last = contact }
+    left = max(left, contact.on.right)
+    clear_from = max(clear_from, contact.near.right)
 
     // Only an edge that goes on below the row is crossed, so a row through a corner crosses it
     // once.
@@ -111,12 +126,4 @@ fn spans_at(y: F64, edges: [Edge]) -> List<Span> {
   }
 
   spans
-}
-
-// Where two edges meet a row at one place, rounding can open a sliver between them. It's wider the
-// more nearly level they are, so this measures to the edges and not along the row.
-fn are_apart(before: Contact, after: Contact, y: F64) -> Bool {
-  middle = Point { x: (before.right + after.left) / 2.0, y }
-  before.right < after.left
-    and not [before.edge, after.edge].any(edge => touches(middle, edge.top, edge.bottom))
 }
