@@ -57,3 +57,9 @@ test "a row is on an edge only if it's within 2^-26 of a gap" {
   edge = point(0.0, -(share * margin).copysign(far))
   expect found([Contour.rectangle(edge, 9.0, far).points]) == expected
 }
+
+test "a huge hole that takes a bite from a small shape adds no rows" {
+  bite = Contour.rectangle(point(5.0, -50_000.0), 100_000.0, 100_000.0).points
+  expect found([bar(0.0, 9.0), bite]) == "0:0..5"
+  expect scan([bar(0.0, 9.0), bite]).size == 2
+}
