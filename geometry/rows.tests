@@ -63,3 +63,15 @@ test "a huge hole that takes a bite from a small shape adds no rows" {
   expect found([bar(0.0, 9.0), bite]) == "0:0..5"
   expect scan([bar(0.0, 9.0), bite]).size == 2
 }
+
+fn ring_of(corners: [(i8, i8)]) -> List<Point> {
+  corners.map(((x, y)) => point(F64(x), F64(y)) / 4.0)
+}
+
+test "the outline alone decides which rows are kept" (
+  outline: List<(i8, i8)>,
+  holes: List<List<(i8, i8)>>,
+) {
+  rings = ([outline] + holes).map(corners => ring_of(corners))
+  expect scan(rings).map(row => row.number) == scan(rings[..1]).map(row => row.number)
+}
