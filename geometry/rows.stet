@@ -21,17 +21,21 @@ pub data Edge { top: Point, bottom: Point, ring: Size }
 // along `near`, which is wider the more nearly level it is.
 data Contact { on: Span, near: Span, edge: Edge }
 
-// Returns the rows whose strips any ring touches, in order. The first ring is the outline. Holes
-// may overlap each other or stick out of it, and a ring that crosses itself goes by the even-odd
-// rule. A span is strictly inside: it never runs along an edge or through a corner.
+// Returns the rows whose strips the outline touches, in order. That's the first ring. Holes may
+// overlap each other or stick out of it, and a ring that crosses itself goes by the even-odd rule.
+// A span is strictly inside: it never runs along an edge or through a corner.
 pub fn scan(rings: [List<Point>]) -> List<Row> {
+  outline = rings.first() else return []
+  reached = outline.map(at => strip_of(snap_to_row(at)))
+  (some(first), some(last)) = (reached.min(), reached.max()) else return []
+
   var strips = Map<Int, List<Edge>>()
   for ring, points in rings {
     corners = points.map(snap_to_row)
     for index, from in corners {
       to = corners[(index + 1) % corners.size]
       (top, bottom) = if from.y <= to.y { (from, to) } else { (to, from) }
-      for number in strip_of(top)..=strip_of(bottom) {
+      for number in max(strip_of(top), first)..=min(strip_of(bottom), last) {
         strips.get_or_insert(number, []).push(Edge { top, bottom, ring })
       }
     }
