@@ -1,5 +1,5 @@
 // Sketches drawings that are far larger than the tests', where any quadratic step would stall.
-import handmade { Contour, Fill, Point, Shape, point }
+import handmade { Contour, Fill, Pattern, Point, Shape, point }
 
 fn crowd(count: Size) -> List<Shape> {
   List.filled_by(count, number => Shape {
@@ -35,17 +35,41 @@ fn comb(teeth: Size) -> Shape {
   }
 }
 
-fn measure(title: Str, shapes: [Shape]) {
+// Every post parts both rows, and every slit lies between them and crosses every post.
+fn lattice(count: Size, pattern: Pattern) -> Shape {
+  width = F64(count + 1) / 1000.0
+  posts = List.filled_by(
+    count,
+    number => Contour.polygon([1.0, 15.0].map(y => point(F64(number + 1) / 1000.0, y))),
+  )
+  slits = List.filled_by(
+    count,
+    number => Contour.polygon([0.0, width].map(x => point(x, 5.0 + F64(number) / F64(count)))),
+  )
+  Shape {
+    id: "lattice",
+    outline: Contour.rectangle(point(0.0, 0.0), width, 16.0),
+    holes: posts + slits,
+    fill: Fill { pattern, angle: 0.0 },
+  }
+}
+
+fn measure(title: Str, shapes: [Shape]) -> Duration {
   start = Clock.monotonic()
   strokes = handmade.sketch(shapes, seed: 1)
   elapsed = Clock.monotonic() - start
   Console.print("{title}: {strokes.sum(stroke => stroke.points.size)} points in {elapsed}")
   if not strokes.any(stroke => stroke.role is :hatching) { panic("nothing was shaded") }
   if not handmade.pen_distance(strokes).is_finite() { panic("a point isn't finite") }
+  elapsed
 }
 
 fn main() {
-  measure("10,000 boxes", crowd(10_000))
-  measure("10,000 holes", [sieve(100)])
-  measure("20,000 teeth", [comb(20_000)])
+  _ = measure("10,000 boxes", crowd(10_000))
+  _ = measure("10,000 holes", [sieve(100)])
+  _ = measure("20,000 teeth", [comb(20_000)])
+  plain = measure("80,000 slits, parallel", [lattice(40_000, :parallel)])
+  if measure("80,000 slits, zigzag", [lattice(40_000, :zigzag)]) > plain * 10 {
+    panic("the zigzag stalled")
+  }
 }
