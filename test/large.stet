@@ -36,7 +36,7 @@ fn comb(teeth: Size) -> Shape {
 }
 
 // Every post parts both rows, and every slit lies between them and crosses every post.
-fn lattice(count: Size, pattern: Pattern) -> Shape {
+fn lattice(count: Size) -> Shape {
   width = F64(count + 1) / 1000.0
   posts = List.filled_by(
     count,
@@ -50,26 +50,40 @@ fn lattice(count: Size, pattern: Pattern) -> Shape {
     id: "lattice",
     outline: Contour.rectangle(point(0.0, 0.0), width, 16.0),
     holes: posts + slits,
-    fill: Fill { pattern, angle: 0.0 },
+    fill: Fill { pattern: :zigzag, angle: 0.0 },
   }
 }
 
-fn measure(title: Str, shapes: [Shape]) -> Duration {
+// The hole is far larger than the shape that it takes a bite from.
+fn bitten(size: F64) -> Shape {
+  Shape {
+    id: "bitten",
+    outline: Contour.rectangle(point(0.0, 0.0), 10.0, 10.0),
+    holes: [Contour.rectangle(point(5.0, 5.0), size, size)],
+    fill: Fill { pattern: :zigzag, gap: 0.05 },
+  }
+}
+
+// Returns the seconds that each point took.
+fn measure(title: Str, shapes: [Shape]) -> F64 {
   start = Clock.monotonic()
   strokes = handmade.sketch(shapes, seed: 1)
   elapsed = Clock.monotonic() - start
-  Console.print("{title}: {strokes.sum(stroke => stroke.points.size)} points in {elapsed}")
+  points = strokes.sum(stroke => stroke.points.size)
+  Console.print("{title}: {points} points in {elapsed}")
   if not strokes.any(stroke => stroke.role is :hatching) { panic("nothing was shaded") }
   if not handmade.pen_distance(strokes).is_finite() { panic("a point isn't finite") }
-  elapsed
+  elapsed.float_seconds() / F64(points)
 }
 
 fn main() {
-  _ = measure("10,000 boxes", crowd(10_000))
-  _ = measure("10,000 holes", [sieve(100)])
-  _ = measure("20,000 teeth", [comb(20_000)])
-  plain = measure("80,000 slits, parallel", [lattice(40_000, :parallel)])
-  if measure("80,000 slits, zigzag", [lattice(40_000, :zigzag)]) > plain * 10 {
-    panic("the zigzag stalled")
+  usual = measure("10,000 boxes", crowd(10_000))
+  for shape in [sieve(100), comb(20_000), bitten(1e6), lattice(40_000)] {
+    fill = shape.fill else panic("a shape has no fill")
+    for pattern in Pattern.all {
+      // The points should all take about as long. The rest is room for a busy machine.
+      pace = measure("{shape.id}, {pattern}", [Shape { ..shape, fill: Fill { ..fill, pattern } }])
+      if pace > 20.0 * usual { panic("the time is out of proportion to the strokes") }
+    }
   }
 }
