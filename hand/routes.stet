@@ -1,12 +1,15 @@
 // Plans the straight lines that hatching follows. A route is the legs of one stroke, end to end.
 import ../geometry/contour { Point, point }
-import ../geometry/rows { Row, touches }
+import ../geometry/rows { Edge, Row, touches }
 
 // `row` and `number` pick the leg's dice, so it keeps its look when other rows change.
 pub data Leg { from: Point, to: Point, row: Int, number: Int }
 
 // A zigzag's way back, from a span to one that overlaps it in the next row.
-data Backstroke { upper: Size, lower: Size, leg: Leg, is_blocked: Bool = false }
+data Backstroke { upper: Size, lower: Size, leg: Leg }
+
+// An edge, and the part of it that's between two rows.
+data Obstacle { whole: Edge, in_strip: Edge }
 
 // One route for each span.
 pub fn separate(rows: [Row]) -> List<List<Leg>> {
@@ -54,21 +57,42 @@ fn add_leg(edit routes: List<List<Leg>>, route: Size?, leg: Leg) -> Size {
 }
 
 // A backstroke starts inside the shape, so it stays inside unless it meets an edge. Both ends move
-// rightward from each one to the next, so an edge only has to try a short run of them.
+// rightward from each one to the next, so an edge that's been passed is never tried again. One that
+// reaches past both ends is in the way, so the search stops there, however many more there are.
 fn clear_backstrokes(row: Row, next: Row) -> List<Backstroke> {
-  var backs = backstrokes(row, next)
-  for whole in row.edges {
-    edge = whole.in_strip(row.number)
-    first = backs.partition_point(back => back.leg.from.x < min(edge.top.x, edge.bottom.x))
-    for edit back in backs[first..] {
-      if back.leg.to.x > max(edge.top.x, edge.bottom.x) { break }
-      crosses = back.leg.side_of(edge.top) * back.leg.side_of(edge.bottom) <= 0.0
-      grazes = [whole.top, whole.bottom].any(corner => touches(corner, back.leg.from, back.leg.to))
-      if crosses or grazes { back.is_blocked = true }
+  var ahead = row.edges.map(edge => Obstacle { whole: edge, in_strip: edge.in_strip(row.number) })
+  ahead.sort_by(obstacle => -obstacle.left())
+
+  var reached = List<Obstacle>(), clear = List<Backstroke>()
+  for back in backstrokes(row, next) {
+    while ahead.last() is some(obstacle) and obstacle.left() <= back.leg.from.x {
+      reached.push(obstacle)
+      _ = ahead.pop()
     }
+
+    var is_blocked = false
+    for index in reverse 0..reached.size {
+      if reached[index].right() < back.leg.to.x {
+        _ = reached.swap_remove(index)
+      } else if reached[index].blocks(back.leg) {
+        is_blocked = true
+        break
+      }
+    }
+
+    if not is_blocked { clear.push(back) }
   }
 
-  backs.filter(back => not back.is_blocked)
+  clear
+}
+
+fn Obstacle.left(self) -> F64 { min(@in_strip.top.x, @in_strip.bottom.x) }
+
+fn Obstacle.right(self) -> F64 { max(@in_strip.top.x, @in_strip.bottom.x) }
+
+fn Obstacle.blocks(self, leg: Leg) -> Bool {
+  crosses = leg.side_of(@in_strip.top) * leg.side_of(@in_strip.bottom) <= 0.0
+  crosses or [@whole.top, @whole.bottom].any(corner => touches(corner, leg.from, leg.to))
 }
 
 // Each goes from the end of one span to the start of another. Where shading parts or meets around a
