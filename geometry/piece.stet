@@ -172,6 +172,63 @@ fn rounding_error(points: [Point]) -> F64 {
   max(magnitude, drag_range * min(size, 1.0)) * 8.0 * F64.epsilon()
 }
 
+// Claims measure with `length` and `at`, so these say what those mean. A piece's length is the sum
+// of all its steps.
+pub proof fn length_adds_every_step(piece: Piece) {
+  claim identical(piece.length(), length_to(piece.points, piece.points.size - 1))
+
+  distances_add_up(piece, piece.points.size - 1)
+}
+
+proof fn distances_add_up(piece: Piece, to: Int) {
+  require 0 <= to < piece.points.size
+
+  claim identical(piece.distances[to], length_to(piece.points, to))
+
+  if to > 0 { distances_add_up(piece, to - 1) }
+}
+
+// A distance along a piece is in the step that spans it, and the right share of the way.
+pub proof fn at_is_in_its_step(piece: Piece, to: Int, along: F64) {
+  require are_within(piece.points, 1e12), are_finite(piece.points), 1 <= to < piece.points.size
+  require piece.distances[to - 1] <= along < piece.distances[to]
+
+  spec (start, end) = (piece.distances[to - 1], piece.distances[to])
+
+  claim identical(
+    piece.at(along),
+    piece.points[to - 1].mix(piece.points[to], (along - start) / (end - start)),
+  )
+  claim if along == start { piece.at(along) == piece.points[to - 1] }
+
+  if along == start {
+    no_share_is_the_start(piece.points[to - 1], piece.points[to], along, start, end)
+  }
+}
+
+proof fn no_share_is_the_start(from: Point, to: Point, along: F64, start: F64, end: F64) {
+  require from.x.abs() <= 1e12, from.y.abs() <= 1e12, to.x.abs() <= 1e12, to.y.abs() <= 1e12
+  require 0.0 <= start < end, along == start
+
+  claim from.mix(to, (along - start) / (end - start)) == from
+
+  prove along - start == 0.0
+  prove end - start > 0.0
+  prove (along - start) / (end - start) == 0.0
+  prove (to.x - from.x).is_finite() and (to.y - from.y).is_finite()
+}
+
+pub proof fn at_reaches_the_end(piece: Piece) {
+  require are_finite(piece.points)
+
+  claim identical(piece.at(piece.length()), piece.points[piece.points.size - 1])
+}
+
+spec fn length_to(points: [Point], to: Int) -> F64 {
+  if not (1 <= to < points.size) { return 0.0 }
+  length_to(points, to - 1) + (points[to - 1] - points[to]).length()
+}
+
 // The line that a contour stands for: its points less any repeats, and back to the first if it's
 // closed.
 pub spec fn ideal_path(contour: Contour) -> [Point] {
