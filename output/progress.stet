@@ -3,10 +3,18 @@ import ../geometry/contour { distance }
 import ../hand/stroke { Stroke, StrokePoint }
 
 pub fn pen_distance(strokes: [Stroke]) -> F64 {
+  claim identical(result, distance_before(strokes, strokes.size))
+
   // This adds in the same order as drawn_so_far does, so the total shows every last point.
   var traveled = 0.0
-  for stroke in strokes {
-    for index in 1..stroke.points.size { traveled += step_length(stroke, index) }
+  for finished, stroke in strokes {
+    invariant identical(traveled, distance_before(strokes, finished))
+
+    for index in 1..stroke.points.size {
+      invariant identical(traveled, distance_to(strokes, finished, index - 1))
+
+      traveled += step_length(stroke, index)
+    }
   }
 
   traveled
