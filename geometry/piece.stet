@@ -212,10 +212,7 @@ proof fn no_share_is_the_start(from: Point, to: Point, along: F64, start: F64, e
 
   claim from.mix(to, (along - start) / (end - start)) == from
 
-  prove along - start == 0.0
-  prove end - start > 0.0
   prove (along - start) / (end - start) == 0.0
-  prove (to.x - from.x).is_finite() and (to.y - from.y).is_finite()
 }
 
 pub proof fn at_reaches_the_end(piece: Piece) {
