@@ -1,5 +1,13 @@
 # Notes
 
+## Open questions
+A change to any of the first four would redraw some saved drawings, against rule 9.
+- **May hatching's ink wobble into a hole?** Here only the line that it aims at stays out. At the default style, ink beside a long edge goes up to about 2 units in. The hand could steady near edges instead.
+- **Should a thin filled shape always get some hatching?** A bar of 400 by 4, shaded along its length at the usual gap, gets none, and looks unfilled. It could get one line down its middle.
+- **Is a circle's ideal line the true circle?** Here it's 96 straight lines, which are 0.5 inside at a radius of 1,000, and beyond the default `max_stray` from about 15,000. Larger curves could have more lines.
+- **Should a side keep its look when its own shape gains or loses a corner?** Here the later sides are redrawn, even if a drag only flattens a corner past `corner_angle`. To stop that, callers would give each point an id.
+- **Should `sketch` refuse a drawing that's too big for memory?** It accepts a line that's 10¹² long, or a gap or spacing of 0.000001, which ask for billions of points. It could take a limit on points, and fail with a `Problem`.
+
 ## Rules that must always hold
 1. Editing, adding, removing or reordering other shapes never changes a single point of my shape's strokes.
 2. No stroke strays farther from its ideal line than the style allows. Stray is measured at the middle of a stroke, overshoots included, without its width.

@@ -30,7 +30,7 @@ A `Shape` has an `id`, an `outline`, and optionally `holes` and a `fill`. Make a
 
 A `Fill` has a `pattern` (`:zigzag`, `:crossed` or `:parallel`), a `gap` between its rows (8) and an `angle` in degrees (-45). A row isn't drawn where it falls right on an edge or only touches a tip.
 
-A shape that's only moved, with its holes, has the same strokes: as many, in the same order, with as many points, each moved along with it to within 0.000001. **That holds for shapes of ordinary pixel sizes, up to a million units from the origin.** There, rounding bends the shape itself by about 10⁻¹⁰. So keep its sides longer than 0.01 and its gap at least 0.1, and if a row crosses an edge at less than about 0.01°, expect that line's end to slide by more than 0.000001.
+A shape that's only moved, with its holes, has the same strokes: as many, in the same order, with as many points, each moved along with it to within 0.000001. **That holds for shapes of ordinary pixel sizes, up to a million units from the origin.** There, rounding bends the shape itself by about 10⁻¹⁰. So keep its sides longer than 0.01 and its gap at least 0.1, and if a row crosses an edge at less than about 0.01°, expect that line's end to slide by more than 0.000001. A line can also come and go if a corner misses its row by just the margin for touching it, about 0.0000001 at the usual gap, to within that rounding.
 
 ## Calls
 | Call | What it returns |
@@ -60,7 +60,7 @@ Lengths are in your shapes' units. The defaults suit pixels, so for other units 
 | `pressure_variation` | 0.45 | The fraction of that width which pressure may add or take away |
 | `corner_angle` | 30 | A turn of more degrees than this is a corner |
 
-There's about one point for every third of `tremor_spacing` that the pen travels. 10,000 small hatched boxes make 3.8 million points, in about 0.7 s and 240 MB. The package doesn't limit that, so check the size of shapes that come from strangers.
+There's about one point for every third of `tremor_spacing` that the pen travels. 10,000 small hatched boxes make 3.8 million points, in about 0.7 s and 240 MB. The package doesn't limit that, and a small `gap`, `tremor_spacing` or `lift_spacing` costs as much as a large shape. So check both the sizes and the settings that come from strangers.
 
 ## What's proved and what's tested
 A *side* here runs from corner to corner of an outline or a hole, or is the whole of one that has no corners.
@@ -68,11 +68,12 @@ A *side* here runs from corner to corner of an outline or a hole, or is the whol
 **Proved,** for calls that return:
 - With the same seed and style, a shape has identical strokes in any two drawings, whatever else is in them and in whatever order.
 - In an outline or a hole, each point's `ideal` place is on the contour that you gave, apart from the rounding of one interpolation. That contour leaves out only repeated points. Within a million units of the origin, a repeat is at most 0.000000002 from the point that it repeats.
-- The sides make up the whole contour, and none runs on past a corner. Telling whether a turn is a corner is only tested, and so is starting a closed contour at one.
+- The sides make up the whole contour, none runs on past a corner, and a side's length is the sum of its straight lines. Telling whether a turn is a corner is only tested, and so is starting a closed contour at one.
 - Every part of every side is within some stroke, which aims at both ends of its stretch and at each bend between them. The order of those points is only tested.
 - In hatching, each point's `ideal` place is on one of the lines that were planned for its stroke, if their ends are finite. Where those lines are, and that all of each is drawn, is only tested.
 - `sketch` fails for just the reasons above, and accepts everything else. Which `Problem` it gives is only tested.
 - `drawn_so_far` returns a beginning of the drawing, unchanged apart from the point at the pen's tip. For a distance above 0, it stops in the first step that would go past it, and is a beginning of what any greater distance gives. Where the tip is within that step is only tested.
+- `pen_distance` is the sum of all those steps. That `drawn_so_far` shows everything at that distance is only tested.
 
 **Checked for every point as it's made.** Wobble is scaled to fit these limits, and a point that rounding still carries too far is put on its `ideal` place. It's proved that no point that `sketch` returns is farther from that place than:
 - `max_stray`.
@@ -84,7 +85,9 @@ A *side* here runs from corner to corner of an outline or a hole, or is the whol
 - The sides agree with a plain model, and the ink between points keeps to the first two limits.
 - Hatching aims only inside a shape and outside its holes, never along or across an edge, and leaves no bald patch.
 - Strokes move with their shape, within the limit above, even where hatching meets an edge or a corner.
-- Dragging a corner, or adding a last hole or a fill, leaves a shape's far sides and earlier holes alone.
+- Adding a last hole or a fill leaves a shape's earlier strokes alone. Dragging a corner leaves alone the sides that don't touch the ones that it moves, unless it makes or flattens a corner.
 - Bow and tremor each show, and sides, holes and lines of hatching each have their own look.
-- Pressure, overshoots, lifts and silhouettes.
+- Pressure, overshoots and lifts.
+- A silhouette is the ink of a round pen, and keeps what earlier frames showed, to within 6% of the pen's radius.
+- Large drawings take time in proportion to their points (test/large.stet).
 - Seven recorded drawings keep every point and width, to six decimal places (tests/saved.tests).
