@@ -1,11 +1,6 @@
 # Notes
 
 ## Open questions
-A change to any of the first four would redraw some saved drawings, against rule 9.
-- **May hatching's ink wobble into a hole?** Here only the line that it aims at stays out. At the default style, ink beside a long edge goes up to about 2 units in. The hand could steady near edges instead.
-- **Should a thin filled shape always get some hatching?** A bar of 400 by 4, shaded along its length at the usual gap, gets none, and looks unfilled. It could get one line down its middle.
-- **Is a circle's ideal line the true circle?** Here it's 96 straight lines, which are 0.5 inside at a radius of 1,000, and beyond the default `max_stray` from about 15,000. Larger curves could have more lines.
-- **Should a side keep its look when its own shape gains or loses a corner?** Here the later sides are redrawn, even if a drag only flattens a corner past `corner_angle`. To stop that, callers would give each point an id.
 - **Should `sketch` refuse a drawing that's too big for memory?** It accepts a line that's 10¹² long, or a gap or spacing of 0.000001, which ask for billions of points. It could take a limit on points, and fail with a `Problem`.
 
 ## Rules that must always hold
@@ -22,14 +17,15 @@ A change to any of the first four would redraw some saved drawings, against rule
 ## Other rules
 - Near a corner, the limit on wobble and overshoot comes from the shorter of the two sides, so a long edge doesn't bury a small notch.
 - Each side, hole and line of hatching has a look of its own, even if another is the same size.
-- Within a shape, a side's look goes by its number, and so does a hole's. Adding or removing a corner or a hole gives the later ones a new look.
+- Within a shape, a side's look goes by its number, and so does a hole's. Gaining or losing a corner or a hole may redraw the later ones, even if a drag only flattens a corner past `corner_angle`.
 - Hatching is laid out from the outline's first point, so moving that point shifts all of it.
 - Where a row of hatching falls right on an edge, of the outline or of a hole, that stretch isn't drawn, whichever side the shading is on. "Right on" is within 2⁻²⁶ of the gap, or about 0.0000001 at the usual gap. If an edge leaves the row by more than that, however gently, a line beside it is dropped only if all of the line is that near.
 - A row that only touches a tip draws nothing there, not even a dot. If the tip points into the shading, as a hole's or a notch's does, the row is drawn in two parts, one on each side.
-- Hatching stops a little short of edges, and strays by less than half its gap. Its ink can cross into a hole by that much.
-- A zigzag lifts where an edge is in its way, even if it would only graze a corner. An area that's no wider than the gap may get no hatching.
+- Hatching stops a little short of edges, and strays by less than half its gap. Its ink may wobble into a hole, within its limit on stray.
+- A zigzag lifts where an edge is in its way, even if it would only graze a corner.
+- An area that's no wider than the gap may get no hatching.
 - Holes may overlap or stick out of the outline, and each one's whole edge is drawn. A contour that crosses itself is filled by the even-odd rule.
-- The ideal line of an ellipse or a curve is its contour's straight lines: 96 for an ellipse and 64 for a curve.
+- The ideal line of a circle, an ellipse or a curve is its contour's straight lines, at any size: 96 for a circle or an ellipse, and 64 for a curve.
 - A point that's within about 0.000000002 of the one before it is a repeat, and adds nothing to the outline. That distance shrinks for a contour that's smaller than a unit, and grows beyond a million units from the origin.
 - A contour with one point is a dot, and one with none draws nothing.
 - A silhouette is the ink of a round pen whose width changes evenly from each point to the next. Its arcs are straight lines, which may cut about 5% off the pen's radius.

@@ -28,7 +28,9 @@ demo/main.stet draws a whole diagram in color: `stet run demo/main.stet > sketch
 ## Shapes
 A `Shape` has an `id`, an `outline`, and optionally `holes` and a `fill`. Make an outline or a hole with `Contour.line`, `polyline`, `polygon`, `rectangle`, `rounded_rectangle`, `ellipse`, `circle` or `curve` (a cubic Bézier). A contour is just a list of `points`, so you can join several or supply your own.
 
-A `Fill` has a `pattern` (`:zigzag`, `:crossed` or `:parallel`), a `gap` between its rows (8) and an `angle` in degrees (-45). A row isn't drawn where it falls right on an edge or only touches a tip.
+A circle is 96 straight lines, and those are its ideal line. They're up to 0.054% of the radius inside the true circle, which is 0.5 at a radius of 1,000, and more than the default `max_stray` from about 15,000. For a rounder one, give `Contour.polygon` more points.
+
+A `Fill` has a `pattern` (`:zigzag`, `:crossed` or `:parallel`), a `gap` between its rows (8) and an `angle` in degrees (-45). A row isn't drawn where it falls right on an edge or only touches a tip. An area that's no wider than the gap may get no hatching: a bar of 400 by 4, shaded along its length, gets none. A smaller gap helps.
 
 A shape that's only moved, with its holes, has the same strokes: as many, in the same order, with as many points, each moved along with it to within 0.000001. **That holds for shapes of ordinary pixel sizes, up to a million units from the origin.** There, rounding bends the shape itself by about 10⁻¹⁰. So keep its sides longer than 0.01 and its gap at least 0.1, and if a row crosses an edge at less than about 0.01°, expect that line's end to slide by more than 0.000001. A line can also come and go if a corner misses its row by just the margin for touching it, about 0.0000001 at the usual gap, to within that rounding.
 
