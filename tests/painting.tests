@@ -41,3 +41,65 @@ test "a stroke with no good points paints nothing" {
 test "a negative width counts as 0" {
   expect_painted_alike(bar(2.0, -2.0, 2.0), bar(2.0, 0.0, 2.0))
 }
+
+// Numbers that are as far out as one may be, just too far, or so small that their squares vanish.
+const odd_numbers: List<F64> = [
+  nan,
+  infinity,
+  1e308,
+  1e160,
+  1_000_000_000_000_000.125,
+  1e15,
+  999_999_999_999_999.875,
+  1e8,
+  10.0,
+  2.0,
+  1.0,
+  1e-8,
+  1e-160,
+  3e-162,
+  5e-324,
+  0.0,
+]
+
+type Number = odd(u8, Bool) | small(i8) | other(F64)
+
+fn Number.value(self) -> F64 {
+  match self {
+    :odd(which, is_negative) => odd_numbers[Int(which) % odd_numbers.size]
+      * if is_negative { -1.0 } else { 1.0 }
+    :small(whole) => F64(whole)
+    :other(value) => value
+  }
+}
+
+test "any stroke is painted as its good points are, with none narrower than 0" (
+  numbers: List<(Number, Number, Number)>,
+  aim: Number,
+) {
+  marks = numbers.map(((x, y, width)) => (x.value(), y.value(), width.value()))
+  var stroke = stroke_of(marks)
+  for edit one in stroke.points { one.ideal.x = aim.value() }
+
+  good = marks.filter(((x, y, width)) => [x, y, width].all(number => -1e15 <= number <= 1e15))
+  expect_painted_alike(stroke, stroke_of(good.map(((x, y, width)) => (x, y, max(width, 0.0)))))
+  expect silhouette(stroke).is_empty() == good.is_empty()
+  expect silhouette(stroke).all(at => at.max_abs_component() <= 2e15)
+}
+
+test "a point is painted if its numbers are within 10^15, and no farther" {
+  (size, is_painted) = each((1e15, true), (1_000_000_000_000_000.125, false))
+  far = size * each(1.0, -1.0)
+  dot = stroke_of([each((far, 0.0, 2.0), (0.0, far, 2.0), (0.0, 0.0, far))])
+  expect silhouette(dot).is_empty() != is_painted
+}
+
+test "any stroke can be painted partway through" (
+  numbers: List<(Number, Number, Number)>,
+  distance: Number,
+) {
+  stroke = stroke_of(numbers.map(((x, y, width)) => (x.value(), y.value(), width.value())))
+  for shown in handmade.drawn_so_far([stroke], distance.value()) {
+    expect silhouette(shown).all(at => at.is_finite())
+  }
+}
