@@ -13,6 +13,7 @@
 7. Moving my shape carries its strokes along, and changes nothing else about them. README.md gives the limit.
 8. No line of hatching is aimed along an edge of my shape or of its holes.
 9. A drawing that I saved as shapes, a seed and a style looks the same in the next version.
+10. Painting a stroke never stops my program, whatever numbers are in it.
 
 ## Other rules
 - Near a corner, the limit on wobble and overshoot comes from the shorter of the two sides, so a long edge doesn't bury a small notch.

@@ -45,6 +45,8 @@ A shape that's only moved, with its holes, has the same strokes: as many, in the
 
 A `Stroke` has a `shape_id`, a `role` (`:outline` or `:hatching`) and `points`. Each point has a place `at`, a `width`, and the `ideal` place that the pen was aiming for. Shapes don't affect each other, so you can sketch just the one that changed, or sketch each with its own style.
 
+You can change a stroke before you paint it. `silhouette` and `svg_path` leave out any point whose width, or either coordinate of its `at`, is NaN or beyond ±10¹⁵, and draw the rest as if it weren't there. In the points that remain, a negative width counts as 0. With none left, the polygon and the path are empty.
+
 `sketch` fails with a `Problem` if two shapes share an id, a setting is out of range, a coordinate is NaN or beyond ±10¹², or a filled shape isn't closed.
 
 ## Style
@@ -91,5 +93,6 @@ A *side* here runs from corner to corner of an outline or a hole, or is the whol
 - Bow and tremor each show, and sides, holes and lines of hatching each have their own look.
 - Pressure, overshoots and lifts.
 - A silhouette is the ink of a round pen, and keeps what earlier frames showed, to within 6% of the pen's radius.
+- A stroke can be painted whatever numbers are in it.
 - Large drawings take time in proportion to their points (test/large.stet).
 - Seven recorded drawings keep every point and width, to six decimal places (tests/saved.tests).

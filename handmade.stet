@@ -98,7 +98,8 @@ pub fn sketch(shapes: [Shape], seed: Int, style: Style = Style {}) -> List<Strok
 }
 
 // The edge of a stroke's ink, with round ends. It may overlap itself, so fill it by the nonzero
-// rule, as SVG and canvas do by default.
+// rule, as SVG and canvas do by default. A point is left out if its width or a coordinate is NaN or
+// beyond 10^15 either way, and any other negative width counts as 0.
 pub fn silhouette(stroke: Stroke) -> List<Point> { ink.silhouette(stroke) }
 
 // The silhouette as the `d` of an SVG path, with this many decimal places.

@@ -6,6 +6,9 @@ import ../hand/stroke { Stroke, StrokePoint }
 // The most that one side of a round end or join turns through, in radians.
 const arc_step = pi / 5.0
 
+// The farthest from 0 that a width or a coordinate can be, if its point is to be painted.
+const max_painted = 1e15
+
 // One side of the ink from a point to the next: the straight line, of this length, that touches the
 // pen's circle at both. It faces sideways, and leans forward by `lean` radians as the pen narrows.
 data Flank { heading: Point, lean: F64, length: F64 }
@@ -13,7 +16,8 @@ data Flank { heading: Point, lean: F64, length: F64 }
 // Runs up one side of the stroke and back down the other, so each end is just a half turn.
 pub fn silhouette(stroke: Stroke) -> List<Point> {
   var spine = List<StrokePoint>()
-  for next in stroke.points {
+  for given in stroke.points {
+    next = as_painted(given) else continue
     if spine.last() is some(last) and heading(last, next) is none { continue }
     spine.push(next)
   }
@@ -33,6 +37,13 @@ pub fn silhouette(stroke: Stroke) -> List<Point> {
   }
 
   edge
+}
+
+// Tools change a stroke before they paint it, so it may hold any numbers, including NaN.
+fn as_painted(given: StrokePoint) -> StrokePoint? {
+  numbers = [given.at.x, given.at.y, given.width]
+  if not numbers.all(number => number.abs() <= max_painted) { return none }
+  if given.width < 0.0 { StrokePoint { ..given, width: 0.0 } } else { given }
 }
 
 // A change of width on the spot counts as a step with no length, which may head any way so long as
