@@ -10,7 +10,7 @@ import ./geometry/path { are_finite, are_within }
 import ./hand/dice { Dice }
 import ./hand/hatching { Line, draw_hatching, follows_route, plan_hatching }
 import ./hand/outline { aims_along, covers_every_side, draw_outline, follows_a_side }
-import ./hand/stroke { stay_within }
+import ./hand/stroke { points_in, stay_within }
 import ./hand/style
 import ./output/ink
 import ./output/progress
@@ -54,6 +54,7 @@ pub fn point(x: F64, y: F64) -> Point { contour.point(x, y) }
 // Returns the strokes in the order that a hand would draw them, one shape after another.
 pub fn sketch(shapes: [Shape], seed: Int, style: Style = Style {}) -> List<Stroke> fails Problem {
   claim succeeds == can_sketch(shapes, style)
+  claim if succeeds { points_in(result) <= 10_000_000 }
   claim if succeeds {
     every drawn in result { stay_within(drawn.points, style.max_stray) }
   }

@@ -18,3 +18,5 @@ pub spec fn StrokePoint.is_within(self, limit: F64) -> Bool {
 pub spec fn stay_within(points: [StrokePoint], limit: F64) -> Bool {
   every point in points { point.is_within(limit) }
 }
+
+pub spec fn points_in(strokes: [Stroke]) -> Int { strokes.sum(stroke => stroke.points.size) }
