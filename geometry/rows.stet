@@ -21,30 +21,58 @@ pub data Edge { top: Point, bottom: Point, ring: Size }
 // along `near`, which is wider the more nearly level it is.
 data Contact { on: Span, near: Span, edge: Edge }
 
-// Returns the rows whose strips the outline touches, in order. That's the first ring. Holes may
+// Gives the rows from `number` to `last` one at a time, since there may be millions that are empty.
+// `waiting` has the positions of the edges that are still below, with the nearest last, and
+// `reached` has those that touch the latest strip.
+pub type Scan {
+  edges: List<Edge>,
+  number: Int,
+  last: Int,
+  waiting: List<Size>,
+  reached: List<Size>,
+}
+
+// Finds the rows whose strips the outline touches, in order. That's the first ring. Holes may
 // overlap each other or stick out of it, and a ring that crosses itself goes by the even-odd rule.
 // A span is strictly inside: it never runs along an edge or through a corner.
-pub fn scan(rings: [List<Point>]) -> List<Row> {
-  outline = rings.first() else return []
-  reached = outline.map(at => strip_of(snap_to_row(at)))
-  (some(first), some(last)) = (reached.min(), reached.max()) else return []
-
-  var strips = Map<Int, List<Edge>>()
+pub fn scan(rings: [List<Point>]) -> Scan {
+  var edges = List<Edge>(), first = Int.max_value(), last = Int.min_value()
   for ring, points in rings {
     corners = points.map(snap_to_row)
     for index, from in corners {
       to = corners[(index + 1) % corners.size]
       (top, bottom) = if from.y <= to.y { (from, to) } else { (to, from) }
-      for number in max(strip_of(top), first)..=min(strip_of(bottom), last) {
-        strips.get_or_insert(number, []).push(Edge { top, bottom, ring })
+      edges.push(Edge { top, bottom, ring })
+      if ring == 0 {
+        first = min(first, strip_of(top))
+        last = max(last, strip_of(bottom))
       }
     }
   }
 
-  var rows =
-    strips.map((number, edges) => Row { number, spans: spans_at(F64(number), edges), edges })
-  rows.sort_by_int(row => row.number)
-  rows
+  var waiting = List<Size>.filled_by(edges.size, index => index)
+  waiting.sort_by(index => -edges[index].top.y)
+  Scan { edges, number: first, last, waiting, reached: [] }
+}
+
+pub Scan is Iterator {
+  fn next(edit self) -> Row? {
+    number = @number
+    if number > @last { return none }
+    @number += 1
+
+    while @waiting.last() is some(index) and strip_of(@edges[index].top) <= number {
+      @reached.push(index)
+      _ = @waiting.pop()
+    }
+
+    @reached.retain(index => strip_of(@edges[index].bottom) >= number)
+
+    // Ties between edges go by their order in the shape.
+    @reached.sort()
+    edges = @reached.map(index => @edges[index])
+    Row { number, spans: spans_at(F64(number), edges), edges }
+  }
 }
 
 // Puts a corner that's touching a row exactly on it, so that later steps can compare y exactly.

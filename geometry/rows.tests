@@ -6,6 +6,7 @@ fn bar(left: F64, right: F64) -> List<Point> {
 
 fn found(rings: [List<Point>]) -> Text {
   scan(rings)
+    .list()
     .flat_map(row => row.spans.map(span => "{row.number}:{span.left}..{span.right}"))
     .join(" ")
 }
@@ -61,7 +62,7 @@ test "a row is on an edge only if it's within 2^-26 of a gap" {
 test "a huge hole that takes a bite from a small shape adds no rows" {
   bite = Contour.rectangle(point(5.0, -50_000.0), 100_000.0, 100_000.0).points
   expect found([bar(0.0, 9.0), bite]) == "0:0..5"
-  expect scan([bar(0.0, 9.0), bite]).size == 2
+  expect scan([bar(0.0, 9.0), bite]).count() == 2
 }
 
 fn ring_of(corners: [(i8, i8)]) -> List<Point> {
@@ -74,4 +75,27 @@ test "the outline alone decides which rows are kept" (
 ) {
   rings = ([outline] + holes).map(corners => ring_of(corners))
   expect scan(rings).map(row => row.number) == scan(rings[..1]).map(row => row.number)
+}
+
+test "a row has each edge that touches its strip, in the shape's order" (
+  outline: List<(i8, i8)>,
+  holes: List<List<(i8, i8)>>,
+) {
+  rings = ([outline] + holes).map(corners => ring_of(corners))
+  for row in scan(rings) {
+    y = F64(row.number)
+    expect row.edges == edges_of(rings).filter(edge => edge.top.y < y + 1.0 and edge.bottom.y >= y)
+  }
+}
+
+fn edges_of(rings: [List<Point>]) -> List<Edge> {
+  var edges = List<Edge>()
+  for ring, corners in rings {
+    for index, from in corners {
+      ends = [from, corners.get(index + 1) else corners[0]].sorted_by(at => at.y)
+      edges.push(Edge { top: ends[0], bottom: ends[1], ring })
+    }
+  }
+
+  edges
 }

@@ -5,7 +5,7 @@ import ../geometry/piece { Piece }
 import ../geometry/rows { Row, scan }
 import ./dice { Dice }
 import ./pen { Feature }
-import ./routes { Leg }
+import ./routes { Leg, Planner }
 import ./stroke { StrokePoint, stay_within }
 import ./style { BadSetting, Style, check_setting, min_spacing }
 
@@ -47,10 +47,14 @@ pub fn plan_hatching(
   for layer, angle in fill.angles() {
     frame = Frame(origin, angle, fill.gap)
     own = dice.numbered(layer)
-    var rows = scan(rings.map(ring => ring.map(at => frame.to_rows(at))))
-    fray(edit rows, fill.gap, style, own.named("ends"))
-    planned = if fill.pattern is :zigzag { routes.zigzag(rows) } else { routes.separate(rows) }
-    for route in planned { plan.push(route.map(leg => Line(leg, frame, own))) }
+    ends = own.named("ends")
+    var planner = Planner()
+    for whole in scan(rings.map(ring => ring.map(at => frame.to_rows(at)))) {
+      row = frayed(whole, fill.gap, style, ends)
+      if fill.pattern is :zigzag { planner.add_zigzag(row) } else { planner.add_separate(row) }
+    }
+
+    for route in take planner.finish() { plan.push(route.map(leg => Line(leg, frame, own))) }
   }
 
   plan
@@ -71,17 +75,17 @@ fn Fill.angles(self) -> List<F64> {
 
 // A hand stops a little short of the edge, and by a different amount each time. Even a steady
 // one stays just clear, since a zigzag can't turn on the edge itself.
-fn fray(edit rows: [Row], gap: F64, style: Style, dice: Dice) {
-  for edit row in rows {
-    row_dice = dice.numbered(row.number)
-    for index, edit span in row.spans {
-      length = span.right - span.left
-      least = min(length, 1.0) * min_shortfall_share
-      most = min(style.stray_limit(length * gap) / gap, min(max_shortfall_share, length / 4.0))
-      span.left += row_dice.numbered(2 * index).between(least, least + most)
-      span.right -= row_dice.numbered(2 * index + 1).between(least, least + most)
-    }
+fn frayed(take row: Row, gap: F64, style: Style, dice: Dice) -> Row {
+  row_dice = dice.numbered(row.number)
+  for index, edit span in row.spans {
+    length = span.right - span.left
+    least = min(length, 1.0) * min_shortfall_share
+    most = min(style.stray_limit(length * gap) / gap, min(max_shortfall_share, length / 4.0))
+    span.left += row_dice.numbered(2 * index).between(least, least + most)
+    span.right -= row_dice.numbered(2 * index + 1).between(least, least + most)
   }
+
+  row
 }
 
 fn draw_route(route: [Line], fill: Fill, style: Style) -> List<StrokePoint> {

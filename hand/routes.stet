@@ -11,39 +11,39 @@ data Backstroke { upper: Size, lower: Size, leg: Leg }
 // An edge, and the part of it that's between two rows.
 data Obstacle { whole: Edge, in_strip: Edge }
 
-// One route for each span.
-pub fn separate(rows: [Row]) -> List<List<Leg>> {
-  var routes = List<List<Leg>>()
-  for row in rows {
-    for index in 0..row.spans.size { routes.push([leg_along(row, index)]) }
-  }
+// The routes through the rows so far. A zigzag carries on from the `latest` row, and `owners` says
+// which route each of its spans is in.
+pub type Planner { routes: List<List<Leg>>, latest: Row?, owners: List<Size> }
 
-  routes
+pub fn Planner.new() -> Planner { Planner { routes: [], latest: none, owners: [] } }
+
+// Adds one route for each span.
+pub fn Planner.add_separate(edit self, row: Row) {
+  for index in 0..row.spans.size { @routes.push([leg_along(row, index)]) }
 }
 
-// Goes along each span and slants back to the next, for as long as nothing is in the way.
-pub fn zigzag(rows: [Row]) -> List<List<Leg>> {
-  var routes = List<List<Leg>>()
-
-  // The route that has reached the start of each span in this row, if one has.
-  var arrivals = Map<Size, Size>()
-  for at, row in rows {
-    var owners = List<Size>()
-    for index in 0..row.spans.size {
-      owners.push(add_leg(edit routes, arrivals.get(index), leg_along(row, index)))
-    }
-
-    arrivals = Map()
-    next = rows.get(at + 1) else break
+// Slants back from the row before and goes along each span, for as long as nothing is in the way.
+pub fn Planner.add_zigzag(edit self, take next: Row) {
+  // The route that has reached the start of each span, if one has.
+  var arrivals = List<Size?>.filled(next.spans.size, none)
+  if @latest is some(row) {
     for back in clear_backstrokes(row, next) {
       is_continuing = back.leg.from.x == row.spans[back.upper].right
-      route = add_leg(edit routes, if is_continuing { owners[back.upper] } else { none }, back.leg)
+      route =
+        add_leg(edit @routes, if is_continuing { @owners[back.upper] } else { none }, back.leg)
       if back.leg.to.x == next.spans[back.lower].left { arrivals[back.lower] = route }
     }
   }
 
-  routes
+  @owners.clear()
+  for index, arrival in arrivals {
+    @owners.push(add_leg(edit @routes, arrival, leg_along(next, index)))
+  }
+
+  @latest = next
 }
+
+pub fn Planner.finish(take self) -> List<List<Leg>> { @routes }
 
 // Adds a leg to a route, or else to a new one, and returns that route's position.
 fn add_leg(edit routes: List<List<Leg>>, route: Size?, leg: Leg) -> Size {
