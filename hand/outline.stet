@@ -2,6 +2,7 @@
 import ../geometry/contour { Contour }
 import ../geometry/path { are_finite, lies_on }
 import ../geometry/piece { Piece, ideal_path, split_at_corners }
+import ./budget { Budget }
 import ./dice { Dice }
 import ./pen { Feature }
 import ./stroke { StrokePoint, stay_within }
@@ -36,6 +37,13 @@ pub fn draw_outline(contour: Contour, style: Style, dice: Dice) -> List<List<Str
   }
 
   strokes
+}
+
+// Spends the points that draw_outline would make.
+pub fn charge_outline(contour: Contour, style: Style, dice: Dice, edit budget: Budget) {
+  for index, piece in split_at_corners(contour, style.corner_angle) {
+    pen.charge_with_lifts(piece, style, dice.numbered(index), edit budget)
+  }
 }
 
 // A piece at the end of an open contour is its own neighbor.

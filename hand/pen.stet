@@ -2,6 +2,7 @@
 import ../geometry/contour { Point, distance }
 import ../geometry/path { are_finite }
 import ../geometry/piece { Piece, tie_margin }
+import ./budget { Budget }
 import ./dice { Dice, ease }
 import ./stroke { StrokePoint }
 import ./style { Style }
@@ -24,6 +25,9 @@ pub data Feature { piece: read Piece, length_before: F64, length_after: F64 }
 // The part of a feature that's drawn without lifting the pen, and the dice that shape it.
 data Gesture { from: F64, to: F64, arch: F64, drift: Dice, tremor: Dice, pressure: Dice }
 
+// A straight part of a gesture, which the pen covers in equal steps. Each step ends at a point.
+data Stretch { start: F64, end: F64, steps: Int } where steps >= 1
+
 // Draws a feature of an outline, running past both of its ends. A long one takes several strokes.
 pub fn draw_with_lifts(feature: Feature, style: Style, dice: Dice) -> List<List<StrokePoint>> {
   claim every points in result { follows(points, feature, style) }
@@ -33,8 +37,18 @@ pub fn draw_with_lifts(feature: Feature, style: Style, dice: Dice) -> List<List<
   gestures.map(gesture => draw_overshooting(feature, gesture, style, dice))
 }
 
-// Lifts are measured from the feature's start, so making it longer doesn't move them. After each,
-// the pen lands a little way back, so that nothing is left out.
+// Spends the points that draw_with_lifts would make. There may be too many gestures to list, so
+// this takes them one at a time.
+pub fn charge_with_lifts(piece: Piece, style: Style, dice: Dice, edit budget: Budget) {
+  var number = 0, from = 0.0
+  loop {
+    (gesture, landing) = plan_gesture(number, from, piece.length(), style, dice)
+    budget.spend(count_overshooting(piece, gesture, style))
+    from = landing else return
+    number += 1
+  }
+}
+
 fn plan_gestures(length: F64, style: Style, dice: Dice) -> List<Gesture> {
   spec is_sound = length >= 0.0 and style.is_valid()
 
@@ -64,13 +78,20 @@ fn plan_gestures(length: F64, style: Style, dice: Dice) -> List<Gesture> {
       }
     }
 
-    own = dice.numbered(gestures.size)
-    lift = (F64(gestures.size) + own.named("lift").between(0.75, 1.25)) * style.lift_spacing
-    is_last = length - lift < style.lift_spacing / 4.0
-    gestures.push(Gesture(from, if is_last { length } else { lift }, own))
-    if is_last { return gestures }
-    from = lift - own.named("overlap").between(0.01, 0.05) * style.lift_spacing
+    (gesture, landing) = plan_gesture(gestures.size, from, length, style, dice)
+    gestures.push(gesture)
+    from = landing else return gestures
   }
+}
+
+// Returns a gesture, and where the next one starts unless it's the last. Lifts are measured from
+// the feature's start, so making it longer doesn't move them. After each, the pen lands a little
+// way back, so that nothing is left out.
+fn plan_gesture(number: Int, from: F64, length: F64, style: Style, dice: Dice) -> (Gesture, F64?) {
+  own = dice.numbered(number)
+  lift = (F64(number) + own.named("lift").between(0.75, 1.25)) * style.lift_spacing
+  if length - lift < style.lift_spacing / 4.0 { return (Gesture(from, length, own), none) }
+  (Gesture(from, lift, own), lift - own.named("overlap").between(0.01, 0.05) * style.lift_spacing)
 }
 
 fn draw_overshooting(
@@ -97,6 +118,15 @@ fn draw_overshooting(
   }
 
   points
+}
+
+// How many points draw_overshooting makes.
+fn count_overshooting(piece: Piece, gesture: Gesture, style: Style) -> Int {
+  var count = 1 + count_steps(piece, gesture.from, gesture.to, style)
+  if style.overshoot == 0.0 or count < 2 { return count }
+  if gesture.from == 0.0 { count += 1 }
+  if gesture.to == piece.length() { count += 1 }
+  count
 }
 
 // A point that's straight on from one end of a feature, by a share of the style's overshoot.
@@ -177,8 +207,7 @@ fn Gesture.new(from: F64, to: F64, dice: Dice) -> Gesture {
   }
 }
 
-// How far along the piece each point goes. There's one at each of the piece's own points, so that
-// the ink between two of them never cuts across a bend.
+// How far along the piece each point goes.
 fn Gesture.stops(self, piece: Piece, style: Style) -> List<F64> {
   claim if @fits(piece) { result.has(@from) and result.has(@to) }
   claim if @fits(piece) {
@@ -187,31 +216,35 @@ fn Gesture.stops(self, piece: Piece, style: Style) -> List<F64> {
     }
   }
 
-  spacing = min(style.tremor_spacing / points_per_tremor, (@to - @from) / min_points_per_stroke)
-  var stops: List<F64> = [@from], start = @from
-  first = piece.distances.partition_point(reached => reached <= @from)
-  for index, bend in piece.distances[first..] {
-    invariant if @fits(piece) { stops.has(@from) and stops.has(start) and start <= @to }
-    invariant identical(
-      start,
-      if index == 0 { @from } else { min(piece.distances[first + index - 1], @to) },
-    )
-    invariant if @fits(piece) {
-      every passed in piece.distances[..first + index] {
-        if @from < passed < @to { stops.has(passed) }
-      }
-    }
-
-    if start >= @to { break }
-    end = min(bend, @to)
-    steps =
-      ((end - start) / spacing - tie_margin).ceil().to_int() else panic("too many points to count")
+  var stops: List<F64> = [@from]
+  for Stretch { start, end, steps } in stretches(piece, @from, @to, style) {
     for step in 1..steps { stops.push(start + (end - start) * (F64(step) / F64(steps))) }
     stops.push(end)
-    start = end
   }
 
   stops
+}
+
+// How many points the pen makes between two places on a piece, after the one where it lands.
+pub fn count_steps(piece: Piece, from: F64, to: F64, style: Style) -> Int {
+  stretches(piece, from, to, style).sum(stretch => stretch.steps)
+}
+
+// A stretch ends at each of the piece's own points, so that the ink never cuts across a bend.
+fn stretches(piece: Piece, from: F64, to: F64, style: Style) -> List<Stretch> {
+  spacing = min(style.tremor_spacing / points_per_tremor, (to - from) / min_points_per_stroke)
+  var found = List<Stretch>(), start = from
+  first = piece.distances.partition_point(reached => reached <= from)
+  for bend in piece.distances[first..] {
+    if start >= to { break }
+    end = min(bend, to)
+    steps =
+      ((end - start) / spacing - tie_margin).ceil().to_int() else panic("too many points to count")
+    found.push(Stretch { start, end, steps: max(steps, 1) })
+    start = end
+  }
+
+  found
 }
 
 // The sideways error of the hand, which is at most bow + tremor.

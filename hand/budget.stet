@@ -1,0 +1,18 @@
+// Limits how much a drawing may ask for. Work is charged to a budget before any of it is done.
+
+pub type Budget { pub readonly left: Int } where left >= 0
+
+pub data OverBudget {}
+
+pub fn Budget.new(limit: Int) -> Budget {
+  require limit >= 0
+
+  Budget { left: limit }
+}
+
+pub fn Budget.spend(edit self, amount: Int) fails OverBudget {
+  require amount >= 0
+
+  if amount > @left { fail OverBudget {} }
+  @left -= amount
+}
