@@ -55,6 +55,15 @@ pub fn scan(rings: [List<Point>]) -> Scan {
   Scan { edges, number: first, last, waiting, reached: [] }
 }
 
+// How many times the rows to come meet an edge, other than at its top. Going through them takes
+// time for each of those, and for each edge.
+pub fn Scan.count_crossings(self) -> i128 {
+  @edges.sum(edge => {
+    (from, to) = (max(strip_of(edge.top), @number), min(strip_of(edge.bottom), @last))
+    if from < to { i128(to) - from } else { 0 }
+  })
+}
+
 pub Scan is Iterator {
   fn next(edit self) -> Row? {
     number = @number

@@ -99,3 +99,24 @@ fn edges_of(rings: [List<Point>]) -> List<Edge> {
 
   edges
 }
+
+test "crossings are real, and account for all but one row of each edge" (
+  outline: List<(i8, i8)>,
+  holes: List<List<(i8, i8)>>,
+) {
+  rings = ([outline] + holes).map(corners => ring_of(corners))
+  var meetings = 0, visits = 0
+  for row in scan(rings) {
+    meetings += edges_of(rings).count(edge => edge.top.y <= F64(row.number) <= edge.bottom.y)
+    visits += row.edges.size
+  }
+
+  expect visits - edges_of(rings).size <= scan(rings).count_crossings() <= meetings
+}
+
+test "there may be more crossings than an Int holds" {
+  tall = Contour.rectangle(point(0.0, 0.0), 1.0, 2e18).points
+  expect scan([tall, tall, tall]).count_crossings() == 12_000_000_000_000_000_000
+}
+
+expect scan([[], bar(0.0, 9.0)]).count_crossings() == 0

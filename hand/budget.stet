@@ -10,9 +10,9 @@ pub fn Budget.new(limit: Int) -> Budget {
   Budget { left: limit }
 }
 
-pub fn Budget.spend(edit self, amount: Int) fails OverBudget {
+pub fn Budget.spend(edit self, amount: i128) fails OverBudget {
   require amount >= 0
 
   if amount > @left { fail OverBudget {} }
-  @left -= amount
+  @left -= Int(amount)
 }

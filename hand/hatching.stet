@@ -2,7 +2,8 @@
 import ../geometry/contour { Point, max_magnitude, point }
 import ../geometry/path { are_finite, lies_on }
 import ../geometry/piece { Piece }
-import ../geometry/rows { Row, scan }
+import ../geometry/rows { Row, Scan, scan }
+import ./budget { Budget }
 import ./dice { Dice }
 import ./pen { Feature }
 import ./routes { Leg, Planner }
@@ -49,7 +50,7 @@ pub fn plan_hatching(
     own = dice.numbered(layer)
     ends = own.named("ends")
     var planner = Planner()
-    for whole in scan(rings.map(ring => ring.map(at => frame.to_rows(at)))) {
+    for whole in frame.rows(rings) {
       row = frayed(whole, fill.gap, style, ends)
       if fill.pattern is :zigzag { planner.add_zigzag(row) } else { planner.add_separate(row) }
     }
@@ -58,6 +59,26 @@ pub fn plan_hatching(
   }
 
   plan
+}
+
+// How many times the rows cross an edge. It's quick to count, and says what plan_hatching would
+// cost.
+pub fn count_crossings(rings: [List<Point>], fill: Fill) -> i128 {
+  origin = rings.first()?.first() else return 0
+  fill.angles().sum(angle => Frame(origin, angle, fill.gap).rows(rings).count_crossings())
+}
+
+// Spends the points that draw_hatching would make.
+pub fn charge_hatching(plan: [List<Line>], style: Style, edit budget: Budget) {
+  for route in plan {
+    for index, line in route {
+      // Only the first line lands the pen. The others carry on from where it is.
+      piece = Piece([line.from, line.to])
+      budget.spend(
+        pen.count_steps(piece, 0.0, piece.length(), style) + if index == 0 { 1 } else { 0 }
+      )
+    }
+  }
 }
 
 // Returns the points of each stroke.
@@ -142,6 +163,10 @@ fn Frame.new(origin: Point, degrees: F64, gap: F64) -> Frame {
 
 // The origin is halfway between two rows, so that none runs along a side that starts there.
 const origin_in_rows = point(0.0, 0.5)
+
+fn Frame.rows(self, rings: [List<Point>]) -> Scan {
+  scan(rings.map(ring => ring.map(at => @to_rows(at))))
+}
 
 fn Frame.to_rows(self, at: Point) -> Point {
   point(@direction.dot(at - @origin), @direction.cross(at - @origin)) / @gap + origin_in_rows
