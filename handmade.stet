@@ -7,9 +7,15 @@ pub module
 
 import ./geometry/contour
 import ./geometry/path { are_finite, are_within }
+import ./geometry/piece { Piece, split_at_corners }
+import ./hand/budget { Budget }
 import ./hand/dice { Dice }
-import ./hand/hatching { Line, draw_hatching, follows_route, plan_hatching }
-import ./hand/outline { aims_along, covers_every_side, draw_outline, follows_a_side }
+import ./hand/hatching {
+  Line, charge_hatching, count_crossings, draw_hatching, follows_route, plan_hatching,
+}
+import ./hand/outline {
+  aims_along, charge_outline, covers_every_side, draw_outline, follows_a_side,
+}
 import ./hand/stroke { points_in, stay_within }
 import ./hand/style
 import ./output/ink
@@ -28,13 +34,15 @@ pub type Role = stroke.Role
 // A shape keeps its look for as long as it keeps its id.
 pub data Shape { id: Text, outline: Contour, holes: List<Contour> = [], fill: Fill? = none }
 
-// Each Text is the id of the shape that's at fault.
+// Each Text is the id of the shape that's at fault, and the Int is the limit that it went past.
 pub type Problem =
   | bad_style(BadSetting)
   | duplicate_id(Text)
   | bad_coordinate(Text)
   | bad_fill(Text, BadSetting)
   | not_closed(Text)
+  | bad_limit(BadSetting)
+  | too_big(Text, Int)
 
 Problem is Shown {
   fn text(self) -> Text {
@@ -45,16 +53,30 @@ Problem is Shown {
         "shape '{id}' has a coordinate that isn't within {contour.max_magnitude} of 0"
       :bad_fill(id, setting) => "shape '{id}' has a fill whose {setting}"
       :not_closed(id) => "shape '{id}' has a fill, so its outline and holes must be closed"
+      :bad_limit(setting) => "the limit {setting}"
+      :too_big(id, limit) => "shape '{id}' takes the drawing past its limit of {limit} points"
     }
   }
 }
 
+// The lines that a shape's strokes follow: the sides of its outline and holes, and its hatching.
+data Plan { outline: List<Piece>, holes: List<List<Piece>>, hatching: List<List<Line>> }
+
+pub const default_max_points = 10_000_000
+
 pub fn point(x: F64, y: F64) -> Point { contour.point(x, y) }
 
-// Returns the strokes in the order that a hand would draw them, one shape after another.
-pub fn sketch(shapes: [Shape], seed: Int, style: Style = Style {}) -> List<Stroke> fails Problem {
+// Returns the strokes in the order that a hand would draw them, one shape after another. A drawing
+// is refused if it has more than `max_points` in all, or if its rows of hatching cross edges more
+// often than that.
+pub fn sketch(
+  shapes: [Shape],
+  seed: Int,
+  style: Style = Style {},
+  max_points: Int = default_max_points,
+) -> List<Stroke> fails Problem {
   claim succeeds == can_sketch(shapes, style)
-  claim if succeeds { points_in(result) <= 10_000_000 }
+  claim if succeeds { points_in(result) <= max_points }
   claim if succeeds {
     every drawn in result { stay_within(drawn.points, style.max_stray) }
   }
@@ -68,7 +90,7 @@ pub fn sketch(shapes: [Shape], seed: Int, style: Style = Style {}) -> List<Strok
 
   claim if succeeds {
     every shape in shapes {
-      identical(strokes_of(result, shape.id), shape.draw(seed, style))
+      identical(strokes_of(result, shape.id), shape.strokes(seed, style))
     }
   }
 
@@ -80,19 +102,27 @@ pub fn sketch(shapes: [Shape], seed: Int, style: Style = Style {}) -> List<Strok
   }
 
   if first_problem(shapes, style) is some(problem) { fail problem }
-  var strokes = List<Stroke>()
+  if max_points < 0 {
+    fail :bad_limit(BadSetting { name: "max_points", low: 0.0, high: F64(Int.max_value()) })
+  }
+
+  var strokes = List<Stroke>(), points = Budget(max_points), crossings = Budget(max_points)
   for index, shape in shapes {
     invariant every done in 0..index {
-      identical(strokes_of(strokes, shapes[done].id), shapes[done].draw(seed, style))
+      identical(strokes_of(strokes, shapes[done].id), shapes[done].strokes(seed, style))
     }
 
     invariant every later in index..shapes.size { strokes_of(strokes, shapes[later].id).size == 0 }
 
     invariant every done in 0..index {
-      shapes[done].is_covered_by(outlines_in(shapes[done].draw(seed, style)), style)
+      shapes[done].is_covered_by(outlines_in(shapes[done].strokes(seed, style)), style)
     }
 
-    strokes.append(shape.draw(seed, style))
+    plan = shape.plan_within(seed, style, edit points, edit crossings) catch _ {
+      fail :too_big(shape.id, max_points)
+    }
+
+    strokes.append(shape.draw(plan, seed, style))
   }
 
   strokes
@@ -153,7 +183,48 @@ fn Shape.problem(self) -> Problem? {
   none
 }
 
-fn Shape.draw(self, seed: Int, style: Style) -> List<Stroke> {
+// Spends what the shape will take before doing the work. Neither planning nor drawing sees a
+// budget, so the limit has no say in how a shape looks.
+fn Shape.plan_within(
+  self,
+  seed: Int,
+  style: Style,
+  edit points: Budget,
+  edit crossings: Budget,
+) -> Plan {
+  // Planning takes time for each crossing, even in rows that leave no ink.
+  crossings.spend(@count_crossings())
+  plan = @plan(seed, style)
+  @charge(plan, seed, style, edit points)
+  plan
+}
+
+fn Shape.count_crossings(self) -> i128 {
+  if @fill is some(fill) { count_crossings(@rings(), fill) } else { 0 }
+}
+
+fn Shape.plan(self, seed: Int, style: Style) -> Plan {
+  Plan {
+    outline: split_at_corners(@outline, style.corner_angle),
+    holes: @holes.map(hole => split_at_corners(hole, style.corner_angle)),
+    hatching: if @fill is some(fill) { @hatching_plan(fill, seed, style) } else { [] },
+  }
+}
+
+// Spends the points that `draw` would make.
+fn Shape.charge(self, plan: Plan, seed: Int, style: Style, edit budget: Budget) {
+  dice = @dice(seed)
+  charge_outline(plan.outline, style, dice.named("outline"), edit budget)
+  for index, hole in plan.holes {
+    charge_outline(hole, style, dice.named("holes").numbered(index), edit budget)
+  }
+
+  charge_hatching(plan.hatching, style, edit budget)
+}
+
+fn Shape.draw(self, plan: Plan, seed: Int, style: Style) -> List<Stroke> {
+  proved require identical(plan, @plan(seed, style))
+
   claim every drawn in result {
     drawn.shape_id == @id and stay_within(drawn.points, style.max_stray)
   }
@@ -161,11 +232,11 @@ fn Shape.draw(self, seed: Int, style: Style) -> List<Stroke> {
   claim every drawn in result { @allows(drawn, seed, style) }
   claim if @is_sound(style) { @is_covered_by(outlines_in(result), style) }
 
-  outlines = @outlines(seed, style)
+  outlines = @outlines(plan, seed, style)
   var strokes = outlines.map(points => Stroke { shape_id: @id, role: :outline, points })
 
   if @fill is some(fill) {
-    shading = draw_hatching(@hatching_plan(fill, seed, style), fill, style)
+    shading = draw_hatching(plan.hatching, fill, style)
     strokes.append(shading.map(points => Stroke { shape_id: @id, role: :hatching, points }))
   }
 
@@ -174,7 +245,9 @@ fn Shape.draw(self, seed: Int, style: Style) -> List<Stroke> {
 }
 
 // The points of each stroke of the outline, and then of the holes.
-fn Shape.outlines(self, seed: Int, style: Style) -> List<List<StrokePoint>> {
+fn Shape.outlines(self, plan: Plan, seed: Int, style: Style) -> List<List<StrokePoint>> {
+  proved require identical(plan, @plan(seed, style))
+
   claim every points in result {
     stay_within(points, style.max_stray) and @is_edged_by(points, style)
   }
@@ -182,14 +255,16 @@ fn Shape.outlines(self, seed: Int, style: Style) -> List<List<StrokePoint>> {
   claim if @is_sound(style) { @is_covered_by(result, style) }
 
   dice = @dice(seed)
-  var outlines = draw_outline(@outline, style, dice.named("outline"))
+  var outlines = draw_outline(@outline, plan.outline, style, dice.named("outline"))
   for index, hole in @holes {
     invariant if @is_sound(style) {
       covers_every_side(outlines, @outline, style)
         and every done in 0..index { covers_every_side(outlines, @holes[done], style) }
     }
 
-    outlines.append(draw_outline(hole, style, dice.named("holes").numbered(index)))
+    outlines.append(
+      draw_outline(hole, plan.holes[index], style, dice.named("holes").numbered(index))
+    )
   }
 
   outlines
@@ -198,9 +273,13 @@ fn Shape.outlines(self, seed: Int, style: Style) -> List<List<StrokePoint>> {
 fn Shape.dice(self, seed: Int) -> Dice { Dice(seed).named(@id) }
 
 fn Shape.hatching_plan(self, fill: Fill, seed: Int, style: Style) -> List<List<Line>> {
+  plan_hatching(@rings(), fill, style, @dice(seed).named("fill"))
+}
+
+fn Shape.rings(self) -> List<List<Point>> {
   var rings = @holes.map(hole => hole.points)
   rings.insert(0, @outline.points)
-  plan_hatching(rings, fill, style, @dice(seed).named("fill"))
+  rings
 }
 
 // A shape has the same strokes in any two drawings, whatever else is in them.
@@ -235,6 +314,11 @@ pub proof fn revealed_ink_stays(strokes: [Stroke], sooner: F64, later: F64) {
   require 0.0 < sooner <= later
 
   claim progress.is_start_of(drawn_so_far(strokes, sooner), drawn_so_far(strokes, later))
+}
+
+// What a shape looks like, which no other shape or limit has a say in.
+spec fn Shape.strokes(self, seed: Int, style: Style) -> [Stroke] {
+  @draw(@plan(seed, style), seed, style)
 }
 
 spec fn Shape.allows(self, drawn: Stroke, seed: Int, style: Style) -> Bool {

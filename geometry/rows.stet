@@ -36,30 +36,20 @@ pub type Scan {
 // overlap each other or stick out of it, and a ring that crosses itself goes by the even-odd rule.
 // A span is strictly inside: it never runs along an edge or through a corner.
 pub fn scan(rings: [List<Point>]) -> Scan {
-  var edges = List<Edge>(), first = Int.max_value(), last = Int.min_value()
-  for ring, points in rings {
-    corners = points.map(snap_to_row)
-    for index, from in corners {
-      to = corners[(index + 1) % corners.size]
-      (top, bottom) = if from.y <= to.y { (from, to) } else { (to, from) }
-      edges.push(Edge { top, bottom, ring })
-      if ring == 0 {
-        first = min(first, strip_of(top))
-        last = max(last, strip_of(bottom))
-      }
-    }
-  }
-
+  edges = ring_edges(rings)
+  (first, last) = outline_strips(edges)
   var waiting = List<Size>.filled_by(edges.size, index => index)
   waiting.sort_by(index => -edges[index].top.y)
   Scan { edges, number: first, last, waiting, reached: [] }
 }
 
-// How many times the rows to come meet an edge, other than at its top. Going through them takes
-// time for each of those, and for each edge.
-pub fn Scan.count_crossings(self) -> i128 {
-  @edges.sum(edge => {
-    (from, to) = (max(strip_of(edge.top), @number), min(strip_of(edge.bottom), @last))
+// How many times those rows meet an edge, other than at its top. A scan takes time for each of
+// these, and for each edge.
+pub fn count_crossings(rings: [List<Point>]) -> i128 {
+  edges = ring_edges(rings)
+  (first, last) = outline_strips(edges)
+  edges.sum(edge => {
+    (from, to) = (max(strip_of(edge.top), first), min(strip_of(edge.bottom), last))
     if from < to { i128(to) - from } else { 0 }
   })
 }
@@ -82,6 +72,33 @@ pub Scan is Iterator {
     edges = @reached.map(index => @edges[index])
     Row { number, spans: spans_at(F64(number), edges), edges }
   }
+}
+
+fn ring_edges(rings: [List<Point>]) -> List<Edge> {
+  var edges = List<Edge>()
+  for ring, points in rings {
+    corners = points.map(snap_to_row)
+    for index, from in corners {
+      to = corners[(index + 1) % corners.size]
+      (top, bottom) = if from.y <= to.y { (from, to) } else { (to, from) }
+      edges.push(Edge { top, bottom, ring })
+    }
+  }
+
+  edges
+}
+
+// The first and last strips that the outline touches. If it has no points, the first is the
+// greater.
+fn outline_strips(edges: [Edge]) -> (Int, Int) {
+  var first = Int.max_value(), last = Int.min_value()
+  for edge in edges {
+    if edge.ring != 0 { break }
+    first = min(first, strip_of(edge.top))
+    last = max(last, strip_of(edge.bottom))
+  }
+
+  (first, last)
 }
 
 // Puts a corner that's touching a row exactly on it, so that later steps can compare y exactly.

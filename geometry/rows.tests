@@ -111,12 +111,12 @@ test "crossings are real, and account for all but one row of each edge" (
     visits += row.edges.size
   }
 
-  expect visits - edges_of(rings).size <= scan(rings).count_crossings() <= meetings
+  expect visits - edges_of(rings).size <= count_crossings(rings) <= meetings
 }
 
 test "there may be more crossings than an Int holds" {
   tall = Contour.rectangle(point(0.0, 0.0), 1.0, 2e18).points
-  expect scan([tall, tall, tall]).count_crossings() == 12_000_000_000_000_000_000
+  expect count_crossings([tall, tall, tall]) == 12_000_000_000_000_000_000
 }
 
-expect scan([[], bar(0.0, 9.0)]).count_crossings() == 0
+expect count_crossings([[], bar(0.0, 9.0)]) == 0

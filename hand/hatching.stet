@@ -2,7 +2,7 @@
 import ../geometry/contour { Point, max_magnitude, point }
 import ../geometry/path { are_finite, lies_on }
 import ../geometry/piece { Piece }
-import ../geometry/rows { Row, Scan, scan }
+import ../geometry/rows { Row, scan }
 import ./budget { Budget }
 import ./dice { Dice }
 import ./pen { Feature }
@@ -50,7 +50,7 @@ pub fn plan_hatching(
     own = dice.numbered(layer)
     ends = own.named("ends")
     var planner = Planner()
-    for whole in frame.rows(rings) {
+    for whole in scan(frame.rings_to_rows(rings)) {
       row = frayed(whole, fill.gap, style, ends)
       if fill.pattern is :zigzag { planner.add_zigzag(row) } else { planner.add_separate(row) }
     }
@@ -65,7 +65,8 @@ pub fn plan_hatching(
 // cost.
 pub fn count_crossings(rings: [List<Point>], fill: Fill) -> i128 {
   origin = rings.first()?.first() else return 0
-  fill.angles().sum(angle => Frame(origin, angle, fill.gap).rows(rings).count_crossings())
+  fill.angles()
+    .sum(angle => rows.count_crossings(Frame(origin, angle, fill.gap).rings_to_rows(rings)))
 }
 
 // Spends the points that draw_hatching would make.
@@ -164,8 +165,8 @@ fn Frame.new(origin: Point, degrees: F64, gap: F64) -> Frame {
 // The origin is halfway between two rows, so that none runs along a side that starts there.
 const origin_in_rows = point(0.0, 0.5)
 
-fn Frame.rows(self, rings: [List<Point>]) -> Scan {
-  scan(rings.map(ring => ring.map(at => @to_rows(at))))
+fn Frame.rings_to_rows(self, rings: [List<Point>]) -> List<List<Point>> {
+  rings.map(ring => ring.map(at => @to_rows(at)))
 }
 
 fn Frame.to_rows(self, at: Point) -> Point {

@@ -9,15 +9,21 @@ import ./stroke { StrokePoint, stay_within }
 import ./style { Style }
 import ./tracing { covers, follows }
 
-// Returns the points of each stroke.
-pub fn draw_outline(contour: Contour, style: Style, dice: Dice) -> List<List<StrokePoint>> {
+// Returns the points of each stroke. The pieces are the contour's sides.
+pub fn draw_outline(
+  contour: Contour,
+  pieces: [Piece],
+  style: Style,
+  dice: Dice,
+) -> List<List<StrokePoint>> {
+  proved require identical(pieces, split_at_corners(contour, style.corner_angle))
+
   spec is_sound = are_finite(contour.points) and style.is_valid()
 
   claim every points in result { stay_within(points, style.max_stray) }
   claim every points in result { follows_a_side(points, contour, style) }
   claim if is_sound { covers_every_side(result, contour, style) }
 
-  pieces = split_at_corners(contour, style.corner_angle)
   var strokes = List<List<StrokePoint>>()
   for index, piece in pieces {
     invariant if is_sound {
@@ -40,8 +46,8 @@ pub fn draw_outline(contour: Contour, style: Style, dice: Dice) -> List<List<Str
 }
 
 // Spends the points that draw_outline would make.
-pub fn charge_outline(contour: Contour, style: Style, dice: Dice, edit budget: Budget) {
-  for index, piece in split_at_corners(contour, style.corner_angle) {
+pub fn charge_outline(pieces: [Piece], style: Style, dice: Dice, edit budget: Budget) {
+  for index, piece in pieces {
     pen.charge_with_lifts(piece, style, dice.numbered(index), edit budget)
   }
 }
