@@ -11,12 +11,13 @@ import ./geometry/piece { Piece, split_at_corners }
 import ./hand/budget { Budget }
 import ./hand/dice { Dice }
 import ./hand/hatching {
-  Line, charge_hatching, count_crossings, draw_hatching, follows_route, plan_hatching,
+  Line, charge_hatching, count_crossings, draw_hatching, follows_route, hatching_points,
+  plan_hatching,
 }
 import ./hand/outline {
-  aims_along, charge_outline, covers_every_side, draw_outline, follows_a_side,
+  aims_along, charge_outline, covers_every_side, draw_outline, follows_a_side, outline_points,
 }
-import ./hand/stroke { points_in, stay_within }
+import ./hand/stroke { points_in, stay_within, total_size }
 import ./hand/style
 import ./output/ink
 import ./output/progress
@@ -75,8 +76,23 @@ pub fn sketch(
   style: Style = Style {},
   max_points: Int = default_max_points,
 ) -> List<Stroke> fails Problem {
-  claim succeeds == can_sketch(shapes, style)
+  // Every other problem is reported before a drawing's size is.
+  claim (succeeds or fails :too_big(_, _)) == (can_sketch(shapes, style) and max_points >= 0)
   claim if succeeds { points_in(result) <= max_points }
+
+  // A drawing is refused for its size just when it doesn't fit, at the first shape that doesn't.
+  claim if succeeds {
+    points_in(result) == points_needed(shapes, seed, style) and fit(shapes, seed, style, max_points)
+  }
+
+  claim if fails :too_big(id, limit) {
+    limit == max_points and any index in 0..shapes.size {
+      shapes[index].id == id
+        and fit(shapes[..index], seed, style, limit)
+        and not fit(shapes[..index + 1], seed, style, limit)
+    }
+  }
+
   claim if succeeds {
     every drawn in result { stay_within(drawn.points, style.max_stray) }
   }
@@ -88,9 +104,10 @@ pub fn sketch(
     }
   }
 
+  claim if succeeds { identical(result, all_strokes(shapes, seed, style)) }
   claim if succeeds {
     every shape in shapes {
-      identical(strokes_of(result, shape.id), shape.strokes(seed, style))
+      identical(strokes_of(result, shape.id), shape.draw(shape.plan(seed, style), seed, style))
     }
   }
 
@@ -109,20 +126,48 @@ pub fn sketch(
   var strokes = List<Stroke>(), points = Budget(max_points), crossings = Budget(max_points)
   for index, shape in shapes {
     invariant every done in 0..index {
-      identical(strokes_of(strokes, shapes[done].id), shapes[done].strokes(seed, style))
+      shapes[done].count_crossings() returns _ and shapes[done].plan(seed, style) returns _
+    }
+
+    invariant every done in 0..index {
+      shapes[done].draw(shapes[done].plan(seed, style), seed, style) returns _
+    }
+
+    invariant identical(strokes, all_strokes(shapes[..index], seed, style))
+    invariant points_in(strokes)
+      == max_points - points.left
+      == points_needed(shapes[..index], seed, style)
+    invariant max_points - crossings.left == crossings_needed(shapes[..index])
+    invariant every done in 0..index {
+      identical(
+        strokes_of(strokes, shapes[done].id),
+        shapes[done].draw(shapes[done].plan(seed, style), seed, style),
+      )
     }
 
     invariant every later in index..shapes.size { strokes_of(strokes, shapes[later].id).size == 0 }
 
     invariant every done in 0..index {
-      shapes[done].is_covered_by(outlines_in(shapes[done].strokes(seed, style)), style)
+      shapes[done].is_covered_by(
+        outlines_in(shapes[done].draw(shapes[done].plan(seed, style), seed, style)),
+        style,
+      )
     }
 
     plan = shape.plan_within(seed, style, edit points, edit crossings) catch _ {
       fail :too_big(shape.id, max_points)
     }
 
-    strokes.append(shape.draw(plan, seed, style))
+    own = shape.draw(plan, seed, style)
+    prove identical(own, shape.draw(shape.plan(seed, style), seed, style))
+    prove identical(strokes_of(own, shape.id), own)
+    prove every other in 0..shapes.size {
+      other == index or strokes_of(own, shapes[other].id).size == 0
+    }
+
+    proof valid_shapes_are_sound(shape, style)
+    prove shape.is_covered_by(outlines_in(own), style)
+    strokes.append(own)
   }
 
   strokes
@@ -153,6 +198,7 @@ pub fn drawn_so_far(strokes: [Stroke], distance: F64) -> List<Stroke> {
 
 fn first_problem(shapes: [Shape], style: Style) -> Problem? {
   claim (result is none) == can_sketch(shapes, style)
+  claim result is not some(:too_big(_, _))
 
   if style.bad_setting() is some(setting) { return :bad_style(setting) }
   var ids = Set<Text>()
@@ -171,6 +217,7 @@ fn first_problem(shapes: [Shape], style: Style) -> Problem? {
 
 fn Shape.problem(self) -> Problem? {
   claim (result is none) == @is_valid()
+  claim result is not some(:too_big(_, _))
 
   if not contour.is_in_range(@outline) or not @holes.all(contour.is_in_range) {
     return :bad_coordinate(@id)
@@ -204,6 +251,8 @@ fn Shape.count_crossings(self) -> i128 {
 }
 
 fn Shape.plan(self, seed: Int, style: Style) -> Plan {
+  claim @has_sides(result, style)
+
   Plan {
     outline: split_at_corners(@outline, style.corner_angle),
     holes: @holes.map(hole => split_at_corners(hole, style.corner_angle)),
@@ -213,9 +262,14 @@ fn Shape.plan(self, seed: Int, style: Style) -> Plan {
 
 // Spends the points that `draw` would make.
 fn Shape.charge(self, plan: Plan, seed: Int, style: Style, edit budget: Budget) {
+  claim budget.was_charged(old budget, plan.points(@dice(seed), style), succeeds)
+
   dice = @dice(seed)
   charge_outline(plan.outline, style, dice.named("outline"), edit budget)
   for index, hole in plan.holes {
+    invariant old budget.left - budget.left + plan.hole_points(dice, style, index)
+      == plan.edge_points(dice, style)
+
     charge_outline(hole, style, dice.named("holes").numbered(index), edit budget)
   }
 
@@ -223,15 +277,18 @@ fn Shape.charge(self, plan: Plan, seed: Int, style: Style, edit budget: Budget) 
 }
 
 fn Shape.draw(self, plan: Plan, seed: Int, style: Style) -> List<Stroke> {
-  proved require identical(plan, @plan(seed, style))
+  proved require @plan(seed, style) returns _ and identical(plan, @plan(seed, style))
 
   claim every drawn in result {
     drawn.shape_id == @id and stay_within(drawn.points, style.max_stray)
   }
 
+  claim points_in(result) == plan.points(@dice(seed), style)
   claim every drawn in result { @allows(drawn, seed, style) }
   claim if @is_sound(style) { @is_covered_by(outlines_in(result), style) }
 
+  prove @has_sides(plan, style)
+  prove if @fill is some(fill) { identical(plan.hatching, @hatching_plan(fill, seed, style)) }
   outlines = @outlines(plan, seed, style)
   var strokes = outlines.map(points => Stroke { shape_id: @id, role: :outline, points })
 
@@ -246,22 +303,30 @@ fn Shape.draw(self, plan: Plan, seed: Int, style: Style) -> List<Stroke> {
 
 // The points of each stroke of the outline, and then of the holes.
 fn Shape.outlines(self, plan: Plan, seed: Int, style: Style) -> List<List<StrokePoint>> {
-  proved require identical(plan, @plan(seed, style))
+  proved require @has_sides(plan, style)
 
   claim every points in result {
     stay_within(points, style.max_stray) and @is_edged_by(points, style)
   }
 
   claim if @is_sound(style) { @is_covered_by(result, style) }
+  claim total_size(result) == plan.edge_points(@dice(seed), style)
 
   dice = @dice(seed)
   var outlines = draw_outline(@outline, plan.outline, style, dice.named("outline"))
   for index, hole in @holes {
+    invariant every points in outlines {
+      stay_within(points, style.max_stray) and @is_edged_by(points, style)
+    }
+
+    invariant total_size(outlines) + plan.hole_points(dice, style, index)
+      == plan.edge_points(dice, style)
     invariant if @is_sound(style) {
       covers_every_side(outlines, @outline, style)
         and every done in 0..index { covers_every_side(outlines, @holes[done], style) }
     }
 
+    prove identical(plan.holes[index], split_at_corners(hole, style.corner_angle))
     outlines.append(
       draw_outline(hole, plan.holes[index], style, dice.named("holes").numbered(index))
     )
@@ -282,7 +347,8 @@ fn Shape.rings(self) -> List<List<Point>> {
   rings
 }
 
-// A shape has the same strokes in any two drawings, whatever else is in them.
+// A shape has the same strokes in any two drawings, whatever else is in them and whatever their
+// limits.
 pub proof fn other_shapes_never_matter(
   before: [Shape],
   after: [Shape],
@@ -290,23 +356,64 @@ pub proof fn other_shapes_never_matter(
   is_at: Size,
   seed: Int,
   style: Style,
+  limits: (Int, Int),
 ) {
   require was_at < before.size, is_at < after.size, identical(before[was_at], after[is_at])
 
-  claim if sketch(before, seed, style) returns first and sketch(after, seed, style) returns second {
+  claim if sketch(before, seed, style, limits.0) returns first
+      and sketch(after, seed, style, limits.1) returns second {
     identical(strokes_of(first, before[was_at].id), strokes_of(second, before[was_at].id))
   }
 }
 
+// The limit only decides whether there's a drawing.
+pub proof fn the_limit_never_changes_a_drawing(
+  shapes: [Shape],
+  seed: Int,
+  style: Style,
+  limit: Int,
+  other_limit: Int,
+) {
+  claim if sketch(shapes, seed, style, limit) returns first
+      and sketch(shapes, seed, style, other_limit) returns second {
+    identical(first, second)
+  }
+}
+
 // Stray is measured from `ideal`, and in an outline that's on a contour that the caller gave.
-pub proof fn outlines_aim_at_their_contours(shapes: [Shape], seed: Int, style: Style) {
-  claim if sketch(shapes, seed, style) returns strokes {
+pub proof fn outlines_aim_at_their_contours(shapes: [Shape], seed: Int, style: Style, limit: Int) {
+  claim if sketch(shapes, seed, style, limit) returns strokes {
     every drawn in strokes {
       drawn.role is :hatching or any shape in shapes {
         shape.id == drawn.shape_id and shape.is_target_of(drawn.points)
       }
     }
   }
+
+  if sketch(shapes, seed, style, limit) returns strokes {
+    prove every shape in shapes { shape.is_valid() }
+    prove every drawn in strokes {
+      every shape in shapes {
+        if drawn.role is :outline and shape.allows(drawn, seed, style) {
+          shape.is_target_of(drawn.points)
+        }
+      }
+    } by {
+      edges_aim_at_contours(shape, drawn.points, style)
+    }
+  }
+}
+
+proof fn edges_aim_at_contours(shape: Shape, points: [StrokePoint], style: Style) {
+  require shape.is_valid(), shape.is_edged_by(points, style)
+
+  claim shape.is_target_of(points)
+}
+
+proof fn valid_shapes_are_sound(shape: Shape, style: Style) {
+  require shape.is_valid(), style.is_valid()
+
+  claim shape.is_sound(style)
 }
 
 // What the pen has drawn is a beginning of what it has drawn later.
@@ -316,9 +423,48 @@ pub proof fn revealed_ink_stays(strokes: [Stroke], sooner: F64, later: F64) {
   claim progress.is_start_of(drawn_so_far(strokes, sooner), drawn_so_far(strokes, later))
 }
 
-// What a shape looks like, which no other shape or limit has a say in.
-spec fn Shape.strokes(self, seed: Int, style: Style) -> [Stroke] {
-  @draw(@plan(seed, style), seed, style)
+spec fn Shape.has_sides(self, plan: Plan, style: Style) -> Bool {
+  identical(plan.outline, split_at_corners(@outline, style.corner_angle))
+    and plan.holes.size == @holes.size
+    and every index, hole in @holes {
+      identical(plan.holes[index], split_at_corners(hole, style.corner_angle))
+    }
+}
+
+spec fn all_strokes(shapes: [Shape], seed: Int, style: Style) -> [Stroke] {
+  shapes.flat_map(shape => shape.draw(shape.plan(seed, style), seed, style))
+}
+
+// The limit applies to the crossings and to the points, each on their own.
+spec fn fit(shapes: [Shape], seed: Int, style: Style, limit: Int) -> Bool {
+  crossings_needed(shapes) <= limit and points_needed(shapes, seed, style) <= limit
+}
+
+spec fn crossings_needed(shapes: [Shape]) -> Int { shapes.sum(shape => shape.count_crossings()) }
+
+spec fn points_needed(shapes: [Shape], seed: Int, style: Style) -> Int {
+  shapes.sum(shape => shape.plan(seed, style).points(shape.dice(seed), style))
+}
+
+spec fn Plan.points(self, dice: Dice, style: Style) -> Int {
+  claim result >= 0
+
+  @edge_points(dice, style) + hatching_points(@hatching, style)
+}
+
+spec fn Plan.edge_points(self, dice: Dice, style: Style) -> Int {
+  outline_points(@outline, style, dice.named("outline"), 0) + @hole_points(dice, style, 0)
+}
+
+// The points that the holes take, from the one at this index on.
+spec fn Plan.hole_points(self, dice: Dice, style: Style, from: Int) -> Int {
+  decreases @holes.size - from
+
+  claim result >= 0
+
+  if not (0 <= from < min(@holes.size, Int.max_value())) { return 0 }
+  outline_points(@holes[from], style, dice.named("holes").numbered(from), 0)
+    + @hole_points(dice, style, from + 1)
 }
 
 spec fn Shape.allows(self, drawn: Stroke, seed: Int, style: Style) -> Bool {

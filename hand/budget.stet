@@ -16,3 +16,8 @@ pub fn Budget.spend(edit self, amount: i128) fails OverBudget {
   if amount > @left { fail OverBudget {} }
   @left -= Int(amount)
 }
+
+// A charge succeeds just when there's enough left, and then it takes exactly its amount.
+pub spec fn Budget.was_charged(self, before: Budget, amount: Int, has_succeeded: Bool) -> Bool {
+  has_succeeded == (amount <= before.left) and (not has_succeeded or @left == before.left - amount)
+}

@@ -7,7 +7,7 @@ import ./budget { Budget }
 import ./dice { Dice }
 import ./pen { Feature }
 import ./routes { Leg, Planner }
-import ./stroke { StrokePoint, stay_within }
+import ./stroke { StrokePoint, stay_within, total_size }
 import ./style { BadSetting, Style, check_setting, min_spacing }
 
 // How far a line stops short of the edge, as a share of the gap.
@@ -71,21 +71,19 @@ pub fn count_crossings(rings: [List<Point>], fill: Fill) -> i128 {
 
 // Spends the points that draw_hatching would make.
 pub fn charge_hatching(plan: [List<Line>], style: Style, edit budget: Budget) {
-  for route in plan {
-    for index, line in route {
-      // Only the first line lands the pen. The others carry on from where it is.
-      piece = Piece([line.from, line.to])
-      budget.spend(
-        pen.count_steps(piece, 0.0, piece.length(), style) + if index == 0 { 1 } else { 0 }
-      )
-    }
+  claim budget.was_charged(old budget, hatching_points(plan, style), succeeds)
+
+  for index, route in plan {
+    invariant budget.left == old budget.left - hatching_points(plan[..index], style)
+
+    budget.spend(count_route(route, style))
   }
 }
 
 // Returns the points of each stroke.
 pub fn draw_hatching(plan: [List<Line>], fill: Fill, style: Style) -> List<List<StrokePoint>> {
   claim every points in result { stay_within(points, style.max_stray) }
-  claim result.size == plan.size
+  claim result.size == plan.size and total_size(result) == hatching_points(plan, style)
   claim every index, points in result { follows_route(points, plan[index], fill, style) }
 
   plan.map(route => draw_route(route, fill, style))
@@ -113,15 +111,33 @@ fn frayed(take row: Row, gap: F64, style: Style, dice: Dice) -> Row {
 fn draw_route(route: [Line], fill: Fill, style: Style) -> List<StrokePoint> {
   claim stay_within(result, style.max_stray)
   claim follows_route(result, route, fill, style)
+  claim result.size == route_points(route, style)
 
   var points = List<StrokePoint>()
-  for line in route {
+  for index, line in route {
+    invariant points.size == route_points(route[..index], style)
+
     // Each line starts on the last point of the one before.
     _ = points.pop()
     points.append(line.draw(fill, style))
   }
 
   points
+}
+
+// How many points draw_route makes.
+fn count_route(route: [Line], style: Style) -> i128 {
+  claim result == route_points(route, style)
+
+  if route.is_empty() { 0 } else { 1 + route.sum(line => line.count_steps(style)) }
+}
+
+fn Line.count_steps(self, style: Style) -> i128 {
+  claim never panics
+  claim result >= 0
+
+  piece = Piece([@from, @to])
+  pen.count_steps(piece, 0.0, piece.length(), style)
 }
 
 fn Line.new(leg: Leg, frame: Frame, dice: Dice) -> Line {
@@ -135,6 +151,7 @@ fn Line.new(leg: Leg, frame: Frame, dice: Dice) -> Line {
 fn Line.draw(self, fill: Fill, style: Style) -> List<StrokePoint> {
   claim stay_within(result, style.max_stray)
   claim every one in result { @allows(one, fill, style) }
+  claim result.size == 1 + @count_steps(style)
 
   lighter = Style {
     ..style,
@@ -175,6 +192,18 @@ fn Frame.to_rows(self, at: Point) -> Point {
 
 fn Frame.to_page(self, at: Point) -> Point {
   @origin + (at - origin_in_rows).rotate(@direction) * @gap
+}
+
+pub spec fn hatching_points(plan: [List<Line>], style: Style) -> Int {
+  claim result >= 0
+
+  plan.sum(route => route_points(route, style))
+}
+
+spec fn route_points(route: [Line], style: Style) -> Int {
+  claim result >= 0
+
+  if route.is_empty() { 0 } else { 1 + route.sum(line => line.count_steps(style)) }
 }
 
 pub spec fn follows_route(points: [StrokePoint], route: [Line], fill: Fill, style: Style) -> Bool {

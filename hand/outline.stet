@@ -5,7 +5,7 @@ import ../geometry/piece { Piece, ideal_path, split_at_corners }
 import ./budget { Budget }
 import ./dice { Dice }
 import ./pen { Feature }
-import ./stroke { StrokePoint, stay_within }
+import ./stroke { StrokePoint, stay_within, total_size }
 import ./style { Style }
 import ./tracing { covers, follows }
 
@@ -23,9 +23,12 @@ pub fn draw_outline(
   claim every points in result { stay_within(points, style.max_stray) }
   claim every points in result { follows_a_side(points, contour, style) }
   claim if is_sound { covers_every_side(result, contour, style) }
+  claim total_size(result) == outline_points(pieces, style, dice, 0)
 
   var strokes = List<List<StrokePoint>>()
   for index, piece in pieces {
+    invariant total_size(strokes) + outline_points(pieces, style, dice, index)
+      == outline_points(pieces, style, dice, 0)
     invariant if is_sound {
       every done in 0..index { covers(strokes, pieces[done]) }
     }
@@ -47,7 +50,12 @@ pub fn draw_outline(
 
 // Spends the points that draw_outline would make.
 pub fn charge_outline(pieces: [Piece], style: Style, dice: Dice, edit budget: Budget) {
+  claim budget.was_charged(old budget, outline_points(pieces, style, dice, 0), succeeds)
+
   for index, piece in pieces {
+    invariant old budget.left - budget.left + outline_points(pieces, style, dice, index)
+      == outline_points(pieces, style, dice, 0)
+
     pen.charge_with_lifts(piece, style, dice.numbered(index), edit budget)
   }
 }
@@ -57,6 +65,17 @@ fn neighbor(index: Int, count: Int, is_closed: Bool) -> Int {
   require count > 0
 
   if is_closed { index.floor_mod(count) } else { index.clamp(0, count - 1) }
+}
+
+// The points that the pieces take, from the one at this index on.
+pub spec fn outline_points(pieces: [Piece], style: Style, dice: Dice, from: Int) -> Int {
+  decreases pieces.size - from
+
+  claim result >= 0
+
+  if not (0 <= from < min(pieces.size, Int.max_value())) { return 0 }
+  pen.points_with_lifts(pieces[from], style, dice.numbered(from))
+    + outline_points(pieces, style, dice, from + 1)
 }
 
 pub spec fn follows_a_side(points: [StrokePoint], contour: Contour, style: Style) -> Bool {

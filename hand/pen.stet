@@ -4,7 +4,7 @@ import ../geometry/path { are_finite }
 import ../geometry/piece { Piece, tie_margin }
 import ./budget { Budget }
 import ./dice { Dice, ease }
-import ./stroke { StrokePoint }
+import ./stroke { StrokePoint, total_size }
 import ./style { Style }
 import ./tracing { aims_at, covers, follows, is_allowed, passes, runs_over }
 
@@ -32,6 +32,7 @@ data Stretch { start: F64, end: F64, steps: Int } where steps >= 1
 pub fn draw_with_lifts(feature: Feature, style: Style, dice: Dice) -> List<List<StrokePoint>> {
   claim every points in result { follows(points, feature, style) }
   claim if are_finite(feature.piece.points) and style.is_valid() { covers(result, feature.piece) }
+  claim total_size(result) == points_with_lifts(feature.piece, style, dice)
 
   gestures = plan_gestures(feature.piece.length(), style, dice)
   gestures.map(gesture => draw_overshooting(feature, gesture, style, dice))
@@ -40,8 +41,16 @@ pub fn draw_with_lifts(feature: Feature, style: Style, dice: Dice) -> List<List<
 // Spends the points that draw_with_lifts would make. There may be too many gestures to list, so
 // this takes them one at a time.
 pub fn charge_with_lifts(piece: Piece, style: Style, dice: Dice, edit budget: Budget) {
+  claim budget.was_charged(old budget, points_with_lifts(piece, style, dice), succeeds)
+
   var number = 0, from = 0.0
   loop {
+    invariant number >= 0
+    invariant old budget.left
+        - budget.left
+        + points_of(gestures_from(number, from, piece.length(), style, dice), piece, style)
+      == points_with_lifts(piece, style, dice)
+
     (gesture, landing) = plan_gesture(number, from, piece.length(), style, dice)
     budget.spend(count_overshooting(piece, gesture, style))
     from = landing else return
@@ -64,8 +73,14 @@ fn plan_gestures(length: F64, style: Style, dice: Dice) -> List<Gesture> {
     }
   }
 
+  claim identical(result, gestures_from(0, 0.0, length, style, dice))
+
   var gestures = List<Gesture>(), from = 0.0
   loop {
+    invariant identical(
+      gestures + gestures_from(gestures.size, from, length, style, dice),
+      gestures_from(0, 0.0, length, style, dice),
+    )
     invariant if is_sound {
       not from.is_nan() and every gesture in gestures { gesture.to <= length }
     }
@@ -88,6 +103,14 @@ fn plan_gestures(length: F64, style: Style, dice: Dice) -> List<Gesture> {
 // the feature's start, so making it longer doesn't move them. After each, the pen lands a little
 // way back, so that nothing is left out.
 fn plan_gesture(number: Int, from: F64, length: F64, style: Style, dice: Dice) -> (Gesture, F64?) {
+  spec is_sound = number >= 0 and length >= 0.0 and style.is_valid()
+
+  claim identical(result.0.from, from)
+  claim if is_sound { result.0.to <= length }
+  claim if is_sound {
+    if result.1 is some(next) { next <= result.0.to } else { result.0.to == length }
+  }
+
   own = dice.numbered(number)
   lift = (F64(number) + own.named("lift").between(0.75, 1.25)) * style.lift_spacing
   if length - lift < style.lift_spacing / 4.0 { return (Gesture(from, length, own), none) }
@@ -105,6 +128,8 @@ fn draw_overshooting(
     runs_over(result, feature.piece, gesture.from, gesture.to)
   }
 
+  claim result.size == count_overshooting(feature.piece, gesture, style)
+
   var points = draw_gesture(feature, gesture, style)
   if style.overshoot == 0.0 or points.size < 2 { return points }
   if gesture.from == 0.0 {
@@ -121,7 +146,9 @@ fn draw_overshooting(
 }
 
 // How many points draw_overshooting makes.
-fn count_overshooting(piece: Piece, gesture: Gesture, style: Style) -> Int {
+fn count_overshooting(piece: Piece, gesture: Gesture, style: Style) -> i128 {
+  claim result >= 1
+
   var count = 1 + count_steps(piece, gesture.from, gesture.to, style)
   if style.overshoot == 0.0 or count < 2 { return count }
   if gesture.from == 0.0 { count += 1 }
@@ -147,6 +174,7 @@ fn overshoot(
 // Draws the whole feature without lifting the pen or running past its ends.
 pub fn draw_unbroken(feature: Feature, style: Style, dice: Dice) -> List<StrokePoint> {
   claim follows(result, feature, style)
+  claim result.size == 1 + count_steps(feature.piece, 0.0, feature.piece.length(), style)
 
   draw_gesture(feature, Gesture(0.0, feature.piece.length(), dice), style)
 }
@@ -156,6 +184,8 @@ fn draw_gesture(feature: Feature, gesture: Gesture, style: Style) -> List<Stroke
   claim if gesture.fits(feature.piece) {
     runs_over(result, feature.piece, gesture.from, gesture.to)
   }
+
+  claim result.size == 1 + count_steps(feature.piece, gesture.from, gesture.to, style)
 
   stops = gesture.stops(feature.piece, style)
   var points = List<StrokePoint>()
@@ -216,8 +246,17 @@ fn Gesture.stops(self, piece: Piece, style: Style) -> List<F64> {
     }
   }
 
+  claim result.size == 1 + count_steps(piece, @from, @to, style)
+
+  parts = stretches(piece, @from, @to, style)
   var stops: List<F64> = [@from]
-  for Stretch { start, end, steps } in stretches(piece, @from, @to, style) {
+  for index, Stretch { start, end, steps } in parts {
+    invariant stops.size == 1 + parts[..index].sum(part => part.steps)
+    invariant identical(stops[0], @from)
+    invariant every done in 0..index {
+      any stop in stops { identical(stop, parts[done].end) }
+    }
+
     for step in 1..steps { stops.push(start + (end - start) * (F64(step) / F64(steps))) }
     stops.push(end)
   }
@@ -226,21 +265,46 @@ fn Gesture.stops(self, piece: Piece, style: Style) -> List<F64> {
 }
 
 // How many points the pen makes between two places on a piece, after the one where it lands.
-pub fn count_steps(piece: Piece, from: F64, to: F64, style: Style) -> Int {
-  stretches(piece, from, to, style).sum(stretch => stretch.steps)
+pub fn count_steps(piece: Piece, from: F64, to: F64, style: Style) -> i128 {
+  claim never panics
+  claim 0 <= result <= 1 << 120
+
+  stretches(piece, from, to, style).sum(stretch => i128(stretch.steps))
 }
 
 // A stretch ends at each of the piece's own points, so that the ink never cuts across a bend.
 fn stretches(piece: Piece, from: F64, to: F64, style: Style) -> List<Stretch> {
+  spec fits = are_finite(piece.points) and from <= to <= piece.length()
+
+  claim if fits { from == to or ends_at(result, to) }
+  claim if fits {
+    every bend in piece.distances {
+      if from < bend < to { ends_at(result, bend) }
+    }
+  }
+
   spacing = min(style.tremor_spacing / points_per_tremor, (to - from) / min_points_per_stroke)
   var found = List<Stretch>(), start = from
   first = piece.distances.partition_point(reached => reached <= from)
-  for bend in piece.distances[first..] {
+  for index, bend in piece.distances[first..] {
+    invariant found.size <= index
+    invariant if fits { (start == from or ends_at(found, start)) and start <= to }
+    invariant identical(
+      start,
+      if index == 0 { from } else { min(piece.distances[first + index - 1], to) },
+    )
+    invariant if fits {
+      every passed in piece.distances[..first + index] {
+        if from < passed < to { ends_at(found, passed) }
+      }
+    }
+
     if start >= to { break }
     end = min(bend, to)
-    steps =
-      ((end - start) / spacing - tie_margin).ceil().to_int() else panic("too many points to count")
-    found.push(Stretch { start, end, steps: max(steps, 1) })
+
+    // Even the shortest stretch takes a step. min_spacing keeps the longest within an Int.
+    steps = ((end - start) / spacing - tie_margin).ceil().to_int_clamped(low: 1)
+    found.push(Stretch { start, end, steps })
     start = end
   }
 
@@ -272,4 +336,30 @@ fn Gesture.width(self, along: F64, style: Style) -> F64 {
 
 spec fn Gesture.fits(self, piece: Piece) -> Bool {
   are_finite(piece.points) and @from <= @to <= piece.length()
+}
+
+spec fn ends_at(parts: [Stretch], along: F64) -> Bool {
+  any part in parts { part.end == along }
+}
+
+// The gesture with this number, and all that follow it.
+spec fn gestures_from(number: Int, from: F64, length: F64, style: Style, dice: Dice) -> [Gesture] {
+  decreases Int.max_value() - number
+
+  if not (0 <= number <= Int.max_value()) { return [] }
+  (gesture, landing) = plan_gesture(number, from, length, style, dice)
+  next = landing else return [gesture]
+  [gesture] + gestures_from(number + 1, next, length, style, dice)
+}
+
+spec fn points_of(gestures: [Gesture], piece: Piece, style: Style) -> Int {
+  claim result >= 0
+
+  gestures.sum(gesture => count_overshooting(piece, gesture, style))
+}
+
+pub spec fn points_with_lifts(piece: Piece, style: Style, dice: Dice) -> Int {
+  claim result >= 0
+
+  points_of(gestures_from(0, 0.0, piece.length(), style, dice), piece, style)
 }

@@ -20,3 +20,5 @@ pub spec fn stay_within(points: [StrokePoint], limit: F64) -> Bool {
 }
 
 pub spec fn points_in(strokes: [Stroke]) -> Int { strokes.sum(stroke => stroke.points.size) }
+
+pub spec fn total_size(lists: [List<StrokePoint>]) -> Int { lists.sum(points => points.size) }
