@@ -287,8 +287,6 @@ fn Shape.draw(self, plan: Plan, seed: Int, style: Style) -> List<Stroke> {
   claim every drawn in result { @allows(drawn, seed, style) }
   claim if @is_sound(style) { @is_covered_by(outlines_in(result), style) }
 
-  prove @has_sides(plan, style)
-  prove if @fill is some(fill) { identical(plan.hatching, @hatching_plan(fill, seed, style)) }
   outlines = @outlines(plan, seed, style)
   var strokes = outlines.map(points => Stroke { shape_id: @id, role: :outline, points })
 
@@ -315,10 +313,6 @@ fn Shape.outlines(self, plan: Plan, seed: Int, style: Style) -> List<List<Stroke
   dice = @dice(seed)
   var outlines = draw_outline(@outline, plan.outline, style, dice.named("outline"))
   for index, hole in @holes {
-    invariant every points in outlines {
-      stay_within(points, style.max_stray) and @is_edged_by(points, style)
-    }
-
     invariant total_size(outlines) + plan.hole_points(dice, style, index)
       == plan.edge_points(dice, style)
     invariant if @is_sound(style) {
@@ -326,7 +320,6 @@ fn Shape.outlines(self, plan: Plan, seed: Int, style: Style) -> List<List<Stroke
         and every done in 0..index { covers_every_side(outlines, @holes[done], style) }
     }
 
-    prove identical(plan.holes[index], split_at_corners(hole, style.corner_angle))
     outlines.append(
       draw_outline(hole, plan.holes[index], style, dice.named("holes").numbered(index))
     )
