@@ -1,5 +1,5 @@
 // Sketches drawings that are far larger than the tests', where any quadratic step would stall.
-import handmade { Contour, Fill, Pattern, Point, Shape, point }
+import handmade { Contour, Fill, Pattern, Point, Shape, Style, point }
 
 fn crowd(count: Size) -> List<Shape> {
   List.filled_by(count, number => Shape {
@@ -64,10 +64,35 @@ fn bitten(size: F64) -> Shape {
   }
 }
 
+// Pairs of pins just pierce one of two rows, at y = 0.5 or 1.5. They're so far out and so close
+// that fraying leaves some of the spans between them too short to overlap anything. Specks between
+// the rows block the short ways back.
+fn pinned(id: Str, pairs: Size, from_y: F64, to_y: F64) -> Shape {
+  far = F64(1 << 26)
+  var holes = List<Contour>()
+  for pair in 0..pairs {
+    x = far + F64(pair) * 20.0
+    for pin in [x, x + 3.0 / far] {
+      holes.push(Contour.polygon([point(pin, from_y), point(pin, to_y)]))
+    }
+
+    if from_y < 1.0 {
+      holes.push(Contour.polygon([point(x - 1.0, 1.0), point(x + 18.0, 1.0)]))
+    }
+  }
+
+  Shape {
+    id,
+    outline: Contour.rectangle(point(0.0, 0.0), far + F64(pairs) * 20.0, 2.0),
+    holes,
+    fill: Fill { pattern: :zigzag, gap: 1.0, angle: 0.0 },
+  }
+}
+
 // Returns the seconds that each point took.
-fn measure(title: Str, shapes: [Shape]) -> F64 {
+fn measure(title: Str, shapes: [Shape], style: Style = Style {}) -> F64 {
   start = Clock.monotonic()
-  strokes = handmade.sketch(shapes, seed: 1)
+  strokes = handmade.sketch(shapes, seed: 1, style: style)
   elapsed = Clock.monotonic() - start
   points = strokes.sum(stroke => stroke.points.size)
   Console.print("{title}: {points} points in {elapsed}")
@@ -85,5 +110,11 @@ fn main() {
       pace = measure("{shape.id}, {pattern}", [Shape { ..shape, fill: Fill { ..fill, pattern } }])
       if pace > 20.0 * usual { panic("the time is out of proportion to the strokes") }
     }
+  }
+
+  loose = Style { max_stray_fraction: 0.25, tremor_spacing: 1e12, lift_spacing: 1e12 }
+  for (id, from_y, to_y) in [("pinned above", 0.4, 0.5000001), ("pinned below", 1.4999999, 1.6)] {
+    pace = measure(id, [pinned(id, 20_000, from_y, to_y)], loose)
+    if pace > 20.0 * usual { panic("the time is out of proportion to the strokes") }
   }
 }
