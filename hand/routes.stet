@@ -11,6 +11,13 @@ data Backstroke { upper: Size, lower: Size, leg: Leg }
 // An edge, and the part of it that's between two rows.
 data Obstacle { whole: Edge, in_strip: Edge }
 
+// Where an obstacle is, as seen from a backstroke.
+type Bearing = to_the_left | in_the_way | to_the_right
+
+// A backstroke usually keeps to its own share of a strip. But a span that's too short to overlap
+// any other hides the ones beyond it, so the backstroke beside it reaches across theirs.
+type Reach = own_share | far_left | far_right
+
 // The routes through the rows so far. A zigzag carries on from the `latest` row, and `owners` says
 // which route each of its spans is in.
 pub type Planner { routes: List<List<Leg>>, latest: Row?, owners: List<Size> }
@@ -56,39 +63,60 @@ fn add_leg(edit routes: List<List<Leg>>, route: Size?, leg: Leg) -> Size {
   routes.size - 1
 }
 
-// A backstroke starts inside the shape, so it stays inside unless it meets an edge. Both ends move
-// rightward from each one to the next, so an edge that's been passed is never tried again. One that
-// reaches past both ends is in the way, so the search stops there, however many more there are.
+// A backstroke starts inside the shape, so it stays inside unless it meets an edge.
 fn clear_backstrokes(row: Row, next: Row) -> List<Backstroke> {
-  var ahead = row.edges.map(edge => Obstacle { whole: edge, in_strip: edge.in_strip(row.number) })
-  ahead.sort_by(obstacle => -obstacle.left())
-
-  var reached = List<Obstacle>(), clear = List<Backstroke>()
-  for back in backstrokes(row, next) {
-    while ahead.last() is some(obstacle) and obstacle.left() <= back.leg.from.x {
-      reached.push(obstacle)
-      _ = ahead.pop()
+  obstacles = row.edges.map(edge => Obstacle { whole: edge, in_strip: edge.in_strip(row.number) })
+  backs = backstrokes(row, next)
+  var clear = List<Backstroke>()
+  for reach in Reach.all {
+    // Those with the same reach never cross each other.
+    var alike = List<Backstroke>()
+    for index, back in backs {
+      if reach_of(backs, index) == reach { alike.push(back) }
     }
 
-    var is_blocked = false
-    for index in reverse 0..reached.size {
-      if reached[index].right() < back.leg.to.x {
-        _ = reached.swap_remove(index)
-      } else if reached[index].blocks(back.leg) {
-        is_blocked = true
-        break
-      }
-    }
+    if not alike.is_empty() { clear.append(unblocked(alike, obstacles)) }
+  }
 
-    if not is_blocked { clear.push(back) }
+  // Their numbers count down from left to right.
+  clear.sort_by(back => -back.leg.number)
+  clear
+}
+
+fn reach_of(backs: [Backstroke], index: Size) -> Reach {
+  leg = backs[index].leg
+  if backs.get(index + 1) is some(later) and later.leg.from.x <= leg.from.x { return :far_right }
+  if backs.get(index - 1) is some(earlier) and earlier.leg.to.x >= leg.to.x { return :far_left }
+  :own_share
+}
+
+// The backstrokes must run from left to right without crossing. Each obstacle then blocks one run
+// of them, which can be found without trying them all.
+fn unblocked(backs: [Backstroke], obstacles: [Obstacle]) -> List<Backstroke> {
+  // Where the longest run that starts at each backstroke ends.
+  var run_ends = List.filled(backs.size, 0)
+  for obstacle in obstacles {
+    start = backs.partition_point(back => obstacle.bearing(back.leg) is :to_the_right)
+    length = backs[start..].partition_point(back => obstacle.bearing(back.leg) is not :to_the_left)
+    if length > 0 { run_ends[start] = max(run_ends[start], start + length) }
+  }
+
+  var clear = List<Backstroke>(), blocked_until = 0
+  for index, back in backs {
+    blocked_until = max(blocked_until, run_ends[index])
+    if index >= blocked_until { clear.push(back) }
   }
 
   clear
 }
 
-fn Obstacle.left(self) -> F64 { min(@in_strip.top.x, @in_strip.bottom.x) }
-
-fn Obstacle.right(self) -> F64 { max(@in_strip.top.x, @in_strip.bottom.x) }
+fn Obstacle.bearing(self, leg: Leg) -> Bearing {
+  (top, bottom) = (@in_strip.top, @in_strip.bottom)
+  if leg.from.x < min(top.x, bottom.x) { return :to_the_right }
+  if max(top.x, bottom.x) < leg.to.x { return :to_the_left }
+  if @blocks(leg) { return :in_the_way }
+  if leg.side_of(top) < 0.0 { :to_the_right } else { :to_the_left }
+}
 
 fn Obstacle.blocks(self, leg: Leg) -> Bool {
   crosses = leg.side_of(@in_strip.top) * leg.side_of(@in_strip.bottom) <= 0.0
