@@ -1,7 +1,8 @@
 # Notes
 
 ## Open questions
-- **Should `sketch` refuse a drawing that's too big for memory?** It accepts a line that's 10¹² long, or a gap or spacing of 0.000001, which ask for billions of points. It could take a limit on points, and fail with a `Problem`.
+- **May a stroke share its shape's id, or may an id's length be limited?** Each stroke has its own copy, so a long id breaks rule 11: one of 100 KB on a drawing of 100,000 points takes 370 MB. Sharing it would change the type of `shape_id`, and break callers that build strokes. Refusing it isn't allowed, since only size in points and crossings may be refused. For now, README.md tells callers to limit ids.
+- **Does rule 4 outrank rule 9?** Here it does. A zigzag lifts where its way back would cross an edge, even beside a line of hatching that's shorter than 2⁻²⁶ of the gap. A drawing that was saved with such a crossing loses it. That takes a `max_stray_fraction` of about 0.2 or more, and two edges a few hundred-millionths of a gap apart.
 
 ## Rules that must always hold
 1. Editing, adding, removing or reordering other shapes never changes a single point of my shape's strokes.
@@ -12,8 +13,10 @@
 6. Revealing more of a drawing never moves or removes the ink that's already there.
 7. Moving my shape carries its strokes along, and changes nothing else about them. README.md gives the limit.
 8. No line of hatching is aimed along an edge of my shape or of its holes.
-9. A drawing that I saved as shapes, a seed and a style looks the same in the next version.
+9. A drawing that I saved as shapes, a seed and a style looks the same in the next version. One that's over the default limit needs a higher limit, and then looks as it did.
 10. Painting a stroke never stops my program, whatever numbers are in it.
+11. No shape or style that I pass to `sketch` can make it crash, or use time or memory out of proportion to my limit and my input.
+12. The limit only decides whether I get my drawing. It never thins it, cuts it short or changes a point.
 
 ## Other rules
 - Near a corner, the limit on wobble and overshoot comes from the shorter of the two sides, so a long edge doesn't bury a small notch.
@@ -30,4 +33,7 @@
 - A point that's within about 0.000000002 of the one before it is a repeat, and adds nothing to the outline. That distance shrinks for a contour that's smaller than a unit, and grows beyond a million units from the origin.
 - A contour with one point is a dot, and one with none draws nothing.
 - A silhouette is the ink of a round pen whose width changes evenly from each point to the next. Its arcs are straight lines, which may cut about 5% off the pen's radius.
+- Crossings and points each have the whole limit, and aren't added together. The `Problem` names the first shape that takes either past it.
+- A crossing is a row that meets an edge, other than at the first end that the rows reach. Only rows within the outline count, and an edge that lies along a row has none.
+- A negative limit is reported after any problem with the style or the shapes.
 - Lengths in a style go from 0 to 10¹², spacings and gaps start at 0.000001, and fractions go from 0 to 1.

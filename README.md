@@ -37,7 +37,7 @@ A shape that's only moved, with its holes, has the same strokes: as many, in the
 ## Calls
 | Call | What it returns |
 |-|-|
-| `sketch(shapes, seed, style)` | The strokes of each shape in turn: its outline, its holes and then its hatching |
+| `sketch(shapes, seed, style, max_points)` | The strokes of each shape in turn: its outline, its holes and then its hatching |
 | `silhouette(stroke)` | A polygon to fill by the nonzero rule, for renderers whose lines can't vary in width |
 | `svg_path(stroke, places = 2)` | That polygon as the `d` of an SVG path |
 | `pen_distance(strokes)` | How far the pen travels on the paper |
@@ -47,7 +47,14 @@ A `Stroke` has a `shape_id`, a `role` (`:outline` or `:hatching`) and `points`. 
 
 You can change a stroke before you paint it. `silhouette` and `svg_path` leave out any point whose width, or either coordinate of its `at`, is NaN or beyond ±10¹⁵, and draw the rest as if it weren't there. In the points that remain, a negative width counts as 0. With none left, the polygon and the path are empty.
 
-`sketch` fails with a `Problem` if two shapes share an id, a setting is out of range, a coordinate is NaN or beyond ±10¹², or a filled shape isn't closed.
+`sketch` fails with a `Problem` if two shapes share an id, a setting is out of range, a coordinate is NaN or beyond ±10¹², a filled shape isn't closed, or the drawing is too big.
+
+## The limit on points
+`max_points` limits the points of all the strokes together, and is 10,000,000 unless you give another, as in `sketch(shapes, seed: 7, max_points: 100_000)`. A drawing with exactly that many is drawn. One with more fails with `:too_big(id, limit)`, which names the first shape that takes the total past the limit. Any other problem is reported first, and a negative limit is `:bad_limit`. The limit never thins a drawing, so a saved one that's over the default looks as it did if you raise it.
+
+Rows of hatching take time even where they leave no ink. So a drawing is also `:too_big` if its rows cross the edges of outlines and holes more times in all than the limit.
+
+There's about one point for every third of `tremor_spacing` that the pen travels. 10,000 small hatched boxes make 3.8 million points, in about 0.4 s and 200 MB. **Allow about 120 bytes for each point of the limit, so 1.2 GB and 2 s for the default,** whether the drawing is drawn or refused. That's on top of what's in proportion to your shapes themselves. Each stroke also has its own copy of its shape's id, so limit the length of ids that come from strangers.
 
 ## Style
 Lengths are in your shapes' units. The defaults suit pixels, so for other units scale them all, and the fill's gap too.
@@ -64,18 +71,18 @@ Lengths are in your shapes' units. The defaults suit pixels, so for other units 
 | `pressure_variation` | 0.45 | The fraction of that width which pressure may add or take away |
 | `corner_angle` | 30 | A turn of more degrees than this is a corner |
 
-There's about one point for every third of `tremor_spacing` that the pen travels. 10,000 small hatched boxes make 3.8 million points, in about 0.7 s and 240 MB. The package doesn't limit that, and a small `gap`, `tremor_spacing` or `lift_spacing` costs as much as a large shape. So check both the sizes and the settings that come from strangers.
-
 ## What's proved and what's tested
 A *side* here runs from corner to corner of an outline or a hole, or is the whole of one that has no corners.
 
 **Proved,** for calls that return:
-- With the same seed and style, a shape has identical strokes in any two drawings, whatever else is in them and in whatever order.
+- With the same seed and style, a shape has identical strokes in any two drawings, whatever else is in them, in whatever order and with whatever limits.
+- A drawing never has more points than its limit, and any two limits that accept it give identical strokes.
+- A drawing is refused for its size only if its points, or its count of crossings, are past the limit, and the `Problem` names the first shape where that happens. That the count is of real crossings is only tested.
 - In an outline or a hole, each point's `ideal` place is on the contour that you gave, apart from the rounding of one interpolation. That contour leaves out only repeated points. Within a million units of the origin, a repeat is at most 0.000000002 from the point that it repeats.
 - The sides make up the whole contour, none runs on past a corner, and a side's length is the sum of its straight lines. Telling whether a turn is a corner is only tested, and so is starting a closed contour at one.
 - Every part of every side is within some stroke, which aims at both ends of its stretch and at each bend between them. The order of those points is only tested.
 - In hatching, each point's `ideal` place is on one of the lines that were planned for its stroke, if their ends are finite. Where those lines are, and that all of each is drawn, is only tested.
-- `sketch` fails for just the reasons above, and accepts everything else. Which `Problem` it gives is only tested.
+- `sketch` fails for just the reasons above, and accepts everything else. It's never `:too_big` if there's another problem. Which of the others it gives is only tested.
 - `drawn_so_far` returns a beginning of the drawing, unchanged apart from the point at the pen's tip. For a distance above 0, it stops in the first step that would go past it, and is a beginning of what any greater distance gives. Where the tip is within that step is only tested.
 - `pen_distance` is the sum of all those steps. That `drawn_so_far` shows everything at that distance is only tested.
 
@@ -94,5 +101,6 @@ A *side* here runs from corner to corner of an outline or a hole, or is the whol
 - Pressure, overshoots and lifts.
 - A silhouette is the ink of a round pen, and keeps what earlier frames showed, to within 6% of the pen's radius.
 - A stroke can be painted whatever numbers are in it.
-- Large drawings take time in proportion to their points (test/large.stet).
+- Large drawings take time in proportion to their points (test/large.stet), and those that are too big are refused quickly (test/limit.stet). Memory was measured by hand.
+- `sketch` doesn't panic, at sizes and spacings from the least to the greatest.
 - Seven recorded drawings keep every point and width, to six decimal places (tests/saved.tests).
