@@ -1,8 +1,7 @@
 # Notes
 
 ## Open questions
-- **May a stroke share its shape's id, or may an id's length be limited?** Each stroke has its own copy, so a long id breaks rule 11: one of 100 KB on a drawing of 100,000 points takes 370 MB. Sharing it would change the type of `shape_id`, and break callers that build strokes. Refusing it isn't allowed, since only size in points and crossings may be refused. For now, README.md tells callers to limit ids.
-- **Does rule 4 outrank rule 9?** Here it does. A zigzag lifts where its way back would cross an edge, even beside a line of hatching that's shorter than 2⁻²⁶ of the gap. A drawing that was saved with such a crossing loses it. That takes a `max_stray_fraction` of about 0.2 or more, and two edges a few hundred-millionths of a gap apart.
+None.
 
 ## Rules that must always hold
 1. Editing, adding, removing or reordering other shapes never changes a single point of my shape's strokes.
@@ -13,10 +12,15 @@
 6. Revealing more of a drawing never moves or removes the ink that's already there.
 7. Moving my shape carries its strokes along, and changes nothing else about them. README.md gives the limit.
 8. No line of hatching is aimed along an edge of my shape or of its holes.
-9. A drawing that I saved as shapes, a seed and a style looks the same in the next version. One that's over the default limit needs a higher limit, and then looks as it did.
+9. A drawing that I saved as shapes, a seed and a style looks the same in the next version. One that's over the default limit needs a higher limit, and then looks as it did. Rule 4 outranks this one.
 10. Painting a stroke never stops my program, whatever numbers are in it.
-11. No shape or style that I pass to `sketch` can make it crash, or use time or memory out of proportion to my limit and my input.
+11. No shape or style that I pass to `sketch` can make it crash, or use time or memory out of proportion to my limit and my input. The exception is that each stroke has its own copy of its id.
 12. The limit only decides whether I get my drawing. It never thins it, cuts it short or changes a point.
+13. Hiding only takes ink away. What's left is where it was, and nothing goes but hidden ink, specks and bad points.
+14. No ink is left where a cover in front hides it. README.md gives the allowance for rounding.
+15. No strokes or stack that I pass to `hide` can make it crash, or use memory out of proportion to its limit and my input, apart from the copies of ids.
+16. Covers don't slow the hiding of ink that's far from them.
+17. Dragging shapes and covers together carries the same pieces along. README.md gives the limits.
 
 ## Other rules
 - Near a corner, the limit on wobble and overshoot comes from the shorter of the two sides, so a long edge doesn't bury a small notch.
@@ -26,7 +30,7 @@
 - Where a row of hatching falls right on an edge, of the outline or of a hole, that stretch isn't drawn, whichever side the shading is on. "Right on" is within 2⁻²⁶ of the gap, or about 0.0000001 at the usual gap. If an edge leaves the row by more than that, however gently, a line beside it is dropped only if all of the line is that near.
 - A row that only touches a tip draws nothing there, not even a dot. If the tip points into the shading, as a hole's or a notch's does, the row is drawn in two parts, one on each side.
 - Hatching stops a little short of edges, and strays by less than half its gap. Its ink may wobble into a hole, within its limit on stray.
-- A zigzag lifts where an edge is in its way, even if it would only graze a corner.
+- A zigzag lifts where an edge is in its way, even if it would only graze a corner. It does so beside a line of hatching that's shorter than 2⁻²⁶ of the gap too, so a drawing that was saved with a crossing there loses it.
 - An area that's no wider than the gap may get no hatching.
 - Holes may overlap or stick out of the outline, and each one's whole edge is drawn. A contour that crosses itself is filled by the even-odd rule.
 - The ideal line of a circle, an ellipse or a curve is its contour's straight lines, at any size: 96 for a circle or an ellipse, and 64 for a curve.
@@ -35,5 +39,9 @@
 - A silhouette is the ink of a round pen whose width changes evenly from each point to the next. Its arcs are straight lines, which may cut about 5% off the pen's radius.
 - Crossings and points each have the whole limit, and aren't added together. The `Problem` names the first shape that takes either past it.
 - A crossing is a row that meets an edge, other than at the first end that the rows reach. Only rows within the outline count, and an edge that lies along a row has none.
-- A negative limit is reported after any problem with the style or the shapes.
+- A negative limit is reported after any problem with the style, the shapes or the stack.
 - Lengths in a style go from 0 to 10¹², spacings and gaps start at 0.000001, and fractions go from 0 to 1.
+- Every closed contour of a cover counts as an edge, even where it doubles back and has hidden ground on both sides, as a hole with no width does. With no margin, ink that runs along it stays. An open hole is no edge.
+- A cover's contour of one point hides a disc whose radius is the margin, and one with no points hides nothing. A hole has its margin even where it sticks out of the outline.
+- A speck's length is measured along its ink, after every cover has cut it. Losing a bad point isn't a cut, so it never makes a speck.
+- Of the layers with problems, the one farthest back is named, whether or not it would hide anything. A repeated id counts at its second layer.
