@@ -1,0 +1,112 @@
+// Measures along and across a straight line. Both are taken from the line's point that's nearest
+// the origin, and not from an end, so the rounding at a place doesn't grow with the line's length.
+import ./contour { Point, point }
+import ./rows { Span }
+
+// Up to this far from the origin, the allowance is the same everywhere, so a drag can't change it.
+const near_origin = F64(1 << 23)
+
+// The whole line passes `offset` from the origin, and `span` is the part from `from` to `to`.
+pub data Segment { from: Point, to: Point, direction: Point, offset: F64, span: Span }
+
+// Things that are this near each other are touching, among numbers of this size. It's several times
+// the worst rounding, and isn't a round number, so that no round size lands on it.
+pub fn allowance(magnitude: F64) -> F64 { max(magnitude, near_origin) / F64(1 << 46) }
+
+pub fn Segment.new(from: Point, to: Point) -> Segment {
+  length = (to - from).length()
+
+  // Any shorter, and the products would underflow. A dot may point any way.
+  (direction, offset) = if length < 1e-100 {
+    (point(1.0, 0.0), from.y)
+  } else {
+    ((to - from) / length, precise_cross(to, from) / length)
+  }
+
+  left = direction.dot(from)
+  Segment { from, to, direction, offset, span: Span { left, right: max(left, direction.dot(to)) } }
+}
+
+// This is Kahan's method, which keeps its precision even if the two products nearly cancel.
+fn precise_cross(a: Point, b: Point) -> F64 {
+  product = a.y * b.x
+  a.x.mul_add(b.y, -product) - a.y.mul_add(b.x, -product)
+}
+
+pub fn Segment.allowance(self) -> F64 {
+  allowance(max(@from.max_abs_component(), @to.max_abs_component()))
+}
+
+pub fn Segment.along(self, at: Point) -> F64 { @direction.dot(at) }
+
+// The distance from the whole line, which is negative on one side.
+pub fn Segment.across(self, at: Point) -> F64 { @direction.cross(at) - @offset }
+
+// Rounding never takes this outside the box that the ends make, so a level line stays level.
+pub fn Segment.at(self, along: F64) -> Point {
+  (@foot() + @direction * along).max(@from.min(@to)).min(@from.max(@to))
+}
+
+fn Segment.foot(self) -> Point { @direction.perpendicular() * @offset }
+
+pub fn Segment.is_within(self, radius: F64, at: Point) -> Bool {
+  along = @along(at)
+  beyond = max(max(@span.left - along, along - @span.right), 0.0)
+  point(beyond, @across(at)).length_squared() <= radius * radius
+}
+
+// The part that's within this distance of another segment: of one of its ends, or beside it.
+pub fn Segment.part_near(self, other: Segment, radius: F64) -> Span? {
+  ends = hull(@part_around(other.from, radius), @part_around(other.to, radius))
+  hull(ends, @part_beside(other, radius))
+}
+
+fn Segment.part_around(self, center: Point, radius: F64) -> Span? {
+  (along, across) = (@along(center), @across(center))
+  if across.abs() > radius { return none }
+  half = ((radius - across) * (radius + across)).sqrt()
+  overlap(@span, Span { left: along - half, right: along + half })
+}
+
+fn Segment.part_beside(self, other: Segment, radius: F64) -> Span? {
+  (sine, cosine) = (other.direction.cross(@direction), other.direction.dot(@direction))
+  near = try solve(other.across(@foot()), sine, Span { left: -radius, right: radius })
+  overlap(try overlap(@span, near), try solve(other.along(@foot()), cosine, other.span))
+}
+
+// The values of x for which `start + slope * x` is in a range.
+fn solve(start: F64, slope: F64, range: Span) -> Span? {
+  if slope == 0.0 {
+    if not (range.left <= start <= range.right) { return none }
+    return Span { left: -F64.infinity(), right: F64.infinity() }
+  }
+
+  (first, second) = ((range.left - start) / slope, (range.right - start) / slope)
+  Span { left: min(first, second), right: max(first, second) }
+}
+
+// Neither of this segment's own ends may be touching the edge. A corner that's right on the line
+// counts as being on one side of it, so a ring is crossed once there or else an even number of
+// times.
+pub fn Segment.crosses(self, edge: Segment) -> Bool {
+  if (@across(edge.from) > 0.0) == (@across(edge.to) > 0.0) { return false }
+
+  // If the edge lies along the line, rounding may put their meeting anywhere, or make it NaN. Any
+  // place on the edge will do then.
+  meeting = edge.across(@foot()) / @direction.cross(edge.direction)
+  (first, second) = (@along(edge.from), @along(edge.to))
+  along = meeting.max_ignoring_nan(min(first, second)).min_ignoring_nan(max(first, second))
+  @span.left < along < @span.right
+}
+
+fn overlap(a: Span, b: Span) -> Span? {
+  (left, right) = (max(a.left, b.left), min(a.right, b.right))
+  if left <= right { Span { left, right } } else { none }
+}
+
+// The least span that holds both.
+pub fn hull(first: Span?, second: Span?) -> Span? {
+  a = first else return second
+  b = second else return first
+  Span { left: min(a.left, b.left), right: max(a.right, b.right) }
+}
