@@ -1,0 +1,123 @@
+// Finds what one cover hides of a straight stretch of ink.
+import ../geometry/contour { Contour, Point, max_magnitude, point }
+import ../geometry/rows { Span }
+import ../geometry/segment { Segment, hull }
+
+// Hides what's inside the outline and outside every hole.
+pub data Cover { outline: Contour, holes: List<Contour> = [], hatching_only: Bool = false }
+
+// Contour 0 is the outline, and the others are holes.
+data Edge { line: Segment, contour: Size, is_closed: Bool }
+
+// Ink meets an edge `on` one place, or on a stretch if it runs along it. It's touching the edge all
+// along `near`, which is wider the more gently they meet.
+data Contact { on: Span, near: Span }
+
+// A cover that's ready for use. `probe` is the last place that was tested, and `entered` has the
+// contours around it. The next place is usually close by, so few edges are crossed on the way.
+pub type Mask {
+  pub readonly hatching_only: Bool,
+  edges: List<Edge>,
+  probe: Point,
+  entered: Set<Size>,
+}
+
+pub fn Mask.new(cover: Cover) -> Mask {
+  var edges = edges_of(cover.outline, 0)
+  for index, hole in cover.holes { edges.append(edges_of(hole, index + 1)) }
+
+  probe = point(-2.0 * max_magnitude, 0.0)
+  Mask { hatching_only: cover.hatching_only, edges, probe, entered: Set() }
+}
+
+// A contour of one point has an edge with no length.
+fn edges_of(contour: Contour, number: Size) -> List<Edge> {
+  Contour { points, is_closed } = contour
+  count = if is_closed or points.size < 2 { points.size } else { points.size - 1 }
+  List.filled_by(count, index => Edge {
+    line: Segment(points[index], points[(index + 1) % points.size]),
+    contour: number,
+    is_closed,
+  })
+}
+
+// Adds the spans that are hidden, in any order. Returns true if one of them is all of the ink.
+pub fn Mask.add_hidden(edit self, edit hidden: List<Span>, ink: Segment) -> Bool {
+  var contacts = List<Contact>()
+  for edge in @edges {
+    if edge.is_closed and contact(ink, edge.line) is some(found) { contacts.push(found) }
+  }
+
+  @add_enclosed(edit hidden, ink, contacts)
+}
+
+// An end of either line that's touching the other is right on it, so rounding can't pick a side.
+fn contact(ink: Segment, edge: Segment) -> Contact? {
+  slack = ink.allowance()
+  near = try ink.part_near(edge, slack)
+  var on: Span? = none
+  for end in [ink.span.left, ink.span.right] {
+    if near.left <= end <= near.right { on = hull(on, spot(end)) }
+  }
+
+  for corner in [edge.from, edge.to] {
+    along = ink.along(corner)
+    if ink.across(corner).abs() < slack and ink.span.left + slack < along < ink.span.right - slack {
+      on = hull(on, spot(along))
+    }
+  }
+
+  Contact { on: on else spot((near.left + near.right) / 2.0), near }
+}
+
+fn spot(along: F64) -> Span { Span { left: along, right: along } }
+
+// The ink from one contact to the next is hidden if it has a part that's clear of every edge, and
+// that part is enclosed. So ink that only touches is left whole, but a cut is right on the edge.
+fn Mask.add_enclosed(
+  edit self,
+  edit hidden: List<Span>,
+  ink: Segment,
+  take contacts: List<Contact>,
+) -> Bool {
+  if contacts.is_empty() {
+    if not @encloses(ink.to) { return false }
+    hidden.push(ink.span)
+    return true
+  }
+
+  contacts.sort_by(one => one.near.left)
+  contacts.push(Contact { on: spot(ink.span.right), near: spot(ink.span.right) })
+
+  // Of contacts that overlap, the first to be touched may not be the first to be met.
+  for index in reverse 1..contacts.size {
+    contacts[index - 1].on.left = min(contacts[index - 1].on.left, contacts[index].on.left)
+  }
+
+  var left = ink.span.left, clear_from = ink.span.left
+  for next in contacts {
+    if clear_from < next.near.left and @encloses(ink.at((clear_from + next.near.left) / 2.0)) {
+      hidden.push(Span { left, right: next.on.left })
+    }
+
+    left = max(left, next.on.right)
+    clear_from = max(clear_from, next.near.right)
+  }
+
+  hidden.last() == ink.span
+}
+
+// The place mustn't be touching a closed contour.
+fn Mask.encloses(edit self, at: Point) -> Bool {
+  way = Segment(@probe, at)
+  for edge in @edges {
+    if edge.is_closed and way.crosses(edge.line) { toggle(edit @entered, edge.contour) }
+  }
+
+  @probe = at
+  @entered.size == 1 and @entered.has(0)
+}
+
+fn toggle(edit entered: Set<Size>, contour: Size) {
+  if entered.has(contour) { _ = entered.swap_remove(contour) } else { entered.add(contour) }
+}
