@@ -19,6 +19,9 @@ import ./hand/outline {
 }
 import ./hand/stroke { points_in, stay_within, total_size }
 import ./hand/style
+import ./hiding/cover
+import ./hiding/pieces { pieces_of }
+import ./hiding/stack { Stack }
 import ./output/ink
 import ./output/progress
 
@@ -31,6 +34,8 @@ pub type BadSetting = style.BadSetting
 pub type Stroke = stroke.Stroke
 pub type StrokePoint = stroke.StrokePoint
 pub type Role = stroke.Role
+pub type Cover = cover.Cover
+pub type Layer = stack.Layer
 
 // A shape keeps its look for as long as it keeps its id.
 pub data Shape { id: Text, outline: Contour, holes: List<Contour> = [], fill: Fill? = none }
@@ -171,6 +176,14 @@ pub fn sketch(
   }
 
   strokes
+}
+
+// Returns what still shows of the strokes, in the same order. The stack goes from back to front,
+// and a stroke is hidden by the covers of the layers after the one with its shape's id.
+pub fn hide(strokes: [Stroke], stack: [Layer]) -> List<Stroke> {
+  var shown = List<Stroke>(), covers = Stack(stack)
+  for whole in strokes { shown.append(pieces_of(whole, edit covers)) }
+  shown
 }
 
 // The edge of a stroke's ink, with round ends. It may overlap itself, so fill it by the nonzero

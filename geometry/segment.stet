@@ -17,12 +17,11 @@ pub fn Segment.new(from: Point, to: Point) -> Segment {
   length = (to - from).length()
 
   // Any shorter, and the products would underflow. A dot may point any way.
-  (direction, offset) = if length < 1e-100 {
-    (point(1.0, 0.0), from.y)
-  } else {
-    ((to - from) / length, precise_cross(to, from) / length)
-  }
+  direction = if length < 1e-100 { point(1.0, 0.0) } else { (to - from) / length }
 
+  // A level or upright line needs no rounding at all.
+  is_slanted = direction.x != 0.0 and direction.y != 0.0
+  offset = if is_slanted { precise_cross(to, from) / length } else { direction.cross(from) }
   left = direction.dot(from)
   Segment { from, to, direction, offset, span: Span { left, right: max(left, direction.dot(to)) } }
 }
@@ -48,6 +47,14 @@ pub fn Segment.at(self, along: F64) -> Point {
 }
 
 fn Segment.foot(self) -> Point { @direction.perpendicular() * @offset }
+
+// The next part of the segment, which is all of it unless it's millions long. It's short enough
+// that its allowance suits every place on it.
+pub fn Segment.stretch_from(self, left: F64) -> Segment {
+  span = Span { left, right: min(left + max(left.abs(), near_origin) / 2.0, @span.right) }
+  if span == @span { return self }
+  Segment { ..self, from: @at(span.left), to: @at(span.right), span }
+}
 
 pub fn Segment.is_within(self, radius: F64, at: Point) -> Bool {
   along = @along(at)

@@ -40,7 +40,7 @@ pub fn silhouette(stroke: Stroke) -> List<Point> {
 }
 
 // Tools change a stroke before they paint it, so it may hold any numbers, including NaN.
-fn as_painted(given: StrokePoint) -> StrokePoint? {
+pub fn as_painted(given: StrokePoint) -> StrokePoint? {
   numbers = [given.at.x, given.at.y, given.width]
   if not numbers.all(number => number.abs() <= max_painted) { return none }
   if given.width < 0.0 { StrokePoint { ..given, width: 0.0 } } else { given }

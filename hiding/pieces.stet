@@ -1,0 +1,60 @@
+// Cuts a stroke into the pieces that still show.
+import ../geometry/contour { distance }
+import ../geometry/segment { Segment, allowance }
+import ../hand/stroke { Stroke, StrokePoint }
+import ../output/ink { as_painted }
+import ./stack { Stack }
+
+pub fn pieces_of(stroke: Stroke, edit stack: Stack) -> List<Stroke> {
+  points = stroke.points.filter_map(as_painted)
+  start = points.first() else return []
+  first = stack.first_over(stroke.shape_id)
+  if points.size == 1
+      and not stack.hidden_on(Segment(start.at, start.at), stroke.role, first).is_empty() {
+    return []
+  }
+
+  // A point that has hidden ink on both sides makes a piece too, but that's always a speck.
+  var pieces = List<Stroke>(), piece: List<StrokePoint> = [start], is_cut = false
+  for index in 1..points.size {
+    (from, to) = (points[index - 1], points[index])
+    step = Segment(from.at, to.at)
+    for hidden in stack.hidden_on(step, stroke.role, first) {
+      if step.span.left < hidden.left { piece.push(new_end(from, to, step, hidden.left)) }
+      if not is_speck(piece) { keep(edit pieces, stroke, piece) }
+      piece.clear()
+      if hidden.right < step.span.right { piece.push(new_end(from, to, step, hidden.right)) }
+      is_cut = true
+    }
+
+    piece.push(to)
+  }
+
+  if not (is_cut and is_speck(piece)) { keep(edit pieces, stroke, piece) }
+  pieces
+}
+
+fn keep(edit pieces: List<Stroke>, whole: Stroke, points: [StrokePoint]) {
+  pieces.push(Stroke { shape_id: whole.shape_id, role: whole.role, points })
+}
+
+fn new_end(from: StrokePoint, to: StrokePoint, step: Segment, along: F64) -> StrokePoint {
+  share = (along - step.span.left) / (step.span.right - step.span.left)
+  StrokePoint {
+    at: step.at(along),
+    width: from.width + (to.width - from.width) * share,
+    ideal: from.ideal.mix(to.ideal, share),
+  }
+}
+
+// Round sizes often make a piece just as long as it's wide, and rounding mustn't decide that.
+fn is_speck(piece: [StrokePoint]) -> Bool {
+  start = piece.first() else return true
+  var length = 0.0, width = start.width
+  for index in 1..piece.size {
+    length += distance(piece[index - 1].at, piece[index].at)
+    width = max(width, piece[index].width)
+  }
+
+  length <= width + allowance(start.at.max_abs_component())
+}

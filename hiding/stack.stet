@@ -1,0 +1,54 @@
+// Finds what the layers in front hide of a step of ink, from one point of a stroke to the next.
+import ../geometry/rows { Span }
+import ../geometry/segment { Segment }
+import ../hand/stroke { Role }
+import ./cover { Cover, Mask }
+
+// A layer holds the strokes that have its id. Its cover hides the strokes of earlier layers.
+pub data Layer { id: Text, cover: Cover? = none }
+
+// `masks` go from back to front, and `first_in_front` has the first one that's after each layer.
+pub type Stack { masks: List<Mask>, first_in_front: Map<Text, Size> }
+
+pub fn Stack.new(layers: [Layer]) -> Stack {
+  var masks = List<Mask>(), first_in_front = Map<Text, Size>()
+  for layer in layers {
+    if layer.cover is some(given) { masks.push(Mask(given)) }
+    first_in_front[layer.id] = masks.size
+  }
+
+  Stack { masks, first_in_front }
+}
+
+// The first mask that can hide a shape's strokes. A shape with no layer is behind them all.
+pub fn Stack.first_over(self, shape_id: Str) -> Size { @first_in_front.get(shape_id) else 0 }
+
+// The spans that the masks from `first` on hide, in order and apart.
+pub fn Stack.hidden_on(edit self, step: Segment, role: Role, first: Size) -> List<Span> {
+  var hidden = List<Span>(), ink = step.stretch_from(step.span.left)
+  loop {
+    for number in reverse first..@masks.size {
+      edit mask = @masks[number]
+      if (role is :hatching or not mask.hatching_only) and mask.add_hidden(edit hidden, ink) {
+        break
+      }
+    }
+
+    if ink.span.right == step.span.right { return merged(hidden) }
+    ink = step.stretch_from(ink.span.right)
+  }
+}
+
+fn merged(take spans: List<Span>) -> List<Span> {
+  spans.sort_by(span => span.left)
+  var joined = List<Span>()
+  for span in spans {
+    if edit joined.last() is some(last) and span.left <= last.right {
+      last.right = max(last.right, span.right)
+    } else {
+      joined.push(span)
+    }
+  }
+
+  joined
+}

@@ -1,0 +1,115 @@
+import handmade { Contour, Cover, Layer, Stroke, StrokePoint, hide, point }
+import ./wires { block, corners, expect_left, over_wire, wire, wire_at, wire_through }
+
+// Each mark is an x and a width.
+fn tapered(marks: [(F64, F64)]) -> Stroke {
+  points = marks.map(((x, width)) => StrokePoint { at: point(x, 0.0), width, ideal: point(x, 1.0) })
+  Stroke { ..wire, points }
+}
+
+test "a new end's width and ideal place are in proportion, whether or not its stroke has a layer" {
+  stack = over_wire([block])[each(0, 1)..]
+  expect hide([tapered([(0.0, 1.0), (100.0, 3.0)])], stack)
+    == [tapered([(0.0, 1.0), (40.0, 1.8)]), tapered([(60.0, 2.2), (100.0, 3.0)])]
+}
+
+test "only a later layer hides a stroke" {
+  expect hide([wire], [Layer { id: "box", cover: block }, Layer { id: "wire" }]) == [wire]
+  expect hide([wire], [Layer { id: "wire", cover: block }]) == [wire]
+}
+
+test "a cover can hide only hatching" {
+  label = Cover { ..block, hatching_only: true }
+  expect hide([wire], over_wire([label])) == [wire]
+
+  shading = Stroke { ..wire, role: :hatching }
+  expect_left(shading, [label], [(0, 40), (60, 100)])
+  expect hide([shading], over_wire([label])).all(piece => piece.role is :hatching)
+}
+
+test "pieces keep their order and direction" {
+  expect_left(Stroke { ..wire, points: wire.points.reversed() }, [block], [(100, 60), (40, 0)])
+}
+
+test "ink that runs along an edge, touches a tip or crosses an open line is unbroken" {
+  along = wire_at(each(10.0, -10.0))
+  expect hide([along], over_wire([block])) == [along]
+
+  outline = each(
+    Contour.polygon([point(50.0, 0.0), point(60.0, 10.0), point(40.0, 10.0)]),
+    Contour.line(point(50.0, -10.0), point(50.0, 10.0)),
+  )
+  expect hide([wire], over_wire([Cover { outline }])) == [wire]
+}
+
+const frame = Cover {
+  outline: corners(20.0, -10.0, 80.0, 10.0),
+  holes: [corners(40.0, -5.0, 60.0, 5.0)],
+}
+
+test "ink shows through any of a cover's holes, unless another cover hides it" {
+  expect_left(wire, [frame], [(0, 20), (40, 60), (80, 100)])
+  holes = frame.holes + [corners(50.0, -5.0, 70.0, 5.0)]
+  expect_left(wire, [Cover { ..frame, holes }], [(0, 20), (40, 70), (80, 100)])
+  expect_left(wire, [frame, block], [(0, 20), (80, 100)])
+}
+
+fn gap_until(x: F64) -> List<Cover> {
+  [corners(20.0, -10.0, 50.0, 10.0), corners(x, -10.0, 80.0, 10.0)].map(outline => Cover {
+    outline,
+  })
+}
+
+test "a cut piece that's no longer than it's wide is dropped" {
+  expect_left(wire, gap_until(each(50.0, 51.5, 52.0)), [(0, 20), (80, 100)])
+  expect_left(wire, gap_until(53.0), [(0, 20), (50, 53), (80, 100)])
+  expect_left(tapered([(39.0, 2.0), (61.0, 2.0)]), [block], [])
+}
+
+test "a speck goes by its own greatest width, and by its length along the ink" {
+  expect_left(tapered([(39.0, 0.0), (40.0, 0.5), (60.0, 0.5), (63.0, 3.0)]), [block], [(39, 40)])
+  there_and_back = tapered([(40.0, 2.0), (38.5, 2.0), (50.0, 2.0)])
+  expect hide([there_and_back], over_wire([block]))
+    == [tapered([(40.0, 2.0), (38.5, 2.0), (40.0, 2.0)])]
+}
+
+test "a hidden dot goes, but a stroke that loses nothing stays, however short" {
+  count = each(1, 3)
+  expect hide([wire_through(List.filled(count, point(50.0, 0.0)))], over_wire([block])).is_empty()
+
+  short = [
+    wire_through(List.filled(count, point(40.0, 0.0))),
+    wire_through([point(39.0, 0.0), point(40.0, 0.0)]),
+  ]
+  expect hide(short, over_wire([block])) == short
+}
+
+test "a stroke is first read as painting reads it" {
+  var bent = copy wire
+  bent.points.insert(1, StrokePoint {
+    at: point(50.0, 50.0),
+    width: F64.nan(),
+    ideal: point(50.0, 50.0),
+  })
+
+  expect_left(bent, [block], [(0, 40), (60, 100)])
+
+  expect hide([tapered([(0.0, -1.0), (1.1e15, 2.0), (1.0, 2.0)])], [])
+    == [tapered([(0.0, 0.0), (1.0, 2.0)])]
+  expect hide([tapered([]), tapered([(0.0, F64.infinity())])], []).is_empty()
+}
+
+test "the longest stroke is cut as finely as a short one, even by the largest cover" {
+  longest = wire_through([point(-1e15, 0.0), point(1e15, 0.0)])
+  (end, edge) = (10.pow(15), 10.pow(12))
+  expect_left(
+    longest,
+    [Cover { outline: corners(40.0, -3e-7, 60.0, 10.0) }],
+    [(-end, 40), (60, end)],
+  )
+  expect_left(
+    longest,
+    [Cover { outline: corners(-1e12, -1e12, 1e12, 1e12), holes: [block.outline] }],
+    [(-end, -edge), (40, 60), (edge, end)],
+  )
+}
