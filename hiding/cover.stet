@@ -1,10 +1,16 @@
 // Finds what one cover hides of a straight stretch of ink.
 import ../geometry/contour { Contour, Point, max_magnitude, point }
 import ../geometry/rows { Span }
-import ../geometry/segment { Segment, hull }
+import ../geometry/segment { Segment, allowance, hull }
 
-// Hides what's inside the outline and outside every hole.
-pub data Cover { outline: Contour, holes: List<Contour> = [], hatching_only: Bool = false }
+// Hides what's inside the outline and outside every hole, and whatever is nearer than the margin to
+// any of them.
+pub data Cover {
+  outline: Contour,
+  holes: List<Contour> = [],
+  margin: F64 = 0.0,
+  hatching_only: Bool = false,
+}
 
 // Contour 0 is the outline, and the others are holes.
 data Edge { line: Segment, contour: Size, is_closed: Bool }
@@ -17,6 +23,7 @@ data Contact { on: Span, near: Span }
 // contours around it. The next place is usually close by, so few edges are crossed on the way.
 pub type Mask {
   pub readonly hatching_only: Bool,
+  margin: F64,
   edges: List<Edge>,
   probe: Point,
   entered: Set<Size>,
@@ -27,7 +34,7 @@ pub fn Mask.new(cover: Cover) -> Mask {
   for index, hole in cover.holes { edges.append(edges_of(hole, index + 1)) }
 
   probe = point(-2.0 * max_magnitude, 0.0)
-  Mask { hatching_only: cover.hatching_only, edges, probe, entered: Set() }
+  Mask { hatching_only: cover.hatching_only, margin: cover.margin, edges, probe, entered: Set() }
 }
 
 // A contour of one point has an edge with no length.
@@ -45,10 +52,27 @@ fn edges_of(contour: Contour, number: Size) -> List<Edge> {
 pub fn Mask.add_hidden(edit self, edit hidden: List<Span>, ink: Segment) -> Bool {
   var contacts = List<Contact>()
   for edge in @edges {
+    if in_margin(ink, edge.line, @margin) is some(span) {
+      hidden.push(span)
+      if span == ink.span { return true }
+    }
+
     if edge.is_closed and contact(ink, edge.line) is some(found) { contacts.push(found) }
   }
 
   @add_enclosed(edit hidden, ink, contacts)
+}
+
+// Ink that only touches the margin is left whole, and an end that's touching it is right on it.
+fn in_margin(ink: Segment, edge: Segment, margin: F64) -> Span? {
+  slack = max(ink.allowance(), allowance(margin))
+  if margin <= slack or ink.part_near(edge, margin - slack) is none { return none }
+  within = try ink.part_near(edge, margin)
+  touching = try ink.part_near(edge, margin + slack)
+  Span {
+    left: if touching.left == ink.span.left { touching.left } else { within.left },
+    right: if touching.right == ink.span.right { touching.right } else { within.right },
+  }
 }
 
 // An end of either line that's touching the other is right on it, so rounding can't pick a side.

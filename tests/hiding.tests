@@ -54,6 +54,42 @@ test "ink shows through any of a cover's holes, unless another cover hides it" {
   expect_left(wire, [frame, block], [(0, 20), (80, 100)])
 }
 
+test "a margin has round corners, and ink along its edge is unbroken" {
+  padded = Cover { ..block, margin: 5.0 }
+  expect_left(wire, [padded], [(0, 35), (65, 100)])
+  expect_left(wire_at(13.0), [padded], [(0, 36), (64, 100)])
+  expect hide([wire_at(15.0)], over_wire([padded])) == [wire_at(15.0)]
+}
+
+test "an open line or a dot clears a gap with its margin" {
+  places = each([point(50.0, -10.0), point(50.0, 10.0)][..], [point(50.0, 0.0)][..])
+  expect_left(
+    wire,
+    [Cover { outline: Contour.polyline(places), margin: 3.0 }],
+    [(0, 47), (53, 100)],
+  )
+
+  // The side at x = 40 would close it.
+  open = Contour.polyline(block.outline.points)
+  expect_left(wire, [Cover { outline: open, margin: 3.0 }], [(0, 57), (63, 100)])
+}
+
+test "a hole has a margin too, even outside the outline" {
+  expect_left(wire, [Cover { ..frame, margin: 2.0 }], [(0, 18), (42, 58), (82, 100)])
+  expect_left(wire, [Cover { ..frame, margin: 5.0 }], [(0, 15), (45, 55), (85, 100)])
+  expect_left(wire, [Cover { ..frame, margin: 6.0 }], [(0, 14), (86, 100)])
+
+  stray = Cover { ..frame, outline: Contour.polygon([]), margin: 2.0 }
+  expect_left(wire, [stray], [(0, 38), (42, 58), (62, 100)])
+}
+
+test "a point that's touching the edge ends its piece, with no new point beside it" {
+  (margin, miss) = (each(0.0, 5.0), each(0.0, 1e-9, -1e-9))
+  places = [0.0, 40.0 - margin + miss, 60.0 + margin - miss, 100.0].map(x => point(x, 0.0))
+  expect hide([wire_through(places)], over_wire([Cover { ..block, margin }]))
+    == [wire_through(places[..2]), wire_through(places[2..])]
+}
+
 fn gap_until(x: F64) -> List<Cover> {
   [corners(20.0, -10.0, 50.0, 10.0), corners(x, -10.0, 80.0, 10.0)].map(outline => Cover {
     outline,
