@@ -65,10 +65,34 @@ Problem is Shown {
   }
 }
 
+// Each Text is the id of the layer that's at fault, or of the shape whose stroke went past the
+// limit.
+pub type HidingProblem =
+  | duplicate_id(Text)
+  | bad_coordinate(Text)
+  | bad_margin(Text, BadSetting)
+  | bad_limit(BadSetting)
+  | too_big(Text, Int)
+
+HidingProblem is Shown {
+  fn text(self) -> Text {
+    match self {
+      :duplicate_id(id) => "more than one layer has the id '{id}'"
+      :bad_coordinate(id) =>
+        "layer '{id}' has a coordinate that isn't within {contour.max_magnitude} of 0"
+      :bad_margin(id, setting) => "layer '{id}' has a cover whose {setting}"
+      :bad_limit(setting) => Problem.bad_limit(setting).text()
+      :too_big(id, limit) => Problem.too_big(id, limit).text()
+    }
+  }
+}
+
 // The lines that a shape's strokes follow: the sides of its outline and holes, and its hatching.
 data Plan { outline: List<Piece>, holes: List<List<Piece>>, hatching: List<List<Line>> }
 
 pub const default_max_points = 10_000_000
+
+const limit_range = BadSetting { name: "max_points", low: 0.0, high: F64(Int.max_value()) }
 
 pub fn point(x: F64, y: F64) -> Point { contour.point(x, y) }
 
@@ -124,9 +148,7 @@ pub fn sketch(
   }
 
   if first_problem(shapes, style) is some(problem) { fail problem }
-  if max_points < 0 {
-    fail :bad_limit(BadSetting { name: "max_points", low: 0.0, high: F64(Int.max_value()) })
-  }
+  if max_points < 0 { fail :bad_limit(limit_range) }
 
   var strokes = List<Stroke>(), points = Budget(max_points), crossings = Budget(max_points)
   for index, shape in shapes {
@@ -180,9 +202,21 @@ pub fn sketch(
 
 // Returns what still shows of the strokes, in the same order. The stack goes from back to front,
 // and a stroke is hidden by the covers of the layers after the one with its shape's id.
-pub fn hide(strokes: [Stroke], stack: [Layer]) -> List<Stroke> {
-  var shown = List<Stroke>(), covers = Stack(stack)
-  for whole in strokes { shown.append(pieces_of(whole, edit covers)) }
+// It's refused if what shows has more than `max_points` in all.
+pub fn hide(strokes: [Stroke], stack: [Layer], max_points: Int = default_max_points) -> List<Stroke>
+    fails HidingProblem {
+  if first_stack_problem(stack) is some(problem) { fail problem }
+  if max_points < 0 { fail :bad_limit(limit_range) }
+
+  var shown = List<Stroke>(), covers = Stack(stack), points = Budget(max_points)
+  for whole in strokes {
+    own = pieces_of(whole, edit covers, edit points) catch _ {
+      fail :too_big(whole.shape_id, max_points)
+    }
+
+    shown.append(own)
+  }
+
   shown
 }
 
@@ -241,6 +275,26 @@ fn Shape.problem(self) -> Problem? {
   if not @outline.is_closed or @holes.any(hole => not hole.is_closed) { return :not_closed(@id) }
 
   none
+}
+
+fn first_stack_problem(layers: [Layer]) -> HidingProblem? {
+  var ids = Set<Text>()
+  for layer in layers {
+    if cover_problem(layer) is some(problem) { return problem }
+    if ids.has(layer.id) { return :duplicate_id(layer.id) }
+    ids.add(layer.id)
+  }
+
+  none
+}
+
+fn cover_problem(layer: Layer) -> HidingProblem? {
+  given = try layer.cover
+  if not contour.is_in_range(given.outline) or not given.holes.all(contour.is_in_range) {
+    return :bad_coordinate(layer.id)
+  }
+
+  :bad_margin(layer.id, try style.check_setting("margin", given.margin, 0.0))
 }
 
 // Spends what the shape will take before doing the work. Neither planning nor drawing sees a

@@ -1,11 +1,13 @@
 // Cuts a stroke into the pieces that still show.
 import ../geometry/contour { distance }
 import ../geometry/segment { Segment, allowance }
+import ../hand/budget { Budget }
 import ../hand/stroke { Stroke, StrokePoint }
 import ../output/ink { as_painted }
 import ./stack { Stack }
 
-pub fn pieces_of(stroke: Stroke, edit stack: Stack) -> List<Stroke> {
+// Each piece is charged before it's kept, since one stroke can make far more points than it has.
+pub fn pieces_of(stroke: Stroke, edit stack: Stack, edit budget: Budget) -> List<Stroke> {
   points = stroke.points.filter_map(as_painted)
   start = points.first() else return []
   first = stack.first_over(stroke.shape_id)
@@ -21,7 +23,7 @@ pub fn pieces_of(stroke: Stroke, edit stack: Stack) -> List<Stroke> {
     step = Segment(from.at, to.at)
     for hidden in stack.hidden_on(step, stroke.role, first) {
       if step.span.left < hidden.left { piece.push(new_end(from, to, step, hidden.left)) }
-      if not is_speck(piece) { keep(edit pieces, stroke, piece) }
+      if not is_speck(piece) { keep(edit pieces, stroke, piece, edit budget) }
       piece.clear()
       if hidden.right < step.span.right { piece.push(new_end(from, to, step, hidden.right)) }
       is_cut = true
@@ -30,11 +32,12 @@ pub fn pieces_of(stroke: Stroke, edit stack: Stack) -> List<Stroke> {
     piece.push(to)
   }
 
-  if not (is_cut and is_speck(piece)) { keep(edit pieces, stroke, piece) }
+  if not (is_cut and is_speck(piece)) { keep(edit pieces, stroke, piece, edit budget) }
   pieces
 }
 
-fn keep(edit pieces: List<Stroke>, whole: Stroke, points: [StrokePoint]) {
+fn keep(edit pieces: List<Stroke>, whole: Stroke, points: [StrokePoint], edit budget: Budget) {
+  budget.spend(points.size)
   pieces.push(Stroke { shape_id: whole.shape_id, role: whole.role, points })
 }
 
