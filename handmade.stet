@@ -220,6 +220,14 @@ pub fn hide(strokes: [Stroke], stack: [Layer], max_points: Int = default_max_poi
   shown
 }
 
+// A layer for each shape, in order, that covers with its outline and holes, filled or not.
+pub fn stack_of(shapes: [Shape], margin: F64 = 0.0) -> List<Layer> {
+  shapes.map(shape => Layer {
+    id: shape.id,
+    cover: Cover { outline: shape.outline, holes: shape.holes, margin },
+  })
+}
+
 // The edge of a stroke's ink, with round ends. It may overlap itself, so fill it by the nonzero
 // rule, as SVG and canvas do by default. A point is left out if its width or a coordinate is NaN or
 // beyond 10^15 either way, and any other negative width counts as 0.
