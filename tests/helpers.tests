@@ -36,6 +36,37 @@ pub fn Hand.style(self) -> Style {
   }
 }
 
+// Numbers that are as far out as one may be, just too far, or so small that their squares vanish.
+const odd_numbers: List<F64> = [
+  F64.nan(),
+  F64.infinity(),
+  1e308,
+  1e160,
+  1_000_000_000_000_000.125,
+  1e15,
+  999_999_999_999_999.875,
+  1e8,
+  10.0,
+  2.0,
+  1.0,
+  1e-8,
+  1e-160,
+  3e-162,
+  5e-324,
+  0.0,
+]
+
+pub type Number = odd(u8, Bool) | small(i8) | other(F64)
+
+pub fn Number.value(self) -> F64 {
+  match self {
+    :odd(which, is_negative) => odd_numbers[Int(which) % odd_numbers.size]
+      * if is_negative { -1.0 } else { 1.0 }
+    :small(whole) => F64(whole)
+    :other(value) => value
+  }
+}
+
 // A drag in tenths, which floats can't hold exactly.
 pub data Drag { x: i16, y: i16 }
 

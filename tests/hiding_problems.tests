@@ -1,4 +1,5 @@
-import handmade { Contour, Cover, Layer, Stroke, hide, point }
+import handmade { Contour, Cover, Layer, Stroke, StrokePoint, hide, point }
+import ./helpers { Number }
 import ./wires { block, over_wire, wire, wire_through }
 
 fn message(stack: [Layer], limit: Int) -> Text {
@@ -53,4 +54,43 @@ test "a bad coordinate is refused, in an outline or a hole, even if nothing is b
   cover = each(Cover { outline: bad }, Cover { ..block, holes: [bad] })
   expect message([Layer { id: "wire", cover }], 0)
     == "layer 'wire' has a coordinate that isn't within 1000000000000 of 0"
+}
+
+data OddContour { corners: List<(Number, Number)>, is_closed: Bool }
+
+// Numbers that would be refused become the farthest that aren't.
+fn in_range(number: Number) -> F64 {
+  number.value().max_ignoring_nan(-1e12).min_ignoring_nan(1e12)
+}
+
+fn OddContour.contour(self) -> Contour {
+  Contour {
+    points: @corners.map(((x, y)) => point(in_range(x), in_range(y))),
+    is_closed: @is_closed,
+  }
+}
+
+test "any stroke can be hidden by any good stack, and leaves only points that can be painted" (
+  marks: List<(Number, Number, Number)>,
+  aim: Number,
+  layers: List<(OddContour, OddContour, Number)>,
+) {
+  points = marks.map(((x, y, width)) => StrokePoint {
+    at: point(x.value(), y.value()),
+    width: width.value(),
+    ideal: point(aim.value(), 0.0),
+  })
+
+  covers = layers.map(((outline, hole, margin)) => Cover {
+    outline: outline.contour(),
+    holes: [hole.contour()],
+    margin: in_range(margin).abs(),
+  })
+
+  for piece in hide([Stroke { ..wire, points }], over_wire(covers)) {
+    expect not piece.points.is_empty()
+    expect piece.points.all(
+      one => one.at.x.abs() <= 1e15 and one.at.y.abs() <= 1e15 and 0.0 <= one.width <= 1e15
+    )
+  }
 }

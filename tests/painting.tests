@@ -1,5 +1,6 @@
 // Tools change a stroke before they paint it, so it may hold any numbers at all.
 import handmade { Stroke, StrokePoint, point, silhouette, svg_path }
+import ./helpers { Number }
 
 const nan = F64.nan()
 const infinity = F64.infinity()
@@ -40,37 +41,6 @@ test "a stroke with no good points paints nothing" {
 
 test "a negative width counts as 0" {
   expect_painted_alike(bar(2.0, -2.0, 2.0), bar(2.0, 0.0, 2.0))
-}
-
-// Numbers that are as far out as one may be, just too far, or so small that their squares vanish.
-const odd_numbers: List<F64> = [
-  nan,
-  infinity,
-  1e308,
-  1e160,
-  1_000_000_000_000_000.125,
-  1e15,
-  999_999_999_999_999.875,
-  1e8,
-  10.0,
-  2.0,
-  1.0,
-  1e-8,
-  1e-160,
-  3e-162,
-  5e-324,
-  0.0,
-]
-
-type Number = odd(u8, Bool) | small(i8) | other(F64)
-
-fn Number.value(self) -> F64 {
-  match self {
-    :odd(which, is_negative) => odd_numbers[Int(which) % odd_numbers.size]
-      * if is_negative { -1.0 } else { 1.0 }
-    :small(whole) => F64(whole)
-    :other(value) => value
-  }
 }
 
 test "any stroke is painted as its good points are, with none narrower than 0" (
