@@ -208,7 +208,7 @@ pub fn hide(strokes: [Stroke], stack: [Layer], max_points: Int = default_max_poi
   if first_stack_problem(stack) is some(problem) { fail problem }
   if max_points < 0 { fail :bad_limit(limit_range) }
 
-  var shown = List<Stroke>(), covers = Stack(stack), points = Budget(max_points)
+  var shown = List<Stroke>(), covers = Stack(stack, strokes), points = Budget(max_points)
   for whole in strokes {
     own = pieces_of(whole, edit covers, edit points) catch _ {
       fail :too_big(whole.shape_id, max_points)

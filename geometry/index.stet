@@ -14,23 +14,33 @@ const tries_before_split = 8
 // A cell takes about as much memory as this many of its items.
 const cell_weight = 12
 
+// This much room lets an index part items that are spread out evenly, several times over.
+pub const room_per_item = 32
+
 // The upright box from one corner to the other.
 pub data Bounds { low: Point, high: Point }
 
-pub fn Bounds.empty() -> Bounds {
-  far = point(F64.infinity(), F64.infinity())
-  Bounds { low: far, high: -far }
+pub const nowhere = Bounds {
+  low: Point { x: F64.infinity(), y: F64.infinity() },
+  high: Point { x: -F64.infinity(), y: -F64.infinity() },
 }
 
-pub fn Bounds.add(edit self, at: Point) {
-  @low = @low.min(at)
-  @high = @high.max(at)
+pub fn Bounds.of(a: Point, b: Point) -> Bounds { Bounds { low: a.min(b), high: a.max(b) } }
+
+pub fn Bounds.add(edit self, other: Bounds) {
+  @low = @low.min(other.low)
+  @high = @high.max(other.high)
 }
 
-// This may be true of a line that's farther than the distance, but is never false of a nearer one.
-pub fn Bounds.may_be_near(self, line: Segment, distance: F64) -> Bool {
-  gap = (@low - line.from.max(line.to)).max(line.from.min(line.to) - @high)
-  gap.x <= distance and gap.y <= distance
+pub fn Bounds.grown(self, distance: F64) -> Bounds {
+  Bounds { low: @low - point(distance, distance), high: @high + point(distance, distance) }
+}
+
+pub fn Bounds.meets(self, other: Bounds) -> Bool {
+  @low.x <= other.high.x
+    and other.low.x <= @high.x
+    and @low.y <= other.high.y
+    and other.low.y <= @high.y
 }
 
 // The circle holds the bounds, with room for rounding. A cell that's been split has no items, and
@@ -50,9 +60,11 @@ fn Cell.new(bounds: Bounds) -> Cell {
   Cell { bounds, center: (low + high) / 2.0, radius: (high - low).length() / 2.0 + slack }
 }
 
-// `busy` has the cells that are due to be split, and `tried_in` each item's latest search.
+// `boxes` has the bounds of each item, and `tried_in` its latest search. `busy` has the cells that
+// are due to be split.
 pub type Index {
-  pub readonly bounds: Bounds,
+  boxes: List<Bounds>,
+  bounds: Bounds,
   room: Int,
   tried_in: List<Int>,
   cells: List<Cell> = [],
@@ -63,14 +75,14 @@ pub type Index {
 
 // Only what's within the bounds is found. If the cells outgrow their room, which is counted in
 // items, they're thrown away, and later searches split just the ones that they need.
-pub fn Index.new(count: Size, bounds: Bounds, room: Int) -> Index {
-  var index = Index { bounds, room, tried_in: List.filled(count, 0) }
+pub fn Index.new(take boxes: List<Bounds>, bounds: Bounds, room: Int) -> Index {
+  var index = Index { tried_in: List.filled(boxes.size, 0), boxes, bounds, room }
   index.start_over()
   index
 }
 
 fn Index.start_over(edit self) {
-  @cells = [Cell { ..Cell(@bounds), items: List<Size>.filled_by(@tried_in.size, item => item) }]
+  @cells = [Cell { ..Cell(@bounds), items: List<Size>.filled_by(@boxes.size, item => item) }]
   @busy.clear()
   @weight = 0
 }
@@ -85,35 +97,27 @@ pub fn Index.any_near(
   passes: fn(Size) -> Bool,
 ) -> Bool {
   @searches += 1
-  @any_in(0, line, distance, first, passes)
+  bounds = Bounds.of(line.from, line.to).grown(distance)
+  @any_in(0, Search { line, distance, bounds, first }, passes)
 }
 
-fn Index.any_in(
-  edit self,
-  number: Size,
-  line: Segment,
-  distance: F64,
-  first: Size,
-  passes: fn(Size) -> Bool,
-) -> Bool {
-  edit cell = @cells[number]
-  if not cell.bounds.may_be_near(line, distance)
-      or not line.is_within(cell.radius + distance, cell.center) {
-    return false
-  }
+data Search { line: Segment, distance: F64, bounds: Bounds, first: Size }
 
+fn Index.any_in(edit self, number: Size, search: Search, passes: fn(Size) -> Bool) -> Bool {
+  edit cell = @cells[number]
+  if not cell.bounds.meets(search.bounds) { return false }
+  if not search.line.is_within(cell.radius + search.distance, cell.center) { return false }
   if cell.halves is some(half) {
-    return @any_in(half, line, distance, first, passes)
-      or @any_in(half + 1, line, distance, first, passes)
+    return @any_in(half, search, passes) or @any_in(half + 1, search, passes)
   }
 
   for item in reverse cell.items {
-    if item < first { break }
+    if item < search.first { break }
     if @tried_in[item] == @searches { continue }
     @tried_in[item] = @searches
     cell.tries += 1
     if cell.is_due() { @busy.push(number) }
-    if passes(item) { return true }
+    if @boxes[item].meets(search.bounds) and passes(item) { return true }
   }
 
   false
@@ -134,13 +138,35 @@ pub fn Index.refine(edit self, reaches: fn(Size, Point, F64) -> Bool) {
     @cells[number].halves = @cells.size
     @weight -= items.size
     for bounds in @cells[number].bounds.halves() {
-      var half = Cell(bounds)
-      half.items = items.filter(item => reaches(item, half.center, half.radius))
+      half = @cell_of(items, bounds, reaches)
       @weight += cell_weight + half.items.size
       @cells.push(half)
     }
 
     if @weight > @room { @start_over() }
+  }
+}
+
+// The cell shrinks to fit its items, or one that's far from the rest would take many splits to
+// lose.
+fn Index.cell_of(
+  self,
+  items: [Size],
+  bounds: Bounds,
+  reaches: fn(Size, Point, F64) -> Bool,
+) -> Cell {
+  whole = Cell(bounds)
+  var kept = List<Size>(), used = nowhere
+  for item in items {
+    if @boxes[item].meets(bounds) and reaches(item, whole.center, whole.radius) {
+      kept.push(item)
+      used.add(@boxes[item])
+    }
+  }
+
+  Cell {
+    ..Cell(Bounds { low: used.low.max(bounds.low), high: used.high.min(bounds.high) }),
+    items: kept,
   }
 }
 

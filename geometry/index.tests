@@ -6,13 +6,8 @@ fn any_line(edit rng: random.Rng, length: Int) -> Segment {
 }
 
 fn index_of(lines: [Segment], room: Int) -> Index {
-  var bounds = Bounds.empty()
-  for line in lines {
-    bounds.add(line.from)
-    bounds.add(line.to)
-  }
-
-  Index(lines.size, bounds, room)
+  boxes = lines.map(line => Bounds.of(line.from, line.to))
+  Index(boxes, Bounds.of(point(-1e6, -1e6), point(1e6, 1e6)), room)
 }
 
 fn Index.search(

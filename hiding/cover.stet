@@ -1,5 +1,6 @@
 // Finds what one cover hides of a straight stretch of ink.
 import ../geometry/contour { Contour, Point, max_magnitude, point }
+import ../geometry/index { Bounds, Index, nowhere, room_per_item }
 import ../geometry/rows { Span }
 import ../geometry/segment { Segment, allowance, hull }
 
@@ -23,8 +24,10 @@ data Contact { on: Span, near: Span }
 // contours around it. The next place is usually close by, so few edges are crossed on the way.
 pub type Mask {
   pub readonly hatching_only: Bool,
+  pub readonly bounds: Bounds,
   margin: F64,
   edges: List<Edge>,
+  edge_index: Index,
   probe: Point,
   entered: Set<Size>,
 }
@@ -33,8 +36,19 @@ pub fn Mask.new(cover: Cover) -> Mask {
   var edges = edges_of(cover.outline, 0)
   for index, hole in cover.holes { edges.append(edges_of(hole, index + 1)) }
 
-  probe = point(-2.0 * max_magnitude, 0.0)
-  Mask { hatching_only: cover.hatching_only, margin: cover.margin, edges, probe, entered: Set() }
+  boxes = edges.map(edge => Bounds.of(edge.line.from, edge.line.to))
+  var bounds = nowhere
+  for box in boxes { bounds.add(box) }
+
+  Mask {
+    hatching_only: cover.hatching_only,
+    bounds: bounds.grown(cover.margin),
+    margin: cover.margin,
+    edge_index: Index(boxes, bounds, room_per_item * edges.size),
+    edges,
+    probe: point(-2.0 * max_magnitude, 0.0),
+    entered: Set(),
+  }
 }
 
 // A contour of one point has an edge with no length.
@@ -51,21 +65,42 @@ fn edges_of(contour: Contour, number: Size) -> List<Edge> {
 // Adds the spans that are hidden, in any order. Returns true if one of them is all of the ink.
 pub fn Mask.add_hidden(edit self, edit hidden: List<Span>, ink: Segment) -> Bool {
   var contacts = List<Contact>()
-  for edge in @edges {
+  @refine()
+  is_all_in_margin = @edge_index.any_near(ink, @reach(ink), 0, number => {
+    edge = @edges[number]
     if in_margin(ink, edge.line, @margin) is some(span) {
       hidden.push(span)
       if span == ink.span { return true }
     }
 
     if edge.is_closed and contact(ink, edge.line) is some(found) { contacts.push(found) }
-  }
+    false
+  })
 
-  @add_enclosed(edit hidden, ink, contacts)
+  is_all_in_margin or @add_enclosed(edit hidden, ink, contacts)
 }
+
+// Whether it may hide any place within a radius of a center.
+pub fn Mask.reaches(edit self, center: Point, radius: F64) -> Bool {
+  dot = Segment(center, center)
+  distance = radius + @reach(dot)
+  @refine()
+  @edge_index.any_near(dot, distance, 0, number => @edges[number].line.is_within(distance, center))
+    or @encloses(center)
+}
+
+// An edge that's farther than this from some ink makes no difference to it.
+fn Mask.reach(self, ink: Segment) -> F64 { @margin + 2.0 * margin_slack(ink, @margin) }
+
+fn Mask.refine(edit self) {
+  @edge_index.refine((number, center, radius) => @edges[number].line.is_within(radius, center))
+}
+
+fn margin_slack(ink: Segment, margin: F64) -> F64 { max(ink.allowance(), allowance(margin)) }
 
 // Ink that only touches the margin is left whole, and an end that's touching it is right on it.
 fn in_margin(ink: Segment, edge: Segment, margin: F64) -> Span? {
-  slack = max(ink.allowance(), allowance(margin))
+  slack = margin_slack(ink, margin)
   if margin <= slack or ink.part_near(edge, margin - slack) is none { return none }
   within = try ink.part_near(edge, margin)
   touching = try ink.part_near(edge, margin + slack)
@@ -133,10 +168,13 @@ fn Mask.add_enclosed(
 
 // The place mustn't be touching a closed contour.
 fn Mask.encloses(edit self, at: Point) -> Bool {
+  if not @bounds.meets(Bounds.of(at, at)) { return false }
   way = Segment(@probe, at)
-  for edge in @edges {
+  _ = @edge_index.any_near(way, way.allowance(), 0, number => {
+    edge = @edges[number]
     if edge.is_closed and way.crosses(edge.line) { toggle(edit @entered, edge.contour) }
-  }
+    false
+  })
 
   @probe = at
   @entered.size == 1 and @entered.has(0)

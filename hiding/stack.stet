@@ -1,23 +1,35 @@
 // Finds what the layers in front hide of a step of ink, from one point of a stroke to the next.
+import ../geometry/index { Bounds, Index, nowhere, room_per_item }
 import ../geometry/rows { Span }
 import ../geometry/segment { Segment }
-import ../hand/stroke { Role }
+import ../hand/stroke { Role, Stroke }
+import ../output/ink { as_painted }
 import ./cover { Cover, Mask }
 
 // A layer holds the strokes that have its id. Its cover hides the strokes of earlier layers.
 pub data Layer { id: Text, cover: Cover? = none }
 
 // `masks` go from back to front, and `first_in_front` has the first one that's after each layer.
-pub type Stack { masks: List<Mask>, first_in_front: Map<Text, Size> }
+pub type Stack { masks: List<Mask>, mask_index: Index, first_in_front: Map<Text, Size> }
 
-pub fn Stack.new(layers: [Layer]) -> Stack {
+// It can only hide these strokes, since its index goes no farther than their ink.
+pub fn Stack.new(layers: [Layer], strokes: [Stroke]) -> Stack {
   var masks = List<Mask>(), first_in_front = Map<Text, Size>()
   for layer in layers {
     if layer.cover is some(given) { masks.push(Mask(given)) }
     first_in_front[layer.id] = masks.size
   }
 
-  Stack { masks, first_in_front }
+  var bounds = nowhere, room = room_per_item * masks.size
+  for stroke in strokes {
+    room += stroke.points.size
+    for given in stroke.points {
+      if as_painted(given) is some(good) { bounds.add(Bounds.of(good.at, good.at)) }
+    }
+  }
+
+  mask_index = Index(masks.map(mask => mask.bounds), bounds, room)
+  Stack { masks, mask_index, first_in_front }
 }
 
 // The first mask that can hide a shape's strokes. A shape with no layer is behind them all.
@@ -27,12 +39,13 @@ pub fn Stack.first_over(self, shape_id: Str) -> Size { @first_in_front.get(shape
 pub fn Stack.hidden_on(edit self, step: Segment, role: Role, first: Size) -> List<Span> {
   var hidden = List<Span>(), ink = step.stretch_from(step.span.left)
   loop {
-    for number in reverse first..@masks.size {
+    @mask_index.refine((number, center, radius) => @masks[number].reaches(center, radius))
+
+    // Once one mask hides all of the ink, there's no need to ask the rest.
+    _ = @mask_index.any_near(ink, ink.allowance(), first, number => {
       edit mask = @masks[number]
-      if (role is :hatching or not mask.hatching_only) and mask.add_hidden(edit hidden, ink) {
-        break
-      }
-    }
+      (role is :hatching or not mask.hatching_only) and mask.add_hidden(edit hidden, ink)
+    })
 
     if ink.span.right == step.span.right { return merged(hidden) }
     ink = step.stretch_from(ink.span.right)

@@ -1,7 +1,10 @@
 // Compares hiding with a slow model. It splits the ink wherever a cover could begin or end, and
 // asks the rules about the middle of each part.
-import handmade { Contour, Cover, Layer, Point, Role, Stroke, StrokePoint, hide, point }
-import ./helpers { Cell, Drag, Level, distance_to, edges, expect_carried, slack, winding }
+import handmade {
+  Contour, Cover, Fill, Layer, Pattern, Point, Role, Shape, Stroke, StrokePoint, hide, point,
+  sketch,
+}
+import ./helpers { Cell, Drag, Level, box, distance_to, edges, expect_carried, slack, winding }
 
 // Everything is on a coarse grid, so that ink often touches an edge or runs along one.
 type Corners = List<(Cell, Cell)> where it.size <= 8
@@ -160,4 +163,12 @@ test "hiding agrees with the model, wherever the drawing is, and its limit is ex
       expect hide(strokes, stack, max_points: count - 1) fails :too_big(_, _)
     }
   }
+}
+
+// This has enough steps for the indexes to split their cells.
+test "hiding a sketch agrees with the model" (cards: Cards, pattern: Pattern) {
+  strokes = sketch([Shape { ..box("1", 0.0, 0.0, 80.0, 80.0), fill: Fill { pattern } }], seed: 7)
+  stack = Grid { origin: point(0.0, 0.0), unit: point(1.0, 0.0) }.stack(cards)
+  expected = strokes.flat_map(stroke => model(stroke, stack))
+  expect_carried(expected, hide(strokes, stack), point(0.0, 0.0))
 }
