@@ -7,11 +7,10 @@
 import ./contour { Point, point }
 import ./segment { Segment, allowance }
 
-// A cell is split if it has more than a few items, and they've been tried this many times each.
-const few_items = 4
+// A cell is split once it has had this many tries for each item, counting its own weight.
 const tries_before_split = 8
 
-// A cell takes about as much memory as this many of its items.
+// A cell takes about as much time and memory to make as this many of its items.
 const cell_weight = 12
 
 // This much room lets an index part items that are spread out evenly, several times over.
@@ -66,6 +65,7 @@ pub type Index {
   boxes: List<Bounds>,
   bounds: Bounds,
   room: Int,
+  few: Size,
   tried_in: List<Int>,
   cells: List<Cell> = [],
   busy: List<Size> = [],
@@ -74,9 +74,10 @@ pub type Index {
 }
 
 // Only what's within the bounds is found. If the cells outgrow their room, which is counted in
-// items, they're thrown away, and later searches split just the ones that they need.
-pub fn Index.new(take boxes: List<Bounds>, bounds: Bounds, room: Int) -> Index {
-  var index = Index { tried_in: List.filled(boxes.size, 0), boxes, bounds, room }
+// items, they're thrown away, and later searches split just the ones that they need. A cell that
+// has only `few` items isn't worth splitting.
+pub fn Index.new(take boxes: List<Bounds>, bounds: Bounds, room: Int, few: Size) -> Index {
+  var index = Index { tried_in: List.filled(boxes.size, 0), boxes, bounds, room, few }
   index.start_over()
   index
 }
@@ -116,7 +117,7 @@ fn Index.any_in(edit self, number: Size, search: Search, passes: fn(Size) -> Boo
     if @tried_in[item] == @searches { continue }
     @tried_in[item] = @searches
     cell.tries += 1
-    if cell.is_due() { @busy.push(number) }
+    if cell.items.size > @few and cell.is_due() { @busy.push(number) }
     if @boxes[item].meets(search.bounds) and passes(item) { return true }
   }
 
@@ -125,8 +126,7 @@ fn Index.any_in(edit self, number: Size, search: Search, passes: fn(Size) -> Boo
 
 // Items that meet can't be parted, so splitting stops at cells as small as the allowance.
 fn Cell.is_due(self) -> Bool {
-  @tries == tries_before_split * @items.size
-    and @items.size > few_items
+  @tries == tries_before_split * (cell_weight + @items.size)
     and @radius > 2.0 * allowance(@center.max_abs_component())
 }
 

@@ -7,7 +7,7 @@ fn any_line(edit rng: random.Rng, length: Int) -> Segment {
 
 fn index_of(lines: [Segment], room: Int) -> Index {
   boxes = lines.map(line => Bounds.of(line.from, line.to))
-  Index(boxes, Bounds.of(point(-1e6, -1e6), point(1e6, 1e6)), room)
+  Index(boxes, Bounds.of(point(-1e6, -1e6), point(1e6, 1e6)), room, few: 4)
 }
 
 fn Index.search(

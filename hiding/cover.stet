@@ -44,7 +44,7 @@ pub fn Mask.new(cover: Cover) -> Mask {
     hatching_only: cover.hatching_only,
     bounds: bounds.grown(cover.margin),
     margin: cover.margin,
-    edge_index: Index(boxes, bounds, room_per_item * edges.size),
+    edge_index: Index(boxes, bounds, room_per_item * edges.size, few: 4),
     edges,
     probe: point(-2.0 * max_magnitude, 0.0),
     entered: Set(),

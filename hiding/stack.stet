@@ -28,7 +28,8 @@ pub fn Stack.new(layers: [Layer], strokes: [Stroke]) -> Stack {
     }
   }
 
-  mask_index = Index(masks.map(mask => mask.bounds), bounds, room)
+  // Even a single mask is worth ruling out, since it may have any number of edges.
+  mask_index = Index(masks.map(mask => mask.bounds), bounds, room, few: 0)
   Stack { masks, mask_index, first_in_front }
 }
 

@@ -101,20 +101,28 @@ fn try_far_covers() {
   }
 }
 
+// The dots are on each side of a comb in turn, so the way from one to the next crosses every tooth.
+fn try_far_teeth() {
+  teeth = List.filled_by(20_000, n => point(F64(n) / 1000.0, F64(n % 2) * 4000.0))
+  comb = Contour.polygon(teeth + [point(20.0, 0.0), point(4000.0, -1.0), point(-4000.0, -1.0)])
+  dots = List.filled_by(100_000, n => wire([point(F64(n % 2) * 4000.0 - 2000.0, 2000.0)]))
+  within_10s("far teeth", () => hidden(dots, layers(1, _ => Cover { outline: comb })) == dots)
+}
+
+fn wire(places: [Point]) -> Stroke {
+  Stroke {
+    shape_id: "wire",
+    role: :outline,
+    points: places.map(at => StrokePoint { at, width: 2.0, ideal: at }),
+  }
+}
+
 // One stroke goes back and forth behind a fence, which would cut it into a billion pieces.
 fn try_limit() {
-  points = List.filled_by(100_000, number => {
-    at = point(F64(number % 2) * 100_000.0, F64(number))
-    StrokePoint { at, width: 2.0, ideal: at }
-  })
-
+  zigzag = wire(List.filled_by(100_000, n => point(F64(n % 2) * 100_000.0, F64(n))))
   fence = layers(10_000, n => Cover { outline: Contour.rectangle(point(n * 10.0, -1.0), 5.0, 2e5) })
   within_10s("a billion pieces", () => {
-    _ = hide(
-      [Stroke { shape_id: "wire", role: :outline, points }],
-      fence,
-      max_points: 1_000_000,
-    ) catch problem {
+    _ = hide([zigzag], fence, max_points: 1_000_000) catch problem {
       return problem == :too_big("wire", 1_000_000)
     }
 
@@ -125,5 +133,6 @@ fn try_limit() {
 fn main() {
   try_crowds()
   try_far_covers()
+  try_far_teeth()
   try_limit()
 }
