@@ -20,7 +20,7 @@ import ./hand/outline {
 import ./hand/stroke { points_in, stay_within, total_size }
 import ./hand/style
 import ./hiding/cover
-import ./hiding/pieces { pieces_of }
+import ./hiding/pieces { is_piece_of, pieces_of }
 import ./hiding/stack { Stack }
 import ./output/ink
 import ./output/progress
@@ -205,11 +205,26 @@ pub fn sketch(
 // It's refused if what shows has more than `max_points` in all.
 pub fn hide(strokes: [Stroke], stack: [Layer], max_points: Int = default_max_points) -> List<Stroke>
     fails HidingProblem {
+  // Every other problem is reported before the size is.
+  claim (succeeds or fails :too_big(_, _)) == (can_stack(stack) and max_points >= 0)
+  claim if succeeds { points_in(result) <= max_points }
+  claim if fails :too_big(id, limit) {
+    limit == max_points and any whole in strokes { whole.shape_id == id }
+  }
+
+  claim if succeeds {
+    every shown in result {
+      any whole in strokes { is_piece_of(shown, whole) }
+    }
+  }
+
   if first_stack_problem(stack) is some(problem) { fail problem }
   if max_points < 0 { fail :bad_limit(limit_range) }
 
   var shown = List<Stroke>(), covers = Stack(stack, strokes), points = Budget(max_points)
   for whole in strokes {
+    invariant points_in(shown) == max_points - points.left
+
     own = pieces_of(whole, edit covers, edit points) catch _ {
       fail :too_big(whole.shape_id, max_points)
     }
@@ -286,8 +301,15 @@ fn Shape.problem(self) -> Problem? {
 }
 
 fn first_stack_problem(layers: [Layer]) -> HidingProblem? {
+  claim (result is none) == can_stack(layers)
+  claim result is not some(:too_big(_, _))
+
   var ids = Set<Text>()
-  for layer in layers {
+  for index, layer in layers {
+    invariant every id: Text {
+      ids.has(id) == any done in 0..index { layers[done].id == id }
+    }
+
     if cover_problem(layer) is some(problem) { return problem }
     if ids.has(layer.id) { return :duplicate_id(layer.id) }
     ids.add(layer.id)
@@ -297,6 +319,9 @@ fn first_stack_problem(layers: [Layer]) -> HidingProblem? {
 }
 
 fn cover_problem(layer: Layer) -> HidingProblem? {
+  claim (result is none) == is_valid_layer(layer)
+  claim result is not some(:too_big(_, _))
+
   given = try layer.cover
   if not contour.is_in_range(given.outline) or not given.holes.all(contour.is_in_range) {
     return :bad_coordinate(layer.id)
@@ -594,4 +619,17 @@ spec fn have_distinct_ids(shapes: [Shape]) -> Bool {
   every i in 0..shapes.size {
     every j in 0..i { shapes[i].id != shapes[j].id }
   }
+}
+
+spec fn can_stack(layers: [Layer]) -> Bool {
+  every index, layer in layers {
+    is_valid_layer(layer) and every earlier in 0..index { layers[earlier].id != layer.id }
+  }
+}
+
+spec fn is_valid_layer(layer: Layer) -> Bool {
+  given = layer.cover else return true
+  0.0 <= given.margin <= 1e12
+    and are_within(given.outline.points, 1e12)
+    and every hole in given.holes { are_within(hole.points, 1e12) }
 }

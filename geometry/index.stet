@@ -109,6 +109,7 @@ fn Index.any_in(edit self, number: Size, search: Search, passes: fn(Size) -> Boo
   if not cell.bounds.meets(search.bounds) { return false }
   if not search.line.is_within(cell.radius + search.distance, cell.center) { return false }
   if cell.halves is some(half) {
+    // allow(may-not-terminate): halving takes any cell to the allowance in about 150 splits.
     return @any_in(half, search, passes) or @any_in(half + 1, search, passes)
   }
 
