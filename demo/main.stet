@@ -1,5 +1,5 @@
 // Prints a small diagram as an SVG picture.
-import handmade { Contour, Fill, Point, Shape, Stroke, point }
+import handmade { Contour, Cover, Fill, Layer, Point, Shape, Stroke, point }
 import markup
 
 fn diagram() -> List<Shape> {
@@ -63,7 +63,49 @@ fn diagram() -> List<Shape> {
     x += size + 18.0
   }
 
-  shapes
+  shapes + lane()
+}
+
+// These overlap, and go from back to front.
+fn lane() -> List<Shape> {
+  var shapes: List<Shape> = [
+    Shape {
+      id: "lane",
+      outline: Contour.rectangle(point(40.0, 480.0), 720.0, 180.0),
+      fill: Fill { pattern: :parallel, gap: 10.0 },
+    },
+    Shape {
+      id: "done",
+      outline: Contour.circle(point(650.0, 570.0), 60.0),
+      fill: Fill { pattern: :zigzag },
+    },
+  ]
+
+  for card in 0..3 {
+    corner = point(75.0, 505.0) + point(18.0, 16.0) * F64(card)
+    shapes.push(Shape { id: "card {card}", outline: Contour.rectangle(corner, 150.0, 90.0) })
+  }
+
+  shapes + arrow("review", Contour.line(point(275.0, 570.0), point(578.0, 570.0)))
+}
+
+data Label { words: Text, center: Point }
+
+const labels: List<Label> = [
+  Label { words: "approve", center: point(425.0, 570.0) },
+  Label { words: "shipped", center: point(650.0, 570.0) },
+]
+
+// A layer with no strokes, which only clears room.
+fn Label.layer(self) -> Layer {
+  outline = Contour.rectangle(@center - point(34.0, 8.0), 68.0, 16.0)
+  Layer { id: "label {@words}", cover: Cover { outline, margin: 6.0 } }
+}
+
+fn shown_strokes() -> List<Stroke> {
+  shapes = diagram()
+  stack = handmade.stack_of(shapes) + labels.map(label => label.layer())
+  handmade.hide(handmade.sketch(shapes, seed: 7), stack)
 }
 
 fn gear(center: Point, radius: F64) -> Contour {
@@ -85,6 +127,7 @@ table shading_color(shape_id: Str) -> Str {
   "browser" => "#3d74b8"
   "router"  => "#d9822b"
   "worker"  => "#3f8f5f"
+  "lane"    => "#8a94a6"
   else      => "#b8475a"
 }
 
@@ -95,14 +138,17 @@ fn picture(strokes: [Stroke]) -> Html {
     paths.push("<path fill='{color}' d='{handmade.svg_path(stroke)}'/>\n")
   }
 
+  var texts = List<Html>()
+  for label in labels {
+    texts.push("<text x='{label.center.x}' y='{label.center.y + 5.0}'>{label.words}</text>")
+  }
+
   """
-    <svg xmlns="http://www.w3.org/2000/svg" viewBox="0 0 800 480">
-    <rect width="800" height="480" fill="#fdfbf5"/>
-    {paths}</svg>
+    <svg xmlns="http://www.w3.org/2000/svg" viewBox="0 0 800 700">
+    <rect width="800" height="700" fill="#fdfbf5"/>
+    {paths}<g font-family="sans-serif" font-size="16" text-anchor="middle">{texts}</g>
+    </svg>
     """
 }
 
-fn main() {
-  strokes = handmade.sketch(diagram(), seed: 7)
-  Console.print(picture(strokes).text())
-}
+fn main() { Console.print(picture(shown_strokes()).text()) }

@@ -1,6 +1,15 @@
 test "the picture has a path for each stroke, and a stroke for each shape" {
-  strokes = handmade.sketch(diagram(), seed: 7)
+  strokes = shown_strokes()
   svg = picture(strokes).text()
   expect svg.count("<path ") == strokes.size and not svg.contains("NaN")
   expect diagram().all(shape => strokes.any(stroke => stroke.shape_id == shape.id))
+}
+
+test "each label is in the picture, with no ink behind it" {
+  strokes = shown_strokes()
+  for label in labels {
+    expect picture(strokes).text().contains(">{label.words}</text>")
+    offsets = strokes.flat_map(stroke => stroke.points.map(one => (one.at - label.center).abs()))
+    expect offsets.all(offset => offset.x > 34.0 or offset.y > 8.0)
+  }
 }
