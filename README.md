@@ -23,7 +23,7 @@ fn main() {
 }
 ```
 
-demo/main.stet draws a whole diagram in color: `stet run demo/main.stet > sketch.svg`.
+demo/main.stet draws a whole diagram in color, with stacked cards and labels: `stet run demo/main.stet > sketch.svg`.
 
 ## Shapes
 A `Shape` has an `id`, an `outline`, and optionally `holes` and a `fill`. Make an outline or a hole with `Contour.line`, `polyline`, `polygon`, `rectangle`, `rounded_rectangle`, `ellipse`, `circle` or `curve` (a cubic Bézier). A contour is just a list of `points`, so you can join several or supply your own.
@@ -38,6 +38,8 @@ A shape that's only moved, with its holes, has the same strokes: as many, in the
 | Call | What it returns |
 |-|-|
 | `sketch(shapes, seed, style, max_points)` | The strokes of each shape in turn: its outline, its holes and then its hatching |
+| `hide(strokes, stack, max_points)` | What still shows of the strokes, behind the layers that are in front of them |
+| `stack_of(shapes, margin = 0)` | A layer for each shape, in order, that covers with its own outline and holes, filled or not |
 | `silhouette(stroke)` | A polygon to fill by the nonzero rule, for renderers whose lines can't vary in width |
 | `svg_path(stroke, places = 2)` | That polygon as the `d` of an SVG path |
 | `pen_distance(strokes)` | How far the pen travels on the paper |
@@ -55,6 +57,41 @@ You can change a stroke before you paint it. `silhouette` and `svg_path` leave o
 Rows of hatching take time even where they leave no ink. So a drawing is also `:too_big` if its rows cross the edges of outlines and holes more times in all than the limit.
 
 There's about one point for every third of `tremor_spacing` that the pen travels. 10,000 small hatched boxes make 3.8 million points, in about 0.4 s and 200 MB. **Allow about 120 bytes for each point of the limit, so 1.2 GB and 2 s for the default,** whether the drawing is drawn or refused. That's on top of what's in proportion to your shapes themselves. Each stroke also has its own copy of its shape's id, so limit the length of ids that come from strangers.
+
+## Hiding what's behind
+`hide` is a separate step after sketching. It takes ink away and paints nothing over it, so what it returns suits a transparent export, a plotter or `drawn_so_far`. This lets each shape hide the ones before it, and clears the hatching behind a label:
+
+```stet
+label = Layer {
+  id: "label",
+  cover: Cover {
+    outline: Contour.rectangle(point(30.0, 30.0), 50.0, 16.0),
+    margin: 3.0,
+    hatching_only: true,
+  },
+}
+
+strokes = handmade.sketch(shapes, seed: 7)
+shown = handmade.hide(strokes, handmade.stack_of(shapes) + [label])
+```
+
+A stack lists layers from back to front. A `Layer` has an `id`, and optionally a `cover`. A stroke belongs to the layer with its shape's id, and only later layers' covers hide it. With no such layer, it's behind them all.
+
+A `Cover` hides what's inside its `outline` and outside all its `holes`, each by the even-odd rule. An open contour encloses nothing. It also hides whatever is nearer than its `margin` (0) to any of its contours, open or closed, so a connector can clear a gap where it crosses another. With `hatching_only`, it leaves outlines alone.
+
+- What counts is the middle of the ink, straight from point to point, and not its width or its ideal line.
+- Each cover is judged alone. Ink that only touches or runs along the edge of what it hides stays unbroken.
+- A stroke is cut right at that edge. A new end's `width` and `ideal` are in proportion between those of the points on each side. Each piece is a stroke with the same id and role, in the same order and direction.
+- A cut piece that's no longer than its own greatest width is a speck, and is dropped. A stroke that loses nothing comes back identical, however short.
+- Strokes are first read as painting reads them, and one with no points left is dropped.
+
+**The allowance for rounding is 0.0000003 within a million units of the origin,** however long the lines that meet there. Ink that's nearer than this to the edge of what's hidden may stay or go, and a piece that's longer than its width by less may be a speck. Farther out, or with a margin of over a million, it grows to 10⁻¹³ of that distance or that margin.
+
+Shapes and covers that are dragged together leave the same pieces: as many, with as many points, each moved along to within 0.000001. That holds within the limits for moving a shape, above. If ink meets the edge of what's hidden at less than about 0.1°, expect that end to slide by more. A cut or a piece can also come and go if it misses an edge, or the length of a speck, by just the distance for touching, about 0.00000012, to within rounding.
+
+`hide` fails with a `HidingProblem` that names the layer if an id is repeated (`:duplicate_id`), a cover's coordinate is NaN or beyond ±10¹² (`:bad_coordinate`), or a margin isn't from 0 to 10¹² (`:bad_margin`). Its own `max_points` limits the points that it returns, with the same default and rules as `sketch`'s, and `:too_big` names the shape whose stroke goes past it. Crossings aren't counted.
+
+Covers that are far from some ink don't slow it. Hiding 10,000 overlapping hatched boxes, with 3.8 million points, takes about 1.5 s. Ink does take time for each cover that's close by and doesn't hide it, and the limit doesn't bound that: a pile of 2,000 identical boxes takes about 3 s, and one of 10,000 over a minute. Allow about 80 bytes for each point of the limit, on top of the copies of ids and what's in proportion to your strokes and stack.
 
 ## Style
 Lengths are in your shapes' units. The defaults suit pixels, so for other units scale them all, and the fill's gap too.
@@ -85,6 +122,8 @@ A *side* here runs from corner to corner of an outline or a hole, or is the whol
 - `sketch` fails for just the reasons above, and accepts everything else. It's never `:too_big` if there's another problem. Which of the others it gives is only tested.
 - `drawn_so_far` returns a beginning of the drawing, unchanged apart from the point at the pen's tip. For a distance above 0, it stops in the first step that would go past it, and is a beginning of what any greater distance gives. Where the tip is within that step is only tested.
 - `pen_distance` is the sum of all those steps. That `drawn_so_far` shows everything at that distance is only tested.
+- `hide` never returns more points than its limit. It refuses a bad stack or a negative limit before any size, and refuses nothing else but for size. That it's `:too_big` only past the limit, and which layer or shape is named, is only tested.
+- Each stroke that `hide` returns has the id and role of one that you gave, and at least one point. Apart from its two ends, its points are an unbroken run of that stroke's, as painting reads them. Where the ends are, and which pieces are kept, is only tested.
 
 **Checked for every point as it's made.** Wobble is scaled to fit these limits, and a point that rounding still carries too far is put on its `ideal` place. It's proved that no point that `sketch` returns is farther from that place than:
 - `max_stray`.
@@ -101,6 +140,8 @@ A *side* here runs from corner to corner of an outline or a hole, or is the whol
 - Pressure, overshoots and lifts.
 - A silhouette is the ink of a round pen, and keeps what earlier frames showed, to within 6% of the pen's radius.
 - A stroke can be painted whatever numbers are in it.
+- Hiding leaves the same pieces as a plain model of the rules above, in the same order, even where ink touches an edge and after a drag. So no hidden ink is left, and no other ink is moved or lost.
+- `hide` doesn't panic, whatever numbers are in its strokes and covers, and far covers don't stall it (test/hiding.stet).
 - Large drawings take time in proportion to their points (test/large.stet), and those that are too big are refused quickly (test/limit.stet). Memory was measured by hand.
 - `sketch` doesn't panic, at sizes and spacings from the least to the greatest.
 - Seven recorded drawings keep every point and width, to six decimal places (tests/saved.tests).
