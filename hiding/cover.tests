@@ -31,3 +31,10 @@ test "a closed hole with no width is an edge" {
   expect hidden_at(5.0, Cover { outline: step, holes: [polygon([(30, 5), (70, 5)])] })
     == [(20.0, 30.0), (70.0, 80.0)]
 }
+
+test "ink shows in a hole that it enters while it's slowly leaving the outline" {
+  // The ink is touching the first edge from about x = 48, and meets it at 60.
+  outline = Contour.polygon([point(20.0, -4e-7), point(100.0, 4e-7), point(20.0, 50.0)])
+  hole = polygon([(55, -5), (70, -5), (70, 5), (55, 5)])
+  expect hidden_at(0.0, Cover { outline, holes: [hole] }) == [(20.0, 55.0)]
+}

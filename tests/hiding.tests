@@ -149,3 +149,14 @@ test "the longest stroke is cut as finely as a short one, even by the largest co
     [(-end, -edge), (40, 60), (edge, end)],
   )
 }
+
+test "of thousands of dots, just those that a cover hides are gone" {
+  places = List.filled_by(101 * 31, number => point(F64(number % 101), F64(number / 101 - 15)))
+  showing = places.filter(at => {
+    away = (at - point(50.0, 0.0)).abs()
+    away.x >= 30.0 or away.y >= 10.0 or (away.x <= 10.0 and away.y <= 5.0)
+  })
+
+  expect hide(places.map(at => wire_through([at])), over_wire([frame]))
+    == showing.map(at => wire_through([at]))
+}
