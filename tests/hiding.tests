@@ -150,13 +150,15 @@ test "the longest stroke is cut as finely as a short one, even by the largest co
   )
 }
 
+// The cover is wide enough for whole cells of the index to be inside it.
 test "of thousands of dots, just those that a cover hides are gone" {
-  places = List.filled_by(101 * 31, number => point(F64(number % 101), F64(number / 101 - 15)))
+  wide = Cover { ..frame, outline: corners(10.0, -40.0, 90.0, 40.0) }
+  places = List.filled_by(101 * 101, number => point(F64(number % 101), F64(number / 101 - 50)))
   showing = places.filter(at => {
     away = (at - point(50.0, 0.0)).abs()
-    away.x >= 30.0 or away.y >= 10.0 or (away.x <= 10.0 and away.y <= 5.0)
+    away.x >= 40.0 or away.y >= 40.0 or (away.x <= 10.0 and away.y <= 5.0)
   })
 
-  expect hide(places.map(at => wire_through([at])), over_wire([frame]))
+  expect hide(places.map(at => wire_through([at])), over_wire([wide]))
     == showing.map(at => wire_through([at]))
 }
