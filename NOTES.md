@@ -6,7 +6,7 @@ None.
 ## Rules that must always hold
 1. Editing, adding, removing or reordering other shapes never changes a single point of my shape's strokes.
 2. No stroke strays farther from its ideal line than the style allows. Stray is measured at the middle of a stroke, overshoots included, without its width.
-3. Wobble never exceeds the style's fraction of the length of the feature that it's on. A feature is a piece from corner to corner, a whole contour with no corners, or one line of hatching.
+3. Wobble never exceeds the style's fraction of the length of the feature that it's on. A feature is a piece from corner to corner, a whole contour with no corners, one barb of a head, or one line of hatching.
 4. Hatching follows lines that stay inside my shape and out of its holes.
 5. Nothing is left out: every part of an outline is drawn, and a filled shape has no bald patch.
 6. Revealing more of a drawing never moves or removes the ink that's already there.
@@ -21,11 +21,16 @@ None.
 15. No strokes or stack that I pass to `hide` can make it crash, or use memory out of proportion to its limit and my input, apart from the copies of ids.
 16. Covers don't slow the hiding of ink that's far from them.
 17. Dragging shapes and covers together carries the same pieces along. README.md gives the limits.
+18. A line and its two barbs meet at exactly one tip.
+19. Adding or resizing a head leaves alone the other head, the holes, and every side that it doesn't touch.
 
 ## Other rules
-- Near a corner, the limit on wobble and overshoot comes from the shorter of the two sides, so a long edge doesn't bury a small notch.
-- Each side, hole and line of hatching has a look of its own, even if another is the same size.
+- Near a corner, the limit on wobble and overshoot comes from the shorter of the two sides, so a long edge doesn't bury a small notch. A head and the side that it's on limit each other in the same way, so a small head steadies its end of the line.
+- Each side, barb, hole and line of hatching has a look of its own, even if another is the same size.
 - Within a shape, a side's look goes by its number, and so does a hole's. Gaining or losing a corner or a hole may redraw the later ones, even if a drag only flattens a corner past `corner_angle`.
+- A barb eases from the tip's ink onto its own ideal line, and overshoots only at its outer end. It's never lifted, however long it is.
+- A head keeps its length even if it's longer than its line. One that's too short to measure is two dots.
+- A closed outline can't have a head even if it has no points, or only one. An open one that ends where it starts can.
 - Hatching is laid out from the outline's first point, so moving that point shifts all of it.
 - Where a row of hatching falls right on an edge, of the outline or of a hole, that stretch isn't drawn, whichever side the shading is on. "Right on" is within 2⁻²⁶ of the gap, or about 0.0000001 at the usual gap. If an edge leaves the row by more than that, however gently, a line beside it is dropped only if all of the line is that near.
 - A row that only touches a tip draws nothing there, not even a dot. If the tip points into the shading, as a hole's or a notch's does, the row is drawn in two parts, one on each side.
