@@ -18,6 +18,9 @@ const pressure_spacing = 5.0
 const landing_length = 0.7
 const lifting_length = 2.0
 
+// A stroke that begins on other ink eases onto its own course over this many times its reach.
+const settling_length = 10.0
+
 // A piece to draw, and the lengths of the ones that it meets at each end. An end that meets nothing
 // has the piece's own length.
 pub data Feature { piece: read Piece, length_before: F64, length_after: F64 }
@@ -138,8 +141,7 @@ fn draw_overshooting(
   }
 
   if gesture.to == feature.piece.length() {
-    forward = dice.named("end").between(0.2, 1.0)
-    points.push(overshoot(feature, gesture, gesture.to, forward, style))
+    points.push(overshoot(feature, gesture, gesture.to, forward_share(dice), style))
   }
 
   points
@@ -155,6 +157,8 @@ fn count_overshooting(piece: Piece, gesture: Gesture, style: Style) -> i128 {
   if gesture.to == piece.length() { count += 1 }
   count
 }
+
+fn forward_share(dice: Dice) -> F64 { dice.named("end").between(0.2, 1.0) }
 
 // A point that's straight on from one end of a feature, by a share of the style's overshoot.
 fn overshoot(
@@ -177,6 +181,44 @@ pub fn draw_unbroken(feature: Feature, style: Style, dice: Dice) -> List<StrokeP
   claim result.size == 1 + count_steps(feature.piece, 0.0, feature.piece.length(), style)
 
   draw_gesture(feature, Gesture(0.0, feature.piece.length(), dice), style)
+}
+
+// Draws the whole feature without lifting the pen, and runs past its far end. It begins at `start`,
+// a point of other ink that was aimed at the feature's start and is within its limits there.
+pub fn draw_from(
+  start: StrokePoint,
+  feature: Feature,
+  style: Style,
+  dice: Dice,
+) -> List<StrokePoint> {
+  length = feature.piece.length()
+  gesture = Gesture(0.0, length, dice)
+  settled = min(length, settling_length * min(style.reach(), style.stray_limit(length)))
+
+  var points: List<StrokePoint> = [start]
+  for along in gesture.stops(feature.piece, style)[1..] {
+    wobble = gesture.wobble(feature.piece, along, style)
+    own = feature.place(along, wobble, gesture.width(along, style), style)
+
+    // Both misses are within the limit, so a mix of them is too. Their sum might not be.
+    share = if along < settled { ease(along / settled) } else { 1.0 }
+    miss = (start.at - start.ideal).mix(own.at - own.ideal, share)
+    points.push(
+      kept_within(StrokePoint { ..own, at: own.ideal + miss }, feature.room(along, style))
+    )
+  }
+
+  if style.overshoot != 0.0 and points.size >= 2 {
+    points.push(overshoot(feature, gesture, length, forward_share(dice), style))
+  }
+
+  points
+}
+
+// How many points draw_from makes.
+pub fn count_from(piece: Piece, style: Style) -> i128 {
+  count = 1 + count_steps(piece, 0.0, piece.length(), style)
+  if style.overshoot != 0.0 and count >= 2 { count + 1 } else { count }
 }
 
 fn draw_gesture(feature: Feature, gesture: Gesture, style: Style) -> List<StrokePoint> {
@@ -208,12 +250,19 @@ fn Feature.place(self, along: F64, offset: Point, width: F64, style: Style) -> S
   claim is_allowed(result, self, style)
 
   room = @room(along, style)
-  reach = style.bow + style.tremor + style.overshoot
+  reach = style.reach()
   ideal = @piece.at(along)
   at = ideal + offset * if reach > room { room / reach } else { 1.0 }
+  kept_within(StrokePoint { at, width, ideal }, room)
+}
 
-  // The offset is within the hand's reach, but rounding can still carry a point past the limit.
-  StrokePoint { at: if distance(at, ideal) <= room { at } else { ideal }, width, ideal }
+// The hand's movements fit the room, but rounding can still carry a point past the limit.
+fn kept_within(point: StrokePoint, room: F64) -> StrokePoint {
+  if distance(point.at, point.ideal) <= room {
+    point
+  } else {
+    StrokePoint { ..point, at: point.ideal }
+  }
 }
 
 // How far the pen may stray here. The hand steadies as it nears a smaller neighbor, so that a long

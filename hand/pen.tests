@@ -80,3 +80,28 @@ test "making a line longer leaves its earlier lifts and its first overshoot in p
   long = draw_with_lifts(alone(level_line(2048.0)), Style {}, Dice(seed))
   expect short.size == 4 and short[..3] == long[..3]
 }
+
+// Ink that was aimed at the origin, and missed it by 5.
+const astray = StrokePoint { at: point(-4.0, 3.0), width: 1.0, ideal: point(0.0, 0.0) }
+
+test "a stroke from other ink begins on it, and runs past only its far end" (seed: Int) {
+  points = draw_from(astray, alone(level_line(1000.0)), Style {}, Dice(seed))
+  expect points[0] == astray and points[1].ideal.x > 0.0
+  expect 1000.0 < points[points.size - 1].at.x <= 1005.0
+}
+
+test "a stroke from other ink eases onto its own course, with no kink" (seed: Int) {
+  (line, style) = (level_line(300.0), Style { overshoot: 0.0, bow: 5.0 })
+  points = draw_from(astray, alone(line), style, Dice(seed))
+  misses = points.map(one => one.at - one.ideal)
+  for index in 1..misses.size { expect distance(misses[index - 1], misses[index]) < 1.2 }
+
+  own = draw_unbroken(alone(line), style, Dice(seed))
+  for index in 20..own.size { expect distance(points[index].at, own[index].at) < 1e-9 }
+}
+
+test "a stroke from other ink has the points that were counted" {
+  line = level_line(each(0.0, 1e-200, 0.001, 18.0, 1000.0))
+  style = Style { overshoot: each(0.0, 5.0) }
+  expect draw_from(astray, alone(line), style, Dice(1)).size == count_from(line, style)
+}

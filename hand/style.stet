@@ -29,6 +29,9 @@ pub data Style {
   corner_angle: F64 = 30.0,
 }
 
+// The farthest that the hand would stray if nothing limited it.
+pub fn Style.reach(self) -> F64 { @bow + @tremor + @overshoot }
+
 // The farthest that the pen may stray on a feature of this length.
 pub fn Style.stray_limit(self, length: F64) -> F64 { min(@max_stray, @max_stray_fraction * length) }
 
