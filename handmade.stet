@@ -14,6 +14,7 @@ import ./hand/hatching {
   Line, charge_hatching, count_crossings, draw_hatching, follows_route, hatching_points,
   plan_hatching,
 }
+import ./hand/heads { Heads }
 import ./hand/outline {
   aims_along, charge_outline, covers_every_side, draw_outline, follows_a_side, outline_points,
 }
@@ -38,7 +39,15 @@ pub type Cover = cover.Cover
 pub type Layer = stack.Layer
 
 // A shape keeps its look for as long as it keeps its id.
-pub data Shape { id: Text, outline: Contour, holes: List<Contour> = [], fill: Fill? = none }
+pub data Shape {
+  id: Text,
+  outline: Contour,
+  holes: List<Contour> = [],
+  fill: Fill? = none,
+  // The lengths of the arrowheads at each end of an open outline. 0 means no head.
+  start_head: F64 = 0.0,
+  end_head: F64 = 0.0,
+}
 
 // Each Text is the id of the shape that's at fault, and the Int is the limit that it went past.
 pub type Problem =
@@ -87,8 +96,14 @@ HidingProblem is Shown {
   }
 }
 
-// The lines that a shape's strokes follow: the sides of its outline and holes, and its hatching.
-data Plan { outline: List<Piece>, holes: List<List<Piece>>, hatching: List<List<Line>> }
+// The lines that a shape's strokes follow: the sides of its outline and holes, its barbs, and its
+// hatching.
+data Plan {
+  outline: List<Piece>,
+  heads: Heads,
+  holes: List<List<Piece>>,
+  hatching: List<List<Line>>,
+}
 
 pub const default_max_points = 10_000_000
 
@@ -353,8 +368,11 @@ fn Shape.count_crossings(self) -> i128 {
 fn Shape.plan(self, seed: Int, style: Style) -> Plan {
   claim @has_sides(result, style)
 
+  sides = split_at_corners(@outline, style.corner_angle)
+  heads = Heads(sides, @start_head, @end_head)
   Plan {
-    outline: split_at_corners(@outline, style.corner_angle),
+    outline: sides,
+    heads,
     holes: @holes.map(hole => split_at_corners(hole, style.corner_angle)),
     hatching: if @fill is some(fill) { @hatching_plan(fill, seed, style) } else { [] },
   }
@@ -366,6 +384,7 @@ fn Shape.charge(self, plan: Plan, seed: Int, style: Style, edit budget: Budget) 
 
   dice = @dice(seed)
   charge_outline(plan.outline, style, dice.named("outline"), edit budget)
+  plan.heads.charge(style, edit budget)
   for index, hole in plan.holes {
     invariant old budget.left - budget.left + plan.hole_points(dice, style, index)
       == plan.edge_points(dice, style)
@@ -399,7 +418,7 @@ fn Shape.draw(self, plan: Plan, seed: Int, style: Style) -> List<Stroke> {
   strokes
 }
 
-// The points of each stroke of the outline, and then of the holes.
+// The points of each stroke of the outline, then of its heads, and then of the holes.
 fn Shape.outlines(self, plan: Plan, seed: Int, style: Style) -> List<List<StrokePoint>> {
   proved require @has_sides(plan, style)
 
@@ -411,7 +430,9 @@ fn Shape.outlines(self, plan: Plan, seed: Int, style: Style) -> List<List<Stroke
   claim total_size(result) == plan.edge_points(@dice(seed), style)
 
   dice = @dice(seed)
-  var outlines = draw_outline(@outline, plan.outline, style, dice.named("outline"))
+  var outlines =
+    draw_outline(@outline, plan.outline, style, dice.named("outline"), plan.heads.ends())
+  outlines.append(plan.heads.draw(outlines, style, dice))
   for index, hole in @holes {
     invariant total_size(outlines) + plan.hole_points(dice, style, index)
       == plan.edge_points(dice, style)

@@ -9,12 +9,16 @@ import ./stroke { StrokePoint, stay_within, total_size }
 import ./style { Style }
 import ./tracing { covers, follows }
 
+// The lengths of whatever meets an open contour at each of its ends.
+pub data Ends { start: F64? = none, end: F64? = none }
+
 // Returns the points of each stroke. The pieces are the contour's sides.
 pub fn draw_outline(
   contour: Contour,
   pieces: [Piece],
   style: Style,
   dice: Dice,
+  ends: Ends = Ends {},
 ) -> List<List<StrokePoint>> {
   proved require identical(pieces, split_at_corners(contour, style.corner_angle))
 
@@ -35,8 +39,12 @@ pub fn draw_outline(
 
     feature = Feature {
       piece,
-      length_before: pieces[neighbor(index - 1, pieces.size, contour.is_closed)].length(),
-      length_after: pieces[neighbor(index + 1, pieces.size, contour.is_closed)].length(),
+      length_before: neighbor_length(pieces, index - 1, contour.is_closed)
+        else ends.start
+        else piece.length(),
+      length_after: neighbor_length(pieces, index + 1, contour.is_closed)
+        else ends.end
+        else piece.length(),
     }
 
     prove identical(feature, side(pieces, index, contour.is_closed))
@@ -60,11 +68,11 @@ pub fn charge_outline(pieces: [Piece], style: Style, dice: Dice, edit budget: Bu
   }
 }
 
-// A piece at the end of an open contour is its own neighbor.
-fn neighbor(index: Int, count: Int, is_closed: Bool) -> Int {
-  require count > 0
+// There's no piece beyond the ends of an open contour.
+fn neighbor_length(pieces: [Piece], index: Int, is_closed: Bool) -> F64? {
+  require pieces.size > 0
 
-  if is_closed { index.floor_mod(count) } else { index.clamp(0, count - 1) }
+  pieces.get(if is_closed { index.floor_mod(pieces.size) } else { index })?.length()
 }
 
 // The points that the pieces take, from the one at this index on.
@@ -98,7 +106,7 @@ pub spec fn covers_every_side(
   every piece in split_at_corners(contour, style.corner_angle) { covers(strokes, piece) }
 }
 
-// This finds the neighbors in its own way, so that a slip in `neighbor` doesn't change the claim.
+// This finds the neighbors in its own way, so that a slip in the code doesn't change the claim.
 spec fn side(pieces: [Piece], index: Int, is_closed: Bool) -> Feature {
   require 0 <= index < pieces.size
 
