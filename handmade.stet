@@ -56,6 +56,8 @@ pub type Problem =
   | bad_coordinate(Text)
   | bad_fill(Text, BadSetting)
   | not_closed(Text)
+  | bad_head(Text, BadSetting)
+  | not_open(Text)
   | bad_limit(BadSetting)
   | too_big(Text, Int)
 
@@ -68,6 +70,8 @@ Problem is Shown {
         "shape '{id}' has a coordinate that isn't within {contour.max_magnitude} of 0"
       :bad_fill(id, setting) => "shape '{id}' has a fill whose {setting}"
       :not_closed(id) => "shape '{id}' has a fill, so its outline and holes must be closed"
+      :bad_head(id, setting) => "shape '{id}' has a head that's out of range: {setting}"
+      :not_open(id) => "shape '{id}' has a head, so its outline must be open"
       :bad_limit(setting) => "the limit {setting}"
       :too_big(id, limit) => "shape '{id}' takes the drawing past its limit of {limit} points"
     }
@@ -307,6 +311,11 @@ fn Shape.problem(self) -> Problem? {
   if not contour.is_in_range(@outline) or not @holes.all(contour.is_in_range) {
     return :bad_coordinate(@id)
   }
+
+  bad_head = style.check_setting("start_head", @start_head, 0.0)
+    else style.check_setting("end_head", @end_head, 0.0)
+  if bad_head is some(setting) { return :bad_head(@id, setting) }
+  if @outline.is_closed and (@start_head > 0.0 or @end_head > 0.0) { return :not_open(@id) }
 
   fill = try @fill
   if fill.bad_setting() is some(setting) { return :bad_fill(@id, setting) }
@@ -629,6 +638,8 @@ spec fn can_sketch(shapes: [Shape], style: Style) -> Bool {
 }
 
 spec fn Shape.is_valid(self) -> Bool {
+  longest_head = if @outline.is_closed { 0.0 } else { 1e12 }
+  if not (0.0 <= @start_head <= longest_head and 0.0 <= @end_head <= longest_head) { return false }
   is_in_range = are_within(@outline.points, 1e12)
     and every hole in @holes { are_within(hole.points, 1e12) }
   fill = @fill else return is_in_range

@@ -49,6 +49,8 @@ test "any other problem comes first, even in a later shape" {
     _,
   )
   expect sketch([huge, Shape { ..dashes[0], fill }], 7) fails :not_closed("dash")
+  expect sketch([huge, Shape { ..dashes[0], end_head: -1.0 }], 7) fails :bad_head("dash", _)
+  expect sketch([huge, Shape { ..small, end_head: 1.0 }], 7) fails :not_open("a")
   expect sketch([huge], 7, Style { bow: -1.0 }) fails :bad_style(_)
   expect sketch([small, small], seed: 7, max_points: -1) fails :duplicate_id("a")
 }

@@ -37,3 +37,22 @@ test "only a closed shape can be filled" {
   expect message([Shape { ..shape, fill: Fill { pattern: :crossed } }])
     == "shape 'a' has a fill, so its outline and holes must be closed"
 }
+
+test "a head's length is from 0 to 10^12, even where there's no line to put it on" {
+  outline = each(Contour.line(point(0.0, 0.0), point(100.0, 0.0)), Contour.polyline([]))
+  length = each(-1.0, F64.nan(), 2e12)
+  expect sketch([Shape { id: "link", outline, start_head: length }], 7) fails :bad_head("link", _)
+  expect message([Shape { id: "link", outline, end_head: length }])
+    == "shape 'link' has a head that's out of range: end_head must be from 0 to 1000000000000"
+}
+
+test "only an open outline can have a head" {
+  link = Shape { id: "link", outline: each(square.outline, Contour.polygon([])) }
+  expect sketch([Shape { ..link, start_head: 10.0 }], 7) fails :not_open("link")
+  expect message([Shape { ..link, end_head: 10.0 }])
+    == "shape 'link' has a head, so its outline must be open"
+  expect sketch([Shape { ..link, start_head: 0.0, end_head: -0.0 }], 7) == sketch([link], 7)
+
+  round_trip = Contour.polyline(square.outline.points + [square.outline.points[0]])
+  expect sketch([Shape { id: "link", outline: round_trip, end_head: 10.0 }], 7).size == 6
+}
