@@ -19,7 +19,7 @@ const landing_length = 0.7
 const lifting_length = 2.0
 
 // A stroke that begins on other ink eases onto its own course over this many times its reach.
-const settling_length = 10.0
+const settling_length = 5.0
 
 // A piece to draw, and the lengths of the ones that it meets at each end. An end that meets nothing
 // has the piece's own length.

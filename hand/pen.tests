@@ -93,11 +93,13 @@ test "a stroke from other ink begins on it, and runs past only its far end" (see
 test "a stroke from other ink eases onto its own course, with no kink" (seed: Int) {
   (line, style) = (level_line(300.0), Style { overshoot: 0.0, bow: 5.0 })
   points = draw_from(astray, alone(line), style, Dice(seed))
+
+  // Going straight onto its own course would be a jump of at least 4.
   misses = points.map(one => one.at - one.ideal)
-  for index in 1..misses.size { expect distance(misses[index - 1], misses[index]) < 1.2 }
+  for index in 1..misses.size { expect distance(misses[index - 1], misses[index]) < 2.0 }
 
   own = draw_unbroken(alone(line), style, Dice(seed))
-  for index in 20..own.size { expect distance(points[index].at, own[index].at) < 1e-9 }
+  for index in 10..own.size { expect distance(points[index].at, own[index].at) < 1e-9 }
 }
 
 test "a stroke from other ink has the points that were counted" {
