@@ -1,7 +1,7 @@
 import handmade {
   Contour, Cover, Layer, Point, Shape, Stroke, StrokePoint, Style, hide, point, sketch, stack_of,
 }
-import ./helpers { distance_to }
+import ./helpers { Drag, Figure, Hand, HeadSize, Level, distance_to, expect_carried, moved }
 import ./wires { corners }
 
 const steady = Style { bow: 0.0, tremor: 0.0, overshoot: 0.0 }
@@ -97,4 +97,139 @@ test "barbs are hidden like any other stroke, and add nothing to their shape's c
   expect spans(hide(sketch([arrow], 7, steady), [cover]))
     == ["(0, 0) to (95, 0)", "(95, -2.8868) to (91.3397, -5)", "(95, 2.8868) to (91.3397, 5)"]
   expect stack_of([arrow], 3.0) == stack_of([Shape { ..arrow, end_head: 0.0 }], 3.0)
+}
+
+data Connector { figure: Figure, start: HeadSize, end: HeadSize }
+
+fn Connector.shape(self) -> Shape {
+  outline = Contour.polyline(@figure.contour().points)
+  Shape { id: "link", outline, start_head: @start.length, end_head: @end.length }
+}
+
+data Parts { line: List<Stroke>, start: List<Stroke>, end: List<Stroke>, holes: List<Stroke> }
+
+// Sketches a shape, and sorts its strokes by their order alone.
+fn parts(shape: Shape, seed: Int, style: Style) -> Parts {
+  bare = sketch([Shape { id: shape.id, outline: shape.outline }], seed, style)
+  is_line = bare.any(stroke => stroke.points.size > 1)
+  start = bare.size
+  end = start + if is_line and shape.start_head > 0.0 { 2 } else { 0 }
+  holes = end + if is_line and shape.end_head > 0.0 { 2 } else { 0 }
+  all = sketch([shape], seed, style)
+  Parts { line: all[..start], start: all[start..end], end: all[end..holes], holes: all[holes..] }
+}
+
+test "at any size and place, barbs meet their line at one tip and keep to the limits" (
+  connector: Connector,
+  hand: Hand,
+  overshoot: Level,
+  size: Level,
+  is_far: Bool,
+  seed: Int,
+) {
+  scale = [1.0, 1e-160, 1e-6, 1e9][size]
+  shift = point(1.0, -1.0) * if is_far { 8e11 } else { 0.0 }
+  unit = max(scale, 1e-6)
+  shape = Shape {
+    id: "link",
+    outline: Contour.polyline(connector.figure.contour().points.map(at => at * scale + shift)),
+    start_head: connector.start.length * scale,
+    end_head: connector.end.length * scale,
+  }
+
+  style = Style {
+    ..hand.style(),
+    overshoot: [5.0, 0.0, 40.0, 1e12][overshoot],
+    tremor_spacing: 9.0 * unit,
+    lift_spacing: 50.0 * unit,
+  }
+
+  Parts { line, start, end, holes } = parts(shape, seed, style)
+  expect holes.is_empty()
+  expect start.all(barb => landing(barb) == landing(line[0]))
+  expect end.all(barb => landing(barb) == lift(line[line.size - 1]))
+  for barb in start + end {
+    length = (lift(barb).ideal - landing(barb).ideal).length()
+    limit = min(style.max_stray, style.max_stray_fraction * length)
+    expect barb.points.all(one => (one.at - one.ideal).length() <= limit and one.width > 0.0)
+  }
+}
+
+test "adding or resizing a head changes only that head and the side that it's on" (
+  connector: Connector,
+  resized: HeadSize,
+  hole: Figure,
+  hand: Hand,
+  seed: Int,
+) {
+  // With no lifts, each side is one stroke.
+  style = Style { ..hand.style(), lift_spacing: 1e6 }
+  shape = Shape { ..connector.shape(), holes: [hole.contour()] }
+  before = parts(shape, seed, style)
+  others = max(before.line.size - 1, 0)
+
+  at_start = parts(Shape { ..shape, start_head: resized.length }, seed, style)
+  expect at_start.line.last_items(others) == before.line.last_items(others)
+  expect at_start.end == before.end and at_start.holes == before.holes
+
+  at_end = parts(Shape { ..shape, end_head: resized.length }, seed, style)
+  expect at_end.line.first_items(others) == before.line.first_items(others)
+  expect at_end.start == before.start and at_end.holes == before.holes
+}
+
+test "on a line that's shorter than its heads, one head still leaves the other alone" (
+  sizes: [HeadSize; 3],
+  hand: Hand,
+  seed: Int,
+) {
+  style = Style { ..hand.style(), lift_spacing: each(260.0, 1.0) }
+  shape = link([(0, 0), (3, 4)], sizes[0].length, sizes[1].length)
+  before = parts(shape, seed, style)
+  expect parts(Shape { ..shape, start_head: sizes[2].length }, seed, style).end == before.end
+  expect parts(Shape { ..shape, end_head: sizes[2].length }, seed, style).start == before.start
+}
+
+test "the line doesn't poke through its tip, and barbs overshoot their outer ends" (seed: Int) {
+  strokes = sketch([Shape { ..arrow, end_head: each(3.0, 10.0, 100.0) }], seed)
+  tip = landing(strokes[1]).at
+  expect strokes.all(stroke => stroke.points.all(one => one.at.x <= tip.x))
+  for barb in strokes[1..] {
+    outward = lift(barb).ideal - landing(barb).ideal
+    expect (lift(barb).at - lift(barb).ideal).dot(outward) > 0.0
+  }
+}
+
+test "a connector that's moved takes its heads along" (connector: Connector, drag: Drag) {
+  // README.md asks for straight lines that are at least a thousandth as long as their heads.
+  shape = connector.shape()
+  longest = max(shape.start_head, shape.end_head)
+  if helpers.edges(shape.outline)
+      .any(((from, to)) => 1e-9 < (to - from).length() < longest / 1000.0) {
+    return
+  }
+
+  for shift in drag.shifts() {
+    expect_carried(sketch([shape], 7), sketch([moved(shape, shift)], 7), shift)
+  }
+}
+
+test "barbs count toward the limit, point for point" (
+  connector: Connector,
+  overshoots: Bool,
+  seed: Int,
+) {
+  (shapes, style) = ([connector.shape()], if overshoots { Style {} } else { steady })
+  whole = sketch(shapes, seed, style)
+  total = whole.sum(stroke => stroke.points.size)
+  expect sketch(shapes, seed, style, total) == whole
+  if total > 0 {
+    expect sketch(shapes, seed, style, total - 1) fails :too_big("link", _)
+  }
+}
+
+test "the longest head is drawn if it fits the limit, and is refused at once if it doesn't" {
+  shape = link([(999_999_999_999, 0), (0, 0)], 1e12, 1e12)
+  expect sketch([shape], 7, Style { tremor_spacing: 1e12, lift_spacing: 1e12 }).size == 5
+  fine = Style { tremor_spacing: each(9.0, 1e-6) }
+  expect sketch([link([(0, 0), (1, 0)], 1e12, 1e12)], 7, fine) fails :too_big("link", _)
 }

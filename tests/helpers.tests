@@ -24,6 +24,14 @@ pub fn Figure.contour(self) -> Contour {
 
 fn on_grid(x: Cell, y: Cell) -> Point { point(F64(x), F64(y)) * 12.0 }
 
+// The longest is longer than any side on the grid, and than the usual distance between lifts.
+pub table HeadSize | length: F64 {
+  absent           | 0.0
+  tiny             | 0.01
+  usual            | 14.0
+  long             | 400.0
+}
+
 pub data Hand { bow: Level, tremor: Level, stray: Level, fraction: Level, corner: Level }
 
 pub fn Hand.style(self) -> Style {

@@ -72,6 +72,13 @@ test saved_card {
   :zigzag, 1 << 40, scrawl => "32 strokes, 4607 points, e4dde07a92a7b7c0"
 }
 
+test "an arrow has the points that it always had" {
+  outline = Contour.polyline([point(10.0, 10.0), point(40.0, 10.0), point(300.0, 200.0)])
+  arrow = Shape { id: "link", outline, start_head: 100.0, end_head: 14.0 }
+  expect [Style {}, scrawl].map(style => fingerprint(sketch([arrow], 7, style)))
+    == ["7 strokes, 216 points, 4261957414eef9cb", "9 strokes, 373 points, a75c62600f93e17c"]
+}
+
 test "a curve has the points that it always had" {
   outline =
     Contour.curve(point(10.0, 10.0), point(90.0, 200.0), point(200.0, 20.0), point(400.0, 90.0))

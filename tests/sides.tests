@@ -1,6 +1,6 @@
 // Compares outlines with a plain model of a shape's sides, which shares no code with the package.
 import handmade { Contour, Point, Shape, Stroke, Style, point, sketch }
-import ./helpers { Figure, Hand, aims, distance_to, edges, ink, probes, slack }
+import ./helpers { Figure, Hand, HeadSize, aims, distance_to, edges, ink, probes, slack }
 
 // The points from one corner to the next, and the lengths of the sides that meet it there.
 data Side { points: List<Point>, before: F64 = F64.max_value(), after: F64 = F64.max_value() }
@@ -55,26 +55,58 @@ fn sides_of(contour: Contour, corner_angle: F64) -> List<Side> {
   sides
 }
 
+// A barb is like a side that meets the end of the line. `back` points along the line from the tip.
+fn barbs(tip: Point, back: Point, length: F64, side: Side) -> List<Side> {
+  along = back * (length / back.length())
+  across = point(-along.y, along.x)
+  [0.5, -0.5].map(sine => Side {
+    points: [tip, tip + along * F64.sqrt(0.75) + across * sine],
+    before: side.length(),
+  })
+}
+
+fn with_heads(take sides: List<Side>, shape: Shape) -> List<Side> {
+  if sides.is_empty() or sides[0].points.size == 1 { return sides }
+  last = sides.size - 1
+  if shape.start_head > 0.0 {
+    sides[0].before = shape.start_head
+    points = sides[0].points
+    sides += barbs(points[0], points[1] - points[0], shape.start_head, sides[0])
+  }
+
+  if shape.end_head > 0.0 {
+    sides[last].after = shape.end_head
+    points = sides[last].points.reversed()
+    sides += barbs(points[0], points[1] - points[0], shape.end_head, sides[last])
+  }
+
+  sides
+}
+
 data Line { figure: Figure, is_closed: Bool }
 
 fn Line.contour(self) -> Contour { Contour { ..@figure.contour(), is_closed: @is_closed } }
 
-data Outlined { outline: Line, holes: List<Line> }
+data Outlined { outline: Line, holes: List<Line>, heads: (HeadSize, HeadSize) }
 
 fn Outlined.shape(self) -> Shape {
   holes = @holes.first_items(3).map(hole => hole.contour())
-  Shape { id: "a", outline: @outline.contour(), holes }
+  shape = Shape { id: "a", outline: @outline.contour(), holes }
+  if @outline.is_closed { return shape }
+  Shape { ..shape, start_head: @heads.0.length, end_head: @heads.1.length }
 }
 
 fn Outlined.sides(self, style: Style) -> List<Side> {
-  ([@shape().outline] + @shape().holes).flat_map(contour => sides_of(contour, style.corner_angle))
+  shape = @shape()
+  with_heads(sides_of(shape.outline, style.corner_angle), shape)
+    + shape.holes.flat_map(hole => sides_of(hole, style.corner_angle))
 }
 
 fn ends_side(stroke: Stroke, side: Side) -> Bool {
   is_same_place(stroke.points[stroke.points.size - 1].ideal, side.points[side.points.size - 1])
 }
 
-test "each side of an outline and its holes is drawn in turn, whole and within both limits" (
+test "each side, barb and side of a hole is drawn in turn, whole and within both limits" (
   outlined: Outlined,
   lifts_often: Bool,
   hand: Hand,
@@ -102,7 +134,11 @@ test "each side of an outline and its holes is drawn in turn, whole and within b
   expect strokes.all(stroke => stroke.role is :outline)
 }
 
-test "near a corner, the shorter side sets the limit" (outlined: Outlined, hand: Hand, seed: Int) {
+test "near a corner or a tip, the shorter side sets the limit" (
+  outlined: Outlined,
+  hand: Hand,
+  seed: Int,
+) {
   style = Style { ..hand.style(), lift_spacing: 1e6 }
   strokes = sketch([outlined.shape()], seed, style)
   sides = outlined.sides(style)

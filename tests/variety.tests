@@ -41,6 +41,17 @@ test "no two sides overshoot alike" (seed: Int) {
   expect_all_different(sketch([equal_squares()], seed, Style { bow: 0.0, tremor: 0.0 }).map(misses))
 }
 
+test "no barb wobbles or presses like another, or like its line" (seed: Int) {
+  outline = Contour.line(point(0.0, 0.0), point(90.0, 0.0))
+  arrow = Shape { id: "a", outline, start_head: 90.0, end_head: 90.0 }
+  strokes = sketch([arrow], seed, each_movement())
+  expect strokes.size == 5
+
+  // Near the tip, a barb's misses come partly from the line's.
+  expect_all_different(strokes.map(stroke => copy misses(stroke)[15..]))
+  expect_all_different(strokes.map(widths))
+}
+
 test "no two lines of hatching press alike, in either layer" {
   // From this corner, both layers give their rows the same numbers.
   shape = Shape {
