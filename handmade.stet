@@ -16,7 +16,7 @@ import ./hand/hatching {
 }
 import ./hand/heads { Heads }
 import ./hand/outline {
-  aims_along, charge_outline, covers_every_side, draw_outline, follows_a_side, outline_points,
+  Ends, aims_along, charge_outline, covers_every_side, draw_outline, follows_a_side, outline_points,
 }
 import ./hand/stroke { points_in, stay_within, total_size }
 import ./hand/style
@@ -166,6 +166,13 @@ pub fn sketch(
     }
   }
 
+  // A line and its two barbs meet at exactly one tip.
+  claim if succeeds {
+    every shape in shapes {
+      shape.has_tips(outlines_in(strokes_of(result, shape.id)), seed, style)
+    }
+  }
+
   if first_problem(shapes, style) is some(problem) { fail problem }
   if max_points < 0 { fail :bad_limit(limit_range) }
 
@@ -196,6 +203,14 @@ pub fn sketch(
     invariant every done in 0..index {
       shapes[done].is_covered_by(
         outlines_in(shapes[done].draw(shapes[done].plan(seed, style), seed, style)),
+        style,
+      )
+    }
+
+    invariant every done in 0..index {
+      shapes[done].has_tips(
+        outlines_in(shapes[done].draw(shapes[done].plan(seed, style), seed, style)),
+        seed,
         style,
       )
     }
@@ -412,8 +427,12 @@ fn Shape.draw(self, plan: Plan, seed: Int, style: Style) -> List<Stroke> {
   }
 
   claim points_in(result) == plan.points(@dice(seed), style)
-  claim every drawn in result { @allows(drawn, seed, style) }
+  claim if @is_sound(style) {
+    every drawn in result { @allows(drawn, seed, style) }
+  }
+
   claim if @is_sound(style) { @is_covered_by(outlines_in(result), style) }
+  claim @has_tips(outlines_in(result), seed, style)
 
   outlines = @outlines(plan, seed, style)
   var strokes = outlines.map(points => Stroke { shape_id: @id, role: :outline, points })
@@ -431,18 +450,27 @@ fn Shape.draw(self, plan: Plan, seed: Int, style: Style) -> List<Stroke> {
 fn Shape.outlines(self, plan: Plan, seed: Int, style: Style) -> List<List<StrokePoint>> {
   proved require @has_sides(plan, style)
 
-  claim every points in result {
-    stay_within(points, style.max_stray) and @is_edged_by(points, style)
+  claim every points in result { stay_within(points, style.max_stray) }
+  claim if @is_sound(style) {
+    every points in result { @is_edged_by(points, style) }
   }
 
   claim if @is_sound(style) { @is_covered_by(result, style) }
+  claim @has_tips(result, seed, style)
   claim total_size(result) == plan.edge_points(@dice(seed), style)
 
   dice = @dice(seed)
   var outlines =
     draw_outline(@outline, plan.outline, style, dice.named("outline"), plan.heads.ends())
+  prove if @is_sound(style) and not @outline.is_closed {
+    plan.heads.can_begin_on(outlines, style)
+  } by {
+    heads.lines_steady_for_heads(outlines, plan.outline, @start_head, @end_head, style)
+  }
+
   outlines.append(plan.heads.draw(outlines, style, dice))
   for index, hole in @holes {
+    invariant @has_tips(outlines, seed, style)
     invariant total_size(outlines) + plan.hole_points(dice, style, index)
       == plan.edge_points(dice, style)
     invariant if @is_sound(style) {
@@ -503,12 +531,13 @@ pub proof fn the_limit_never_changes_a_drawing(
   }
 }
 
-// Stray is measured from `ideal`, and in an outline that's on a contour that the caller gave.
+// Stray is measured from `ideal`, and in an outline that's on a barb or on a contour that the
+// caller gave.
 pub proof fn outlines_aim_at_their_contours(shapes: [Shape], seed: Int, style: Style, limit: Int) {
   claim if sketch(shapes, seed, style, limit) returns strokes {
     every drawn in strokes {
       drawn.role is :hatching or any shape in shapes {
-        shape.id == drawn.shape_id and shape.is_target_of(drawn.points)
+        shape.id == drawn.shape_id and shape.is_target_of(drawn.points, style)
       }
     }
   }
@@ -518,7 +547,7 @@ pub proof fn outlines_aim_at_their_contours(shapes: [Shape], seed: Int, style: S
     prove every drawn in strokes {
       every shape in shapes {
         if drawn.role is :outline and shape.allows(drawn, seed, style) {
-          shape.is_target_of(drawn.points)
+          shape.is_target_of(drawn.points, style)
         }
       }
     } by {
@@ -530,7 +559,7 @@ pub proof fn outlines_aim_at_their_contours(shapes: [Shape], seed: Int, style: S
 proof fn edges_aim_at_contours(shape: Shape, points: [StrokePoint], style: Style) {
   require shape.is_valid(), shape.is_edged_by(points, style)
 
-  claim shape.is_target_of(points)
+  claim shape.is_target_of(points, style)
 }
 
 proof fn valid_shapes_are_sound(shape: Shape, style: Style) {
@@ -548,10 +577,15 @@ pub proof fn revealed_ink_stays(strokes: [Stroke], sooner: F64, later: F64) {
 
 spec fn Shape.has_sides(self, plan: Plan, style: Style) -> Bool {
   identical(plan.outline, split_at_corners(@outline, style.corner_angle))
+    and identical(plan.heads, @heads(style))
     and plan.holes.size == @holes.size
     and every index, hole in @holes {
       identical(plan.holes[index], split_at_corners(hole, style.corner_angle))
     }
+}
+
+spec fn Shape.heads(self, style: Style) -> Heads {
+  Heads(split_at_corners(@outline, style.corner_angle), @start_head, @end_head)
 }
 
 spec fn all_strokes(shapes: [Shape], seed: Int, style: Style) -> [Stroke] {
@@ -576,7 +610,9 @@ spec fn Plan.points(self, dice: Dice, style: Style) -> Int {
 }
 
 spec fn Plan.edge_points(self, dice: Dice, style: Style) -> Int {
-  outline_points(@outline, style, dice.named("outline"), 0) + @hole_points(dice, style, 0)
+  outline_points(@outline, style, dice.named("outline"), 0)
+    + @heads.points(style)
+    + @hole_points(dice, style, 0)
 }
 
 // The points that the holes take, from the one at this index on.
@@ -598,12 +634,15 @@ spec fn Shape.allows(self, drawn: Stroke, seed: Int, style: Style) -> Bool {
 }
 
 spec fn Shape.is_edged_by(self, points: [StrokePoint], style: Style) -> Bool {
-  follows_a_side(points, @outline, style)
-    or any hole in @holes { follows_a_side(points, hole, style) }
+  follows_a_side(points, @outline, style, @heads(style).ends())
+    or @heads(style).are_followed_by(points, style)
+    or any hole in @holes { follows_a_side(points, hole, style, Ends {}) }
 }
 
-spec fn Shape.is_target_of(self, points: [StrokePoint]) -> Bool {
-  aims_along(points, @outline) or any hole in @holes { aims_along(points, hole) }
+spec fn Shape.is_target_of(self, points: [StrokePoint], style: Style) -> Bool {
+  aims_along(points, @outline)
+    or @heads(style).are_followed_by(points, style)
+    or any hole in @holes { aims_along(points, hole) }
 }
 
 spec fn Shape.is_shaded_by(self, points: [StrokePoint], seed: Int, style: Style) -> Bool {
@@ -618,9 +657,23 @@ spec fn Shape.is_covered_by(self, outlines: [List<StrokePoint>], style: Style) -
     and every hole in @holes { covers_every_side(outlines, hole, style) }
 }
 
+// The strokes begin with the outline's own. Its barbs come next, and start where its ink begins or
+// ends.
+spec fn Shape.has_tips(self, outlines: [List<StrokePoint>], seed: Int, style: Style) -> Bool {
+  opaque
+
+  heads = @heads(style)
+  sides = split_at_corners(@outline, style.corner_angle)
+  line = draw_outline(@outline, sides, style, @dice(seed).named("outline"), heads.ends())
+  line.size <= outlines.size
+    and identical(outlines[..line.size], line)
+    and heads.meet_at_tips(line, outlines[line.size..])
+}
+
 // What drawing relies on. It follows from what `sketch` checks.
 spec fn Shape.is_sound(self, style: Style) -> Bool {
   style.is_valid()
+    and @has_valid_heads()
     and are_finite(@outline.points)
     and every hole in @holes { are_finite(hole.points) }
 }
@@ -638,13 +691,17 @@ spec fn can_sketch(shapes: [Shape], style: Style) -> Bool {
 }
 
 spec fn Shape.is_valid(self) -> Bool {
-  longest_head = if @outline.is_closed { 0.0 } else { 1e12 }
-  if not (0.0 <= @start_head <= longest_head and 0.0 <= @end_head <= longest_head) { return false }
+  if not @has_valid_heads() { return false }
   is_in_range = are_within(@outline.points, 1e12)
     and every hole in @holes { are_within(hole.points, 1e12) }
   fill = @fill else return is_in_range
   is_closed = @outline.is_closed and every hole in @holes { hole.is_closed }
   is_in_range and is_closed and 1e-6 <= fill.gap <= 1e12 and -1e12 <= fill.angle <= 1e12
+}
+
+spec fn Shape.has_valid_heads(self) -> Bool {
+  longest = if @outline.is_closed { 0.0 } else { 1e12 }
+  0.0 <= @start_head <= longest and 0.0 <= @end_head <= longest
 }
 
 spec fn have_distinct_ids(shapes: [Shape]) -> Bool {

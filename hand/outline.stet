@@ -5,9 +5,9 @@ import ../geometry/piece { Piece, ideal_path, split_at_corners }
 import ./budget { Budget }
 import ./dice { Dice }
 import ./pen { Feature }
-import ./stroke { StrokePoint, stay_within, total_size }
+import ./stroke { StrokePoint, first_point, last_point, stay_within, total_size }
 import ./style { Style }
-import ./tracing { covers, follows }
+import ./tracing { covers, follows, is_placed }
 
 // The lengths of whatever meets an open contour at each of its ends.
 pub data Ends { start: F64? = none, end: F64? = none }
@@ -25,9 +25,10 @@ pub fn draw_outline(
   spec is_sound = are_finite(contour.points) and style.is_valid()
 
   claim every points in result { stay_within(points, style.max_stray) }
-  claim every points in result { follows_a_side(points, contour, style) }
+  claim every points in result { follows_a_side(points, contour, style, ends) }
   claim if is_sound { covers_every_side(result, contour, style) }
   claim total_size(result) == outline_points(pieces, style, dice, 0)
+  claim if is_sound { reaches_ends(result, pieces, contour.is_closed, ends, style) }
 
   var strokes = List<List<StrokePoint>>()
   for index, piece in pieces {
@@ -35,6 +36,16 @@ pub fn draw_outline(
       == outline_points(pieces, style, dice, 0)
     invariant if is_sound {
       every done in 0..index { covers(strokes, pieces[done]) }
+    }
+
+    invariant if index == 0 {
+      strokes.is_empty()
+    } else {
+      is_placed(first_point(strokes), side(pieces, 0, contour.is_closed, ends), 0.0, style)
+    }
+
+    invariant if is_sound and index > 0 {
+      ends_side(strokes, side(pieces, index - 1, contour.is_closed, ends), style)
     }
 
     feature = Feature {
@@ -47,7 +58,7 @@ pub fn draw_outline(
         else piece.length(),
     }
 
-    prove identical(feature, side(pieces, index, contour.is_closed))
+    prove identical(feature, side(pieces, index, contour.is_closed, ends))
 
     // The dice go by a piece's number and not its place, so it keeps its look while it's dragged.
     strokes.append(pen.draw_with_lifts(feature, style, dice.numbered(index)))
@@ -86,11 +97,16 @@ pub spec fn outline_points(pieces: [Piece], style: Style, dice: Dice, from: Int)
     + outline_points(pieces, style, dice, from + 1)
 }
 
-pub spec fn follows_a_side(points: [StrokePoint], contour: Contour, style: Style) -> Bool {
+pub spec fn follows_a_side(
+  points: [StrokePoint],
+  contour: Contour,
+  style: Style,
+  ends: Ends,
+) -> Bool {
   if are_finite(contour.points) and not aims_along(points, contour) { return false }
   pieces = split_at_corners(contour, style.corner_angle)
   any index in 0..pieces.size {
-    follows(points, side(pieces, index, contour.is_closed), style)
+    follows(points, side(pieces, index, contour.is_closed, ends), style)
   }
 }
 
@@ -106,16 +122,35 @@ pub spec fn covers_every_side(
   every piece in split_at_corners(contour, style.corner_angle) { covers(strokes, piece) }
 }
 
+// The ink begins at the start of the first side, and stops at the end of the last.
+pub spec fn reaches_ends(
+  strokes: [List<StrokePoint>],
+  pieces: [Piece],
+  is_closed: Bool,
+  ends: Ends,
+  style: Style,
+) -> Bool {
+  if pieces.is_empty() { return true }
+  is_placed(first_point(strokes), side(pieces, 0, is_closed, ends), 0.0, style)
+    and ends_side(strokes, side(pieces, pieces.size - 1, is_closed, ends), style)
+}
+
+spec fn ends_side(strokes: [List<StrokePoint>], feature: Feature, style: Style) -> Bool {
+  length = feature.piece.length()
+  if length > 0.0 { is_placed(last_point(strokes), feature, length, style) }
+}
+
 // This finds the neighbors in its own way, so that a slip in the code doesn't change the claim.
-spec fn side(pieces: [Piece], index: Int, is_closed: Bool) -> Feature {
+pub spec fn side(pieces: [Piece], index: Int, is_closed: Bool, ends: Ends) -> Feature {
   require 0 <= index < pieces.size
 
   last = pieces.size - 1
-  before = if index > 0 { index - 1 } else if is_closed { last } else { index }
-  after = if index < last { index + 1 } else if is_closed { 0 } else { index }
+  own = pieces[index].length()
+  before_first = if is_closed { pieces[last].length() } else { ends.start else own }
+  after_last = if is_closed { pieces[0].length() } else { ends.end else own }
   Feature {
     piece: pieces[index],
-    length_before: pieces[before].length(),
-    length_after: pieces[after].length(),
+    length_before: if index > 0 { pieces[index - 1].length() } else { before_first },
+    length_after: if index < last { pieces[index + 1].length() } else { after_last },
   }
 }

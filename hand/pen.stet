@@ -4,9 +4,9 @@ import ../geometry/path { are_finite }
 import ../geometry/piece { Piece, tie_margin }
 import ./budget { Budget }
 import ./dice { Dice, ease }
-import ./stroke { StrokePoint, total_size }
+import ./stroke { StrokePoint, first_point, last_point, total_size }
 import ./style { Style }
-import ./tracing { aims_at, covers, follows, is_allowed, passes, runs_over }
+import ./tracing { aims_at, covers, follows, is_allowed, is_placed, keeps_to, passes, runs_over }
 
 // Enough points that a tremor, or the bow of a short stroke, looks like a curve.
 const points_per_tremor = 3.0
@@ -36,6 +36,10 @@ pub fn draw_with_lifts(feature: Feature, style: Style, dice: Dice) -> List<List<
   claim every points in result { follows(points, feature, style) }
   claim if are_finite(feature.piece.points) and style.is_valid() { covers(result, feature.piece) }
   claim total_size(result) == points_with_lifts(feature.piece, style, dice)
+  claim is_placed(first_point(result), feature, 0.0, style)
+  claim if are_finite(feature.piece.points) and style.is_valid() and feature.piece.length() > 0.0 {
+    is_placed(last_point(result), feature, feature.piece.length(), style)
+  }
 
   gestures = plan_gestures(feature.piece.length(), style, dice)
   gestures.map(gesture => draw_overshooting(feature, gesture, style, dice))
@@ -77,6 +81,10 @@ fn plan_gestures(length: F64, style: Style, dice: Dice) -> List<Gesture> {
   }
 
   claim identical(result, gestures_from(0, 0.0, length, style, dice))
+  claim result.size > 0 and identical(result[0].from, 0.0)
+  claim if is_sound {
+    result.last() is some(last) and last.from <= last.to and identical(last.to, length)
+  }
 
   var gestures = List<Gesture>(), from = 0.0
   loop {
@@ -84,8 +92,9 @@ fn plan_gestures(length: F64, style: Style, dice: Dice) -> List<Gesture> {
       gestures + gestures_from(gestures.size, from, length, style, dice),
       gestures_from(0, 0.0, length, style, dice),
     )
+    invariant identical(if gestures.is_empty() { from } else { gestures[0].from }, 0.0)
     invariant if is_sound {
-      not from.is_nan() and every gesture in gestures { gesture.to <= length }
+      from <= length and every gesture in gestures { gesture.to <= length }
     }
 
     invariant if is_sound {
@@ -111,7 +120,7 @@ fn plan_gesture(number: Int, from: F64, length: F64, style: Style, dice: Dice) -
   claim identical(result.0.from, from)
   claim if is_sound { result.0.to <= length }
   claim if is_sound {
-    if result.1 is some(next) { next <= result.0.to } else { result.0.to == length }
+    if result.1 is some(next) { next <= result.0.to } else { identical(result.0.to, length) }
   }
 
   own = dice.numbered(number)
@@ -132,6 +141,7 @@ fn draw_overshooting(
   }
 
   claim result.size == count_overshooting(feature.piece, gesture, style)
+  claim gesture.has_ends(result, feature, style)
 
   var points = draw_gesture(feature, gesture, style)
   if style.overshoot == 0.0 or points.size < 2 { return points }
@@ -168,7 +178,7 @@ fn overshoot(
   share: F64,
   style: Style,
 ) -> StrokePoint {
-  claim is_allowed(result, feature, style)
+  claim is_allowed(result, feature, style) and is_placed(result, feature, end, style)
 
   onward = feature.piece.heading(end, style.overshoot) * (style.overshoot * share)
   offset = gesture.wobble(feature.piece, end, style) + onward
@@ -191,6 +201,9 @@ pub fn draw_from(
   style: Style,
   dice: Dice,
 ) -> List<StrokePoint> {
+  claim result.size == count_from(feature.piece, style) and identical(result[0], start)
+  claim every index in 1..result.size { keeps_to(result[index], feature.piece, style) }
+
   length = feature.piece.length()
   gesture = Gesture(0.0, length, dice)
   settled = min(length, settling_length * min(style.reach(), style.stray_limit(length)))
@@ -217,6 +230,9 @@ pub fn draw_from(
 
 // How many points draw_from makes.
 pub fn count_from(piece: Piece, style: Style) -> i128 {
+  claim never panics
+  claim 1 <= result <= 1 << 121
+
   count = 1 + count_steps(piece, 0.0, piece.length(), style)
   if style.overshoot != 0.0 and count >= 2 { count + 1 } else { count }
 }
@@ -228,6 +244,7 @@ fn draw_gesture(feature: Feature, gesture: Gesture, style: Style) -> List<Stroke
   }
 
   claim result.size == 1 + count_steps(feature.piece, gesture.from, gesture.to, style)
+  claim gesture.has_ends(result, feature, style)
 
   stops = gesture.stops(feature.piece, style)
   var points = List<StrokePoint>()
@@ -235,6 +252,7 @@ fn draw_gesture(feature: Feature, gesture: Gesture, style: Style) -> List<Stroke
     invariant points.size == index
     invariant every done in 0..index {
       identical(points[done].ideal, feature.piece.at(stops[done]))
+        and is_placed(points[done], feature, stops[done], style)
     }
 
     wobble = gesture.wobble(feature.piece, along, style)
@@ -247,7 +265,7 @@ fn draw_gesture(feature: Feature, gesture: Gesture, style: Style) -> List<Stroke
 // Every point is made here. Where there's no room for the hand's full reach, all of its movements
 // shrink alike, since cutting off just the large ones would leave flat spots.
 fn Feature.place(self, along: F64, offset: Point, width: F64, style: Style) -> StrokePoint {
-  claim is_allowed(result, self, style)
+  claim is_allowed(result, self, style) and is_placed(result, self, along, style)
 
   room = @room(along, style)
   reach = style.reach()
@@ -296,12 +314,18 @@ fn Gesture.stops(self, piece: Piece, style: Style) -> List<F64> {
   }
 
   claim result.size == 1 + count_steps(piece, @from, @to, style)
+  claim identical(result[0], @from)
+  claim if @fits(piece) and @to > 0.0 { identical(result[result.size - 1], @to) }
 
   parts = stretches(piece, @from, @to, style)
   var stops: List<F64> = [@from]
   for index, Stretch { start, end, steps } in parts {
     invariant stops.size == 1 + parts[..index].sum(part => part.steps)
     invariant identical(stops[0], @from)
+    invariant identical(
+      stops[stops.size - 1],
+      if index == 0 { @from } else { parts[index - 1].end },
+    )
     invariant every done in 0..index {
       any stop in stops { identical(stop, parts[done].end) }
     }
@@ -325,7 +349,10 @@ pub fn count_steps(piece: Piece, from: F64, to: F64, style: Style) -> i128 {
 fn stretches(piece: Piece, from: F64, to: F64, style: Style) -> List<Stretch> {
   spec fits = are_finite(piece.points) and from <= to <= piece.length()
 
-  claim if fits { from == to or ends_at(result, to) }
+  claim if fits {
+    if result.last() is some(last) { last.end == to } else { from == to }
+  }
+
   claim if fits {
     every bend in piece.distances {
       if from < bend < to { ends_at(result, bend) }
@@ -337,7 +364,7 @@ fn stretches(piece: Piece, from: F64, to: F64, style: Style) -> List<Stretch> {
   first = piece.distances.partition_point(reached => reached <= from)
   for index, bend in piece.distances[first..] {
     invariant found.size <= index
-    invariant if fits { (start == from or ends_at(found, start)) and start <= to }
+    invariant if fits { start == (found.last()?.end else from) and start <= to }
     invariant identical(
       start,
       if index == 0 { from } else { min(piece.distances[first + index - 1], to) },
@@ -385,6 +412,11 @@ fn Gesture.width(self, along: F64, style: Style) -> F64 {
 
 spec fn Gesture.fits(self, piece: Piece) -> Bool {
   are_finite(piece.points) and @from <= @to <= piece.length()
+}
+
+spec fn Gesture.has_ends(self, points: [StrokePoint], feature: Feature, style: Style) -> Bool {
+  is_placed(points.first(), feature, @from, style)
+    and if @fits(feature.piece) and @to > 0.0 { is_placed(points.last(), feature, @to, style) }
 }
 
 spec fn ends_at(parts: [Stretch], along: F64) -> Bool {

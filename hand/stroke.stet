@@ -19,6 +19,11 @@ pub spec fn stay_within(points: [StrokePoint], limit: F64) -> Bool {
   every point in points { point.is_within(limit) }
 }
 
+// Where the pen first comes down, and where it's last lifted.
+pub spec fn first_point(lists: [List<StrokePoint>]) -> StrokePoint? { lists.first()?.first() }
+
+pub spec fn last_point(lists: [List<StrokePoint>]) -> StrokePoint? { lists.last()?.last() }
+
 pub spec fn points_in(strokes: [Stroke]) -> Int { strokes.sum(stroke => stroke.points.size) }
 
 pub spec fn total_size(lists: [List<StrokePoint>]) -> Int { lists.sum(points => points.size) }

@@ -13,10 +13,24 @@ pub spec fn follows(points: [StrokePoint], feature: Feature, style: Style) -> Bo
 pub spec fn is_allowed(point: StrokePoint, feature: Feature, style: Style) -> Bool {
   opaque
 
-  (not are_finite(feature.piece.points) or lies_on(point.ideal, feature.piece.points))
-    and point.is_within(style.max_stray)
-    and point.is_within(style.max_stray_fraction * feature.piece.length())
+  keeps_to(point, feature.piece, style)
     and any along: F64 { spares_neighbors(point, feature, along, style) }
+}
+
+// The point is aimed at the piece, and is within both of the style's limits for it.
+pub spec fn keeps_to(point: StrokePoint, piece: Piece, style: Style) -> Bool {
+  (not are_finite(piece.points) or lies_on(point.ideal, piece.points))
+    and point.is_within(style.max_stray)
+    and point.is_within(style.max_stray_fraction * piece.length())
+}
+
+// There is such a point, and it's allowed at just this distance along the feature.
+pub spec fn is_placed(point: StrokePoint?, feature: Feature, along: F64, style: Style) -> Bool {
+  opaque
+
+  point is some(one)
+    and one.is_within(style.max_stray)
+    and spares_neighbors(one, feature, along, style)
 }
 
 // The fraction also applies to each neighbor's length, plus the distance to that neighbor.
