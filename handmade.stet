@@ -470,7 +470,6 @@ fn Shape.outlines(self, plan: Plan, seed: Int, style: Style) -> List<List<Stroke
 
   outlines.append(plan.heads.draw(outlines, style, dice))
   for index, hole in @holes {
-    invariant @has_tips(outlines, seed, style)
     invariant total_size(outlines) + plan.hole_points(dice, style, index)
       == plan.edge_points(dice, style)
     invariant if @is_sound(style) {

@@ -192,6 +192,7 @@ pub proof fn lines_steady_for_heads(
 
   claim heads.can_begin_on(line, style)
 
+  // Each end of the line has a neighbor that's no longer than either barb there.
   if heads.start is some(head) and first_point(line) is some(tip) {
     feature = outline.side(sides, 0, false, heads.ends())
     tips_keep_to_barbs(tip, feature, 0.0, head.first, style)

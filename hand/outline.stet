@@ -32,6 +32,7 @@ pub fn draw_outline(
 
   var strokes = List<List<StrokePoint>>()
   for index, piece in pieces {
+    // The pieces so far are counted and covered, and the ink runs from their start to their end.
     invariant total_size(strokes) + outline_points(pieces, style, dice, index)
       == outline_points(pieces, style, dice, 0)
     invariant if is_sound {

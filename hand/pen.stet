@@ -92,7 +92,6 @@ fn plan_gestures(length: F64, style: Style, dice: Dice) -> List<Gesture> {
       gestures + gestures_from(gestures.size, from, length, style, dice),
       gestures_from(0, 0.0, length, style, dice),
     )
-    invariant identical(if gestures.is_empty() { from } else { gestures[0].from }, 0.0)
     invariant if is_sound {
       from <= length and every gesture in gestures { gesture.to <= length }
     }
@@ -321,7 +320,6 @@ fn Gesture.stops(self, piece: Piece, style: Style) -> List<F64> {
   var stops: List<F64> = [@from]
   for index, Stretch { start, end, steps } in parts {
     invariant stops.size == 1 + parts[..index].sum(part => part.steps)
-    invariant identical(stops[0], @from)
     invariant identical(
       stops[stops.size - 1],
       if index == 0 { @from } else { parts[index - 1].end },
@@ -363,7 +361,6 @@ fn stretches(piece: Piece, from: F64, to: F64, style: Style) -> List<Stretch> {
   var found = List<Stretch>(), start = from
   first = piece.distances.partition_point(reached => reached <= from)
   for index, bend in piece.distances[first..] {
-    invariant found.size <= index
     invariant if fits { start == (found.last()?.end else from) and start <= to }
     invariant identical(
       start,
