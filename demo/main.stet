@@ -38,16 +38,22 @@ fn diagram() -> List<Shape> {
     Shape { id: "baseline", outline: Contour.line(point(40.0, 445.0), point(760.0, 445.0)) },
   ]
 
-  shapes += arrow("request", Contour.line(point(275.0, 115.0), point(330.0, 115.0)))
-  shapes += arrow("job", Contour.line(point(530.0, 115.0), point(588.0, 115.0)))
-  shapes += arrow(
-    "save",
-    Contour.curve(
-      point(690.0, 210.0),
-      point(710.0, 290.0),
-      point(690.0, 335.0),
-      point(626.0, 340.0),
-    ),
+  shapes.push(Shape {
+    ..arrow("request", Contour.line(point(275.0, 115.0), point(330.0, 115.0))),
+    start_head: head_length,
+  })
+
+  shapes.push(arrow("job", Contour.line(point(530.0, 115.0), point(588.0, 115.0))))
+  shapes.push(
+    arrow(
+      "save",
+      Contour.curve(
+        point(690.0, 210.0),
+        point(710.0, 290.0),
+        point(690.0, 335.0),
+        point(626.0, 340.0),
+      ),
+    )
   )
 
   // The wobble shrinks along with these.
@@ -86,7 +92,7 @@ fn lane() -> List<Shape> {
     shapes.push(Shape { id: "card {card}", outline: Contour.rectangle(corner, 150.0, 90.0) })
   }
 
-  shapes + arrow("review", Contour.line(point(275.0, 570.0), point(578.0, 570.0)))
+  shapes + [arrow("review", Contour.line(point(275.0, 570.0), point(578.0, 570.0)))]
 }
 
 data Label { words: Text, center: Point }
@@ -115,13 +121,9 @@ fn gear(center: Point, radius: F64) -> Contour {
   }))
 }
 
-fn arrow(id: Str, shaft: Contour) -> List<Shape> {
-  tip = shaft.points[shaft.points.size - 1]
-  back = (shaft.points[shaft.points.size - 2] - tip).normalize_or_zero() * 14.0
-  spread = back.perpendicular() / 2.0
-  head = Contour.polyline([tip + back + spread, tip, tip + back - spread])
-  [Shape { id, outline: shaft }, Shape { id: "{id} head", outline: head }]
-}
+const head_length = 16.0
+
+fn arrow(id: Str, outline: Contour) -> Shape { Shape { id, outline, end_head: head_length } }
 
 table shading_color(shape_id: Str) -> Str {
   "browser" => "#3d74b8"

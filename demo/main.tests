@@ -13,3 +13,11 @@ test "each label is in the picture, with no ink behind it" {
     expect offsets.all(offset => offset.x > 34.0 or offset.y > 8.0)
   }
 }
+
+test "each connector shows a head, whose barbs begin where its line ends" {
+  for id in ["request", "job", "save", "review"] {
+    own = shown_strokes().filter(stroke => stroke.shape_id == id)
+    tip = own[0..own.size - if id == "request" { 4 } else { 2 }].last()?.points.last()
+    expect own.last_items(2).all(barb => barb.points.first() == tip)
+  }
+}
