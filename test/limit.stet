@@ -58,6 +58,15 @@ fn main() {
     Style { tremor_spacing: 0.000001, lift_spacing: 1e12 },
   )
 
+  link = Shape { ..card, outline: Contour.line(point(0.0, 0.0), point(100.0, 0.0)) }
+  must_refuse("the longest heads", [Shape { ..link, start_head: 1e12, end_head: 1e12 }])
+
+  // The line has 37 points, and each barb has 2,499,990.
+  near_limit = sketch([Shape { ..link, start_head: 7_499_964.0, end_head: 7_499_964.0 }], seed: 7)
+  if near_limit.size != 5 or near_limit.sum(stroke => stroke.points.size) != 9_999_997 {
+    panic("the longest heads that fit weren't drawn whole")
+  }
+
   cover = Contour.rectangle(point(0.0, 0.0), 200.0, 130.0)
   must_refuse("rows with no ink", [Shape { ..shaded_card(:parallel, 0.000001), holes: [cover] }])
 
