@@ -23,10 +23,10 @@ fn main() {
 }
 ```
 
-demo/main.stet draws a whole diagram in color, with stacked cards and labels: `stet run demo/main.stet > sketch.svg`.
+demo/main.stet draws a whole diagram in color, with arrows, stacked cards and labels: `stet run demo/main.stet > sketch.svg`.
 
 ## Shapes
-A `Shape` has an `id`, an `outline`, and optionally `holes` and a `fill`. Make an outline or a hole with `Contour.line`, `polyline`, `polygon`, `rectangle`, `rounded_rectangle`, `ellipse`, `circle` or `curve` (a cubic Bézier). A contour is just a list of `points`, so you can join several or supply your own.
+A `Shape` has an `id`, an `outline`, and optionally `holes`, a `fill` and arrowheads. Make an outline or a hole with `Contour.line`, `polyline`, `polygon`, `rectangle`, `rounded_rectangle`, `ellipse`, `circle` or `curve` (a cubic Bézier). A contour is just a list of `points`, so you can join several or supply your own.
 
 A circle is 96 straight lines, and those are its ideal line. They're up to 0.054% of the radius inside the true circle, which is 0.5 at a radius of 1,000, and more than the default `max_stray` from about 15,000. For a rounder one, give `Contour.polygon` more points.
 
@@ -34,10 +34,30 @@ A `Fill` has a `pattern` (`:zigzag`, `:crossed` or `:parallel`), a `gap` between
 
 A shape that's only moved, with its holes, has the same strokes: as many, in the same order, with as many points, each moved along with it to within 0.000001. **That holds for shapes of ordinary pixel sizes, up to a million units from the origin.** There, rounding bends the shape itself by about 10⁻¹⁰. So keep its sides longer than 0.01 and its gap at least 0.1, and if a row crosses an edge at less than about 0.01°, expect that line's end to slide by more than 0.000001. A line can also come and go if a corner misses its row by just the margin for touching it, about 0.0000001 at the usual gap, to within that rounding.
 
+## Arrowheads
+An open outline can have a head at either end, or both. `start_head` and `end_head` are their lengths, from 0 to 10¹², and the default of 0 means no head:
+
+```stet
+link = Shape {
+  id: "link",
+  outline: Contour.line(point(20.0, 50.0), point(180.0, 50.0)),
+  end_head: 14.0,
+}
+```
+
+A head is two barbs of that length, which run back from the end at 30° to either side of the outline's straight line there. Repeated points don't count, and an outline that's only a dot, or is empty, gets no heads.
+
+- Each barb is one `:outline` stroke, from the tip outward. Both begin exactly where the line's ink begins or ends, so nothing pokes through.
+- Barbs come after the outline's strokes and before any hole's, the start's head first. In a head that points toward greater x, the barb with the lesser y is first, and that order turns with the head.
+- The tip is part of the barbs, so it strays by no more than `max_stray_fraction` of their length. Adding or resizing a head can therefore steady the side that it's on. It leaves alone the other sides, the other head and the holes.
+- Barbs count toward `max_points`, and are painted, revealed and hidden like any other stroke. They add nothing to their shape's cover.
+
+A head moves with its shape, within the limits above, if the straight line that aims it is at least a thousandth of the head's length. Rounding turns a shorter line enough to swing the barbs by more.
+
 ## Calls
 | Call | What it returns |
 |-|-|
-| `sketch(shapes, seed, style, max_points)` | The strokes of each shape in turn: its outline, its holes and then its hatching |
+| `sketch(shapes, seed, style, max_points)` | The strokes of each shape in turn: its outline, its heads, its holes and then its hatching |
 | `hide(strokes, stack, max_points)` | What still shows of the strokes, behind the layers that are in front of them |
 | `stack_of(shapes, margin = 0)` | A layer for each shape, in order, that covers with its own outline and holes, filled or not |
 | `silhouette(stroke)` | A polygon to fill by the nonzero rule, for renderers whose lines can't vary in width |
@@ -49,7 +69,7 @@ A `Stroke` has a `shape_id`, a `role` (`:outline` or `:hatching`) and `points`. 
 
 You can change a stroke before you paint it. `silhouette` and `svg_path` leave out any point whose width, or either coordinate of its `at`, is NaN or beyond ±10¹⁵, and draw the rest as if it weren't there. In the points that remain, a negative width counts as 0. With none left, the polygon and the path are empty.
 
-`sketch` fails with a `Problem` if two shapes share an id, a setting is out of range, a coordinate is NaN or beyond ±10¹², a filled shape isn't closed, or the drawing is too big.
+`sketch` fails with a `Problem` if two shapes share an id, a setting is out of range, a coordinate is NaN or beyond ±10¹², a filled shape isn't closed, a head's length is out of range (`:bad_head`), a closed outline has a head (`:not_open`), or the drawing is too big.
 
 ## The limit on points
 `max_points` limits the points of all the strokes together, and is 10,000,000 unless you give another, as in `sketch(shapes, seed: 7, max_points: 100_000)`. A drawing with exactly that many is drawn. One with more fails with `:too_big(id, limit)`, which names the first shape that takes the total past the limit. Any other problem is reported first, and a negative limit is `:bad_limit`. The limit never thins a drawing, so a saved one that's over the default looks as it did if you raise it.
@@ -103,7 +123,7 @@ Lengths are in your shapes' units. The defaults suit pixels, so for other units 
 | `overshoot` | 5 | The most that it runs past a corner or an end |
 | `lift_spacing` | 260 | About how far the pen goes along an outline before it lifts |
 | `max_stray` | 8 | The farthest that any point may be from its ideal line |
-| `max_stray_fraction` | 0.1 | The same, as a fraction of the length of its side, loop or line of hatching |
+| `max_stray_fraction` | 0.1 | The same, as a fraction of the length of its side, loop, barb or line of hatching |
 | `width`, `hatching_width` | 1.8, 0.9 | The pen's usual width |
 | `pressure_variation` | 0.45 | The fraction of that width which pressure may add or take away |
 | `corner_angle` | 30 | A turn of more degrees than this is a corner |
@@ -115,9 +135,10 @@ A *side* here runs from corner to corner of an outline or a hole, or is the whol
 - With the same seed and style, a shape has identical strokes in any two drawings, whatever else is in them, in whatever order and with whatever limits.
 - A drawing never has more points than its limit, and any two limits that accept it give identical strokes.
 - A drawing is refused for its size only if its points, or its count of crossings, are past the limit, and the `Problem` names the first shape where that happens. That the count is of real crossings is only tested.
-- In an outline or a hole, each point's `ideal` place is on the contour that you gave, apart from the rounding of one interpolation. That contour leaves out only repeated points. Within a million units of the origin, a repeat is at most 0.000000002 from the point that it repeats.
+- In an outline or a hole, barbs aside, each point's `ideal` place is on the contour that you gave, apart from the rounding of one interpolation. That contour leaves out only repeated points. Within a million units of the origin, a repeat is at most 0.000000002 from the point that it repeats.
 - The sides make up the whole contour, none runs on past a corner, and a side's length is the sum of its straight lines. Telling whether a turn is a corner is only tested, and so is starting a closed contour at one.
 - Every part of every side is within some stroke, which aims at both ends of its stretch and at each bend between them. The order of those points is only tested.
+- Each head that you give a line has two strokes right after the outline's, and both begin on the very point where the line's ink begins or ends. Each point of a barb has its `ideal` place on the line that was planned for a barb, if that line's length is finite. That it is, where it lies, and that all of it is drawn, is only tested.
 - In hatching, each point's `ideal` place is on one of the lines that were planned for its stroke, if their ends are finite. Where those lines are, and that all of each is drawn, is only tested.
 - `sketch` fails for just the reasons above, and accepts everything else. It's never `:too_big` if there's another problem. Which of the others it gives is only tested.
 - `drawn_so_far` returns a beginning of the drawing, unchanged apart from the point at the pen's tip. For a distance above 0, it stops in the first step that would go past it, and is a beginning of what any greater distance gives. Where the tip is within that step is only tested.
@@ -127,16 +148,17 @@ A *side* here runs from corner to corner of an outline or a hole, or is the whol
 
 **Checked for every point as it's made.** Wobble is scaled to fit these limits, and a point that rounding still carries too far is put on its `ideal` place. It's proved that no point that `sketch` returns is farther from that place than:
 - `max_stray`.
-- `max_stray_fraction` of the length of its side, or of its line of hatching.
+- `max_stray_fraction` of the length of its side, of its line of hatching, or of its barb if that's finite.
 - On a side, that fraction of a neighboring side's length plus the distance along to it.
 - In hatching, half the gap.
 
 **Only tested,** mostly on generated shapes, styles and seeds:
-- The sides agree with a plain model, and the ink between points keeps to the first two limits.
+- The sides and barbs agree with a plain model, and the ink between points keeps to the first two limits. A barb keeps to the third as well, with its side as its neighbor.
+- Adding or resizing a head leaves alone the other head, the holes and the sides that it isn't on.
 - Hatching aims only inside a shape and outside its holes, never along or across an edge, and leaves no bald patch.
 - Strokes move with their shape, within the limit above, even where hatching meets an edge or a corner.
 - Adding a last hole or a fill leaves a shape's earlier strokes alone. Dragging a corner leaves alone the sides that don't touch the ones that it moves, unless it makes or flattens a corner.
-- Bow and tremor each show, and sides, holes and lines of hatching each have their own look.
+- Bow and tremor each show, and sides, barbs, holes and lines of hatching each have their own look.
 - Pressure, overshoots and lifts.
 - A silhouette is the ink of a round pen, and keeps what earlier frames showed, to within 6% of the pen's radius.
 - A stroke can be painted whatever numbers are in it.
@@ -144,4 +166,4 @@ A *side* here runs from corner to corner of an outline or a hole, or is the whol
 - `hide` doesn't panic, whatever numbers are in its strokes and covers, and far covers don't stall it (test/hiding.stet).
 - Large drawings take time in proportion to their points (test/large.stet), and those that are too big are refused quickly (test/limit.stet). Memory was measured by hand.
 - `sketch` doesn't panic, at sizes and spacings from the least to the greatest.
-- Seven recorded drawings keep every point and width, to six decimal places (tests/saved.tests).
+- Nine recorded drawings keep every point and width, to six decimal places (tests/saved.tests).
