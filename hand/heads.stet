@@ -1,7 +1,7 @@
 // Draws the arrowheads at the ends of an open outline.
 import math { pi }
 import ../geometry/contour { Point, point }
-import ../geometry/path { are_finite, lies_on }
+import ../geometry/path { are_finite }
 import ../geometry/piece { Piece }
 import ./budget { Budget }
 import ./dice { Dice }
