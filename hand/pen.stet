@@ -42,7 +42,18 @@ pub fn draw_with_lifts(feature: Feature, style: Style, dice: Dice) -> List<List<
   }
 
   gestures = plan_gestures(feature.piece.length(), style, dice)
-  gestures.map(gesture => draw_overshooting(feature, gesture, style, dice))
+  strokes = gestures.map(gesture => draw_overshooting(feature, gesture, style, dice))
+
+  // The gestures span the piece, and each stroke passes all of its own gesture.
+  prove if are_finite(feature.piece.points) and style.is_valid() {
+    every index, gesture in gestures {
+      every along: F64 {
+        if gesture.from <= along <= gesture.to { passes(strokes[index], feature.piece, along) }
+      }
+    }
+  }
+
+  strokes
 }
 
 // Spends the points that draw_with_lifts would make. There may be too many gestures to list, so
