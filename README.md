@@ -129,31 +129,39 @@ Lengths are in your shapes' units. The defaults suit pixels, so for other units 
 | `corner_angle` | 30 | A turn of more degrees than this is a corner |
 
 ## What's proved and what's tested
-A *side* here runs from corner to corner of an outline or a hole, or is the whole of one that has no corners.
+A *side* here runs from corner to corner of an outline or a hole, or is the whole of one that has no corners. The proofs say what a call returns or fails with. That it never panics or stalls is only tested.
 
-**Proved,** for calls that return:
+**Proved about `sketch`:**
 - With the same seed and style, a shape has identical strokes in any two drawings, whatever else is in them, in whatever order and with whatever limits.
 - A drawing never has more points than its limit, and any two limits that accept it give identical strokes.
-- A drawing is refused for its size only if its points, or its count of crossings, are past the limit, and the `Problem` names the first shape where that happens. That the count is of real crossings is only tested.
-- In an outline or a hole, barbs aside, each point's `ideal` place is on the contour that you gave, apart from the rounding of one interpolation. That contour leaves out only repeated points. Within a million units of the origin, a repeat is at most 0.000000002 from the point that it repeats.
-- The sides make up the whole contour, none runs on past a corner, and a side's length is the sum of its straight lines. Telling whether a turn is a corner is only tested, and so is starting a closed contour at one.
-- Every part of every side is within some stroke, which aims at both ends of its stretch and at each bend between them. The order of those points is only tested.
-- Each head that you give a line has two strokes right after the outline's, and both begin on the very point where the line's ink begins or ends. Each point of a barb has its `ideal` place on the line that was planned for a barb, if that line's length is finite. That it is, where it lies, and that all of it is drawn, is only tested.
-- In hatching, each point's `ideal` place is on one of the lines that were planned for its stroke, if their ends are finite. Where those lines are, and that all of each is drawn, is only tested.
-- `sketch` fails for just the reasons above, and accepts everything else. It's never `:too_big` if there's another problem. Which of the others it gives is only tested.
-- `drawn_so_far` returns a beginning of the drawing, unchanged apart from the point at the pen's tip. For a distance above 0, it stops in the first step that would go past it, and is a beginning of what any greater distance gives. Where the tip is within that step is only tested.
-- `pen_distance` is the sum of all those steps. That `drawn_so_far` shows everything at that distance is only tested.
-- `hide` never returns more points than its limit. It refuses a bad stack or a negative limit before any size, and refuses nothing else but for size. That it's `:too_big` only past the limit, and which layer or shape is named, is only tested.
-- Each stroke that `hide` returns has the id and role of one that you gave, and at least one point. Apart from its two ends, its points are an unbroken run of that stroke's, as painting reads them. Where the ends are, and which pieces are kept, is only tested.
+- A drawing is refused for its size only if its points, or its count of crossings, are past the limit, and the `Problem` names the first shape where that happens. That crossings are counted correctly is only tested.
+- `sketch` fails for just the reasons above, and is never `:too_big` if there's another problem. Which other `Problem` it gives, and the shape that it names, are only tested.
+- On a side, each point's `ideal` place is on the contour that you gave, apart from rounding and repeated points. If the whole contour is within a million units of the origin, a repeat is at most 0.000000002 from the point that it repeats.
+- No part of an outline or a hole is left out. Each part is within a stroke that aims at both ends of its stretch, and at every bend between them. The order of those points is only tested.
+- No side runs on past a corner, and a side's length is the sum of its straight lines. Which turns count as corners is only tested, and so is that a side ends nowhere else.
+- A line and its two barbs meet at exactly one tip. The barbs come right after the outline's strokes, and begin on the very point where its ink begins or ends.
+- In a barb or in hatching, each point's `ideal` place is on a straight line that `sketch` planned for it.
+
+**The planning of barbs and hatching isn't proved.** It's only tested that those lines have the right place, direction and length, and that all of each is drawn. What's proved about following them supposes that their numbers are finite, which is only tested too.
+
+**Proved about revealing:**
+- `drawn_so_far` returns a beginning of the drawing, unchanged apart from the point at the pen's tip. For a distance above 0, a greater one keeps all of it but that point.
+- For a distance above 0, the pen stops in the first step, from one point to the next, that would go past it. Where the tip is within that step is only tested. After a point with a NaN coordinate, the pen doesn't stop at all.
+- `pen_distance` is the sum of all the steps. That `drawn_so_far` shows everything at that distance is only tested.
+
+**Proved about `hide`:**
+- It never returns more points than its limit.
+- It refuses a bad stack or a negative limit first, and otherwise fails only with `:too_big`. That this happens only past the limit, and which layer or shape is named, are only tested.
+- Each stroke that it returns has the id and role of one that you gave, and at least one point. Apart from its two ends, its points are an unbroken run of that stroke's, as painting reads them. That it hides the right ink, keeps the rest and cuts in the right place is only tested.
 
 **Checked for every point as it's made.** Wobble is scaled to fit these limits, and a point that rounding still carries too far is put on its `ideal` place. It's proved that no point that `sketch` returns is farther from that place than:
 - `max_stray`.
-- `max_stray_fraction` of the length of its side, of its line of hatching, or of its barb if that's finite.
+- `max_stray_fraction` of the length of its side, or of the line that was planned for its barb or hatching.
 - On a side, that fraction of a neighboring side's length plus the distance along to it.
 - In hatching, half the gap.
 
 **Only tested,** mostly on generated shapes, styles and seeds:
-- The sides and barbs agree with a plain model, and the ink between points keeps to the first two limits. A barb keeps to the third as well, with its side as its neighbor.
+- The sides and barbs agree with a plain model, and the ink between points keeps to `max_stray` and `max_stray_fraction`. A barb steadies near a shorter side, as a side does.
 - Adding or resizing a head leaves alone the other head, the holes and the sides that it isn't on.
 - Hatching aims only inside a shape and outside its holes, never along or across an edge, and leaves no bald patch.
 - Strokes move with their shape, within the limit above, even where hatching meets an edge or a corner.
