@@ -32,3 +32,26 @@ All of it went through a caller outside the project, against models written for 
 - **Hatching:** 4,000 shapes with holes, for aiming outside, bald patches and drags.
 - **Painting:** silhouettes of 500 whole or partly revealed arrows, with pens up to 30 wide, against a round pen.
 - **Size:** 200,000 arrows, a connector of 2 million points, 3,000 crossing connectors, nested rings and a ridge plot each took under 5 s.
+
+## 2027-01-08, at d8dcd57
+I found no new bug. The code is as the review above saw it, so its two bugs are still open, and I didn't run them again.
+
+### For the owner to decide
+The seed is 7 and the style is the default. Times are of one call, from `stet build`.
+- **Does the limit on dragging, "sides longer than 0.01", mean every straight line?** Elsewhere a side runs from corner to corner, and read that way the promise fails. With a = 0.0001 × cos 30°, take the open outline (0, 0), (100, 0), (100 + a, 0.00005), (200 + a, 0.00005). It's one side, 200 long, and one stroke. Moved by (941649.4, 941649.4) it's three strokes, as it was at 119 of 200 random places. With a step of 0.001 it never changed.
+- **Should a hole with no height take a whole row of hatching with it?** Shade the box from (0, 0) to (100, 60), parallel, at angle 0, with the hole `Contour.rectangle(point(0.0, 28.0), 100.0, 0.0)`. The row at y = 28 goes, so the rows beside it are two gaps apart. That follows rule 8, and the hole's own edge is drawn there.
+- **Should an arrow lose its tip to the box that it points at?** The line from (100, 30) to (200, 30) ends on the edge of a later box, and both go through `stack_of` and `hide`. The tip overshoots into the box, so it was cut off for every seed from 0 to 99. That leaves the barbs up to 0.9 apart for a head of 14, and 2.7 for a head of 40. It follows the ticket, but it's the usual way to draw a connector, and rule 18 doesn't say that it stops at hiding.
+- **Is a wide margin on a detailed cover allowed to be slow?** A square from (0, 0) to (2000, 2000), crossed at a gap of 4, is behind a circle of 100,000 points, with a radius of 500, at its middle. Hiding takes 0.3 s with no margin, and 11 s with a margin of 400. With 1,000 it takes 6 s, though all of the ink is hidden, which README.md's warning doesn't cover. The case that it does warn of also shows in a hatched pie of 3,600 slices, which takes 13 s.
+- **Should README.md give the range of `svg_path`'s `places`?** It must be from 0 to 100, and 101 stops the program. Only the function's `require` says so.
+
+### What I tried
+All of it went through a caller outside the project, which added the package with `stet add`.
+- **Extreme numbers:** 51,000 drawings and edited strokes, with sizes from 5 × 10⁻³²⁴ to the limits, went through `sketch`, `hide`, `drawn_so_far` and `svg_path`. None panicked or stalled.
+- **Hiding far out:** 1,700 covers, against exact fractions at 229,000 places, many of them just beside a cut. They had corners beyond 10¹¹, grids as fine as 0.00001, and near misses of about the allowance. None was wrong by more than the allowance.
+- **Hiding twice, and dragging:** 5,800 drawings on round sizes, with rounded boxes, ellipses, curves and steady hands. A second `hide` changed nothing, and a drag only moved the strokes and the pieces.
+- **Hatching on ties:** 15,800 shapes on a grid, with contours that cross themselves, repeated holes, and corners just off a row. No line was aimed outside, along an edge or across one, and there was no bald patch away from the edges.
+- **Saved drawings (rule 9):** 3,000 shapes were identical, to the last bit, at 1222b6a, 5b67ca5, bba6f2f and now.
+- **JavaScript:** 300 drawings that were sketched, hidden and revealed gave the same points as in a native build. A large one took 10 to 18 times as long there. Wasm wasn't tried, since my caller couldn't run as Wasm here.
+- **Painting:** 16,000 zigzags, cut pieces, partly revealed strokes and edited ones, with pens up to 100 wide, had no gap in their ink.
+- **The limit on points:** drawings made to use all of both the points and the crossings peaked at about 1.2 GB, as README.md says. The slowest took 7 s to refuse, against its 2 s, on a machine that took twice its time for 10,000 boxes.
+- **Size:** 20,000 labels, a cover with 90,000 holes, 5,000 crossing arrows, stacked area charts and noisy signals of 100,000 points each took under 10 s to hide.
