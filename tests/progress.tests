@@ -2,6 +2,7 @@ import handmade {
   Contour, Fill, Shape, Stroke, StrokePoint, drawn_so_far, pen_distance, point, sketch,
 }
 import ./helpers { Figure, box, distance_to, ink, slack }
+import ./wires { wire_through }
 
 fn mark(x: F64, width: F64) -> StrokePoint {
   StrokePoint { at: point(x, 0.0), width, ideal: point(x, 1.0) }
@@ -43,4 +44,41 @@ test "ink appears at a steady rate, stays where it is, and all arrives" (
 
   expect drawn_so_far(strokes, total) == strokes
   expect drawn_so_far(strokes, F64.infinity()) == strokes
+}
+
+fn through(places: [(F64, F64)]) -> Stroke { wire_through(places.map(((x, y)) => point(x, y))) }
+
+test "the pen goes straight past a bad point, and a stroke with no good ones is dropped" {
+  (at, width) = each(
+    (point(F64.nan(), 0.0), 2.0),
+    (point(F64.infinity(), 0.0), 2.0),
+    (point(1e16, 0.0), 2.0),
+    (point(15.0, 40.0), F64.nan()),
+  )
+
+  good = through([(0.0, 0.0), (10.0, 0.0), (20.0, 0.0)])
+  long = through([(0.0, 50.0), (1000.0, 50.0)])
+  var strokes: List<Stroke> = [good, long]
+  strokes[0].points.insert(2, StrokePoint { at, width, ideal: at })
+  if each(false, true) { strokes.insert(1, through([(F64.nan(), 0.0)])) }
+
+  expect pen_distance(strokes) == 1020.0
+  expect drawn_so_far(strokes, 11.0) == [through([(0.0, 0.0), (10.0, 0.0), (11.0, 0.0)])]
+  expect drawn_so_far(strokes, 520.0) == [good, through([(0.0, 50.0), (500.0, 50.0)])]
+  expect drawn_so_far(strokes, 1020.0) == [good, long]
+}
+
+test "a negative width is revealed as 0" {
+  stroke = Stroke { shape_id: "a", role: :outline, points: [mark(0.0, -2.0), mark(10.0, 2.0)] }
+  expect drawn_so_far([stroke], 5.0)
+    == [Stroke { ..stroke, points: [mark(0.0, 0.0), mark(5.0, 1.0)] }]
+}
+
+// With these numbers, two ties round so that the tip would be 0.125 past the end of its step.
+test "rounding never takes the pen's tip beyond what can be painted" {
+  strokes = [
+    through([(0.0, 0.0), (0.375, 0.0)]),
+    through([(-200_000_000_000_000.40625, 0.0), (1e15, 0.0)]),
+  ]
+  expect drawn_so_far(strokes, 1_200_000_000_000_000.75) == strokes
 }
