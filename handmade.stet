@@ -289,13 +289,21 @@ pub fn svg_path(stroke: Stroke, places: Int = 2) -> Text {
   ink.svg_path(stroke, places)
 }
 
-// How far the pen travels on the paper to draw these strokes.
-pub fn pen_distance(strokes: [Stroke]) -> F64 { progress.pen_distance(strokes) }
+// How far the pen travels on the paper to draw these strokes, as painting reads them.
+pub fn pen_distance(strokes: [Stroke]) -> F64 {
+  claim identical(result, progress.total_length(ink.painted(strokes)))
 
-// What's on the paper once the pen has traveled this far. The last stroke may be cut short.
+  progress.pen_distance(strokes)
+}
+
+// What's on the paper once the pen has traveled this far. The strokes are read as painting reads
+// them, and the last may be cut short.
 pub fn drawn_so_far(strokes: [Stroke], distance: F64) -> List<Stroke> {
-  claim progress.is_start_of(result, strokes)
-  claim if distance > 0.0 { progress.stops_at(result, strokes, distance) }
+  claim progress.is_start_of(result, ink.painted(strokes))
+  claim if distance > 0.0 { progress.stops_at(result, ink.painted(strokes), distance) }
+
+  // Painting leaves out nothing that's revealed, not even the pen's tip.
+  claim every shown in result { ink.can_paint(shown.points) }
 
   progress.drawn_so_far(strokes, distance)
 }

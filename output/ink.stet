@@ -46,6 +46,20 @@ pub fn as_painted(given: StrokePoint) -> StrokePoint? {
   if given.width < 0.0 { StrokePoint { ..given, width: 0.0 } } else { given }
 }
 
+// The strokes as painting reads them, without those that have no points left.
+pub spec fn painted(strokes: [Stroke]) -> [Stroke] {
+  strokes.flat_map(stroke => {
+    points = stroke.points.filter_map(as_painted)
+    if points.size == 0 { [] } else { [Stroke { ..stroke, points }] }
+  })
+}
+
+pub spec fn can_paint(points: [StrokePoint]) -> Bool {
+  points.size > 0 and every one in points {
+    one.at.x.abs() <= 1e15 and one.at.y.abs() <= 1e15 and 0.0 <= one.width <= 1e15
+  }
+}
+
 // A change of width on the spot counts as a step with no length, which may head any way so long as
 // the step back is its opposite.
 fn heading(from: StrokePoint, to: StrokePoint) -> Point? {

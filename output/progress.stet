@@ -89,6 +89,8 @@ spec fn passes(strokes: [Stroke], number: Int, count: Int, limit: F64) -> Bool {
   every to in 1..count { not (distance_to(strokes, number, to) > limit) }
 }
 
+pub spec fn total_length(strokes: [Stroke]) -> F64 { distance_before(strokes, strokes.size) }
+
 spec fn distance_to(strokes: [Stroke], number: Int, to: Int) -> F64 {
   stroke = strokes.get(number) else return 0.0
   add_steps(distance_before(strokes, number), stroke.points, to)

@@ -1,7 +1,7 @@
 import handmade {
-  Contour, Fill, Shape, Stroke, StrokePoint, drawn_so_far, pen_distance, point, sketch,
+  Contour, Fill, Shape, Stroke, StrokePoint, drawn_so_far, hide, pen_distance, point, sketch,
 }
-import ./helpers { Figure, box, distance_to, ink, slack }
+import ./helpers { Figure, Number, box, distance_to, ink, slack }
 import ./wires { wire_through }
 
 fn mark(x: F64, width: F64) -> StrokePoint {
@@ -81,4 +81,45 @@ test "rounding never takes the pen's tip beyond what can be painted" {
     through([(-200_000_000_000_000.40625, 0.0), (1e15, 0.0)]),
   ]
   expect drawn_so_far(strokes, 1_200_000_000_000_000.75) == strokes
+}
+
+test "any strokes are revealed as hiding reads them, and more never takes ink back" (
+  marks: List<List<(Number, Number, Number)>>,
+  distances: List<Number>,
+) {
+  strokes = marks.map(own => Stroke {
+    shape_id: "a",
+    role: :outline,
+    points: own.map(((x, y, width)) => StrokePoint {
+      at: point(x.value(), y.value()),
+      width: width.value(),
+      ideal: point(0.0, 0.0),
+    }),
+  })
+
+  finished = hide(strokes, [])
+  total = pen_distance(strokes)
+  expect total == pen_distance(finished)
+  expect drawn_so_far(strokes, total) == finished
+
+  frames = distances.map(one => one.value()) + List.filled_by(8, step => total * F64(step) / 7.0)
+  var earlier = List<Stroke>()
+  for distance in frames.filter(one => not one.is_nan()).sorted_by(one => one) {
+    shown = drawn_so_far(strokes, distance)
+    expect shown == drawn_so_far(finished, distance) and hide(shown, []) == shown
+    expect_kept(earlier, shown)
+    earlier = shown
+  }
+}
+
+// Only the pen's tip may move, and the later ink has to pass through where it was.
+fn expect_kept(earlier: [Stroke], later: [Stroke]) {
+  cut = earlier.last() else return
+  (last, tip) = (earlier.size - 1, cut.points.size - 1)
+  expect later[..last] == earlier[..last] and later[last].points[..tip] == cut.points[..tip]
+
+  (from, to) = (later[last].points[max(tip - 1, 0)].at, later[last].points[tip].at)
+  rounding = 1e-14 * max(from.max_abs_component(), to.max_abs_component()) + slack
+  expect (cut.points[tip].at - from).length() + (to - cut.points[tip].at).length()
+    <= (to - from).length() + rounding
 }
