@@ -9,7 +9,7 @@ None.
 3. Wobble never exceeds the style's fraction of the length of the feature that it's on. A feature is a piece from corner to corner, a whole contour with no corners, one barb of a head, or one line of hatching.
 4. Hatching follows lines that stay inside my shape and out of its holes.
 5. Nothing is left out: every part of an outline is drawn, and a filled shape has no bald patch.
-6. Revealing more of a drawing never moves or removes the ink that's already there.
+6. Revealing more of a drawing never moves or removes the ink that's already painted, whatever numbers are in my strokes.
 7. Moving my shape carries its strokes along, and changes nothing else about them. README.md gives the limit.
 8. No line of hatching is aimed along an edge of my shape or of its holes.
 9. A drawing that I saved as shapes, a seed and a style looks the same in the next version. One that's over the default limit needs a higher limit, and then looks as it did. Rule 4 outranks this one.

@@ -67,7 +67,7 @@ A head moves with its shape, within the limits above, if the straight line that 
 
 A `Stroke` has a `shape_id`, a `role` (`:outline` or `:hatching`) and `points`. Each point has a place `at`, a `width`, and the `ideal` place that the pen was aiming for. Shapes don't affect each other, so you can sketch just the one that changed, or sketch each with its own style.
 
-You can change a stroke before you paint it. `silhouette` and `svg_path` leave out any point whose width, or either coordinate of its `at`, is NaN or beyond ±10¹⁵, and draw the rest as if it weren't there. In the points that remain, a negative width counts as 0. With none left, the polygon and the path are empty.
+You can change a stroke before you paint it. `silhouette` and `svg_path` leave out any point whose width, or either coordinate of its `at`, is NaN or beyond ±10¹⁵, and draw the rest as if it weren't there. In the points that remain, a negative width counts as 0. With none left, the polygon and the path are empty. `pen_distance` and `drawn_so_far` read strokes in the same way. The pen goes straight from the good point before a bad one to the good point after, and a stroke with no points left is dropped.
 
 `sketch` fails with a `Problem` if two shapes share an id, a setting is out of range, a coordinate is NaN or beyond ±10¹², a filled shape isn't closed, a head's length is out of range (`:bad_head`), a closed outline has a head (`:not_open`), or the drawing is too big.
 
@@ -144,10 +144,11 @@ A *side* here runs from corner to corner of an outline or a hole, or is the whol
 
 **The planning of barbs and hatching isn't proved.** It's only tested that those lines have the right place, direction and length, and that all of each is drawn. What's proved about following them supposes that their numbers are finite, which is only tested too.
 
-**Proved about revealing:**
-- `drawn_so_far` returns a beginning of the drawing, unchanged apart from the point at the pen's tip. For a distance above 0, a greater one keeps all of it but that point.
-- For a distance above 0, the pen stops in the first step, from one point to the next, that would go past it. Where the tip is within that step is only tested. After a point with a NaN coordinate, the pen doesn't stop at all.
-- `pen_distance` is the sum of all the steps. That `drawn_so_far` shows everything at that distance is only tested.
+**Proved about revealing,** whatever numbers are in the strokes:
+- `drawn_so_far` returns a beginning of the drawing as painting reads it, unchanged apart from the point at the pen's tip. For a distance above 0, a greater one keeps all of it but that point.
+- Every stroke that it returns has points, and they can all be painted, including the tip. It's only tested that this reading keeps every good point.
+- For a distance above 0, the pen stops in the first step, from one point to the next, that would go past it. Where the tip is within that step is only tested.
+- `pen_distance` is the sum of all the steps between good points. That `drawn_so_far` shows everything at that distance is only tested.
 
 **Proved about `hide`:**
 - It never returns more points than its limit.

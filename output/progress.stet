@@ -1,19 +1,33 @@
 // Shows a drawing partway through, as if the pen moved at a steady speed.
+// Strokes are read as painting reads them, a point at a time, so an early frame costs little.
 import ../geometry/contour { distance }
 import ../hand/stroke { Stroke, StrokePoint }
+import ./ink { as_painted, can_paint, painted }
 
 pub fn pen_distance(strokes: [Stroke]) -> F64 {
-  claim identical(result, distance_before(strokes, strokes.size))
+  claim identical(result, total_length(painted(strokes)))
+
+  spec whole = painted(strokes)
 
   // This adds in the same order as drawn_so_far does, so the total shows every last point.
   var traveled = 0.0
-  for finished, stroke in strokes {
-    invariant identical(traveled, distance_before(strokes, finished))
+  for number, stroke in strokes {
+    invariant identical(traveled, distance_before(whole, painted(strokes[..number]).size))
 
-    for index in 1..stroke.points.size {
-      invariant identical(traveled, distance_to(strokes, finished, index - 1))
+    proof stroke_is_next(strokes, number)
+    spec start = traveled
+    var pen: StrokePoint? = none
+    for index, given in stroke.points {
+      invariant identical(pen, good_in(stroke.points[..index]).last())
+      invariant identical(
+        traveled,
+        add_steps(start, good_in(stroke.points), good_in(stroke.points[..index]).size - 1),
+      )
 
-      traveled += step_length(stroke, index)
+      proof point_is_next(stroke.points, index)
+      next = as_painted(given) else continue
+      if pen is some(last) { traveled += distance(last.at, next.at) }
+      pen = next
     }
   }
 
@@ -21,32 +35,67 @@ pub fn pen_distance(strokes: [Stroke]) -> F64 {
 }
 
 pub fn drawn_so_far(strokes: [Stroke], limit: F64) -> List<Stroke> {
-  claim is_start_of(result, strokes)
-  claim if limit > 0.0 { stops_at(result, strokes, limit) }
+  claim is_start_of(result, painted(strokes))
+  claim if limit > 0.0 { stops_at(result, painted(strokes), limit) }
+  claim every stroke in result { can_paint(stroke.points) }
+
+  spec whole = painted(strokes)
 
   // A drawing of nothing but dots is finished as soon as it starts.
   if not (limit > 0.0 or limit == pen_distance(strokes)) { return [] }
-  var traveled = 0.0
-  for finished, stroke in strokes {
-    invariant identical(traveled, distance_before(strokes, finished))
-    invariant finishes(strokes, finished, limit)
+  var shown = List<Stroke>(), traveled = 0.0
+  for number, stroke in strokes {
+    invariant identical(shown, painted(strokes[..number]))
+    invariant identical(traveled, distance_before(whole, shown.size))
+    invariant finishes(whole, shown.size, limit)
+    invariant every done in shown { can_paint(done.points) }
 
-    for index in 1..stroke.points.size {
-      invariant identical(traveled, distance_to(strokes, finished, index - 1))
-      invariant passes(strokes, finished, index, limit)
+    proof stroke_is_next(strokes, number)
+    spec start = traveled
+    var points = List<StrokePoint>()
+    for index, given in stroke.points {
+      invariant identical(points, good_in(stroke.points[..index]))
+      invariant identical(traveled, add_steps(start, good_in(stroke.points), points.size - 1))
+      invariant passes(whole, shown.size, points.size, limit)
+      invariant points.size == 0 or can_paint(points)
 
-      step = step_length(stroke, index)
-      if traveled + step > limit {
-        var shown = copy strokes[..finished]
-        shown.push(cut_short(stroke, index, (limit - traveled) / step))
-        return shown
+      proof point_is_next(stroke.points, index)
+      next = as_painted(given) else continue
+      prove shown.size < whole.size and identical(whole[shown.size].points, good_in(stroke.points))
+      if points.last() is some(last) {
+        step = distance(last.at, next.at)
+        prove identical(traveled + step, distance_to(whole, shown.size, points.size))
+        if traveled + step > limit {
+          prove not passes(whole, shown.size, whole[shown.size].points.size, limit)
+          prove not finishes(whole, whole.size, limit)
+          points.push(tip_between(last, next, (limit - traveled) / step))
+          shown.push(Stroke { shape_id: stroke.shape_id, role: stroke.role, points })
+          return shown
+        }
+
+        traveled += step
       }
 
-      traveled += step
+      points.push(next)
+    }
+
+    if not points.is_empty() {
+      shown.push(Stroke { shape_id: stroke.shape_id, role: stroke.role, points })
     }
   }
 
-  strokes
+  shown
+}
+
+// At the very end of a step, rounding can take the tip past it, and beyond what can be painted.
+fn tip_between(from: StrokePoint, to: StrokePoint, fraction: F64) -> StrokePoint {
+  tip = StrokePoint {
+    at: from.at.mix(to.at, fraction),
+    width: from.width + (to.width - from.width) * fraction,
+    ideal: from.ideal.mix(to.ideal, fraction),
+  }
+
+  as_painted(tip) else to
 }
 
 // Every stroke but the last is whole, and the last is unchanged up to the pen's tip.
@@ -106,19 +155,31 @@ spec fn add_steps(start: F64, points: [StrokePoint], to: Int) -> F64 {
   add_steps(start, points, to - 1) + (points[to - 1].at - points[to].at).length()
 }
 
-fn step_length(stroke: Stroke, to: Int) -> F64 {
-  distance(stroke.points[to - 1].at, stroke.points[to].at)
+spec fn good_in(points: [StrokePoint]) -> [StrokePoint] { points.filter_map(as_painted) }
+
+proof fn stroke_is_next(strokes: [Stroke], number: Size) {
+  require number < strokes.size
+
+  spec points = good_in(strokes[number].points)
+  spec before = painted(strokes[..number])
+  spec after = painted(strokes[..number + 1])
+
+  claim identical(
+    after,
+    if points.size == 0 { before } else { before + [Stroke { ..strokes[number], points }] },
+  )
+  claim identical(painted(strokes), after + painted(strokes[number + 1..]))
 }
 
-// Ends the stroke a fraction of the way to one of its points, from the one before.
-fn cut_short(stroke: Stroke, next: Int, fraction: F64) -> Stroke {
-  (from, to) = (stroke.points[next - 1], stroke.points[next])
-  var points = copy stroke.points[..next]
-  points.push(StrokePoint {
-    at: from.at.mix(to.at, fraction),
-    width: from.width + (to.width - from.width) * fraction,
-    ideal: from.ideal.mix(to.ideal, fraction),
-  })
+proof fn point_is_next(points: [StrokePoint], index: Size) {
+  require index < points.size
 
-  Stroke { shape_id: stroke.shape_id, role: stroke.role, points }
+  spec before = good_in(points[..index])
+  spec after = good_in(points[..index + 1])
+
+  claim identical(
+    after,
+    if as_painted(points[index]) is some(next) { before + [next] } else { before },
+  )
+  claim identical(good_in(points), after + good_in(points[index + 1..]))
 }
