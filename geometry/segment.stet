@@ -62,6 +62,12 @@ pub fn Segment.is_within(self, radius: F64, at: Point) -> Bool {
   point(beyond, @across(at)).length_squared() <= radius * radius
 }
 
+// Whether another segment is all to one side of the whole line, by more than a distance.
+pub fn Segment.has_aside(self, other: Segment, distance: F64) -> Bool {
+  (first, second) = (@across(other.from), @across(other.to))
+  min(first, second) > distance or max(first, second) < -distance
+}
+
 // The part that's within this distance of another segment: of one of its ends, or beside it.
 pub fn Segment.part_near(self, other: Segment, radius: F64) -> Span? {
   ends = hull(@part_around(other.from, radius), @part_around(other.to, radius))

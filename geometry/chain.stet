@@ -1,0 +1,116 @@
+// An area's edges, in short chains. Most of a chain is usually far away, and is passed over at
+// once. An area is what's inside its outline and outside its holes.
+import ./contour { Contour, Point, distance }
+import ./region { Cut, Region }
+import ./segment { Segment, allowance }
+
+// Some of a chain's edges, with a bit for each.
+pub type Picks = u32
+
+const max_edges = 32
+
+// Edges that follow each other in one contour, where 0 is the area's outline and the others are its
+// holes. Each matters to whatever is within `reach` of it, which is all within `radius` of
+// `center`.
+pub data Chain {
+  edges: List<Segment>,
+  reach: F64,
+  center: Point,
+  radius: F64,
+  area: Size,
+  contour: Size,
+  is_closed: Bool,
+}
+
+// This is more than the allowance, and the rounding, of any stretch of a line that passes a place
+// with numbers of this size.
+pub fn slack(magnitude: F64) -> F64 { 8.0 * allowance(magnitude) }
+
+// The chains reach a little past the margin. An area encloses nothing unless its outline is closed,
+// so otherwise its holes count as open too.
+pub fn chains_of(area: Size, outline: Contour, holes: [Contour], margin: F64) -> List<Chain> {
+  var chains = List<Chain>()
+  for contour in 0..=holes.size {
+    given = if contour == 0 { outline } else { holes[contour - 1] }
+    is_closed = given.is_closed and outline.is_closed and not outline.points.is_empty()
+    all = edges_of(given)
+    for number in scattered(all.size.ceil_div(max_edges)) {
+      edges = all[number * max_edges..].first_items(max_edges)
+      var low = edges[0].from, high = edges[0].from
+      for edge in edges { (low, high) = (low.min(edge.to), high.max(edge.to)) }
+      reach = margin + slack(max(low.max_abs_component(), high.max_abs_component()) + margin)
+      (center, radius) = ((low + high) / 2.0, distance(low, high) / 2.0 + reach)
+      chains.push(Chain { edges, reach, center, radius, area, contour, is_closed })
+    }
+  }
+
+  chains
+}
+
+// The numbers below `count`, in an order that soon comes to one of any long run. A wide margin puts
+// a long run of chains in reach of the same ink, and one in the middle is enough to hide it.
+fn scattered(count: Size) -> List<Size> {
+  var stride = count * 618 / 1000 + 1
+  while stride.gcd(count) > 1 { stride += 1 }
+  List.filled_by(count, turn => turn * stride % count)
+}
+
+// A contour of one point has an edge with no length.
+fn edges_of(contour: Contour) -> List<Segment> {
+  Contour { points, is_closed } = contour
+  count = if is_closed or points.size < 2 { points.size } else { points.size - 1 }
+  List.filled_by(count, index => Segment(points[index], points[(index + 1) % points.size]))
+}
+
+pub fn Chain.all(self) -> Picks { u32((1 << @edges.size) - 1) }
+
+// Those of the picked edges that pass a test.
+inline fn Chain.pick(self, picks: Picks, passes: fn(Segment) -> Bool) -> Picks {
+  var left = picks, passed = Picks(0)
+  while left != 0 {
+    index = left.trailing_zeros()
+    if passes(@edges[index]) { passed |= u32(1) << index }
+    left &= left - 1
+  }
+
+  passed
+}
+
+pub inline fn Chain.any(self, picks: Picks, passes: fn(Segment) -> Bool) -> Bool {
+  var left = picks
+  while left != 0 and not passes(@edges[left.trailing_zeros()]) { left &= left - 1 }
+  left != 0
+}
+
+pub fn Chain.may_reach(self, line: Segment) -> Bool { line.is_within(@radius, @center) }
+
+// The picked edges, without those that are sure to be out of reach of a line.
+pub fn Chain.near_line(self, picks: Picks, line: Segment) -> Picks {
+  (middle, half) = ((line.from + line.to) / 2.0, (line.span.right - line.span.left) / 2.0)
+  @pick(picks, edge => {
+    edge.is_within(@reach + half, middle)
+      and not edge.has_aside(line, @reach)
+      and not line.has_aside(edge, @reach)
+  })
+}
+
+// The same for the region that a cut has left, whose corners may be out by the rounding.
+pub fn Chain.near_region(self, picks: Picks, region: Region, cut: Cut, rounding: F64) -> Picks {
+  if cut.beyond(@center) < -@radius { return picks }
+  if cut.beyond(@center) > @radius + rounding { return 0 }
+  @pick(picks, edge => {
+    min(cut.beyond(edge.from), cut.beyond(edge.to)) <= @reach + rounding
+      and region.may_meet(edge, @reach + rounding)
+  })
+}
+
+// Whether a way crosses an odd number of the picked edges. Its ends mustn't be touching them.
+pub fn Chain.flips(self, picks: Picks, way: Segment) -> Bool {
+  @may_reach(way) and @pick(picks, edge => way.crosses(edge)).count_ones() % 2 == 1
+}
+
+pub fn Chain.touches(self, picks: Picks, at: Point) -> Bool {
+  near = 2.0 * allowance(at.max_abs_component())
+  (at - @center).length_squared() <= @radius * @radius
+    and @any(picks, edge => edge.is_within(near, at))
+}
