@@ -1,20 +1,28 @@
-// Finds which of many numbered items may be near a line. The plane is split into cells, and each
-// lists the items that really reach it. A tree of bounding boxes wouldn't do, since the box around
-// a slanting line or a frame takes in places that are far from it.
+// Finds which of many numbered areas are near a line or around it. The plane is split into cells,
+// and each lists the edges that reach it, and knows which side of them it's on. So a search looks
+// no farther than the cells that it's in, wherever the last one was. A tree of bounding boxes
+// wouldn't do, since the box around a slanting line or a frame takes in places that are far from
+// it.
 //
-// A cell is only split once searches have spent longer in it than splitting takes. So the index is
-// fine just where it's used, and never costs much more than trying every item would.
-import ./contour { Point, point }
-import ./segment { Segment, allowance }
+// A cell is only split once searches have wasted longer in it than splitting takes. So the index is
+// fine just where it's used, and never costs much more than trying every edge would.
+import ./chain { Chain, Picks, slack }
+import ./contour { Point, max_magnitude, point }
+import ./region { Cut, Region }
+import ./segment { Segment }
 
-// A cell is split once it has had this many tries for each item, counting its own weight.
-const tries_before_split = 8
+// At first, a cell is split once it has had this many misses for each entry, counting its own
+// weight.
+const first_patience = 8
 
-// A cell takes about as much time and memory to make as this many of its items.
-const cell_weight = 12
+// A cell takes about as much time and memory to make as this many of its entries.
+const cell_weight = 24
 
-// This much room lets an index part items that are spread out evenly, several times over.
-pub const room_per_item = 32
+// This many misses in a search cost less than going through one more cut would.
+const free_misses = 4
+
+// This much room lets an index part edges that are spread out evenly, several times over.
+const room_per_edge = 24
 
 // The upright box from one corner to the other.
 pub data Bounds { low: Point, high: Point }
@@ -42,142 +50,272 @@ pub fn Bounds.meets(self, other: Bounds) -> Bool {
     and other.low.y <= @high.y
 }
 
-// The circle holds the bounds, with room for rounding. A cell that's been split has no items, and
-// `halves` is the position of the first of its two parts.
-data Cell {
-  bounds: Bounds,
-  center: Point,
-  radius: F64,
-  items: List<Size> = [],
-  halves: Size? = none,
-  tries: Int = 0,
-}
+// The edges of a chain that reach a cell. If their contour is closed, `is_inward` says whether the
+// cell's anchor is on the area's side of it. An entry with no edges stands in for a contour that
+// doesn't reach the cell, to show that the area is all around the cell or has none of it.
+data Entry { chain: u32, picks: Picks, is_inward: Bool }
 
-fn Cell.new(bounds: Bounds) -> Cell {
-  Bounds { low, high } = bounds
-  slack = allowance(max(low.max_abs_component(), high.max_abs_component()))
-  Cell { bounds, center: (low + high) / 2.0, radius: (high - low).length() / 2.0 + slack }
-}
+// The entries are in order of area, with each contour's together, and the anchor touches no closed
+// edge. A cell that's been split has no entries.
+data Cell { region: Region, anchor: Point, entries: List<Entry>, misses: Int = 0 }
 
-// `boxes` has the bounds of each item, and `tried_in` its latest search. `busy` has the cells that
-// are due to be split.
+// The cell that's before the cut is at `first`, and the one that's beyond it is next.
+data Fork { cut: Cut, first: Size }
+
+// The edges of a chain that a search has tried.
+data Tried { search: Int = 0, picks: Picks = 0 }
+
+// `forks` has one for each cell that's been split. `found` has the cells that the latest search is
+// in, and `busy` those that are due to be split.
 pub type Index {
-  boxes: List<Bounds>,
+  chains: List<Chain>,
   bounds: Bounds,
   room: Int,
-  few: Size,
-  tried_in: List<Int>,
+  tried: List<Tried>,
   cells: List<Cell> = [],
+  forks: List<Fork?> = [],
+  found: List<Size> = [],
   busy: List<Size> = [],
+  patience: Int = first_patience,
   weight: Int = 0,
   searches: Int = 0,
 }
 
-// Only what's within the bounds is found. If the cells outgrow their room, which is counted in
-// items, they're thrown away, and later searches split just the ones that they need. A cell that
-// has only `few` items isn't worth splitting.
-pub fn Index.new(take boxes: List<Bounds>, bounds: Bounds, room: Int, few: Size) -> Index {
-  var index = Index { tried_in: List.filled(boxes.size, 0), boxes, bounds, room, few }
+// The chains must be in order of area, and searches must keep within the limits. The cells have
+// room in proportion to the edges, and for `more_room` entries besides.
+pub fn Index.new(take chains: List<Chain>, limits: Bounds, more_room: Int = 0) -> Index {
+  var used = nowhere, room = more_room
+  for chain in chains {
+    room += room_per_edge * chain.edges.size
+    for edge in chain.edges { used.add(Bounds.of(edge.from, edge.to).grown(chain.reach)) }
+  }
+
+  // Searches may all be on one line, but a cell needs some width to hold its anchor.
+  roomy = limits.grown(1.0)
+  bounds = Bounds { low: used.low.max(roomy.low), high: used.high.min(roomy.high) }
+  var index = Index { tried: List.filled(chains.size, Tried {}), chains, bounds, room }
   index.start_over()
   index
 }
 
+// The first cell has every edge, so its anchor can be far away, outside every contour.
 fn Index.start_over(edit self) {
-  @cells = [Cell { ..Cell(@bounds), items: List<Size>.filled_by(@boxes.size, item => item) }]
+  Bounds { low, high } = @bounds
+  region = Region([low, point(high.x, low.y), high, point(low.x, high.y)])
+  entries = List.filled_by(@chains.size, number => {
+    chain = @chains[number]
+    Entry { chain: u32(number), picks: chain.all(), is_inward: chain.contour > 0 }
+  })
+
+  @cells = [Cell { region, anchor: point(-2.0 * max_magnitude, 0.0), entries }]
+  @forks = [none]
   @busy.clear()
   @weight = 0
 }
 
-// Whether any item passes a test. It's given each item from `first` on that may be within the
-// distance of the line, at most once, and in each cell the last comes first.
-pub fn Index.any_near(
-  edit self,
-  line: Segment,
-  distance: F64,
-  first: Size,
-  passes: fn(Size) -> Bool,
-) -> Bool {
-  @searches += 1
-  bounds = Bounds.of(line.from, line.to).grown(distance)
-  @any_in(0, Search { line, distance, bounds, first }, passes)
-}
+// Whether any edge passes a test, which is also told whether its contour is closed. It's given each
+// one that may reach the line, at most once.
+pub fn Index.any_edge(edit self, line: Segment, passes: fn(Segment, Bool) -> Bool) -> Bool {
+  @start_search(line.from, line.to)
+  for turn in 0..@found.size {
+    var misses = 0
+    has_passed = @cells[@found[turn]].entries.any(entry => {
+      chain = @chains[entry.chain]
+      near = near_line(chain, entry.picks, line, edit misses)
+      if near == 0 { return false }
+      edit tried = @tried[entry.chain]
+      if tried.search != @searches { tried = Tried { search: @searches } }
+      untried = near & ~tried.picks
+      tried.picks |= near
+      chain.any(untried, edge => passes(edge, chain.is_closed))
+    })
 
-data Search { line: Segment, distance: F64, bounds: Bounds, first: Size }
-
-fn Index.any_in(edit self, number: Size, search: Search, passes: fn(Size) -> Bool) -> Bool {
-  edit cell = @cells[number]
-  if not cell.bounds.meets(search.bounds) { return false }
-  if not search.line.is_within(cell.radius + search.distance, cell.center) { return false }
-  if cell.halves is some(half) {
-    // allow(may-not-terminate): halving takes any cell to the allowance in about 150 splits.
-    return @any_in(half, search, passes) or @any_in(half + 1, search, passes)
-  }
-
-  for item in reverse cell.items {
-    if item < search.first { break }
-    if @tried_in[item] == @searches { continue }
-    @tried_in[item] = @searches
-    cell.tries += 1
-    if cell.items.size > @few and cell.is_due() { @busy.push(number) }
-    if @boxes[item].meets(search.bounds) and passes(item) { return true }
+    @add_misses(@found[turn], misses)
+    if has_passed { return true }
   }
 
   false
 }
 
-// Items that meet can't be parted, so splitting stops at cells as small as the allowance.
-fn Cell.is_due(self) -> Bool {
-  @tries == tries_before_split * (cell_weight + @items.size)
-    and @radius > 2.0 * allowance(@center.max_abs_component())
+fn near_line(chain: Chain, picks: Picks, line: Segment, edit misses: Int) -> Picks {
+  if picks == 0 { return 0 }
+  if not chain.may_reach(line) {
+    misses += 1
+    return 0
+  }
+
+  near = chain.near_line(picks, line)
+  misses += (picks & ~near).count_ones()
+  near
 }
 
-// Call this between searches. `reaches` says whether an item may have a place within a radius of a
-// center.
-pub fn Index.refine(edit self, reaches: fn(Size, Point, F64) -> Bool) {
-  while @busy.pop() is some(number) {
-    items = replace(edit @cells[number].items, [])
-    @cells[number].halves = @cells.size
-    @weight -= items.size
-    for bounds in @cells[number].bounds.halves() {
-      half = @cell_of(items, bounds, reaches)
-      @weight += cell_weight + half.items.size
-      @cells.push(half)
+// Whether any area passes a test. It's given each one from `first` on that may reach the line or be
+// around it, perhaps several times, and in each cell the last comes first. It's also told if the
+// area is sure to be around all of the line, with no edge in reach.
+pub fn Index.any_area(
+  edit self,
+  line: Segment,
+  first: Size,
+  passes: fn(Size, Bool) -> Bool,
+) -> Bool {
+  @start_search(line.from, line.to)
+  for turn in 0..@found.size {
+    cell = @cells[@found[turn]]
+    var end = cell.entries.size, misses = 0, has_passed = false
+    var way: Segment? = none
+    while end > 0 and not has_passed {
+      area = @chains[cell.entries[end - 1].chain].area
+      if area < first { break }
+      var start = end, is_near = false, may_enclose = false
+      while start > 0 and not has_passed {
+        entry = cell.entries[start - 1]
+        chain = @chains[entry.chain]
+        if chain.area != area { break }
+        start -= 1
+        may_enclose = may_enclose or chain.is_closed
+        if is_near {
+          misses += 1
+        } else if near_line(chain, entry.picks, line, edit misses) != 0 {
+          is_near = true
+          has_passed = passes(area, false)
+        }
+      }
+
+      // An area that has no edge near the line is around all of it or none, so one end will do.
+      if turn == 0 and may_enclose and not is_near {
+        from_anchor = way else Segment(cell.anchor, line.to)
+        way = from_anchor
+        has_passed =
+          @is_inward(cell.entries[start..end], from_anchor) and passes(area, @found.size == 1)
+      }
+
+      end = start
     }
 
-    if @weight > @room { @start_over() }
+    @add_misses(@found[turn], misses)
+    if has_passed { return true }
   }
+
+  false
 }
 
-// The cell shrinks to fit its items, or one that's far from the rest would take many splits to
-// lose.
-fn Index.cell_of(
-  self,
-  items: [Size],
-  bounds: Bounds,
-  reaches: fn(Size, Point, F64) -> Bool,
-) -> Cell {
-  whole = Cell(bounds)
-  var kept = List<Size>(), used = nowhere
-  for item in items {
-    if @boxes[item].meets(bounds) and reaches(item, whole.center, whole.radius) {
-      kept.push(item)
-      used.add(@boxes[item])
+// Whether the index's only area is around a place, which mustn't be touching a closed edge.
+pub fn Index.encloses(edit self, at: Point) -> Bool {
+  @start_search(at, at)
+  number = @found.first() else return false
+  @add_misses(number, @cells[number].entries.sum(entry => entry.picks.count_ones()))
+  @is_inward(@cells[number].entries, Segment(@cells[number].anchor, at))
+}
+
+// Whether a way from a cell's anchor ends on the area's side of all these entries' closed contours,
+// and there are some.
+fn Index.is_inward(self, entries: [Entry], way: Segment) -> Bool {
+  var contour: Size? = none, is_inward = false
+  for entry in entries {
+    chain = @chains[entry.chain]
+    if not chain.is_closed { continue }
+    if contour != chain.contour {
+      if contour is not none and not is_inward { return false }
+      (contour, is_inward) = (chain.contour, entry.is_inward)
     }
+
+    if chain.flips(entry.picks, way) { is_inward = not is_inward }
   }
 
-  Cell {
-    ..Cell(Bounds { low: used.low.max(bounds.low), high: used.high.min(bounds.high) }),
-    items: kept,
+  is_inward
+}
+
+// Splits the cells that are due, and then finds those that a line is in, starting from `to`.
+fn Index.start_search(edit self, from: Point, to: Point) {
+  while @busy.pop() is some(number) { @split(number) }
+  @searches += 1
+  @found.clear()
+  if @bounds.meets(Bounds.of(from, to)) { @find(0, from, to) }
+}
+
+fn Index.find(edit self, start: Size, from: Point, to: Point) {
+  var number = start, rest = to
+  while @forks[number] is some(Fork { cut, first }) {
+    (at_from, at_rest) = (cut.beyond(from), cut.beyond(rest))
+    if (at_from > 0.0) != (at_rest > 0.0) {
+      middle = from.mix(rest, at_from / (at_from - at_rest))
+
+      // allow(may-not-terminate): a cell's parts come after it.
+      @find(first + Int(at_rest > 0.0), middle, rest)
+      rest = middle
+    }
+
+    number = first + Int(at_from > 0.0)
+  }
+
+  @found.push(number)
+}
+
+// A cell only falls due once, so one that can't be split isn't tried again.
+fn Index.add_misses(edit self, number: Size, count: Int) {
+  if count <= free_misses { return }
+  edit cell = @cells[number]
+  due = @patience * (cell_weight + cell.entries.size)
+  if cell.misses < due <= cell.misses + count { @busy.push(number) }
+  cell.misses += count
+}
+
+fn Index.split(edit self, number: Size) {
+  cell = @cells[number]
+  if cell.region.radius <= @rounding() { return }
+  cut = cell.region.halving()
+  before = @part_before(cell, cut) else return
+  beyond = @part_before(cell, cut.reversed()) else return
+  @weight += 2 * cell_weight + before.entries.size + beyond.entries.size - cell.entries.size
+  @cells[number].entries = []
+  @forks[number] = Fork { cut, first: @cells.size }
+  @cells.push(before)
+  @cells.push(beyond)
+  @forks.grow_by(2, none)
+
+  // Searches that are scattered would outgrow the room again and again, so they get coarser cells.
+  if @weight > @room {
+    @patience *= 2
+    @start_over()
   }
 }
 
-fn Bounds.halves(self) -> [Bounds; 2] {
-  (size, middle) = (@high - @low, (@low + @high) / 2.0)
-  (low, high) = if size.x >= size.y {
-    (point(middle.x, @low.y), point(middle.x, @high.y))
-  } else {
-    (point(@low.x, middle.y), point(@high.x, middle.y))
+// This is none if the part is so full of edges that no anchor is found.
+fn Index.part_before(self, cell: Cell, cut: Cut) -> Cell? {
+  region = cell.region.before(cut)
+  anchor = try region.place_where(at => not cell.entries.any(entry => {
+    chain = @chains[entry.chain]
+    chain.is_closed and chain.touches(entry.picks, at)
+  }))
+
+  (way, rounding) = (Segment(cell.anchor, anchor), @rounding())
+  var entries = List<Entry>()
+  for area in cell.entries.chunks_by(entry => @chains[entry.chain].area) {
+    var has_boundary = false
+    var stand_in: Entry? = none
+    for contour in area.chunks_by(entry => @chains[entry.chain].contour) {
+      (is_inward, count) = (@is_inward(contour, way), entries.size)
+      for entry in contour {
+        picks = @chains[entry.chain].near_region(entry.picks, region, cut, rounding)
+        if picks != 0 { entries.push(Entry { chain: entry.chain, picks, is_inward }) }
+      }
+
+      if not @chains[contour[0].chain].is_closed { continue }
+      if entries.size > count {
+        has_boundary = true
+      } else if stand_in is none or not is_inward {
+        stand_in = Entry { chain: contour[0].chain, picks: 0, is_inward }
+      }
+    }
+
+    // It's needed if it rules out what the other contours enclose, or is all that's left of them.
+    if stand_in is some(entry) and entry.is_inward != has_boundary { entries.push(entry) }
   }
 
-  [Bounds { low: @low, high }, Bounds { low, high: @high }]
+  Cell { region, anchor, entries }
+}
+
+// Cells' corners may be out by this much.
+fn Index.rounding(self) -> F64 {
+  slack(max(@bounds.low.max_abs_component(), @bounds.high.max_abs_component()))
 }

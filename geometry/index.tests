@@ -1,60 +1,122 @@
 import random
+import ./chain { chains_of }
+import ./contour { Contour }
+
+const everywhere = Bounds.of(point(-1e6, -1e6), point(1e6, 1e6))
 
 fn any_line(edit rng: random.Rng, length: Int) -> Segment {
   from = point(F64(rng.below(100)), F64(rng.below(100)))
   Segment(from, from + point(F64(rng.below(length)), F64(rng.below(2 * length) - length)))
 }
 
-fn index_of(lines: [Segment], room: Int) -> Index {
-  boxes = lines.map(line => Bounds.of(line.from, line.to))
-  Index(boxes, Bounds.of(point(-1e6, -1e6), point(1e6, 1e6)), room, few: 4)
+// Each line is an area of its own.
+fn index_of(lines: [Segment], room: Int, margin_of: fn(Size) -> F64) -> Index {
+  var chains = List<Chain>()
+  for area, line in lines {
+    chains.append(chains_of(area, Contour.line(line.from, line.to), [], margin_of(area)))
+  }
+
+  Index { ..Index(chains, everywhere), room }
 }
 
-fn Index.search(
-  edit self,
-  lines: [Segment],
-  line: Segment,
-  distance: F64,
-  first: Size,
-) -> List<Size> {
-  var tried = List<Size>()
-  @refine((item, center, radius) => lines[item].is_within(radius, center))
-  _ = @any_near(line, distance, first, item => {
-    tried.push(item)
+fn Index.search(edit self, line: Segment) -> List<Segment> {
+  var tried = List<Segment>()
+  _ = @any_edge(line, (edge, _) => {
+    tried.push(edge)
     false
   })
 
   tried
 }
 
-test "each item that's near is tried once, and the cells keep to their room" (seed: Int) {
+fn Index.search_areas(edit self, line: Segment, first: Size) -> List<(Size, Bool)> {
+  var tried = List<(Size, Bool)>()
+  _ = @any_area(line, first, (area, is_around) => {
+    tried.push((area, is_around))
+    false
+  })
+
+  tried
+}
+
+// How many entries the latest search had to look at.
+fn Index.work(self) -> Int { @found.sum(number => @cells[number].entries.size) }
+
+test "each edge that's near is tried once, and the cells keep to their room" (seed: Int) {
   var rng = random.new(seed)
   lines = List.filled_by(60, _ => any_line(edit rng, 40))
-  var index = index_of(lines, each(300, 100_000))
+  var index = index_of(lines, each(300, 100_000), area => F64(area % 4))
   for _ in 0..150 {
-    (line, distance, first) = (any_line(edit rng, 20), F64(rng.below(4)) + 1e-7, rng.below(20))
-    tried = index.search(lines, line, distance, first)
-    for item, other in lines {
-      count = tried.count(one => one == item)
-      expect count <= if item < first { 0 } else { 1 }
-      if item >= first and line.part_near(other, distance) is not none { expect count == 1 }
+    (line, first) = (any_line(edit rng, 20), rng.below(20))
+    tried = index.search(line)
+    areas = index.search_areas(line, first)
+    expect areas.all(((area, is_around)) => area >= first and not is_around)
+    for area, other in lines {
+      (count, copies) = (tried.count(one => one == other), lines.count(one => one == other))
+      expect count <= copies
+      if line.part_near(other, F64(area % 4) + 1e-7) is not none {
+        expect count > 0 and areas.has((area, false)) == (area >= first)
+      }
     }
 
-    expect index.cells[1..].sum(cell => cell_weight + cell.items.size) <= lines.size + index.room
+    expect index.cells[1..].sum(cell => cell_weight + cell.entries.size) <= lines.size + index.room
+  }
+}
+
+// Its corners are on a coarse grid, so edges often run through each other's corners, and along
+// cuts.
+fn any_contour(edit rng: random.Rng) -> Contour {
+  points = List.filled_by(rng.below(7), _ => point(F64(rng.below(9)), F64(rng.below(9))) * 12.0)
+  Contour { points, is_closed: rng.below(5) > 0 }
+}
+
+fn is_inside(at: Point, contour: Contour) -> Bool {
+  var angle = 0.0
+  for index, from in contour.points {
+    to = contour.points[(index + 1) % contour.points.size]
+    angle += (from - at).cross(to - at).atan2((from - at).dot(to - at))
+  }
+
+  contour.is_closed and (angle / 2.0).cos() < 0.0
+}
+
+test "the areas that are around a place are found, however finely the cells are split" (seed: Int) {
+  var rng = random.new(seed)
+  shapes = List.filled_by(5, _ => List.filled_by(1 + rng.below(4), _ => any_contour(edit rng)))
+  chains = List.filled_by(5, area => chains_of(area, shapes[area][0], shapes[area][1..], 0.0))
+  var all = Index(chains.flat_map(own => own), everywhere, 1 << 20)
+  var alone = chains.map(own => Index(own, everywhere, 1 << 20))
+  for _ in 0..100 {
+    at = point(rng.float(), rng.float()) * 120.0 - point(12.0, 12.0)
+    if all.chains.any(chain => chain.edges.any(edge => edge.is_within(1e-5, at))) { continue }
+    found = all.search_areas(Segment(at, at), 0)
+    for area, contours in shapes {
+      is_around = is_inside(at, contours[0]) and not contours[1..].any(hole => is_inside(at, hole))
+      expect found.has((area, true)) == is_around and not found.has((area, false))
+      expect alone[area].encloses(at) == is_around
+      alone[area].busy = copy alone[area].found
+    }
+
+    all.busy = copy all.found
   }
 }
 
 test "slanting lines that are far away are soon passed over" {
   lines = List.filled_by(1000, item => Segment(point(F64(item), 0.0), point(F64(item) + 1e4, 1e4)))
-  var index = index_of(lines, 32_000)
+  var index = index_of(lines, 32_000, _ => 1.0)
   dot = Segment(point(3000.0, 5000.0), point(3000.0, 5000.0))
-  expect List.filled_by(100, _ => index.search(lines, dot, 1.0, 0).size).last() == 0
+  for _ in 0..100 { expect index.search(dot).is_empty() }
+  expect index.work() == 0
 }
 
-test "splitting stops where many items meet" {
+test "splitting stops where many edges meet" {
   lines = List.filled_by(9, item => Segment(point(0.0, 0.0), point(F64(item), 9.0)))
-  var index = index_of(lines, 1_000_000)
+  var index = index_of(lines, 1_000_000, _ => 0.0)
   dot = Segment(point(0.0, 0.0), point(0.0, 0.0))
-  for _ in 0..5000 { expect index.search(lines, dot, 0.0, 0).size == 9 }
+  for _ in 0..5000 {
+    expect index.search(dot).size == 9
+    _ = index.encloses(dot.to)
+  }
+
   expect index.cells.size < 200
 }

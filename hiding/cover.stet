@@ -1,6 +1,7 @@
 // Finds what one cover hides of a straight stretch of ink.
-import ../geometry/contour { Contour, Point, max_magnitude, point }
-import ../geometry/index { Bounds, Index, nowhere, room_per_item }
+import ../geometry/chain { Chain }
+import ../geometry/contour { Contour }
+import ../geometry/index { Bounds, Index }
 import ../geometry/rows { Span }
 import ../geometry/segment { Segment, allowance, hull }
 
@@ -13,87 +14,36 @@ pub data Cover {
   hatching_only: Bool = false,
 }
 
-// Contour 0 is the outline, and the others are holes.
-data Edge { line: Segment, contour: Size, is_closed: Bool }
-
 // Ink meets an edge `on` one place, or on a stretch if it runs along it. It's touching the edge all
 // along `near`, which is wider the more gently they meet.
 data Contact { on: Span, near: Span }
 
-// A cover that's ready for use. `probe` is the last place that was tested, and `entered` has the
-// contours around it. The next place is usually close by, so few edges are crossed on the way.
-pub type Mask {
-  pub readonly hatching_only: Bool,
-  pub readonly bounds: Bounds,
-  margin: F64,
-  edges: List<Edge>,
-  edge_index: Index,
-  probe: Point,
-  entered: Set<Size>,
-}
+// A cover that's ready for use.
+pub type Mask { pub readonly hatching_only: Bool, margin: F64, edge_index: Index }
 
-pub fn Mask.new(cover: Cover) -> Mask {
-  var edges = edges_of(cover.outline, 0)
-  for index, hole in cover.holes { edges.append(edges_of(hole, index + 1)) }
-
-  boxes = edges.map(edge => Bounds.of(edge.line.from, edge.line.to))
-  var bounds = nowhere
-  for box in boxes { bounds.add(box) }
-
+// It's given the cover's chains, and can only hide ink that's within the bounds.
+pub fn Mask.new(cover: Cover, take chains: List<Chain>, bounds: Bounds) -> Mask {
   Mask {
     hatching_only: cover.hatching_only,
-    bounds: bounds.grown(cover.margin),
     margin: cover.margin,
-    edge_index: Index(boxes, bounds, room_per_item * edges.size, few: 4),
-    edges,
-    probe: point(-2.0 * max_magnitude, 0.0),
-    entered: Set(),
+    edge_index: Index(chains, bounds),
   }
-}
-
-// A contour of one point has an edge with no length.
-fn edges_of(contour: Contour, number: Size) -> List<Edge> {
-  Contour { points, is_closed } = contour
-  count = if is_closed or points.size < 2 { points.size } else { points.size - 1 }
-  List.filled_by(count, index => Edge {
-    line: Segment(points[index], points[(index + 1) % points.size]),
-    contour: number,
-    is_closed,
-  })
 }
 
 // Adds the spans that are hidden, in any order. Returns true if one of them is all of the ink.
 pub fn Mask.add_hidden(edit self, edit hidden: List<Span>, ink: Segment) -> Bool {
   var contacts = List<Contact>()
-  @refine()
-  is_all_in_margin = @edge_index.any_near(ink, @reach(ink), 0, number => {
-    edge = @edges[number]
-    if in_margin(ink, edge.line, @margin) is some(span) {
+  is_all_in_margin = @edge_index.any_edge(ink, (edge, is_closed) => {
+    if in_margin(ink, edge, @margin) is some(span) {
       hidden.push(span)
       if span == ink.span { return true }
     }
 
-    if edge.is_closed and contact(ink, edge.line) is some(found) { contacts.push(found) }
+    if is_closed and contact(ink, edge) is some(found) { contacts.push(found) }
     false
   })
 
   is_all_in_margin or @add_enclosed(edit hidden, ink, contacts)
-}
-
-// Whether it may hide any place within a radius of a center.
-pub fn Mask.reaches(edit self, center: Point, radius: F64) -> Bool {
-  dot = Segment(center, center)
-  distance = radius + @reach(dot)
-  @refine()
-  @edge_index.any_near(dot, distance, 0, number => @edges[number].line.is_within(distance, center))
-    or @encloses(center)
-}
-
-// An edge that's farther than this from some ink makes no difference to it.
-fn Mask.reach(self, ink: Segment) -> F64 { @margin + 2.0 * margin_slack(ink, @margin) }
-
-fn Mask.refine(edit self) {
-  @edge_index.refine((number, center, radius) => @edges[number].line.is_within(radius, center))
 }
 
 fn margin_slack(ink: Segment, margin: F64) -> F64 { max(ink.allowance(), allowance(margin)) }
@@ -140,7 +90,7 @@ fn Mask.add_enclosed(
   take contacts: List<Contact>,
 ) -> Bool {
   if contacts.is_empty() {
-    if not @encloses(ink.to) { return false }
+    if not @edge_index.encloses(ink.to) { return false }
     hidden.push(ink.span)
     return true
   }
@@ -155,7 +105,8 @@ fn Mask.add_enclosed(
 
   var left = ink.span.left, clear_from = ink.span.left
   for next in contacts {
-    if clear_from < next.near.left and @encloses(ink.at((clear_from + next.near.left) / 2.0)) {
+    if clear_from < next.near.left
+        and @edge_index.encloses(ink.at((clear_from + next.near.left) / 2.0)) {
       hidden.push(Span { left, right: next.on.left })
     }
 
@@ -164,22 +115,4 @@ fn Mask.add_enclosed(
   }
 
   hidden.last() == ink.span
-}
-
-// The place mustn't be touching a closed contour.
-fn Mask.encloses(edit self, at: Point) -> Bool {
-  if not @bounds.meets(Bounds.of(at, at)) { return false }
-  way = Segment(@probe, at)
-  _ = @edge_index.any_near(way, way.allowance(), 0, number => {
-    edge = @edges[number]
-    if edge.is_closed and way.crosses(edge.line) { toggle(edit @entered, edge.contour) }
-    false
-  })
-
-  @probe = at
-  @entered.size == 1 and @entered.has(0)
-}
-
-fn toggle(edit entered: Set<Size>, contour: Size) {
-  if entered.has(contour) { _ = entered.swap_remove(contour) } else { entered.add(contour) }
 }

@@ -1,11 +1,16 @@
+import ../geometry/chain { chains_of }
+import ../geometry/contour { point }
+
 fn polygon(corners: [(Int, Int)]) -> Contour {
   Contour.polygon(corners.map(((x, y)) => point(F64(x), F64(y))))
 }
 
 // What's hidden of the level line from x = 0 to 100.
 fn hidden_at(y: F64, cover: Cover) -> List<(F64, F64)> {
-  var mask = Mask(cover), hidden = List<Span>()
-  _ = mask.add_hidden(edit hidden, Segment(point(0.0, y), point(100.0, y)))
+  ink = Segment(point(0.0, y), point(100.0, y))
+  chains = chains_of(0, cover.outline, cover.holes, cover.margin)
+  var mask = Mask(cover, chains, Bounds.of(ink.from, ink.to)), hidden = List<Span>()
+  _ = mask.add_hidden(edit hidden, ink)
   hidden.map(span => (span.left, span.right))
 }
 

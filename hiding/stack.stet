@@ -1,5 +1,6 @@
 // Finds what the layers in front hide of a step of ink, from one point of a stroke to the next.
-import ../geometry/index { Bounds, Index, nowhere, room_per_item }
+import ../geometry/chain { Chain, chains_of }
+import ../geometry/index { Bounds, Index, nowhere }
 import ../geometry/rows { Span }
 import ../geometry/segment { Segment }
 import ../hand/stroke { Role, Stroke }
@@ -10,17 +11,18 @@ import ./cover { Cover, Mask }
 pub data Layer { id: Text, cover: Cover? = none }
 
 // `masks` go from back to front, and `first_in_front` has the first one that's after each layer.
-pub type Stack { masks: List<Mask>, mask_index: Index, first_in_front: Map<Text, Size> }
+// Each mask is an area in `mask_index`, and `asked_in` has the latest search that it was asked in.
+pub type Stack {
+  masks: List<Mask>,
+  mask_index: Index,
+  first_in_front: Map<Text, Size>,
+  asked_in: List<Int>,
+  searches: Int = 0,
+}
 
-// It can only hide these strokes, since its index goes no farther than their ink.
+// It can only hide these strokes, since its indexes go no farther than their ink.
 pub fn Stack.new(layers: [Layer], strokes: [Stroke]) -> Stack {
-  var masks = List<Mask>(), first_in_front = Map<Text, Size>()
-  for layer in layers {
-    if layer.cover is some(given) { masks.push(Mask(given)) }
-    first_in_front[layer.id] = masks.size
-  }
-
-  var bounds = nowhere, room = room_per_item * masks.size
+  var bounds = nowhere, room = 0
   for stroke in strokes {
     room += stroke.points.size
     for given in stroke.points {
@@ -28,9 +30,23 @@ pub fn Stack.new(layers: [Layer], strokes: [Stroke]) -> Stack {
     }
   }
 
-  // Even a single mask is worth ruling out, since it may have any number of edges.
-  mask_index = Index(masks.map(mask => mask.bounds), bounds, room, few: 0)
-  Stack { masks, mask_index, first_in_front }
+  var masks = List<Mask>(), chains = List<Chain>(), first_in_front = Map<Text, Size>()
+  for layer in layers {
+    if layer.cover is some(given) {
+      own = chains_of(masks.size, given.outline, given.holes, given.margin)
+      chains.extend(own)
+      masks.push(Mask(given, own, bounds))
+    }
+
+    first_in_front[layer.id] = masks.size
+  }
+
+  Stack {
+    asked_in: List.filled(masks.size, 0),
+    masks,
+    mask_index: Index(chains, bounds, room),
+    first_in_front,
+  }
 }
 
 // The first mask that can hide a shape's strokes. A shape with no layer is behind them all.
@@ -40,12 +56,15 @@ pub fn Stack.first_over(self, shape_id: Str) -> Size { @first_in_front.get(shape
 pub fn Stack.hidden_on(edit self, step: Segment, role: Role, first: Size) -> List<Span> {
   var hidden = List<Span>(), ink = step.stretch_from(step.span.left)
   loop {
-    @mask_index.refine((number, center, radius) => @masks[number].reaches(center, radius))
+    @searches += 1
 
     // Once one mask hides all of the ink, there's no need to ask the rest.
-    _ = @mask_index.any_near(ink, ink.allowance(), first, number => {
+    _ = @mask_index.any_area(ink, first, (number, is_around) => {
+      if replace(edit @asked_in[number], @searches) == @searches { return false }
       edit mask = @masks[number]
-      (role is :hatching or not mask.hatching_only) and mask.add_hidden(edit hidden, ink)
+      if mask.hatching_only and role is not :hatching { return false }
+      if is_around { hidden.push(ink.span) }
+      is_around or mask.add_hidden(edit hidden, ink)
     })
 
     if ink.span.right == step.span.right { return merged(hidden) }
