@@ -49,7 +49,7 @@ pub fn chains_of(area: Size, outline: Contour, holes: [Contour], margin: F64) ->
 
 // The numbers below `count`, in an order that soon comes to one of any long run. A wide margin puts
 // a long run of chains in reach of the same ink, and one in the middle is enough to hide it.
-fn scattered(count: Size) -> List<Size> {
+pub fn scattered(count: Size) -> List<Size> {
   var stride = count * 618 / 1000 + 1
   while stride.gcd(count) > 1 { stride += 1 }
   List.filled_by(count, turn => turn * stride % count)
@@ -102,6 +102,16 @@ pub fn Chain.near_region(self, picks: Picks, region: Region, cut: Cut, rounding:
     min(cut.beyond(edge.from), cut.beyond(edge.to)) <= @reach + rounding
       and region.may_meet(edge, @reach + rounding)
   })
+}
+
+// A cut that runs beside one of the picked edges, just out of its reach, on the side where a place
+// is. Each turn takes a different edge, if there are enough.
+pub fn Chain.cut_beside(self, picks: Picks, turn: Size, at: Point, rounding: F64) -> Cut {
+  var left = picks
+  for _ in 0..turn % picks.count_ones() { left &= left - 1 }
+  edge = @edges[left.trailing_zeros()]
+  gap = (@reach + 2.0 * rounding).copysign(edge.across(at))
+  Cut { normal: edge.direction.perpendicular(), offset: edge.offset + gap }
 }
 
 // Whether a way crosses an odd number of the picked edges. Its ends mustn't be touching them.

@@ -6,7 +6,7 @@
 //
 // A cell is only split once searches have wasted longer in it than splitting takes. So the index is
 // fine just where it's used, and never costs much more than trying every edge would.
-import ./chain { Chain, Picks, slack }
+import ./chain { Chain, Picks, scattered, slack }
 import ./contour { Point, max_magnitude, point }
 import ./region { Cut, Region }
 import ./segment { Segment }
@@ -20,6 +20,10 @@ const cell_weight = 24
 
 // This many misses in a search cost less than going through one more cut would.
 const free_misses = 4
+
+// A cut is chosen by how it parts this many of a cell's entries, and may run beside the first few.
+const sample_size = 16
+const cuts_tried = 4
 
 // This much room lets an index part edges that are spread out evenly, several times over.
 const room_per_edge = 24
@@ -263,7 +267,7 @@ fn Index.add_misses(edit self, number: Size, count: Int) {
 fn Index.split(edit self, number: Size) {
   cell = @cells[number]
   if cell.region.radius <= @rounding() { return }
-  cut = cell.region.halving()
+  cut = @best_cut(cell)
   before = @part_before(cell, cut) else return
   beyond = @part_before(cell, cut.reversed()) else return
   @weight += 2 * cell_weight + before.entries.size + beyond.entries.size - cell.entries.size
@@ -278,6 +282,37 @@ fn Index.split(edit self, number: Size) {
     @patience *= 2
     @start_over()
   }
+}
+
+// Halving can't part long edges that run side by side, so cuts beside a few of the edges are tried
+// too. Each is judged by the entries that it leaves around an average place, going by a sample.
+fn Index.best_cut(self, cell: Cell) -> Cut {
+  (region, rounding) = (cell.region, @rounding())
+  entries = cell.entries.filter(entry => entry.picks != 0)
+  sample = scattered(entries.size).first_items(sample_size).map(number => entries[number])
+  var best = region.halving()
+  var least = @cost_of(best, region, sample) * 0.9
+  for turn, entry in sample.first_items(cuts_tried) {
+    cut = @chains[entry.chain].cut_beside(entry.picks, turn, region.center, rounding)
+    cost = @cost_of(cut, region, sample)
+    if cost < least { (best, least) = (cut, cost) }
+  }
+
+  best
+}
+
+fn Index.cost_of(self, cut: Cut, region: Region, sample: [Entry]) -> F64 {
+  rounding = @rounding()
+  var cost = 0.0
+  for side in [cut, cut.reversed()] {
+    part = region.before(side)
+    edges = sample.sum(
+      entry => @chains[entry.chain].near_region(entry.picks, part, side, rounding).count_ones()
+    )
+    cost += part.area() * F64(edges)
+  }
+
+  cost
 }
 
 // This is none if the part is so full of edges that no anchor is found.

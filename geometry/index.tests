@@ -109,6 +109,25 @@ test "slanting lines that are far away are soon passed over" {
   expect index.work() == 0
 }
 
+test "a place between long lines that run side by side soon has few to try" (
+  degrees: u8,
+  seed: Int,
+) {
+  heading = point(F64(degrees).to_radians().cos(), F64(degrees).to_radians().sin())
+  lines = List.filled_by(200, lane => {
+    Segment(point(0.0, F64(lane)).rotate(heading), point(1e5, F64(lane)).rotate(heading))
+  })
+
+  var rng = random.new(seed), index = index_of(lines, 4800, _ => 0.1), work = 0
+  for search in 0..2000 {
+    at = point(rng.float() * 1e5, F64(rng.below(200)) + 0.5).rotate(heading)
+    expect index.search(Segment(at, at)).is_empty()
+    if search >= 1000 { work += index.work() }
+  }
+
+  expect work < 20 * 1000
+}
+
 test "splitting stops where many edges meet" {
   lines = List.filled_by(9, item => Segment(point(0.0, 0.0), point(F64(item), 9.0)))
   var index = index_of(lines, 1_000_000, _ => 0.0)
