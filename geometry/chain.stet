@@ -7,7 +7,7 @@ import ./segment { Segment, allowance }
 // Some of a chain's edges, with a bit for each.
 pub type Picks = u32
 
-const max_edges = 32
+const max_edges = 16
 
 // Edges that follow each other in one contour, where 0 is the area's outline and the others are its
 // holes. Each matters to whatever is within `reach` of it, which is all within `radius` of
@@ -64,6 +64,13 @@ fn edges_of(contour: Contour) -> List<Segment> {
 
 pub fn Chain.all(self) -> Picks { u32((1 << @edges.size) - 1) }
 
+// Each turn takes the next of them.
+pub fn one_of(picks: Picks, turn: Size) -> Picks {
+  var left = picks
+  for _ in 0..turn % picks.count_ones() { left &= left - 1 }
+  left & ~(left - 1)
+}
+
 // Those of the picked edges that pass a test.
 inline fn Chain.pick(self, picks: Picks, passes: fn(Segment) -> Bool) -> Picks {
   var left = picks, passed = Picks(0)
@@ -82,16 +89,33 @@ pub inline fn Chain.any(self, picks: Picks, passes: fn(Segment) -> Bool) -> Bool
   left != 0
 }
 
-pub fn Chain.may_reach(self, line: Segment) -> Bool { line.is_within(@radius, @center) }
+pub inline fn Chain.may_reach(self, picks: Picks, line: Segment) -> Bool {
+  picks != 0 and ((picks & (picks - 1)) == 0 or line.is_within(@radius, @center))
+}
 
 // The picked edges, without those that are sure to be out of reach of a line.
-pub fn Chain.near_line(self, picks: Picks, line: Segment) -> Picks {
+pub inline fn Chain.near_line(self, picks: Picks, line: Segment) -> Picks {
   (middle, half) = ((line.from + line.to) / 2.0, (line.span.right - line.span.left) / 2.0)
   @pick(picks, edge => {
-    edge.is_within(@reach + half, middle)
-      and not edge.has_aside(line, @reach)
+    not edge.has_aside(line, @reach)
+      and edge.is_within(@reach + half, middle)
       and not line.has_aside(edge, @reach)
   })
+}
+
+// How far a place is out of the picked edges' reach, if that's less than a limit.
+pub fn Chain.gap(self, picks: Picks, at: Point, limit: F64) -> F64 {
+  var gap = limit
+  if (at - @center).length_squared() > (@radius + limit) * (@radius + limit) { return limit }
+  _ = @pick(picks, edge => {
+    if edge.is_within(@reach + gap, at) {
+      gap = max(edge.distance_squared(at).sqrt() - @reach, 0.0)
+    }
+
+    false
+  })
+
+  gap
 }
 
 // The same for the region that a cut has left, whose corners may be out by the rounding.
@@ -104,19 +128,17 @@ pub fn Chain.near_region(self, picks: Picks, region: Region, cut: Cut, rounding:
   })
 }
 
-// A cut that runs beside one of the picked edges, just out of its reach, on the side where a place
-// is. Each turn takes a different edge, if there are enough.
-pub fn Chain.cut_beside(self, picks: Picks, turn: Size, at: Point, rounding: F64) -> Cut {
-  var left = picks
-  for _ in 0..turn % picks.count_ones() { left &= left - 1 }
-  edge = @edges[left.trailing_zeros()]
+// A cut that runs beside the first picked edge, just out of its reach, on the side where a place
+// is.
+pub fn Chain.cut_beside(self, picks: Picks, at: Point, rounding: F64) -> Cut {
+  edge = @edges[picks.trailing_zeros()]
   gap = (@reach + 2.0 * rounding).copysign(edge.across(at))
   Cut { normal: edge.direction.perpendicular(), offset: edge.offset + gap }
 }
 
 // Whether a way crosses an odd number of the picked edges. Its ends mustn't be touching them.
 pub fn Chain.flips(self, picks: Picks, way: Segment) -> Bool {
-  @may_reach(way) and @pick(picks, edge => way.crosses(edge)).count_ones() % 2 == 1
+  @may_reach(picks, way) and @pick(picks, edge => way.crosses(edge)).count_ones() % 2 == 1
 }
 
 pub fn Chain.touches(self, picks: Picks, at: Point) -> Bool {

@@ -6,16 +6,21 @@
 //
 // A cell is only split once searches have wasted longer in it than splitting takes. So the index is
 // fine just where it's used, and never costs much more than trying every edge would.
-import ./chain { Chain, Picks, scattered, slack }
+import ./chain { Chain, Picks, one_of, scattered, slack }
 import ./contour { Point, max_magnitude, point }
 import ./region { Cut, Region }
 import ./segment { Segment }
 
-// At first, a cell is split once it has had this many misses for each entry, counting its own
-// weight.
-const first_patience = 8
+// Splitting a cell takes about as long as this many misses, and this many more for each entry.
+const misses_per_split = 500
+const misses_per_entry = 2
 
-// A cell takes about as much time and memory to make as this many of its entries.
+// Cells that have filled their room are thrown away after this many more misses for each entry, so
+// that later searches can split the ones that they need. Any sooner, and scattered searches would
+// spend most of their time on making the same cells again.
+const misses_before_restart = 16
+
+// A cell takes about as much memory as this many of its entries.
 const cell_weight = 24
 
 // This many misses in a search cost less than going through one more cut would.
@@ -26,7 +31,7 @@ const sample_size = 16
 const cuts_tried = 4
 
 // This much room lets an index part edges that are spread out evenly, several times over.
-const room_per_edge = 24
+const room_per_edge = 32
 
 // The upright box from one corner to the other.
 pub data Bounds { low: Point, high: Point }
@@ -47,11 +52,12 @@ pub fn Bounds.grown(self, distance: F64) -> Bounds {
   Bounds { low: @low - point(distance, distance), high: @high + point(distance, distance) }
 }
 
-pub fn Bounds.meets(self, other: Bounds) -> Bool {
-  @low.x <= other.high.x
-    and other.low.x <= @high.x
-    and @low.y <= other.high.y
-    and other.low.y <= @high.y
+// Whether a line is all past one of the sides.
+fn Bounds.misses(self, from: Point, to: Point) -> Bool {
+  (from.x < @low.x and to.x < @low.x)
+    or (from.x > @high.x and to.x > @high.x)
+    or (from.y < @low.y and to.y < @low.y)
+    or (from.y > @high.y and to.y > @high.y)
 }
 
 // The edges of a chain that reach a cell. If their contour is closed, `is_inward` says whether the
@@ -69,6 +75,15 @@ data Fork { cut: Cut, first: Size }
 // The edges of a chain that a search has tried.
 data Tried { search: Int = 0, picks: Picks = 0 }
 
+// A circle with no edge of the areas from `first` on. `around` is the last of those that's around
+// it.
+data Clearing { center: Point, radius: F64, first: Size, around: Size? }
+
+fn Clearing.holds(self, line: Segment) -> Bool {
+  max((line.from - @center).length_squared(), (line.to - @center).length_squared())
+    < @radius * @radius
+}
+
 // `forks` has one for each cell that's been split. `found` has the cells that the latest search is
 // in, and `busy` those that are due to be split.
 pub type Index {
@@ -80,8 +95,10 @@ pub type Index {
   forks: List<Fork?> = [],
   found: List<Size> = [],
   busy: List<Size> = [],
-  patience: Int = first_patience,
+  clearing: Clearing? = none,
+  depth: F64 = 0.0,
   weight: Int = 0,
+  misses_since_full: Int? = none,
   searches: Int = 0,
 }
 
@@ -115,6 +132,7 @@ fn Index.start_over(edit self) {
   @forks = [none]
   @busy.clear()
   @weight = 0
+  @misses_since_full = none
 }
 
 // Whether any edge passes a test, which is also told whether its contour is closed. It's given each
@@ -141,9 +159,9 @@ pub fn Index.any_edge(edit self, line: Segment, passes: fn(Segment, Bool) -> Boo
   false
 }
 
-fn near_line(chain: Chain, picks: Picks, line: Segment, edit misses: Int) -> Picks {
+inline fn near_line(chain: Chain, picks: Picks, line: Segment, edit misses: Int) -> Picks {
   if picks == 0 { return 0 }
-  if not chain.may_reach(line) {
+  if not chain.may_reach(picks, line) {
     misses += 1
     return 0
   }
@@ -162,11 +180,20 @@ pub fn Index.any_area(
   first: Size,
   passes: fn(Size, Bool) -> Bool,
 ) -> Bool {
+  // A stroke's next step is often in the clear space that was found around its last one.
+  if @clearing is some(known) and known.holds(line) {
+    if known.around is some(area) {
+      if area >= first and passes(area, true) { return true }
+    } else if first >= known.first {
+      return false
+    }
+  }
+
   @start_search(line.from, line.to)
   for turn in 0..@found.size {
     cell = @cells[@found[turn]]
-    var end = cell.entries.size, misses = 0, has_passed = false
-    var way: Segment? = none
+    var end = cell.entries.size, misses = 0, has_passed = false, is_clear = @found.size == 1
+    var way: Segment? = none, around: Size? = none
     while end > 0 and not has_passed {
       area = @chains[cell.entries[end - 1].chain].area
       if area < first { break }
@@ -181,6 +208,7 @@ pub fn Index.any_area(
           misses += 1
         } else if near_line(chain, entry.picks, line, edit misses) != 0 {
           is_near = true
+          is_clear = false
           has_passed = passes(area, false)
         }
       }
@@ -189,11 +217,22 @@ pub fn Index.any_area(
       if turn == 0 and may_enclose and not is_near {
         from_anchor = way else Segment(cell.anchor, line.to)
         way = from_anchor
-        has_passed =
-          @is_inward(cell.entries[start..end], from_anchor) and passes(area, @found.size == 1)
+        if @is_inward(cell.entries[start..end], from_anchor) {
+          around = area
+          has_passed = passes(area, @found.size == 1)
+        }
       }
 
       end = start
+    }
+
+    if is_clear {
+      var radius = @depth
+      for entry in cell.entries[end..] {
+        radius = @chains[entry.chain].gap(entry.picks, line.to, radius)
+      }
+
+      @clearing = Clearing { center: line.to, radius, first, around }
     }
 
     @add_misses(@found[turn], misses)
@@ -230,15 +269,16 @@ fn Index.is_inward(self, entries: [Entry], way: Segment) -> Bool {
 }
 
 // Splits the cells that are due, and then finds those that a line is in, starting from `to`.
-fn Index.start_search(edit self, from: Point, to: Point) {
+inline fn Index.start_search(edit self, from: Point, to: Point) {
+  if @misses_since_full is some(count) and count > misses_before_restart * @room { @start_over() }
   while @busy.pop() is some(number) { @split(number) }
   @searches += 1
   @found.clear()
-  if @bounds.meets(Bounds.of(from, to)) { @find(0, from, to) }
+  if not @bounds.misses(from, to) { @find(0, from, to) }
 }
 
 fn Index.find(edit self, start: Size, from: Point, to: Point) {
-  var number = start, rest = to
+  var number = start, rest = to, depth = F64.infinity()
   while @forks[number] is some(Fork { cut, first }) {
     (at_from, at_rest) = (cut.beyond(from), cut.beyond(rest))
     if (at_from > 0.0) != (at_rest > 0.0) {
@@ -249,39 +289,43 @@ fn Index.find(edit self, start: Size, from: Point, to: Point) {
       rest = middle
     }
 
+    if at_rest.abs() < depth { depth = at_rest.abs() }
     number = first + Int(at_from > 0.0)
   }
 
   @found.push(number)
+  @depth = depth
 }
 
 // A cell only falls due once, so one that can't be split isn't tried again.
 fn Index.add_misses(edit self, number: Size, count: Int) {
   if count <= free_misses { return }
+  if edit @misses_since_full is some(total) { total += count }
   edit cell = @cells[number]
-  due = @patience * (cell_weight + cell.entries.size)
+  due = misses_per_split + misses_per_entry * cell.entries.size
   if cell.misses < due <= cell.misses + count { @busy.push(number) }
   cell.misses += count
 }
 
 fn Index.split(edit self, number: Size) {
   cell = @cells[number]
-  if cell.region.radius <= @rounding() { return }
+  if @misses_since_full is not none or cell.region.radius <= @rounding() { return }
+  if cell.entries.all(entry => entry.picks == 0) { return }
   cut = @best_cut(cell)
   before = @part_before(cell, cut) else return
   beyond = @part_before(cell, cut.reversed()) else return
-  @weight += 2 * cell_weight + before.entries.size + beyond.entries.size - cell.entries.size
+  growth = 2 * cell_weight + before.entries.size + beyond.entries.size - cell.entries.size
+  if @weight + growth > @room {
+    @misses_since_full = 0
+    return
+  }
+
+  @weight += growth
   @cells[number].entries = []
   @forks[number] = Fork { cut, first: @cells.size }
   @cells.push(before)
   @cells.push(beyond)
   @forks.grow_by(2, none)
-
-  // Searches that are scattered would outgrow the room again and again, so they get coarser cells.
-  if @weight > @room {
-    @patience *= 2
-    @start_over()
-  }
 }
 
 // Halving can't part long edges that run side by side, so cuts beside a few of the edges are tried
@@ -289,11 +333,17 @@ fn Index.split(edit self, number: Size) {
 fn Index.best_cut(self, cell: Cell) -> Cut {
   (region, rounding) = (cell.region, @rounding())
   entries = cell.entries.filter(entry => entry.picks != 0)
-  sample = scattered(entries.size).first_items(sample_size).map(number => entries[number])
+  order = scattered(entries.size)
+  sample = List.filled_by(sample_size, turn => {
+    entry = entries[order[turn % order.size]]
+    Entry { ..entry, picks: one_of(entry.picks, turn) }
+  })
+
   var best = region.halving()
   var least = @cost_of(best, region, sample) * 0.9
-  for turn, entry in sample.first_items(cuts_tried) {
-    cut = @chains[entry.chain].cut_beside(entry.picks, turn, region.center, rounding)
+  if least < 0.5 * region.area() * F64(sample_size) { return best }
+  for entry in sample[..cuts_tried] {
+    cut = @chains[entry.chain].cut_beside(entry.picks, region.center, rounding)
     cost = @cost_of(cut, region, sample)
     if cost < least { (best, least) = (cut, cost) }
   }
@@ -306,10 +356,10 @@ fn Index.cost_of(self, cut: Cut, region: Region, sample: [Entry]) -> F64 {
   var cost = 0.0
   for side in [cut, cut.reversed()] {
     part = region.before(side)
-    edges = sample.sum(
-      entry => @chains[entry.chain].near_region(entry.picks, part, side, rounding).count_ones()
+    count = sample.count(
+      entry => @chains[entry.chain].near_region(entry.picks, part, side, rounding) != 0
     )
-    cost += part.area() * F64(edges)
+    cost += part.area() * F64(count)
   }
 
   cost

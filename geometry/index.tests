@@ -101,6 +101,31 @@ test "the areas that are around a place are found, however finely the cells are 
   }
 }
 
+// A short step often stays in the last one's clearing, even if it's for other areas.
+test "a wandering line is told of each area that's near it or around it" (seed: Int) {
+  var rng = random.new(seed)
+  shapes = List.filled_by(4, _ => [any_contour(edit rng), any_contour(edit rng)])
+  chains =
+    List.filled_by(4, area => chains_of(area, shapes[area][0], shapes[area][1..], F64(area % 2)))
+  var index = Index(chains.flat_map(own => own), everywhere), at = point(50.0, 50.0), first = 0
+  for _ in 0..200 {
+    step = Segment(at, at + point(rng.float() - 0.5, rng.float() - 0.5) * 6.0)
+    if rng.below(4) == 0 { first = rng.below(4) }
+    told = index.search_areas(step, first)
+    expect told.all(one => one.0 >= first)
+    for area in first..4 {
+      edges = chains[area].flat_map(chain => chain.edges)
+      is_near = edges.any(edge => step.part_near(edge, F64(area % 2) + 1e-7) is not none)
+      is_around = is_inside(at, shapes[area][0]) and not is_inside(at, shapes[area][1])
+      if is_near or is_around { expect told.any(one => one.0 == area) }
+      if told.has((area, true)) { expect is_around and not is_near }
+    }
+
+    if rng.below(8) == 0 { index.busy = copy index.found }
+    at = step.to
+  }
+}
+
 test "slanting lines that are far away are soon passed over" {
   lines = List.filled_by(1000, item => Segment(point(F64(item), 0.0), point(F64(item) + 1e4, 1e4)))
   var index = index_of(lines, 32_000, _ => 1.0)

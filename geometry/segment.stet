@@ -57,15 +57,20 @@ pub fn Segment.stretch_from(self, left: F64) -> Segment {
 }
 
 pub fn Segment.is_within(self, radius: F64, at: Point) -> Bool {
+  @distance_squared(at) <= radius * radius
+}
+
+pub fn Segment.distance_squared(self, at: Point) -> F64 {
   along = @along(at)
-  beyond = max(max(@span.left - along, along - @span.right), 0.0)
-  point(beyond, @across(at)).length_squared() <= radius * radius
+  Span { left, right } = @span
+  beyond = if along < left { left - along } else if along > right { along - right } else { 0.0 }
+  point(beyond, @across(at)).length_squared()
 }
 
 // Whether another segment is all to one side of the whole line, by more than a distance.
 pub fn Segment.has_aside(self, other: Segment, distance: F64) -> Bool {
   (first, second) = (@across(other.from), @across(other.to))
-  min(first, second) > distance or max(first, second) < -distance
+  if first > distance { second > distance } else { first < -distance and second < -distance }
 }
 
 // The part that's within this distance of another segment: of one of its ends, or beside it.

@@ -18,8 +18,13 @@ pub data Cover {
 // along `near`, which is wider the more gently they meet.
 data Contact { on: Span, near: Span }
 
-// A cover that's ready for use.
-pub type Mask { pub readonly hatching_only: Bool, margin: F64, edge_index: Index }
+// A cover that's ready for use. `contacts` has those of the latest ink.
+pub type Mask {
+  pub readonly hatching_only: Bool,
+  margin: F64,
+  edge_index: Index,
+  contacts: List<Contact> = [],
+}
 
 // It's given the cover's chains, and can only hide ink that's within the bounds.
 pub fn Mask.new(cover: Cover, take chains: List<Chain>, bounds: Bounds) -> Mask {
@@ -32,18 +37,18 @@ pub fn Mask.new(cover: Cover, take chains: List<Chain>, bounds: Bounds) -> Mask 
 
 // Adds the spans that are hidden, in any order. Returns true if one of them is all of the ink.
 pub fn Mask.add_hidden(edit self, edit hidden: List<Span>, ink: Segment) -> Bool {
-  var contacts = List<Contact>()
+  @contacts.clear()
   is_all_in_margin = @edge_index.any_edge(ink, (edge, is_closed) => {
-    if in_margin(ink, edge, @margin) is some(span) {
+    if @margin > 0.0 and in_margin(ink, edge, @margin) is some(span) {
       hidden.push(span)
       if span == ink.span { return true }
     }
 
-    if is_closed and contact(ink, edge) is some(found) { contacts.push(found) }
+    if is_closed and contact(ink, edge) is some(found) { @contacts.push(found) }
     false
   })
 
-  is_all_in_margin or @add_enclosed(edit hidden, ink, contacts)
+  is_all_in_margin or @add_enclosed(edit hidden, ink)
 }
 
 fn margin_slack(ink: Segment, margin: F64) -> F64 { max(ink.allowance(), allowance(margin)) }
@@ -83,12 +88,8 @@ fn spot(along: F64) -> Span { Span { left: along, right: along } }
 
 // The ink from one contact to the next is hidden if it has a part that's clear of every edge, and
 // that part is enclosed. So ink that only touches is left whole, but a cut is right on the edge.
-fn Mask.add_enclosed(
-  edit self,
-  edit hidden: List<Span>,
-  ink: Segment,
-  take contacts: List<Contact>,
-) -> Bool {
+fn Mask.add_enclosed(edit self, edit hidden: List<Span>, ink: Segment) -> Bool {
+  edit contacts = @contacts
   if contacts.is_empty() {
     if not @edge_index.encloses(ink.to) { return false }
     hidden.push(ink.span)
@@ -105,9 +106,14 @@ fn Mask.add_enclosed(
 
   var left = ink.span.left, clear_from = ink.span.left
   for next in contacts {
-    if clear_from < next.near.left
+    // In a pile of shapes, the last cover has often hidden the same ink already.
+    span = Span { left, right: next.on.left }
+    is_new =
+      not (hidden.last() is some(last) and last.left <= span.left and span.right <= last.right)
+    if is_new
+        and clear_from < next.near.left
         and @edge_index.encloses(ink.at((clear_from + next.near.left) / 2.0)) {
-      hidden.push(Span { left, right: next.on.left })
+      hidden.push(span)
     }
 
     left = max(left, next.on.right)

@@ -7,6 +7,9 @@ import ../hand/stroke { Role, Stroke }
 import ../output/ink { as_painted }
 import ./cover { Cover, Mask }
 
+// Edges that cross each other need more cells, the more ink is scattered among them.
+const room_per_point = 4
+
 // A layer holds the strokes that have its id. Its cover hides the strokes of earlier layers.
 pub data Layer { id: Text, cover: Cover? = none }
 
@@ -24,7 +27,7 @@ pub type Stack {
 pub fn Stack.new(layers: [Layer], strokes: [Stroke]) -> Stack {
   var bounds = nowhere, room = 0
   for stroke in strokes {
-    room += stroke.points.size
+    room += room_per_point * stroke.points.size
     for given in stroke.points {
       if as_painted(given) is some(good) { bounds.add(Bounds.of(good.at, good.at)) }
     }

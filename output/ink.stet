@@ -40,9 +40,11 @@ pub fn silhouette(stroke: Stroke) -> List<Point> {
 }
 
 // Tools change a stroke before they paint it, so it may hold any numbers, including NaN.
-pub fn as_painted(given: StrokePoint) -> StrokePoint? {
-  numbers = [given.at.x, given.at.y, given.width]
-  if not numbers.all(number => number.abs() <= max_painted) { return none }
+pub inline fn as_painted(given: StrokePoint) -> StrokePoint? {
+  is_good = given.at.x.abs() <= max_painted
+    and given.at.y.abs() <= max_painted
+    and given.width.abs() <= max_painted
+  if not is_good { return none }
   if given.width < 0.0 { StrokePoint { ..given, width: 0.0 } } else { given }
 }
 

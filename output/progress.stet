@@ -53,6 +53,7 @@ pub fn drawn_so_far(strokes: [Stroke], limit: F64) -> List<Stroke> {
     proof stroke_is_next(strokes, number)
     spec start = traveled
     var points = List<StrokePoint>()
+    points.reserve(stroke.points.size)
     for index, given in stroke.points {
       invariant identical(points, good_in(stroke.points[..index]))
       invariant identical(traveled, add_steps(start, good_in(stroke.points), points.size - 1))
