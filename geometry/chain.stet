@@ -34,6 +34,9 @@ pub fn chains_of(area: Size, outline: Contour, holes: [Contour], margin: F64) ->
     given = if contour == 0 { outline } else { holes[contour - 1] }
     is_closed = given.is_closed and outline.is_closed and not outline.points.is_empty()
     all = edges_of(given)
+
+    // A wide margin puts a long run of chains in reach of the same ink, and one in the middle is
+    // enough to hide it. This order soon comes to one.
     for number in scattered(all.size.ceil_div(max_edges)) {
       edges = all[number * max_edges..].first_items(max_edges)
       var low = edges[0].from, high = edges[0].from
@@ -47,8 +50,7 @@ pub fn chains_of(area: Size, outline: Contour, holes: [Contour], margin: F64) ->
   chains
 }
 
-// The numbers below `count`, in an order that soon comes to one of any long run. A wide margin puts
-// a long run of chains in reach of the same ink, and one in the middle is enough to hide it.
+// The numbers below `count`, in an order whose first few are spread out evenly.
 pub fn scattered(count: Size) -> List<Size> {
   var stride = count * 618 / 1000 + 1
   while stride.gcd(count) > 1 { stride += 1 }
@@ -64,7 +66,7 @@ fn edges_of(contour: Contour) -> List<Segment> {
 
 pub fn Chain.all(self) -> Picks { u32((1 << @edges.size) - 1) }
 
-// Each turn takes the next of them.
+// Just one of the picks, and the next in each turn.
 pub fn one_of(picks: Picks, turn: Size) -> Picks {
   var left = picks
   for _ in 0..turn % picks.count_ones() { left &= left - 1 }
@@ -89,36 +91,32 @@ pub inline fn Chain.any(self, picks: Picks, passes: fn(Segment) -> Bool) -> Bool
   left != 0
 }
 
-pub inline fn Chain.may_reach(self, picks: Picks, line: Segment) -> Bool {
+// A single edge is as quick to try as the circle is.
+inline fn Chain.may_reach(self, picks: Picks, line: Segment) -> Bool {
   picks != 0 and ((picks & (picks - 1)) == 0 or line.is_within(@radius, @center))
 }
 
-// The picked edges, without those that are sure to be out of reach of a line.
-pub inline fn Chain.near_line(self, picks: Picks, line: Segment) -> Picks {
+// The picked edges, without those that are sure to be out of reach of a line. Each try that rules
+// some out counts as a miss.
+pub inline fn Chain.near_line(self, picks: Picks, line: Segment, edit misses: Int) -> Picks {
+  if not @may_reach(picks, line) {
+    misses += Int(picks != 0)
+    return 0
+  }
+
   (middle, half) = ((line.from + line.to) / 2.0, (line.span.right - line.span.left) / 2.0)
-  @pick(picks, edge => {
+  near = @pick(picks, edge => {
     not edge.has_aside(line, @reach)
       and edge.is_within(@reach + half, middle)
       and not line.has_aside(edge, @reach)
   })
+
+  misses += (picks & ~near).count_ones()
+  near
 }
 
-// How far a place is out of the picked edges' reach, if that's less than a limit.
-pub fn Chain.gap(self, picks: Picks, at: Point, limit: F64) -> F64 {
-  var gap = limit
-  if (at - @center).length_squared() > (@radius + limit) * (@radius + limit) { return limit }
-  _ = @pick(picks, edge => {
-    if edge.is_within(@reach + gap, at) {
-      gap = max(edge.distance_squared(at).sqrt() - @reach, 0.0)
-    }
-
-    false
-  })
-
-  gap
-}
-
-// The same for the region that a cut has left, whose corners may be out by the rounding.
+// The picked edges that may reach the region that a cut has left, whose corners may be out by the
+// rounding.
 pub fn Chain.near_region(self, picks: Picks, region: Region, cut: Cut, rounding: F64) -> Picks {
   if cut.beyond(@center) < -@radius { return picks }
   if cut.beyond(@center) > @radius + rounding { return 0 }
@@ -145,4 +143,17 @@ pub fn Chain.touches(self, picks: Picks, at: Point) -> Bool {
   near = 2.0 * allowance(at.max_abs_component())
   (at - @center).length_squared() <= @radius * @radius
     and @any(picks, edge => edge.is_within(near, at))
+}
+
+// How far a place is out of the picked edges' reach, or the limit if that's less.
+pub fn Chain.gap(self, picks: Picks, at: Point, limit: F64) -> F64 {
+  if (at - @center).length_squared() > (@radius + limit).powi(2) { return limit }
+  var gap = limit, left = picks
+  while left != 0 {
+    squared = @edges[left.trailing_zeros()].distance_squared(at)
+    if squared < (@reach + gap).powi(2) { gap = max(squared.sqrt() - @reach, 0.0) }
+    left &= left - 1
+  }
+
+  gap
 }

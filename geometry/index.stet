@@ -6,12 +6,14 @@
 //
 // A cell is only split once searches have wasted longer in it than splitting takes. So the index is
 // fine just where it's used, and never costs much more than trying every edge would.
-import ./chain { Chain, Picks, one_of, scattered, slack }
-import ./contour { Point, max_magnitude, point }
+import ./cell { Cell, Split, ends_inside }
+import ./chain { Chain, Picks, slack }
+import ./contour { Point, point }
 import ./region { Cut, Region }
 import ./segment { Segment }
 
-// Splitting a cell takes about as long as this many misses, and this many more for each entry.
+// A miss is an edge, or a whole chain, that a search tries for nothing. Splitting a cell takes
+// about as long as this many misses, and this many more for each entry.
 const misses_per_split = 500
 const misses_per_entry = 2
 
@@ -25,10 +27,6 @@ const cell_weight = 24
 
 // This many misses in a search cost less than going through one more cut would.
 const free_misses = 4
-
-// A cut is chosen by how it parts this many of a cell's entries, and may run beside the first few.
-const sample_size = 16
-const cuts_tried = 4
 
 // This much room lets an index part edges that are spread out evenly, several times over.
 const room_per_edge = 32
@@ -53,21 +51,12 @@ pub fn Bounds.grown(self, distance: F64) -> Bounds {
 }
 
 // Whether a line is all past one of the sides.
-fn Bounds.misses(self, from: Point, to: Point) -> Bool {
+fn Bounds.excludes(self, from: Point, to: Point) -> Bool {
   (from.x < @low.x and to.x < @low.x)
     or (from.x > @high.x and to.x > @high.x)
     or (from.y < @low.y and to.y < @low.y)
     or (from.y > @high.y and to.y > @high.y)
 }
-
-// The edges of a chain that reach a cell. If their contour is closed, `is_inward` says whether the
-// cell's anchor is on the area's side of it. An entry with no edges stands in for a contour that
-// doesn't reach the cell, to show that the area is all around the cell or has none of it.
-data Entry { chain: u32, picks: Picks, is_inward: Bool }
-
-// The entries are in order of area, with each contour's together, and the anchor touches no closed
-// edge. A cell that's been split has no entries.
-data Cell { region: Region, anchor: Point, entries: List<Entry>, misses: Int = 0 }
 
 // The cell that's before the cut is at `first`, and the one that's beyond it is next.
 data Fork { cut: Cut, first: Size }
@@ -75,8 +64,8 @@ data Fork { cut: Cut, first: Size }
 // The edges of a chain that a search has tried.
 data Tried { search: Int = 0, picks: Picks = 0 }
 
-// A circle with no edge of the areas from `first` on. `around` is the last of those that's around
-// it.
+// A circle that's inside the area `around`, and out of its edges' reach. If there's no such area,
+// it's outside every one from `first` on, and out of their reach too.
 data Clearing { center: Point, radius: F64, first: Size, around: Size? }
 
 fn Clearing.holds(self, line: Segment) -> Bool {
@@ -84,8 +73,8 @@ fn Clearing.holds(self, line: Segment) -> Bool {
     < @radius * @radius
 }
 
-// `forks` has one for each cell that's been split. `found` has the cells that the latest search is
-// in, and `busy` those that are due to be split.
+// `forks` has one for each cell that's been split, and `busy` the cells that are due to be. `found`
+// has those that the latest search is in. If there's just one, the search ends `depth` inside it.
 pub type Index {
   chains: List<Chain>,
   bounds: Bounds,
@@ -119,16 +108,9 @@ pub fn Index.new(take chains: List<Chain>, limits: Bounds, more_room: Int = 0) -
   index
 }
 
-// The first cell has every edge, so its anchor can be far away, outside every contour.
 fn Index.start_over(edit self) {
   Bounds { low, high } = @bounds
-  region = Region([low, point(high.x, low.y), high, point(low.x, high.y)])
-  entries = List.filled_by(@chains.size, number => {
-    chain = @chains[number]
-    Entry { chain: u32(number), picks: chain.all(), is_inward: chain.contour > 0 }
-  })
-
-  @cells = [Cell { region, anchor: point(-2.0 * max_magnitude, 0.0), entries }]
+  @cells = [Cell(Region([low, point(high.x, low.y), high, point(low.x, high.y)]), @chains)]
   @forks = [none]
   @busy.clear()
   @weight = 0
@@ -143,7 +125,7 @@ pub fn Index.any_edge(edit self, line: Segment, passes: fn(Segment, Bool) -> Boo
     var misses = 0
     has_passed = @cells[@found[turn]].entries.any(entry => {
       chain = @chains[entry.chain]
-      near = near_line(chain, entry.picks, line, edit misses)
+      near = chain.near_line(entry.picks, line, edit misses)
       if near == 0 { return false }
       edit tried = @tried[entry.chain]
       if tried.search != @searches { tried = Tried { search: @searches } }
@@ -157,18 +139,6 @@ pub fn Index.any_edge(edit self, line: Segment, passes: fn(Segment, Bool) -> Boo
   }
 
   false
-}
-
-inline fn near_line(chain: Chain, picks: Picks, line: Segment, edit misses: Int) -> Picks {
-  if picks == 0 { return 0 }
-  if not chain.may_reach(picks, line) {
-    misses += 1
-    return 0
-  }
-
-  near = chain.near_line(picks, line)
-  misses += (picks & ~near).count_ones()
-  near
 }
 
 // Whether any area passes a test. It's given each one from `first` on that may reach the line or be
@@ -191,55 +161,65 @@ pub fn Index.any_area(
 
   @start_search(line.from, line.to)
   for turn in 0..@found.size {
-    cell = @cells[@found[turn]]
-    var end = cell.entries.size, misses = 0, has_passed = false, is_clear = @found.size == 1
-    var way: Segment? = none, around: Size? = none
-    while end > 0 and not has_passed {
-      area = @chains[cell.entries[end - 1].chain].area
-      if area < first { break }
-      var start = end, is_near = false, may_enclose = false
-      while start > 0 and not has_passed {
-        entry = cell.entries[start - 1]
-        chain = @chains[entry.chain]
-        if chain.area != area { break }
-        start -= 1
-        may_enclose = may_enclose or chain.is_closed
-        if is_near {
-          misses += 1
-        } else if near_line(chain, entry.picks, line, edit misses) != 0 {
-          is_near = true
-          is_clear = false
-          has_passed = passes(area, false)
-        }
-      }
-
-      // An area that has no edge near the line is around all of it or none, so one end will do.
-      if turn == 0 and may_enclose and not is_near {
-        from_anchor = way else Segment(cell.anchor, line.to)
-        way = from_anchor
-        if @is_inward(cell.entries[start..end], from_anchor) {
-          around = area
-          has_passed = passes(area, @found.size == 1)
-        }
-      }
-
-      end = start
-    }
-
-    if is_clear {
-      var radius = @depth
-      for entry in cell.entries[end..] {
-        radius = @chains[entry.chain].gap(entry.picks, line.to, radius)
-      }
-
-      @clearing = Clearing { center: line.to, radius, first, around }
-    }
-
-    @add_misses(@found[turn], misses)
-    if has_passed { return true }
+    if @any_area_in(@found[turn], line, first, passes) { return true }
   }
 
   false
+}
+
+fn Index.any_area_in(
+  edit self,
+  number: Size,
+  line: Segment,
+  first: Size,
+  passes: fn(Size, Bool) -> Bool,
+) -> Bool {
+  cell = @cells[number]
+  (has_end, has_all) = (number == @found[0], @found.size == 1)
+  var end = cell.entries.size, misses = 0, has_passed = false, is_clear = has_all
+  var way: Segment? = none, around: Size? = none
+  while end > 0 and not has_passed {
+    area = @chains[cell.entries[end - 1].chain].area
+    if area < first { break }
+    var start = end, is_near = false, may_enclose = false
+    while start > 0 and not has_passed {
+      entry = cell.entries[start - 1]
+      chain = @chains[entry.chain]
+      if chain.area != area { break }
+      start -= 1
+      may_enclose = may_enclose or chain.is_closed
+      if is_near {
+        misses += 1
+      } else if chain.near_line(entry.picks, line, edit misses) != 0 {
+        (is_near, is_clear) = (true, false)
+        has_passed = passes(area, false)
+      }
+    }
+
+    // An area that has no edge near the line is around all of it or none, so one end will do.
+    if has_end and may_enclose and not is_near {
+      to_end = way else Segment(cell.anchor, line.to)
+      way = to_end
+      if ends_inside(to_end, cell.entries[start..end], @chains) {
+        around = area
+        has_passed = passes(area, has_all)
+      }
+    }
+
+    end = start
+  }
+
+  if is_clear {
+    var radius = @depth
+    for entry in cell.entries[end..] {
+      radius = @chains[entry.chain].gap(entry.picks, line.to, radius)
+    }
+
+    @clearing = Clearing { center: line.to, radius, first, around }
+  }
+
+  @add_misses(number, misses)
+  has_passed
 }
 
 // Whether the index's only area is around a place, which mustn't be touching a closed edge.
@@ -247,25 +227,7 @@ pub fn Index.encloses(edit self, at: Point) -> Bool {
   @start_search(at, at)
   number = @found.first() else return false
   @add_misses(number, @cells[number].entries.sum(entry => entry.picks.count_ones()))
-  @is_inward(@cells[number].entries, Segment(@cells[number].anchor, at))
-}
-
-// Whether a way from a cell's anchor ends on the area's side of all these entries' closed contours,
-// and there are some.
-fn Index.is_inward(self, entries: [Entry], way: Segment) -> Bool {
-  var contour: Size? = none, is_inward = false
-  for entry in entries {
-    chain = @chains[entry.chain]
-    if not chain.is_closed { continue }
-    if contour != chain.contour {
-      if contour is not none and not is_inward { return false }
-      (contour, is_inward) = (chain.contour, entry.is_inward)
-    }
-
-    if chain.flips(entry.picks, way) { is_inward = not is_inward }
-  }
-
-  is_inward
+  ends_inside(Segment(@cells[number].anchor, at), @cells[number].entries, @chains)
 }
 
 // Splits the cells that are due, and then finds those that a line is in, starting from `to`.
@@ -274,7 +236,7 @@ inline fn Index.start_search(edit self, from: Point, to: Point) {
   while @busy.pop() is some(number) { @split(number) }
   @searches += 1
   @found.clear()
-  if not @bounds.misses(from, to) { @find(0, from, to) }
+  if not @bounds.excludes(from, to) { @find(0, from, to) }
 }
 
 fn Index.find(edit self, start: Size, from: Point, to: Point) {
@@ -308,13 +270,10 @@ fn Index.add_misses(edit self, number: Size, count: Int) {
 }
 
 fn Index.split(edit self, number: Size) {
-  cell = @cells[number]
-  if @misses_since_full is not none or cell.region.radius <= @rounding() { return }
-  if cell.entries.all(entry => entry.picks == 0) { return }
-  cut = @best_cut(cell)
-  before = @part_before(cell, cut) else return
-  beyond = @part_before(cell, cut.reversed()) else return
-  growth = 2 * cell_weight + before.entries.size + beyond.entries.size - cell.entries.size
+  if @misses_since_full is not none { return }
+  rounding = slack(max(@bounds.low.max_abs_component(), @bounds.high.max_abs_component()))
+  Split { cut, before, beyond } = @cells[number].split(@chains, rounding) else return
+  growth = 2 * cell_weight + before.entries.size + beyond.entries.size - @cells[number].entries.size
   if @weight + growth > @room {
     @misses_since_full = 0
     return
@@ -326,81 +285,4 @@ fn Index.split(edit self, number: Size) {
   @cells.push(before)
   @cells.push(beyond)
   @forks.grow_by(2, none)
-}
-
-// Halving can't part long edges that run side by side, so cuts beside a few of the edges are tried
-// too. Each is judged by the entries that it leaves around an average place, going by a sample.
-fn Index.best_cut(self, cell: Cell) -> Cut {
-  (region, rounding) = (cell.region, @rounding())
-  entries = cell.entries.filter(entry => entry.picks != 0)
-  order = scattered(entries.size)
-  sample = List.filled_by(sample_size, turn => {
-    entry = entries[order[turn % order.size]]
-    Entry { ..entry, picks: one_of(entry.picks, turn) }
-  })
-
-  var best = region.halving()
-  var least = @cost_of(best, region, sample) * 0.9
-  if least < 0.5 * region.area() * F64(sample_size) { return best }
-  for entry in sample[..cuts_tried] {
-    cut = @chains[entry.chain].cut_beside(entry.picks, region.center, rounding)
-    cost = @cost_of(cut, region, sample)
-    if cost < least { (best, least) = (cut, cost) }
-  }
-
-  best
-}
-
-fn Index.cost_of(self, cut: Cut, region: Region, sample: [Entry]) -> F64 {
-  rounding = @rounding()
-  var cost = 0.0
-  for side in [cut, cut.reversed()] {
-    part = region.before(side)
-    count = sample.count(
-      entry => @chains[entry.chain].near_region(entry.picks, part, side, rounding) != 0
-    )
-    cost += part.area() * F64(count)
-  }
-
-  cost
-}
-
-// This is none if the part is so full of edges that no anchor is found.
-fn Index.part_before(self, cell: Cell, cut: Cut) -> Cell? {
-  region = cell.region.before(cut)
-  anchor = try region.place_where(at => not cell.entries.any(entry => {
-    chain = @chains[entry.chain]
-    chain.is_closed and chain.touches(entry.picks, at)
-  }))
-
-  (way, rounding) = (Segment(cell.anchor, anchor), @rounding())
-  var entries = List<Entry>()
-  for area in cell.entries.chunks_by(entry => @chains[entry.chain].area) {
-    var has_boundary = false
-    var stand_in: Entry? = none
-    for contour in area.chunks_by(entry => @chains[entry.chain].contour) {
-      (is_inward, count) = (@is_inward(contour, way), entries.size)
-      for entry in contour {
-        picks = @chains[entry.chain].near_region(entry.picks, region, cut, rounding)
-        if picks != 0 { entries.push(Entry { chain: entry.chain, picks, is_inward }) }
-      }
-
-      if not @chains[contour[0].chain].is_closed { continue }
-      if entries.size > count {
-        has_boundary = true
-      } else if stand_in is none or not is_inward {
-        stand_in = Entry { chain: contour[0].chain, picks: 0, is_inward }
-      }
-    }
-
-    // It's needed if it rules out what the other contours enclose, or is all that's left of them.
-    if stand_in is some(entry) and entry.is_inward != has_boundary { entries.push(entry) }
-  }
-
-  Cell { region, anchor, entries }
-}
-
-// Cells' corners may be out by this much.
-fn Index.rounding(self) -> F64 {
-  slack(max(@bounds.low.max_abs_component(), @bounds.high.max_abs_component()))
 }
