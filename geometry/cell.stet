@@ -52,7 +52,9 @@ pub fn ends_inside(way: Segment, entries: [Entry], chains: [Chain]) -> Bool {
 pub fn Cell.split(self, chains: [Chain], rounding: F64) -> Split? {
   if @region.radius <= rounding { return none }
   cut = try @best_cut(chains, rounding)
-  @split_by(cut, chains, rounding)
+
+  // An edge may be just outside the region, and then a cut beside it leaves one part empty.
+  @split_by(cut, chains, rounding) else @split_by(@region.halving(), chains, rounding)
 }
 
 // Halving can't part long edges that run side by side. So unless it does about as well as a cut

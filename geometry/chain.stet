@@ -118,8 +118,12 @@ pub inline fn Chain.near_line(self, picks: Picks, line: Segment, edit misses: In
 // The picked edges that may reach the region that a cut has left, whose corners may be out by the
 // rounding.
 pub fn Chain.near_region(self, picks: Picks, region: Region, cut: Cut, rounding: F64) -> Picks {
-  if cut.beyond(@center) < -@radius { return picks }
   if cut.beyond(@center) > @radius + rounding { return 0 }
+  if (@center - region.center).length_squared() > (@radius + region.radius + rounding).powi(2) {
+    return 0
+  }
+
+  if cut.beyond(@center) < -@radius { return picks }
   @pick(picks, edge => {
     min(cut.beyond(edge.from), cut.beyond(edge.to)) <= @reach + rounding
       and region.may_meet(edge, @reach + rounding)

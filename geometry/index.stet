@@ -215,7 +215,8 @@ fn Index.any_area_in(
       radius = @chains[entry.chain].gap(entry.picks, line.to, radius)
     }
 
-    @clearing = Clearing { center: line.to, radius, first, around }
+    // A chain's reach allows for the rounding near it, but not for that of a great distance.
+    @clearing = Clearing { center: line.to, radius: radius * 0.999, first, around }
   }
 
   @add_misses(number, misses)

@@ -153,6 +153,28 @@ test "a place between long lines that run side by side soon has few to try" (
   expect work < 20 * 1000
 }
 
+// A cut beside one of the short edges would part them from the whole cell, and leave an empty one.
+test "short edges that are beyond the limits don't keep long ones from being parted" {
+  lines = List.filled_by(1000, n => {
+    (start, height) = (point(F64(n) * 100.0, 0.0), point(1e6, 1e6))
+    if n % 5 == 0 {
+      Segment(start - height, start + height)
+    } else {
+      Segment(start + point(0.0, 3e6), start + point(1.0, 3e6))
+    }
+  })
+
+  var index = index_of(lines, 320_000, _ => 0.0), work = 0
+  for search in 0..2000 {
+    y = F64(search * 613 % 1999 - 1000) * 800.0
+    at = point(y + F64(search * 7919 % 200) * 500.0 + 250.0, y)
+    expect index.search(Segment(at, at)).is_empty()
+    if search >= 1000 { work += index.work() }
+  }
+
+  expect work < 20 * 1000
+}
+
 test "splitting stops where many edges meet" {
   lines = List.filled_by(9, item => Segment(point(0.0, 0.0), point(F64(item), 9.0)))
   var index = index_of(lines, 1_000_000, _ => 0.0)

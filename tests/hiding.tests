@@ -162,3 +162,14 @@ test "of thousands of dots, just those that a cover hides are gone" {
   expect hide(places.map(at => wire_through([at])), over_wire([wide]))
     == showing.map(at => wire_through([at]))
 }
+
+// From so far away, rounding can make the near dot seem to be short of the wedge's tip.
+test "a dot that's just inside a cover is hidden, even after one that's very far away" {
+  heading = point(1.0, F64(each(0..40)) / 41.0).normalize_or_zero()
+  wedge = Contour.polygon(
+    [point(0.0, 0.0), point(9.0, 5.0), point(9.0, -5.0)].map(at => at.rotate(heading))
+  )
+  wall = Contour.line(point(-1e12, -1e12), point(-1e12, 1e12))
+  dots = [heading * -4e11, heading * 1e-5].map(at => wire_through([at]))
+  expect hide(dots, over_wire([Cover { outline: wedge }, Cover { outline: wall }])) == dots[..1]
+}
