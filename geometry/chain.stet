@@ -106,8 +106,8 @@ pub inline fn Chain.near_line(self, picks: Picks, line: Segment, edit misses: In
 
   (middle, half) = ((line.from + line.to) / 2.0, (line.span.right - line.span.left) / 2.0)
   near = @pick(picks, edge => {
-    not edge.has_aside(line, @reach)
-      and edge.is_within(@reach + half, middle)
+    edge.is_within(@reach + half, middle)
+      and not edge.has_aside(line, @reach)
       and not line.has_aside(edge, @reach)
   })
 

@@ -244,16 +244,18 @@ fn Index.find(edit self, start: Size, from: Point, to: Point) {
   var number = start, rest = to, depth = F64.infinity()
   while @forks[number] is some(Fork { cut, first }) {
     (at_from, at_rest) = (cut.beyond(from), cut.beyond(rest))
-    if (at_from > 0.0) != (at_rest > 0.0) {
+    if at_rest.abs() < depth { depth = at_rest.abs() }
+    if at_from <= 0.0 and at_rest <= 0.0 {
+      number = first
+    } else if at_from > 0.0 and at_rest > 0.0 {
+      number = first + 1
+    } else {
       middle = from.mix(rest, at_from / (at_from - at_rest))
 
       // allow(may-not-terminate): a cell's parts come after it.
       @find(first + Int(at_rest > 0.0), middle, rest)
-      rest = middle
+      (number, rest) = (first + Int(at_from > 0.0), middle)
     }
-
-    if at_rest.abs() < depth { depth = at_rest.abs() }
-    number = first + Int(at_from > 0.0)
   }
 
   @found.push(number)

@@ -57,7 +57,7 @@ pub fn Segment.stretch_from(self, left: F64) -> Segment {
 }
 
 pub fn Segment.is_within(self, radius: F64, at: Point) -> Bool {
-  @distance_squared(at) <= radius * radius
+  @across(at).abs() <= radius and @distance_squared(at) <= radius * radius
 }
 
 pub fn Segment.distance_squared(self, at: Point) -> F64 {

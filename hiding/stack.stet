@@ -76,6 +76,7 @@ pub fn Stack.hidden_on(edit self, step: Segment, role: Role, first: Size) -> Lis
 }
 
 fn merged(take spans: List<Span>) -> List<Span> {
+  if spans.size < 2 { return spans }
   spans.sort_by(span => span.left)
   var joined = List<Span>()
   for span in spans {

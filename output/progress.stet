@@ -1,6 +1,6 @@
 // Shows a drawing partway through, as if the pen moved at a steady speed.
 // Strokes are read as painting reads them, a point at a time, so an early frame costs little.
-import ../geometry/contour { distance }
+import ../geometry/contour { Point, distance }
 import ../hand/stroke { Stroke, StrokePoint }
 import ./ink { as_painted, can_paint, painted }
 
@@ -16,9 +16,9 @@ pub fn pen_distance(strokes: [Stroke]) -> F64 {
 
     proof stroke_is_next(strokes, number)
     spec start = traveled
-    var pen: StrokePoint? = none
+    var pen: Point? = none
     for index, given in stroke.points {
-      invariant identical(pen, good_in(stroke.points[..index]).last())
+      invariant identical(pen, good_in(stroke.points[..index]).last()?.at)
       invariant identical(
         traveled,
         add_steps(start, good_in(stroke.points), good_in(stroke.points[..index]).size - 1),
@@ -26,8 +26,8 @@ pub fn pen_distance(strokes: [Stroke]) -> F64 {
 
       proof point_is_next(stroke.points, index)
       next = as_painted(given) else continue
-      if pen is some(last) { traveled += distance(last.at, next.at) }
-      pen = next
+      if pen is some(last) { traveled += distance(last, next.at) }
+      pen = next.at
     }
   }
 
