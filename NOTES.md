@@ -19,7 +19,7 @@ None.
 13. Hiding only takes ink away. What's left is where it was, and nothing goes but hidden ink, specks and bad points.
 14. No ink is left where a cover in front hides it. README.md gives the allowance for rounding.
 15. No strokes or stack that I pass to `hide` can make it crash, or use memory out of proportion to its limit and my input, apart from the copies of ids.
-16. Covers don't slow the hiding of ink that's far from them.
+16. Neither far covers nor a cover's far detail stall hiding, whatever order my strokes are in. README.md gives the cost that remains.
 17. Dragging shapes and covers together carries the same pieces along. README.md gives the limits.
 18. A line and its two barbs meet at exactly one tip.
 19. Adding or resizing a head leaves alone the other head, the holes, and every side that it doesn't touch.
@@ -48,5 +48,6 @@ None.
 - Lengths in a style go from 0 to 10¹², spacings and gaps start at 0.000001, and fractions go from 0 to 1.
 - Every closed contour of a cover counts as an edge, even where it doubles back and has hidden ground on both sides, as a hole with no width does. With no margin, ink that runs along it stays. An open hole is no edge.
 - A cover's contour of one point hides a disc whose radius is the margin, and one with no points hides nothing. A hole has its margin even where it sticks out of the outline.
+- A pile of shapes may be slow to hide, and so may a wide margin on a detailed cover.
 - A speck's length is measured along its ink, after every cover has cut it. Losing a bad point isn't a cut, so it never makes a speck.
 - Of the layers with problems, the one farthest back is named, whether or not it would hide anything. A repeated id counts at its second layer.

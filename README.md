@@ -111,7 +111,20 @@ Shapes and covers that are dragged together leave the same pieces: as many, with
 
 `hide` fails with a `HidingProblem` that names the layer if an id is repeated (`:duplicate_id`), a cover's coordinate is NaN or beyond ±10¹² (`:bad_coordinate`), or a margin isn't from 0 to 10¹² (`:bad_margin`). Its own `max_points` limits the points that it returns, with the same default and rules as `sketch`'s, and `:too_big` names the shape whose stroke goes past it. Crossings aren't counted.
 
-Covers that are far from some ink don't slow it. Hiding 10,000 overlapping hatched boxes, with 3.8 million points, takes about 1.5 s. Ink does take time for each cover that's close by and doesn't hide it, and the limit doesn't bound that: a pile of 2,000 identical boxes takes about 3 s, and one of 10,000 over a minute. Allow about 80 bytes for each point of the limit, on top of the copies of ids and what's in proportion to your strokes and stack.
+Hiding 10,000 overlapping hatched boxes, with 3.8 million points, takes about 1.5 s. Edges that are far from some ink add little to that, whether they're another cover's or the detail of the one that hides it, and whatever order the strokes are in. What they do add goes to sorting them out. For 100,000 small marks, with 3.6 million points, that are scattered among the edges:
+
+| The covers | Time to hide |
+|-|-|
+| None | 0.3 s |
+| A chart with 100,000 points, or 10,000 slanting lines side by side | 0.5 s |
+| 10,000 frames, one inside the next | 2 s |
+| 10,000 long lines that cross each other at random | 2 s |
+| 10,000 round frames, one inside the next, with 1.9 million edges | 10 s |
+| 10,000 large frames that all cross each other | 12 s |
+
+Long edges that cross each other cost the most, since their time goes with their number times the square root of the number of marks.
+
+Ink does take time for each edge that's close by and doesn't hide it, and the limit doesn't bound that. A pile of 2,000 identical boxes takes about 3 s, and one of 10,000 over a minute. A wide margin brings more edges close, so a margin of 400 on a circle of 100,000 points takes about 3 s over dense hatching, against 0.2 s with none. Allow about 80 bytes for each point of the limit, on top of the copies of ids and what's in proportion to your strokes and stack.
 
 ## Style
 Lengths are in your shapes' units. The defaults suit pixels, so for other units scale them all, and the fill's gap too.
@@ -172,7 +185,7 @@ A *side* here runs from corner to corner of an outline or a hole, or is the whol
 - A silhouette is the ink of a round pen, and keeps what earlier frames showed, to within 6% of the pen's radius.
 - A stroke can be painted whatever numbers are in it.
 - Hiding leaves the same pieces as a plain model of the rules above, in the same order, even where ink touches an edge and after a drag. So no hidden ink is left, and no other ink is moved or lost.
-- `hide` doesn't panic, whatever numbers are in its strokes and covers, and far covers don't stall it (test/hiding.stet).
+- `hide` doesn't panic, whatever numbers are in its strokes and covers. Neither far covers nor a cover's far detail stall it, with the ink sorted or scattered (test/hiding.stet, test/scattered.stet and test/mazes.stet).
 - Large drawings take time in proportion to their points (test/large.stet), and those that are too big are refused quickly (test/limit.stet). Memory was measured by hand.
 - `sketch` doesn't panic, at sizes and spacings from the least to the greatest.
 - Nine recorded drawings keep every point and width, to six decimal places (tests/saved.tests).
