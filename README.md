@@ -32,7 +32,7 @@ A circle is 96 straight lines, and those are its ideal line. They're up to 0.054
 
 A `Fill` has a `pattern` (`:zigzag`, `:crossed` or `:parallel`), a `gap` between its rows (8) and an `angle` in degrees (-45). A row isn't drawn where it falls right on an edge or only touches a tip. An area that's no wider than the gap may get no hatching: a bar of 400 by 4, shaded along its length, gets none. A smaller gap helps.
 
-A shape that's only moved, with its holes, has the same strokes: as many, in the same order, with as many points, each moved along with it to within 0.000001. **That holds for shapes of ordinary pixel sizes, up to a million units from the origin.** There, rounding bends the shape itself by about 10⁻¹⁰. So keep its sides longer than 0.01 and its gap at least 0.1, and if a row crosses an edge at less than about 0.01°, expect that line's end to slide by more than 0.000001. A line can also come and go if a corner misses its row by just the margin for touching it, about 0.0000001 at the usual gap, to within that rounding.
+A shape that's only moved, with its holes, has the same strokes: as many, in the same order, with as many points, each moved along with it to within 0.000001. **That holds for shapes of ordinary pixel sizes, up to a million units from the origin.** There, rounding bends the shape itself by about 10⁻¹⁰. So keep every straight line of its outline and holes, from one point to the next, longer than 0.01, apart from repeated points. That includes a line in the middle of a long side. Keep its gap at least 0.1 too, and if a row crosses an edge at less than about 0.01°, expect that line's end to slide by more than 0.000001. A line can also come and go if a corner misses its row by just the margin for touching it, about 0.0000001 at the usual gap, to within that rounding.
 
 ## Arrowheads
 An open outline can have a head at either end, or both. `start_head` and `end_head` are their lengths, from 0 to 10¹², and the default of 0 means no head:

@@ -115,3 +115,31 @@ test "a point that repeats another, apart from rounding, changes nothing at any 
     expect_carried(sketch([clean], 1), sketch([moved(drifted, shift)], 1), shift)
   }
 }
+
+// One side, 200 long, with a short straight line in its middle that turns by just the corner angle.
+fn kinked(length: F64) -> Shape {
+  (ahead, aside) = (length * F64(30.0).to_radians().cos(), length / 2.0)
+  places = [
+    point(0.0, 0.0),
+    point(100.0, 0.0),
+    point(100.0 + ahead, aside),
+    point(200.0 + ahead, aside),
+  ]
+  Shape { id: "a", outline: Contour.polyline(places) }
+}
+
+const far_shift = point(941649.4, 941649.4)
+
+test "a side whose straight lines are all longer than 0.01 is carried along" (drag: Drag) {
+  shape = kinked(each(0.02, 0.0101))
+  here = sketch([shape], 7)
+  expect here.size == 1
+  for shift in drag.shifts() + [far_shift] {
+    expect_carried(here, sketch([moved(shape, shift)], 7), shift)
+  }
+}
+
+test "a shorter line may become corners in a drag, as it always has" {
+  expect sketch([kinked(0.0001)], 7).size == 1
+  expect sketch([moved(kinked(0.0001), far_shift)], 7).size == 3
+}
