@@ -61,13 +61,15 @@ A head moves with its shape, within the limits above, if the straight line that 
 | `hide(strokes, stack, max_points)` | What still shows of the strokes, behind the layers that are in front of them |
 | `stack_of(shapes, margin = 0)` | A layer for each shape, in order, that covers with its own outline and holes, filled or not |
 | `silhouette(stroke)` | A polygon to fill by the nonzero rule, for renderers whose lines can't vary in width |
-| `svg_path(stroke, places = 2)` | That polygon as the `d` of an SVG path |
+| `svg_path(stroke, places = 2)` | That polygon as the `d` of an SVG path, with from 0 to 100 decimal places |
 | `pen_distance(strokes)` | How far the pen travels on the paper |
 | `drawn_so_far(strokes, distance)` | The strokes after the pen has gone that far. To animate, run it from 0 to `pen_distance` |
 
 A `Stroke` has a `shape_id`, a `role` (`:outline` or `:hatching`) and `points`. Each point has a place `at`, a `width`, and the `ideal` place that the pen was aiming for. Shapes don't affect each other, so you can sketch just the one that changed, or sketch each with its own style.
 
 You can change a stroke before you paint it. `silhouette` and `svg_path` leave out any point whose width, or either coordinate of its `at`, is NaN or beyond ±10¹⁵, and draw the rest as if it weren't there. In the points that remain, a negative width counts as 0. With none left, the polygon and the path are empty. `pen_distance` and `drawn_so_far` read strokes in the same way. The pen goes straight from the good point before a bad one to the good point after, and a stroke with no points left is dropped.
+
+`places` must be from 0 to 100. Outside that range `svg_path` panics, which stops your program and isn't a `Problem` that you can catch, so check a number that comes from a user.
 
 `sketch` fails with a `Problem` if two shapes share an id, a setting is out of range, a coordinate is NaN or beyond ±10¹², a filled shape isn't closed, a head's length is out of range (`:bad_head`), a closed outline has a head (`:not_open`), or the drawing is too big.
 

@@ -282,7 +282,8 @@ pub fn stack_of(shapes: [Shape], margin: F64 = 0.0) -> List<Layer> {
 // beyond 10^15 either way, and any other negative width counts as 0.
 pub fn silhouette(stroke: Stroke) -> List<Point> { ink.silhouette(stroke) }
 
-// The silhouette as the `d` of an SVG path, with this many decimal places.
+// The silhouette as the `d` of an SVG path, with this many decimal places. It panics unless that's
+// from 0 to 100.
 pub fn svg_path(stroke: Stroke, places: Int = 2) -> Text {
   require 0 <= places <= 100
 

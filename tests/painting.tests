@@ -1,5 +1,7 @@
 // Tools change a stroke before they paint it, so it may hold any numbers at all.
 import handmade { Stroke, StrokePoint, point, silhouette, svg_path }
+import sim
+import tasks
 import ./helpers { Number }
 
 const nan = F64.nan()
@@ -72,4 +74,14 @@ test "any stroke can be painted partway through" (
   for shown in handmade.drawn_so_far([stroke], distance.value()) {
     expect silhouette(shown).all(at => at.is_finite())
   }
+}
+
+test "a path has from 0 to 100 decimal places, and any other number panics" {
+  dot = stroke_of([(5.0, 5.0, 2.0)])
+  expect svg_path(dot, 0).starts_with("M6 5L")
+  expect svg_path(dot, 100).starts_with("M6.{"0".repeat(100)} 5.")
+
+  places = each(-1, 101)
+  sim.allow_panics(1)
+  expect tasks.isolated(() => svg_path(dot, places)) fails tasks.StopReport { .. }
 }
