@@ -21,7 +21,7 @@ None.
 15. No strokes or stack that I pass to `hide` can make it crash, or use memory out of proportion to its limit and my input, apart from the copies of ids.
 16. Neither far covers nor a cover's far detail stall hiding, whatever order my strokes are in. README.md gives the cost that remains.
 17. Dragging shapes and covers together carries the same pieces along. README.md gives the limits.
-18. A line and its two barbs meet at exactly one tip.
+18. A line and its two barbs meet at exactly one tip when they're sketched. A cover in front may cut it off.
 19. Adding or resizing a head leaves alone the other head, the holes, and every side that it doesn't touch.
 
 ## Other rules
@@ -29,10 +29,12 @@ None.
 - Each side, barb, hole and line of hatching has a look of its own, even if another is the same size.
 - Within a shape, a side's look goes by its number, and so does a hole's. Gaining or losing a corner or a hole may redraw the later ones, even if a drag only flattens a corner past `corner_angle`.
 - A barb eases from the tip's ink onto its own ideal line, and overshoots only at its outer end. It's never lifted, however long it is.
+- The very last straight line aims a head, however short it is, unless it's a repeat.
 - A head keeps its length even if it's longer than its line. One that's too short to measure is two dots.
 - A closed outline can't have a head even if it has no points, or only one. An open one that ends where it starts can.
 - Hatching is laid out from the outline's first point, so moving that point shifts all of it.
 - Where a row of hatching falls right on an edge, of the outline or of a hole, that stretch isn't drawn, whichever side the shading is on. "Right on" is within 2⁻²⁶ of the gap, or about 0.0000001 at the usual gap. If an edge leaves the row by more than that, however gently, a line beside it is dropped only if all of the line is that near.
+- A hole with no height takes away a row of hatching that's right on it.
 - A row that only touches a tip draws nothing there, not even a dot. If the tip points into the shading, as a hole's or a notch's does, the row is drawn in two parts, one on each side.
 - Hatching stops a little short of edges, and strays by less than half its gap. Its ink may wobble into a hole, within its limit on stray.
 - A zigzag lifts where an edge is in its way, even if it would only graze a corner. It does so beside a line of hatching that's shorter than 2⁻²⁶ of the gap too, so a drawing that was saved with a crossing there loses it.

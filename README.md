@@ -50,7 +50,7 @@ A head is two barbs of that length, which run back from the end at 30° to eithe
 - Each barb is one `:outline` stroke, from the tip outward. Both begin exactly where the line's ink begins or ends, so nothing pokes through.
 - Barbs come after the outline's strokes and before any hole's, the start's head first. In a head that points toward greater x, the barb with the lesser y is first, and that order turns with the head.
 - The tip is part of the barbs, so it strays by no more than `max_stray_fraction` of their length. Adding or resizing a head can therefore steady the side that it's on. It leaves alone the other sides, the other head and the holes.
-- Barbs count toward `max_points`, and are painted, revealed and hidden like any other stroke. They add nothing to their shape's cover.
+- Barbs count toward `max_points`, and are painted, revealed and hidden like any other stroke. They add nothing to their shape's cover. The one tip is a promise of `sketch`, and a cover in front may cut it off.
 
 A head moves with its shape, within the limits above, if the straight line that aims it is at least a thousandth of the head's length. Rounding turns a shorter line enough to swing the barbs by more.
 
