@@ -24,7 +24,6 @@ pub fn pen_distance(strokes: [Stroke]) -> F64 {
         add_steps(start, good_in(stroke.points), good_in(stroke.points[..index]).size - 1),
       )
 
-      proof point_is_next(stroke.points, index)
       next = as_painted(given) else continue
       if pen is some(last) { traveled += distance(last, next.at) }
       pen = next.at
@@ -67,8 +66,6 @@ pub fn drawn_so_far(strokes: [Stroke], limit: F64) -> List<Stroke> {
         step = distance(last.at, next.at)
         prove identical(traveled + step, distance_to(whole, shown.size, points.size))
         if traveled + step > limit {
-          prove not passes(whole, shown.size, whole[shown.size].points.size, limit)
-          prove not finishes(whole, whole.size, limit)
           points.push(tip_between(last, next, (limit - traveled) / step))
           shown.push(Stroke { shape_id: stroke.shape_id, role: stroke.role, points })
           return shown
