@@ -29,7 +29,11 @@ fn Maze.walls(self) -> List<List<Point>> {
     List.filled_by(count, n => [0.0, size].map(y => point(F64(n) * gap, y)))
   match self {
     :stripes => upright
-    :lattice => upright + upright.map(wall => wall.map(at => point(at.y, at.x)))
+    :lattice => List.filled_by(count, n => upright[n].map(at => if n % 2 == 0 {
+      at
+    } else {
+      point(at.y, at.x)
+    }))
     :fan => List.filled_by(count, n => [point(0.0, 0.0), on_circle(F64(n) / F64(count)) * size])
     :nest =>
       List.filled_by(count, n => List.filled_by(6, side => around(F64(n) * gap, 0.0, F64(side))))
@@ -38,7 +42,7 @@ fn Maze.walls(self) -> List<List<Point>> {
   }
 }
 
-// A place that's midway between two walls.
+// A place that's well clear of every wall.
 fn Maze.any_place(self, edit rng: random.Rng) -> Point {
   (lane, row) = (F64(rng.below(count - 1)) + 0.5, F64(rng.below(count - 1)) + 0.5)
   match self {
