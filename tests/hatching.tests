@@ -261,6 +261,14 @@ test "crossed hatching is two layers at right angles, drawn after the outline wi
   }
 }
 
+test "a bar that's narrower than the gap gets no hatching, until the gap is smaller" {
+  (bar, fill) = (box("a", 0.0, 0.0, 400.0, 4.0), Fill { pattern: :parallel, angle: 0.0 })
+  expect hatching(Shape { ..bar, fill }, 7).is_empty()
+
+  lines = hatching(Shape { ..bar, fill: Fill { ..fill, gap: 3.0 } }, 7)
+  expect lines.size == 1 and lines[0].points.all(one => one.ideal.y == 1.5)
+}
+
 test "a new hole changes only the lines that it cuts" (seed: Int) {
   shape = Shape {
     ..box("a", 0.0, 0.0, 90.0, 90.0),

@@ -51,6 +51,18 @@ test "a head points along the outline's last straight line, apart from repeated 
     == ["(140, 30) to (136.0718, 20.8038)", "(140, 30) to (130.0718, 28.8038)"]
 }
 
+// Where the barbs aim to end, if a level line ends with a step down of this length.
+fn barb_ends(step: F64) -> List<Text> {
+  outline = Contour.polyline([point(0.0, 0.0), point(200.0, 0.0), point(200.0, step)])
+  barbs = sketch([Shape { id: "link", outline, end_head: 14.0 }], 7).last_items(2)
+  barbs.map(barb => written(lift(barb).ideal))
+}
+
+test "the very last straight line aims a head, however short, unless it's a repeat" {
+  expect barb_ends(0.000001) == ["(207, -12.1244)", "(193, -12.1244)"]
+  expect barb_ends(0.000000001) == ["(187.8756, -7)", "(187.8756, 7)"]
+}
+
 test "barbs begin where the line's ink begins or ends, and wobble" {
   strokes = sketch([link([(0, 0), (200, 0)], 100.0, 100.0)], each(0..100))
   expect strokes.size == 5

@@ -56,6 +56,23 @@ test "a bad coordinate is refused, in an outline or a hole, even if nothing is b
     == "layer 'wire' has a coordinate that isn't within 1000000000000 of 0"
 }
 
+fn three_layers(second: Cover) -> List<Layer> {
+  [
+    Layer { id: "a" },
+    Layer { id: "a", cover: second },
+    Layer { id: "b", cover: Cover { outline: square_at(2e12) } },
+  ]
+}
+
+fn square_at(x: F64) -> Contour { Contour.rectangle(point(x, 0.0), 50.0, 50.0) }
+
+test "a layer's coordinates are checked first, then its margin and then its id" {
+  (near, far) = (square_at(0.0), square_at(2e12))
+  expect hide([], three_layers(Cover { outline: far, margin: -1.0 })) fails :bad_coordinate("a")
+  expect hide([], three_layers(Cover { outline: near, margin: -1.0 })) fails :bad_margin("a", _)
+  expect hide([], three_layers(Cover { outline: near })) fails :duplicate_id("a")
+}
+
 data OddContour { corners: List<(Number, Number)>, is_closed: Bool }
 
 // Numbers that would be refused become the farthest that aren't.

@@ -56,3 +56,20 @@ test "only an open outline can have a head" {
   round_trip = Contour.polyline(square.outline.points + [square.outline.points[0]])
   expect sketch([Shape { id: "link", outline: round_trip, end_head: 10.0 }], 7).size == 6
 }
+
+const gapless = Fill { pattern: :parallel, gap: 0.0 }
+const far_square = box("a", 2e12, 0.0, 50.0, 50.0)
+
+test "the style is checked first, and then each shape in turn, with its id last" {
+  (filled, far) = (Shape { ..square, fill: gapless }, Shape { ..far_square, id: "b" })
+  expect sketch([square, filled, far], 7) fails :bad_fill("a", _)
+  expect sketch([square, square, far], 7) fails :duplicate_id("a")
+  expect sketch([square, filled, far], 7, Style { bow: -1.0 }) fails :bad_style(_)
+}
+
+test "a shape's coordinates are checked before its heads, and its heads before its fill" {
+  expect sketch([Shape { ..far_square, end_head: 5.0, fill: gapless }], 7) fails :bad_coordinate(
+    "a"
+  )
+  expect sketch([Shape { ..square, end_head: 5.0, fill: gapless }], 7) fails :not_open("a")
+}

@@ -1,8 +1,8 @@
 import handmade {
-  Contour, Fill, Shape, Stroke, StrokePoint, drawn_so_far, hide, pen_distance, point, sketch,
+  Contour, Cover, Fill, Shape, Stroke, StrokePoint, drawn_so_far, hide, pen_distance, point, sketch,
 }
 import ./helpers { Figure, Number, box, distance_to, ink, slack }
-import ./wires { wire_through }
+import ./wires { corners, over_wire, wire, wire_through }
 
 fn mark(x: F64, width: F64) -> StrokePoint {
   StrokePoint { at: point(x, 0.0), width, ideal: point(x, 1.0) }
@@ -122,4 +122,21 @@ fn expect_kept(earlier: [Stroke], later: [Stroke]) {
   rounding = 1e-14 * max(from.max_abs_component(), to.max_abs_component()) + slack
   expect (cut.points[tip].at - from).length() + (to - cut.points[tip].at).length()
     <= (to - from).length() + rounding
+}
+
+test "the pen's tip is blended as a cut end is, and skips the ink that's hidden" {
+  start = StrokePoint { at: point(0.0, 0.0), width: 1.0, ideal: point(0.0, 4.0) }
+  end = StrokePoint { at: point(100.0, 0.0), width: 3.0, ideal: point(100.0, 8.0) }
+  whole = Stroke { ..wire, points: [start, end] }
+  pieces = hide([whole], over_wire([Cover { outline: corners(25.0, -10.0, 75.0, 10.0) }]))
+  expect pieces[0].points
+    == [start, StrokePoint { at: point(25.0, 0.0), width: 1.5, ideal: point(25.0, 5.0) }]
+  expect drawn_so_far([whole], 25.0) == pieces[..1]
+  expect pen_distance(pieces) == 50.0
+
+  shown = drawn_so_far(pieces, 35.0)
+  expect shown.size == 2 and shown[0] == pieces[0]
+  [from, tip] = shown[1].points else panic("the second piece isn't one step")
+  expect from.at == point(75.0, 0.0) and (tip.at - point(85.0, 0.0)).length() <= slack
+  expect tip.width.is_near(2.7, slack) and (tip.ideal - point(85.0, 7.4)).length() <= slack
 }

@@ -15,8 +15,8 @@ test "each shape covers with its own outline and holes" {
     == [Layer { id: "card", cover: Cover { ..cover, margin: 2.0 } }]
 }
 
-// The strokes before and after hiding.
-fn lane(shift: Point) -> (List<Stroke>, List<Stroke>) {
+// The lane's strokes, and the stack that hides them.
+fn lane(shift: Point) -> (List<Stroke>, List<Layer>) {
   shapes = [
     Shape {
       ..box("lane", 20.0, 150.0, 360.0, 170.0),
@@ -32,8 +32,7 @@ fn lane(shift: Point) -> (List<Stroke>, List<Stroke>) {
 
   outline = moved(box("label", 265.0, 232.0, 50.0, 16.0), shift).outline
   label = Layer { id: "label", cover: Cover { outline, margin: 3.0, hatching_only: true } }
-  strokes = sketch(shapes, seed: 7)
-  (strokes, hide(strokes, stack_of(shapes) + [label]))
+  (sketch(shapes, seed: 7), stack_of(shapes) + [label])
 }
 
 fn summary(strokes: [Stroke]) -> Text {
@@ -43,14 +42,22 @@ fn summary(strokes: [Stroke]) -> Text {
 }
 
 test "a lane's hatching stops at its nodes, and a label clears room in one" {
-  (before, after) = lane(point(0.0, 0.0))
+  (before, stack) = lane(point(0.0, 0.0))
+  after = hide(before, stack)
   outlines = before.filter(one => one.role is :outline)
   expect outlines.size == 10 and after.filter(one => one.role is :outline) == outlines
   expect summary(before) == "[37, 1] 9043.86"
   expect summary(after) == "[58, 14] 7438.03"
 
   shift = point(123456.7, -98765.4)
-  expect_carried(after, lane(shift).1, shift)
+  (dragged, dragged_stack) = lane(shift)
+  expect_carried(after, hide(dragged, dragged_stack), shift)
+}
+
+test "hiding the lane a second time changes nothing" {
+  (strokes, stack) = lane(point(0.0, 0.0))
+  shown = hide(strokes, stack)
+  expect shown.size == 82 and hide(shown, stack) == shown
 }
 
 test "an empty stack leaves a sketch identical" (

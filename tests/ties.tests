@@ -65,6 +65,15 @@ test "rows part at a hole's top and bottom edges" {
   }
 }
 
+test "a hole with no height takes away the row that's right on it" {
+  lines = dragged(at => Shape {
+    ..shaded(card(at)),
+    holes: [Contour.rectangle(at + point(0.0, 28.0), 100.0, 0.0)],
+  })
+
+  expect_lines_at(lines, [4, 12, 20, 36, 44, 52], at => at.y)
+}
+
 test "no line is drawn along a rounded box's bottom edge" {
   lines = dragged(at => shaded(Contour.rounded_rectangle(at, 100.0, 60.0, 8.0)))
   expect_lines_at(lines, [4, 12, 20, 28, 36, 44, 52], at => at.y)
