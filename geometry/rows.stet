@@ -1,15 +1,13 @@
 // Finds where evenly spaced rows are inside a shape. The rows here are level and 1 apart, at each
 // whole y, so the caller turns and scales the shape to suit.
 import ./contour { Point }
+import ./span { Span }
 
 // Things that are this near each other, in rows, are touching. Round sizes often put a row right on
 // an edge, and rounding mustn't pick the side. With rows a tenth of a unit apart, this is still
 // several times the rounding at a million units from the origin. It's not a round number, so that
 // no round size lands on the margin itself.
-const touch_margin = 1.0 / F64(1 << 26)
-
-// The part of a row between two values of x.
-pub data Span { left: F64, right: F64 }
+pub const touch_margin = 1.0 / F64(1 << 26)
 
 // `spans` are in order. `edges` has each edge that touches the strip from this row to the next.
 pub data Row { number: Int, spans: List<Span>, edges: List<Edge> }
@@ -113,11 +111,6 @@ pub fn touches(at: Point, from: Point, to: Point) -> Bool {
   along = (at - from).dot(step)
   share = if along <= 0.0 { 0.0 } else { min(along / step.length_squared(), 1.0) }
   (at - from - step * share).length() <= touch_margin
-}
-
-// Whether two spans share a stretch of x, and don't just touch.
-pub fn Span.overlaps(self, other: Span) -> Bool {
-  min(@right, other.right) - max(@left, other.left) > touch_margin
 }
 
 fn strip_of(at: Point) -> Int { at.y.floor().to_int() else panic("too many rows to count") }

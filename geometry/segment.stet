@@ -1,7 +1,7 @@
 // Measures along and across a straight line. Both are taken from the line's point that's nearest
 // the origin, and not from an end, so the rounding at a place doesn't grow with the line's length.
 import ./contour { Point, point }
-import ./rows { Span }
+import ./span { Span, hull, intersection }
 
 // Up to this far from the origin, the allowance is the same everywhere, so a drag can't change it.
 const near_origin = F64(1 << 23)
@@ -83,13 +83,13 @@ fn Segment.part_around(self, center: Point, radius: F64) -> Span? {
   (along, across) = (@along(center), @across(center))
   if across.abs() > radius { return none }
   half = ((radius - across) * (radius + across)).sqrt()
-  overlap(@span, Span { left: along - half, right: along + half })
+  intersection(@span, Span { left: along - half, right: along + half })
 }
 
 fn Segment.part_beside(self, other: Segment, radius: F64) -> Span? {
   (sine, cosine) = (other.direction.cross(@direction), other.direction.dot(@direction))
   near = try solve(other.across(@foot()), sine, Span { left: -radius, right: radius })
-  overlap(try overlap(@span, near), try solve(other.along(@foot()), cosine, other.span))
+  intersection(try intersection(@span, near), try solve(other.along(@foot()), cosine, other.span))
 }
 
 // The values of x for which `start + slope * x` is in a range.
@@ -115,16 +115,4 @@ pub fn Segment.crosses(self, edge: Segment) -> Bool {
   (first, second) = (@along(edge.from), @along(edge.to))
   along = meeting.max_ignoring_nan(min(first, second)).min_ignoring_nan(max(first, second))
   @span.left < along < @span.right
-}
-
-fn overlap(a: Span, b: Span) -> Span? {
-  (left, right) = (max(a.left, b.left), min(a.right, b.right))
-  if left <= right { Span { left, right } } else { none }
-}
-
-// The least span that holds both.
-pub fn hull(first: Span?, second: Span?) -> Span? {
-  a = first else return second
-  b = second else return first
-  Span { left: min(a.left, b.left), right: max(a.right, b.right) }
 }

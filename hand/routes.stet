@@ -1,6 +1,6 @@
 // Plans the straight lines that hatching follows. A route is the legs of one stroke, end to end.
 import ../geometry/contour { Point, point }
-import ../geometry/rows { Edge, Row, touches }
+import ../geometry/rows { Edge, Row, touch_margin, touches }
 
 // `row` and `number` pick the leg's dice, so it keeps its look when other rows change.
 pub data Leg { from: Point, to: Point, row: Int, number: Int }
@@ -129,9 +129,10 @@ fn backstrokes(row: Row, next: Row) -> List<Backstroke> {
   var backs = List<Backstroke>(), upper = 0, lower = 0
   while upper < row.spans.size and lower < next.spans.size {
     (above, below) = (row.spans[upper], next.spans[lower])
-    if above.overlaps(below) {
-      is_parting = next.spans.get(lower + 1) is some(later) and later.overlaps(above)
-      is_meeting = row.spans.get(upper - 1) is some(earlier) and earlier.overlaps(below)
+    if above.overlaps(below, touch_margin) {
+      is_parting = next.spans.get(lower + 1) is some(later) and later.overlaps(above, touch_margin)
+      is_meeting =
+        row.spans.get(upper - 1) is some(earlier) and earlier.overlaps(below, touch_margin)
       from = point(if is_parting { below.right } else { above.right }, F64(row.number))
       to = point(if is_meeting { above.left } else { below.left }, F64(next.number))
 

@@ -1,4 +1,4 @@
-import ../geometry/rows { Span }
+import ../geometry/span { Span }
 
 // A sliver is too short to overlap any span, so the spans on each side of it aren't neighbors.
 fn row_of(number: Int, ends: [(F64, F64)], edges: [Edge]) -> Row {

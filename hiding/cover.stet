@@ -2,8 +2,8 @@
 import ../geometry/chain { Chain }
 import ../geometry/contour { Contour }
 import ../geometry/index { Bounds, Index }
-import ../geometry/rows { Span }
-import ../geometry/segment { Segment, allowance, hull }
+import ../geometry/segment { Segment, allowance }
+import ../geometry/span { Span, hull }
 
 // Hides what's inside the outline and outside every hole, and whatever is nearer than the margin to
 // any of them.
@@ -71,20 +71,18 @@ fn contact(ink: Segment, edge: Segment) -> Contact? {
   near = try ink.part_near(edge, slack)
   var on: Span? = none
   for end in [ink.span.left, ink.span.right] {
-    if near.left <= end <= near.right { on = hull(on, spot(end)) }
+    if near.left <= end <= near.right { on = hull(on, Span.at(end)) }
   }
 
   for corner in [edge.from, edge.to] {
     along = ink.along(corner)
     if ink.across(corner).abs() < slack and ink.span.left + slack < along < ink.span.right - slack {
-      on = hull(on, spot(along))
+      on = hull(on, Span.at(along))
     }
   }
 
-  Contact { on: on else spot((near.left + near.right) / 2.0), near }
+  Contact { on: on else Span.at((near.left + near.right) / 2.0), near }
 }
-
-fn spot(along: F64) -> Span { Span { left: along, right: along } }
 
 // The ink from one contact to the next is hidden if it has a part that's clear of every edge, and
 // that part is enclosed. So ink that only touches is left whole, but a cut is right on the edge.
@@ -97,7 +95,7 @@ fn Mask.add_enclosed(edit self, edit hidden: List<Span>, ink: Segment) -> Bool {
   }
 
   contacts.sort_by(one => one.near.left)
-  contacts.push(Contact { on: spot(ink.span.right), near: spot(ink.span.right) })
+  contacts.push(Contact { on: Span.at(ink.span.right), near: Span.at(ink.span.right) })
 
   // Of contacts that overlap, the first to be touched may not be the first to be met.
   for index in reverse 1..contacts.size {

@@ -1,8 +1,8 @@
 // Finds what the layers in front hide of a step of ink, from one point of a stroke to the next.
 import ../geometry/chain { Chain, chains_of }
 import ../geometry/index { Bounds, Index, nowhere }
-import ../geometry/rows { Span }
 import ../geometry/segment { Segment }
+import ../geometry/span { Span, merged }
 import ../hand/stroke { Role, Stroke }
 import ../output/ink { as_painted }
 import ./cover { Cover, Mask }
@@ -73,19 +73,4 @@ pub fn Stack.hidden_on(edit self, step: Segment, role: Role, first: Size) -> Lis
     if ink.span.right == step.span.right { return merged(hidden) }
     ink = step.stretch_from(ink.span.right)
   }
-}
-
-fn merged(take spans: List<Span>) -> List<Span> {
-  if spans.size < 2 { return spans }
-  spans.sort_by(span => span.left)
-  var joined = List<Span>()
-  for span in spans {
-    if edit joined.last() is some(last) and span.left <= last.right {
-      last.right = max(last.right, span.right)
-    } else {
-      joined.push(span)
-    }
-  }
-
-  joined
 }
