@@ -1,5 +1,6 @@
 // An area's edges, in short chains. Most of a chain is usually far away, and is passed over at
 // once. An area is what's inside its outline and outside its holes.
+import ./bounds { Bounds }
 import ./contour { Contour, Point, distance }
 import ./region { Cut, Region }
 import ./segment { Segment, allowance }
@@ -39,10 +40,10 @@ pub fn chains_of(area: Size, outline: Contour, holes: [Contour], margin: F64) ->
     // enough to hide it. This order soon comes to one.
     for number in scattered(all.size.ceil_div(max_edges)) {
       edges = all[number * max_edges..].first_items(max_edges)
-      var low = edges[0].from, high = edges[0].from
-      for edge in edges { (low, high) = (low.min(edge.to), high.max(edge.to)) }
-      reach = margin + slack(max(low.max_abs_component(), high.max_abs_component()) + margin)
-      (center, radius) = ((low + high) / 2.0, distance(low, high) / 2.0 + reach)
+      var box = Bounds.at(edges[0].from)
+      for edge in edges { box.add(Bounds.at(edge.to)) }
+      reach = margin + slack(box.magnitude() + margin)
+      (center, radius) = ((box.low + box.high) / 2.0, distance(box.low, box.high) / 2.0 + reach)
       chains.push(Chain { edges, reach, center, radius, area, contour, is_closed })
     }
   }

@@ -6,9 +6,10 @@
 //
 // A cell is only split once searches have wasted longer in it than splitting takes. So the index is
 // fine just where it's used, and never costs much more than trying every edge would.
+import ./bounds { Bounds, nowhere }
 import ./cell { Cell, Split, ends_inside }
 import ./chain { Chain, Picks, slack }
-import ./contour { Point, point }
+import ./contour { Point }
 import ./region { Cut, Region }
 import ./segment { Segment }
 
@@ -30,33 +31,6 @@ const free_misses = 4
 
 // This much room lets an index part edges that are spread out evenly, several times over.
 const room_per_edge = 32
-
-// The upright box from one corner to the other.
-pub data Bounds { low: Point, high: Point }
-
-pub const nowhere = Bounds {
-  low: Point { x: F64.infinity(), y: F64.infinity() },
-  high: Point { x: -F64.infinity(), y: -F64.infinity() },
-}
-
-pub fn Bounds.of(a: Point, b: Point) -> Bounds { Bounds { low: a.min(b), high: a.max(b) } }
-
-pub fn Bounds.add(edit self, other: Bounds) {
-  @low = @low.min(other.low)
-  @high = @high.max(other.high)
-}
-
-pub fn Bounds.grown(self, distance: F64) -> Bounds {
-  Bounds { low: @low - point(distance, distance), high: @high + point(distance, distance) }
-}
-
-// Whether a line is all past one of the sides.
-fn Bounds.excludes(self, from: Point, to: Point) -> Bool {
-  (from.x < @low.x and to.x < @low.x)
-    or (from.x > @high.x and to.x > @high.x)
-    or (from.y < @low.y and to.y < @low.y)
-    or (from.y > @high.y and to.y > @high.y)
-}
 
 // The cell that's before the cut is at `first`, and the one that's beyond it is next.
 data Fork { cut: Cut, first: Size }
@@ -101,16 +75,14 @@ pub fn Index.new(take chains: List<Chain>, limits: Bounds, more_room: Int = 0) -
   }
 
   // Searches may all be on one line, but a cell needs some width to hold its anchor.
-  roomy = limits.grown(1.0)
-  bounds = Bounds { low: used.low.max(roomy.low), high: used.high.min(roomy.high) }
+  bounds = used.clipped_to(limits.grown(1.0))
   var index = Index { tried: List.filled(chains.size, Tried {}), chains, bounds, room }
   index.start_over()
   index
 }
 
 fn Index.start_over(edit self) {
-  Bounds { low, high } = @bounds
-  @cells = [Cell(Region([low, point(high.x, low.y), high, point(low.x, high.y)]), @chains)]
+  @cells = [Cell(Region(@bounds.corners()), @chains)]
   @forks = [none]
   @busy.clear()
   @weight = 0
@@ -274,7 +246,7 @@ fn Index.add_misses(edit self, number: Size, count: Int) {
 
 fn Index.split(edit self, number: Size) {
   if @misses_since_full is not none { return }
-  rounding = slack(max(@bounds.low.max_abs_component(), @bounds.high.max_abs_component()))
+  rounding = slack(@bounds.magnitude())
   Split { cut, before, beyond } = @cells[number].split(@chains, rounding) else return
   growth = 2 * cell_weight + before.entries.size + beyond.entries.size - @cells[number].entries.size
   if @weight + growth > @room {

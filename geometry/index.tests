@@ -1,6 +1,6 @@
 import random
 import ./chain { chains_of }
-import ./contour { Contour }
+import ./contour { Contour, point }
 
 const everywhere = Bounds.of(point(-1e6, -1e6), point(1e6, 1e6))
 

@@ -1,7 +1,8 @@
 // Finds what one cover hides of a straight stretch of ink.
+import ../geometry/bounds { Bounds }
 import ../geometry/chain { Chain }
 import ../geometry/contour { Contour }
-import ../geometry/index { Bounds, Index }
+import ../geometry/index { Index }
 import ../geometry/segment { Segment, allowance }
 import ../geometry/span { Span, hull }
 

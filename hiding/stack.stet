@@ -1,6 +1,7 @@
 // Finds what the layers in front hide of a step of ink, from one point of a stroke to the next.
+import ../geometry/bounds { Bounds, nowhere }
 import ../geometry/chain { Chain, chains_of }
-import ../geometry/index { Bounds, Index, nowhere }
+import ../geometry/index { Index }
 import ../geometry/segment { Segment }
 import ../geometry/span { Span, merged }
 import ../hand/stroke { Role, Stroke }
@@ -29,7 +30,7 @@ pub fn Stack.new(layers: [Layer], strokes: [Stroke]) -> Stack {
   for stroke in strokes {
     room += room_per_point * stroke.points.size
     for given in stroke.points {
-      if as_painted(given) is some(good) { bounds.add(Bounds.of(good.at, good.at)) }
+      if as_painted(given) is some(good) { bounds.add(Bounds.at(good.at)) }
     }
   }
 
