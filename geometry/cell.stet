@@ -47,19 +47,19 @@ pub fn ends_inside(way: Segment, entries: [Entry], chains: [Chain]) -> Bool {
   is_inward
 }
 
-// The region's corners may be out by the rounding. Edges that meet can't be parted, so splitting
+// The region's corners may be out by the leeway. Edges that meet can't be parted, so splitting
 // stops at cells as small as that.
-pub fn Cell.split(self, chains: [Chain], rounding: F64) -> Split? {
-  if @region.radius <= rounding { return none }
-  cut = try @best_cut(chains, rounding)
+pub fn Cell.split(self, chains: [Chain], leeway: F64) -> Split? {
+  if @region.radius <= leeway { return none }
+  cut = try @best_cut(chains, leeway)
 
   // An edge may be just outside the region, and then a cut beside it leaves one part empty.
-  @split_by(cut, chains, rounding) else @split_by(@region.halving(), chains, rounding)
+  @split_by(cut, chains, leeway) else @split_by(@region.halving(), chains, leeway)
 }
 
 // Halving can't part long edges that run side by side. So unless it does about as well as a cut
 // can, cuts beside a few of the edges are tried too, and one that's clearly better is taken.
-fn Cell.best_cut(self, chains: [Chain], rounding: F64) -> Cut? {
+fn Cell.best_cut(self, chains: [Chain], leeway: F64) -> Cut? {
   present = @entries.filter(entry => entry.picks != 0)
   if present.is_empty() { return none }
   order = scattered(present.size)
@@ -68,11 +68,11 @@ fn Cell.best_cut(self, chains: [Chain], rounding: F64) -> Cut? {
     Entry { ..entry, picks: one_of(entry.picks, turn) }
   })
 
-  var best = @region.halving(), least = 0.9 * @share_left(best, sample, chains, rounding)
+  var best = @region.halving(), least = 0.9 * @share_left(best, sample, chains, leeway)
   if least < 0.5 { return best }
   for entry in sample[..cuts_tried] {
-    cut = chains[entry.chain].cut_beside(entry.picks, @region.center, rounding)
-    share = @share_left(cut, sample, chains, rounding)
+    cut = chains[entry.chain].cut_beside(entry.picks, @region.center, leeway)
+    share = @share_left(cut, sample, chains, leeway)
     if share < least { (best, least) = (cut, share) }
   }
 
@@ -80,25 +80,25 @@ fn Cell.best_cut(self, chains: [Chain], rounding: F64) -> Cut? {
 }
 
 // The share of a sample that a cut leaves in the same part as an average place.
-fn Cell.share_left(self, cut: Cut, sample: [Entry], chains: [Chain], rounding: F64) -> F64 {
+fn Cell.share_left(self, cut: Cut, sample: [Entry], chains: [Chain], leeway: F64) -> F64 {
   var total = 0.0
   for side in [cut, cut.reversed()] {
     part = @region.before(side)
     count =
-      sample.count(entry => chains[entry.chain].near_region(entry.picks, part, side, rounding) != 0)
+      sample.count(entry => chains[entry.chain].near_region(entry.picks, part, side, leeway) != 0)
     total += part.area() * F64(count)
   }
 
   total / (@region.area() * F64(sample.size))
 }
 
-fn Cell.split_by(self, cut: Cut, chains: [Chain], rounding: F64) -> Split? {
-  before = try @part_before(cut, chains, rounding)
-  Split { cut, before, beyond: try @part_before(cut.reversed(), chains, rounding) }
+fn Cell.split_by(self, cut: Cut, chains: [Chain], leeway: F64) -> Split? {
+  before = try @part_before(cut, chains, leeway)
+  Split { cut, before, beyond: try @part_before(cut.reversed(), chains, leeway) }
 }
 
 // This is none if the part is empty, or so full of edges that no anchor is found.
-fn Cell.part_before(self, cut: Cut, chains: [Chain], rounding: F64) -> Cell? {
+fn Cell.part_before(self, cut: Cut, chains: [Chain], leeway: F64) -> Cell? {
   region = @region.before(cut)
   anchor = try region.place_where(at => not @entries.any(entry => {
     chain = chains[entry.chain]
@@ -112,7 +112,7 @@ fn Cell.part_before(self, cut: Cut, chains: [Chain], rounding: F64) -> Cell? {
     for contour in area.chunks_by(entry => chains[entry.chain].contour) {
       (is_inward, count) = (ends_inside(way, contour, chains), entries.size)
       for entry in contour {
-        picks = chains[entry.chain].near_region(entry.picks, region, cut, rounding)
+        picks = chains[entry.chain].near_region(entry.picks, region, cut, leeway)
         if picks != 0 { entries.push(Entry { chain: entry.chain, picks, is_inward }) }
       }
 

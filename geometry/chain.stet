@@ -3,7 +3,7 @@
 import ./bounds { Bounds }
 import ./contour { Contour, Point, distance }
 import ./region { Cut, Region }
-import ./segment { Segment, allowance }
+import ./segment { Segment, allowance, leeway_for }
 
 // Some of a chain's edges, with a bit for each.
 pub type Picks = u32
@@ -23,10 +23,6 @@ pub data Chain {
   is_closed: Bool,
 }
 
-// This is more than the allowance, and the rounding, of any stretch of a line that passes a place
-// with numbers of this size.
-pub fn slack(magnitude: F64) -> F64 { 8.0 * allowance(magnitude) }
-
 // The chains reach a little past the margin. An area encloses nothing unless its outline is closed,
 // so otherwise its holes count as open too.
 pub fn chains_of(area: Size, outline: Contour, holes: [Contour], margin: F64) -> List<Chain> {
@@ -42,7 +38,7 @@ pub fn chains_of(area: Size, outline: Contour, holes: [Contour], margin: F64) ->
       edges = all[number * max_edges..].first_items(max_edges)
       var box = Bounds.at(edges[0].from)
       for edge in edges { box.add(Bounds.at(edge.to)) }
-      reach = margin + slack(box.magnitude() + margin)
+      reach = margin + leeway_for(box.magnitude() + margin)
       (center, radius) = ((box.low + box.high) / 2.0, distance(box.low, box.high) / 2.0 + reach)
       chains.push(Chain { edges, reach, center, radius, area, contour, is_closed })
     }
@@ -117,25 +113,25 @@ pub inline fn Chain.near_line(self, picks: Picks, line: Segment, edit misses: In
 }
 
 // The picked edges that may reach the region that a cut has left, whose corners may be out by the
-// rounding.
-pub fn Chain.near_region(self, picks: Picks, region: Region, cut: Cut, rounding: F64) -> Picks {
-  if cut.beyond(@center) > @radius + rounding { return 0 }
-  if (@center - region.center).length_squared() > (@radius + region.radius + rounding).powi(2) {
+// leeway.
+pub fn Chain.near_region(self, picks: Picks, region: Region, cut: Cut, leeway: F64) -> Picks {
+  if cut.beyond(@center) > @radius + leeway { return 0 }
+  if (@center - region.center).length_squared() > (@radius + region.radius + leeway).powi(2) {
     return 0
   }
 
   if cut.beyond(@center) < -@radius { return picks }
   @pick(picks, edge => {
-    min(cut.beyond(edge.from), cut.beyond(edge.to)) <= @reach + rounding
-      and region.may_meet(edge, @reach + rounding)
+    min(cut.beyond(edge.from), cut.beyond(edge.to)) <= @reach + leeway
+      and region.may_meet(edge, @reach + leeway)
   })
 }
 
 // A cut that runs beside the first picked edge, just out of its reach, on the side where a place
 // is.
-pub fn Chain.cut_beside(self, picks: Picks, at: Point, rounding: F64) -> Cut {
+pub fn Chain.cut_beside(self, picks: Picks, at: Point, leeway: F64) -> Cut {
   edge = @edges[picks.trailing_zeros()]
-  gap = (@reach + 2.0 * rounding).copysign(edge.across(at))
+  gap = (@reach + 2.0 * leeway).copysign(edge.across(at))
   Cut { normal: edge.direction.perpendicular(), offset: edge.offset + gap }
 }
 

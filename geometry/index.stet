@@ -8,10 +8,10 @@
 // fine just where it's used, and never costs much more than trying every edge would.
 import ./bounds { Bounds, nowhere }
 import ./cell { Cell, Split, ends_inside }
-import ./chain { Chain, Picks, slack }
+import ./chain { Chain, Picks }
 import ./contour { Point }
 import ./region { Cut, Region }
-import ./segment { Segment }
+import ./segment { Segment, leeway_for }
 
 // A miss is an edge, or a whole chain, that a search tries for nothing. Splitting a cell takes
 // about as long as this many misses, and this many more for each entry.
@@ -246,8 +246,8 @@ fn Index.add_misses(edit self, number: Size, count: Int) {
 
 fn Index.split(edit self, number: Size) {
   if @misses_since_full is not none { return }
-  rounding = slack(@bounds.magnitude())
-  Split { cut, before, beyond } = @cells[number].split(@chains, rounding) else return
+  leeway = leeway_for(@bounds.magnitude())
+  Split { cut, before, beyond } = @cells[number].split(@chains, leeway) else return
   growth = 2 * cell_weight + before.entries.size + beyond.entries.size - @cells[number].entries.size
   if @weight + growth > @room {
     @misses_since_full = 0

@@ -13,6 +13,10 @@ pub data Segment { from: Point, to: Point, direction: Point, offset: F64, span: 
 // the worst rounding, and isn't a round number, so that no round size lands on it.
 pub fn allowance(magnitude: F64) -> F64 { max(magnitude, near_origin) / F64(1 << 46) }
 
+// What the index leaves to spare, so that it never misses an edge. It's more than the allowance,
+// and the rounding, of any stretch of a line that passes a place with numbers of this size.
+pub fn leeway_for(magnitude: F64) -> F64 { 8.0 * allowance(magnitude) }
+
 pub fn Segment.new(from: Point, to: Point) -> Segment {
   length = (to - from).length()
 

@@ -3,7 +3,7 @@ import ../geometry/bounds { Bounds }
 import ../geometry/chain { Chain }
 import ../geometry/contour { Contour }
 import ../geometry/index { Index }
-import ../geometry/segment { Segment, allowance }
+import ../geometry/segment { Segment }
 import ../geometry/span { Span, hull }
 
 // Hides what's inside the outline and outside every hole, and whatever is nearer than the margin to
@@ -52,14 +52,12 @@ pub fn Mask.add_hidden(edit self, edit hidden: List<Span>, ink: Segment) -> Bool
   is_all_in_margin or @add_enclosed(edit hidden, ink)
 }
 
-fn margin_slack(ink: Segment, margin: F64) -> F64 { max(ink.allowance(), allowance(margin)) }
-
 // Ink that only touches the margin is left whole, and an end that's touching it is right on it.
 fn in_margin(ink: Segment, edge: Segment, margin: F64) -> Span? {
-  slack = margin_slack(ink, margin)
-  if margin <= slack or ink.part_near(edge, margin - slack) is none { return none }
+  allowance = max(ink.allowance(), segment.allowance(margin))
+  if margin <= allowance or ink.part_near(edge, margin - allowance) is none { return none }
   within = try ink.part_near(edge, margin)
-  touching = try ink.part_near(edge, margin + slack)
+  touching = try ink.part_near(edge, margin + allowance)
   Span {
     left: if touching.left == ink.span.left { touching.left } else { within.left },
     right: if touching.right == ink.span.right { touching.right } else { within.right },
@@ -68,8 +66,8 @@ fn in_margin(ink: Segment, edge: Segment, margin: F64) -> Span? {
 
 // An end of either line that's touching the other is right on it, so rounding can't pick a side.
 fn contact(ink: Segment, edge: Segment) -> Contact? {
-  slack = ink.allowance()
-  near = try ink.part_near(edge, slack)
+  allowance = ink.allowance()
+  near = try ink.part_near(edge, allowance)
   var on: Span? = none
   for end in [ink.span.left, ink.span.right] {
     if near.left <= end <= near.right { on = hull(on, Span.at(end)) }
@@ -77,9 +75,8 @@ fn contact(ink: Segment, edge: Segment) -> Contact? {
 
   for corner in [edge.from, edge.to] {
     along = ink.along(corner)
-    if ink.across(corner).abs() < slack and ink.span.left + slack < along < ink.span.right - slack {
-      on = hull(on, Span.at(along))
-    }
+    is_between_ends = ink.span.left + allowance < along < ink.span.right - allowance
+    if ink.across(corner).abs() < allowance and is_between_ends { on = hull(on, Span.at(along)) }
   }
 
   Contact { on: on else Span.at((near.left + near.right) / 2.0), near }
