@@ -10,6 +10,15 @@ pub type Role = outline | hatching
 // The pen was at `at`, while it was aiming for `ideal` on the clean line.
 pub data StrokePoint { at: Point, width: F64, ideal: Point }
 
+// The point that's a share of the way from one to the other.
+pub fn blend(from: StrokePoint, to: StrokePoint, share: F64) -> StrokePoint {
+  StrokePoint {
+    at: from.at.mix(to.at, share),
+    width: from.width + (to.width - from.width) * share,
+    ideal: from.ideal.mix(to.ideal, share),
+  }
+}
+
 // Whether the pen is on its target, or misses it by no more than the limit.
 pub spec fn StrokePoint.is_within(self, limit: F64) -> Bool {
   identical(@at, @ideal) or (@at - @ideal).length() <= limit

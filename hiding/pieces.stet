@@ -2,7 +2,7 @@
 import ../geometry/contour { distance }
 import ../geometry/segment { Segment, allowance }
 import ../hand/budget { Budget }
-import ../hand/stroke { Stroke, StrokePoint, points_in }
+import ../hand/stroke { Stroke, StrokePoint, blend, points_in }
 import ../output/ink { as_painted }
 import ./stack { Stack }
 
@@ -56,13 +56,10 @@ fn keep(edit pieces: List<Stroke>, whole: Stroke, points: [StrokePoint], edit bu
   pieces.push(Stroke { shape_id: whole.shape_id, role: whole.role, points })
 }
 
+// Its place comes from the step, since a blend of two far ends would round too coarsely.
 fn new_end(from: StrokePoint, to: StrokePoint, step: Segment, along: F64) -> StrokePoint {
   share = (along - step.span.left) / (step.span.right - step.span.left)
-  StrokePoint {
-    at: step.at(along),
-    width: from.width + (to.width - from.width) * share,
-    ideal: from.ideal.mix(to.ideal, share),
-  }
+  StrokePoint { ..blend(from, to, share), at: step.at(along) }
 }
 
 // Round sizes often make a piece just as long as it's wide, and rounding mustn't decide that.

@@ -1,7 +1,7 @@
 // Shows a drawing partway through, as if the pen moved at a steady speed.
 // Strokes are read as painting reads them, a point at a time, so an early frame costs little.
 import ../geometry/contour { Point, distance }
-import ../hand/stroke { Stroke, StrokePoint }
+import ../hand/stroke { Stroke, StrokePoint, blend }
 import ./ink { as_painted, can_paint, painted }
 
 pub fn pen_distance(strokes: [Stroke]) -> F64 {
@@ -87,13 +87,7 @@ pub fn drawn_so_far(strokes: [Stroke], limit: F64) -> List<Stroke> {
 
 // At the very end of a step, rounding can take the tip past it, and beyond what can be painted.
 fn tip_between(from: StrokePoint, to: StrokePoint, fraction: F64) -> StrokePoint {
-  tip = StrokePoint {
-    at: from.at.mix(to.at, fraction),
-    width: from.width + (to.width - from.width) * fraction,
-    ideal: from.ideal.mix(to.ideal, fraction),
-  }
-
-  as_painted(tip) else to
+  as_painted(blend(from, to, fraction)) else to
 }
 
 // Every stroke but the last is whole, and the last is unchanged up to the pen's tip.
