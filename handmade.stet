@@ -7,7 +7,7 @@ pub module
 
 import ./geometry/contour
 import ./geometry/path { are_finite, are_within }
-import ./geometry/piece { Piece, split_at_corners }
+import ./geometry/side { Side, split_at_corners }
 import ./hand/budget { Budget }
 import ./hand/dice { Dice }
 import ./hand/hatching {
@@ -102,12 +102,7 @@ HidingProblem is Shown {
 
 // The lines that a shape's strokes follow: the sides of its outline and holes, its barbs, and its
 // hatching.
-data Plan {
-  outline: List<Piece>,
-  heads: Heads,
-  holes: List<List<Piece>>,
-  hatching: List<List<Line>>,
-}
+data Plan { outline: List<Side>, heads: Heads, holes: List<List<Side>>, hatching: List<List<Line>> }
 
 pub const default_max_points = 10_000_000
 

@@ -1,8 +1,8 @@
 // Shades the inside of a shape.
 import ../geometry/contour { Point, max_magnitude, point }
 import ../geometry/path { are_finite, lies_on }
-import ../geometry/piece { Piece }
 import ../geometry/rows { Row, scan }
+import ../geometry/side { Side }
 import ./budget { Budget }
 import ./dice { Dice }
 import ./pen { Feature }
@@ -136,8 +136,8 @@ fn Line.count_steps(self, style: Style) -> i128 {
   claim never panics
   claim result >= 0
 
-  piece = Piece([@from, @to])
-  pen.count_steps(piece, 0.0, piece.length(), style)
+  side = Side([@from, @to])
+  pen.count_steps(side, 0.0, side.length(), style)
 }
 
 fn Line.new(leg: Leg, frame: Frame, dice: Dice) -> Line {
@@ -161,17 +161,17 @@ fn Line.draw(self, fill: Fill, style: Style) -> List<StrokePoint> {
   }
 
   // Neighbors with no length pin both ends, so that a zigzag's lines meet.
-  piece = Piece([@from, @to])
-  prove identical(piece.points, [@from, @to])
-  prove identical(piece.length(), 0.0 + (@from - @to).length())
+  side = Side([@from, @to])
+  prove identical(side.points, [@from, @to])
+  prove identical(side.length(), 0.0 + (@from - @to).length())
   prove every stray: F64 {
-    if stray <= style.max_stray_fraction * piece.length() {
+    if stray <= style.max_stray_fraction * side.length() {
       stray <= style.max_stray_fraction * (@from - @to).length()
     }
   }
 
   prove if fill.gap >= 0.0 { stray_share(fill.pattern) * fill.gap <= 0.5 * fill.gap }
-  pen.draw_unbroken(Feature { piece, length_before: 0.0, length_after: 0.0 }, lighter, @dice)
+  pen.draw_unbroken(Feature { side, length_before: 0.0, length_after: 0.0 }, lighter, @dice)
 }
 
 fn Frame.new(origin: Point, degrees: F64, gap: F64) -> Frame {

@@ -2,7 +2,7 @@
 import math { pi }
 import ../geometry/contour { Point, point }
 import ../geometry/path { are_finite }
-import ../geometry/piece { Piece }
+import ../geometry/side { Side }
 import ./budget { Budget }
 import ./dice { Dice }
 import ./outline { Ends, reaches_ends }
@@ -17,10 +17,10 @@ pub data Heads { start: Head?, end: Head? }
 
 // The ideal lines of two barbs, each from the tip outward, and the length of the side that they
 // meet.
-pub data Head { first: Piece, second: Piece, side_length: F64 }
+pub data Head { first: Side, second: Side, side_length: F64 }
 
 // The sides are the outline's, so they have no repeated points. A length of 0 means no head.
-pub fn Heads.new(sides: [Piece], start_length: F64, end_length: F64) -> Heads {
+pub fn Heads.new(sides: [Side], start_length: F64, end_length: F64) -> Heads {
   claim (result.start is not none)
     == (start_length != 0.0 and sides.first() is some(side) and side.length() != 0.0)
   claim (result.end is not none)
@@ -36,7 +36,7 @@ pub fn Heads.new(sides: [Piece], start_length: F64, end_length: F64) -> Heads {
 
 // The head whose tip is this far along the side, and that points away from the point at `behind`.
 // A dot gets no head.
-fn head_on(side: Piece, along: F64, behind: Int, length: F64) -> Head? {
+fn head_on(side: Side, along: F64, behind: Int, length: F64) -> Head? {
   if length == 0.0 or side.length() == 0.0 { return none }
   tip = side.at(along)
   back = side.points[behind] - tip
@@ -48,8 +48,8 @@ fn head_on(side: Piece, along: F64, behind: Int, length: F64) -> Head? {
   }
 }
 
-fn barb(tip: Point, angle: F64, length: F64) -> Piece {
-  Piece([tip, tip + point(angle.cos(), angle.sin()) * length])
+fn barb(tip: Point, angle: F64, length: F64) -> Side {
+  Side([tip, tip + point(angle.cos(), angle.sin()) * length])
 }
 
 // The line's ends become the barbs' first points, so they have to keep to the barbs' limits too.
@@ -107,8 +107,8 @@ fn Head.draw(self, tip: StrokePoint, style: Style, dice: Dice) -> List<List<Stro
   ]
 }
 
-fn Head.feature(self, piece: Piece) -> Feature {
-  Feature { piece, length_before: @side_length, length_after: piece.length() }
+fn Head.feature(self, barb: Side) -> Feature {
+  Feature { side: barb, length_before: @side_length, length_after: barb.length() }
 }
 
 // Spends the points that `draw` would make.
@@ -158,7 +158,7 @@ spec fn Head.is_followed_by(self, points: [StrokePoint], style: Style) -> Bool {
 }
 
 // The prover can't follow a barb's angle, so it's only tested that its length is finite.
-spec fn keeps_to_barb(one: StrokePoint, barb: Piece, style: Style) -> Bool {
+spec fn keeps_to_barb(one: StrokePoint, barb: Side, style: Style) -> Bool {
   not barb.length().is_finite() or keeps_to(one, barb, style)
 }
 
@@ -179,7 +179,7 @@ spec fn Head.can_begin_at(self, tip: StrokePoint, style: Style) -> Bool {
 // A line that's drawn with its heads' `ends` has steadied enough for them.
 pub proof fn lines_steady_for_heads(
   line: [List<StrokePoint>],
-  sides: [Piece],
+  sides: [Side],
   start_length: F64,
   end_length: F64,
   style: Style,
@@ -194,15 +194,15 @@ pub proof fn lines_steady_for_heads(
 
   // Each end of the line has a neighbor that's no longer than either barb there.
   if heads.start is some(head) and first_point(line) is some(tip) {
-    feature = outline.side(sides, 0, false, heads.ends())
+    feature = outline.side_feature(sides, 0, false, heads.ends())
     tips_keep_to_barbs(tip, feature, 0.0, head.first, style)
     tips_keep_to_barbs(tip, feature, 0.0, head.second, style)
   }
 
   if heads.end is some(head) and last_point(line) is some(tip) {
-    feature = outline.side(sides, sides.size - 1, false, heads.ends())
-    tips_keep_to_barbs(tip, feature, feature.piece.length(), head.first, style)
-    tips_keep_to_barbs(tip, feature, feature.piece.length(), head.second, style)
+    feature = outline.side_feature(sides, sides.size - 1, false, heads.ends())
+    tips_keep_to_barbs(tip, feature, feature.side.length(), head.first, style)
+    tips_keep_to_barbs(tip, feature, feature.side.length(), head.second, style)
   }
 }
 
@@ -210,13 +210,13 @@ proof fn tips_keep_to_barbs(
   tip: StrokePoint,
   feature: Feature,
   along: F64,
-  barb: Piece,
+  barb: Side,
   style: Style,
 ) {
   require style.is_valid(), is_placed(tip, feature, along, style)
-  require identical(barb.points[0], feature.piece.at(along))
+  require identical(barb.points[0], feature.side.at(along))
   require (along == 0.0 and not (feature.length_before > barb.length()))
-    or (along == feature.piece.length() and not (feature.length_after > barb.length()))
+    or (along == feature.side.length() and not (feature.length_after > barb.length()))
 
   claim keeps_to_barb(tip, barb, style)
 }

@@ -21,15 +21,15 @@ test "an outline is charged just the points that are drawn" (
     corner_angle: [30.0, 0.0, 180.0][corner],
   }
 
-  pieces = split_at_corners(contour, style.corner_angle)
-  var budget = Budget(draw_outline(contour, pieces, style, Dice(seed)).sum(points => points.size))
-  charge_outline(pieces, style, Dice(seed), edit budget)
+  sides = split_at_corners(contour, style.corner_angle)
+  var budget = Budget(draw_outline(contour, sides, style, Dice(seed)).sum(points => points.size))
+  charge_outline(sides, style, Dice(seed), edit budget)
   expect budget.left == 0
 }
 
 test "charging stops when the budget runs out, however many lifts are left" {
   var budget = Budget(1000)
-  line = [Piece([point(0.0, 0.0), point(1e12, 0.0)])]
+  line = [Side([point(0.0, 0.0), point(1e12, 0.0)])]
   expect charge_outline(
     line,
     Style { lift_spacing: 1e-6 },

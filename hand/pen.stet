@@ -1,7 +1,7 @@
 // Draws one feature, as a hand would.
 import ../geometry/contour { Point, distance }
 import ../geometry/path { are_finite }
-import ../geometry/piece { Piece, tie_margin }
+import ../geometry/side { Side, tie_margin }
 import ./budget { Budget }
 import ./dice { Dice, ease }
 import ./stroke { StrokePoint, first_point, last_point, total_size }
@@ -21,9 +21,9 @@ const lifting_length = 2.0
 // A stroke that begins on other ink eases onto its own course over this many times its reach.
 const settling_length = 5.0
 
-// A piece to draw, and the lengths of the ones that it meets at each end. An end that meets nothing
-// has the piece's own length.
-pub data Feature { piece: read Piece, length_before: F64, length_after: F64 }
+// A side to draw, and the lengths of the ones that it meets at each end. An end that meets nothing
+// has the side's own length.
+pub data Feature { side: read Side, length_before: F64, length_after: F64 }
 
 // The part of a feature that's drawn without lifting the pen, and the dice that shape it.
 data Gesture { from: F64, to: F64, arch: F64, drift: Dice, tremor: Dice, pressure: Dice }
@@ -34,21 +34,21 @@ data Stretch { start: F64, end: F64, steps: Int } where steps >= 1
 // Draws a feature of an outline, running past both of its ends. A long one takes several strokes.
 pub fn draw_with_lifts(feature: Feature, style: Style, dice: Dice) -> List<List<StrokePoint>> {
   claim every points in result { follows(points, feature, style) }
-  claim if are_finite(feature.piece.points) and style.is_valid() { covers(result, feature.piece) }
-  claim total_size(result) == points_with_lifts(feature.piece, style, dice)
+  claim if are_finite(feature.side.points) and style.is_valid() { covers(result, feature.side) }
+  claim total_size(result) == points_with_lifts(feature.side, style, dice)
   claim is_placed(first_point(result), feature, 0.0, style)
-  claim if are_finite(feature.piece.points) and style.is_valid() and feature.piece.length() > 0.0 {
-    is_placed(last_point(result), feature, feature.piece.length(), style)
+  claim if are_finite(feature.side.points) and style.is_valid() and feature.side.length() > 0.0 {
+    is_placed(last_point(result), feature, feature.side.length(), style)
   }
 
-  gestures = plan_gestures(feature.piece.length(), style, dice)
+  gestures = plan_gestures(feature.side.length(), style, dice)
   strokes = gestures.map(gesture => draw_overshooting(feature, gesture, style, dice))
 
-  // The gestures span the piece, and each stroke passes all of its own gesture.
-  prove if are_finite(feature.piece.points) and style.is_valid() {
+  // The gestures span the side, and each stroke passes all of its own gesture.
+  prove if are_finite(feature.side.points) and style.is_valid() {
     every index, gesture in gestures {
       every along: F64 {
-        if gesture.from <= along <= gesture.to { passes(strokes[index], feature.piece, along) }
+        if gesture.from <= along <= gesture.to { passes(strokes[index], feature.side, along) }
       }
     }
   }
@@ -58,19 +58,19 @@ pub fn draw_with_lifts(feature: Feature, style: Style, dice: Dice) -> List<List<
 
 // Spends the points that draw_with_lifts would make. There may be too many gestures to list, so
 // this takes them one at a time.
-pub fn charge_with_lifts(piece: Piece, style: Style, dice: Dice, edit budget: Budget) {
-  claim budget.was_charged(old budget, points_with_lifts(piece, style, dice), succeeds)
+pub fn charge_with_lifts(side: Side, style: Style, dice: Dice, edit budget: Budget) {
+  claim budget.was_charged(old budget, points_with_lifts(side, style, dice), succeeds)
 
   var number = 0, from = 0.0
   loop {
     invariant number >= 0
     invariant old budget.left
         - budget.left
-        + points_of(gestures_from(number, from, piece.length(), style, dice), piece, style)
-      == points_with_lifts(piece, style, dice)
+        + points_of(gestures_from(number, from, side.length(), style, dice), side, style)
+      == points_with_lifts(side, style, dice)
 
-    (gesture, landing) = plan_gesture(number, from, piece.length(), style, dice)
-    budget.spend(count_overshooting(piece, gesture, style))
+    (gesture, landing) = plan_gesture(number, from, side.length(), style, dice)
+    budget.spend(count_overshooting(side, gesture, style))
     from = landing else return
     number += 1
   }
@@ -146,11 +146,9 @@ fn draw_overshooting(
   dice: Dice,
 ) -> List<StrokePoint> {
   claim follows(result, feature, style)
-  claim if gesture.fits(feature.piece) {
-    runs_over(result, feature.piece, gesture.from, gesture.to)
-  }
+  claim if gesture.fits(feature.side) { runs_over(result, feature.side, gesture.from, gesture.to) }
 
-  claim result.size == count_overshooting(feature.piece, gesture, style)
+  claim result.size == count_overshooting(feature.side, gesture, style)
   claim gesture.has_ends(result, feature, style)
 
   var points = draw_gesture(feature, gesture, style)
@@ -160,7 +158,7 @@ fn draw_overshooting(
     points.insert(0, overshoot(feature, gesture, gesture.from, backward, style))
   }
 
-  if gesture.to == feature.piece.length() {
+  if gesture.to == feature.side.length() {
     points.push(overshoot(feature, gesture, gesture.to, forward_share(dice), style))
   }
 
@@ -168,13 +166,13 @@ fn draw_overshooting(
 }
 
 // How many points draw_overshooting makes.
-fn count_overshooting(piece: Piece, gesture: Gesture, style: Style) -> i128 {
+fn count_overshooting(side: Side, gesture: Gesture, style: Style) -> i128 {
   claim result >= 1
 
-  var count = 1 + count_steps(piece, gesture.from, gesture.to, style)
+  var count = 1 + count_steps(side, gesture.from, gesture.to, style)
   if style.overshoot == 0.0 or count < 2 { return count }
   if gesture.from == 0.0 { count += 1 }
-  if gesture.to == piece.length() { count += 1 }
+  if gesture.to == side.length() { count += 1 }
   count
 }
 
@@ -190,17 +188,17 @@ fn overshoot(
 ) -> StrokePoint {
   claim is_allowed(result, feature, style) and is_placed(result, feature, end, style)
 
-  onward = feature.piece.heading(end, style.overshoot) * (style.overshoot * share)
-  offset = gesture.wobble(feature.piece, end, style) + onward
+  onward = feature.side.heading(end, style.overshoot) * (style.overshoot * share)
+  offset = gesture.wobble(feature.side, end, style) + onward
   feature.place(end, offset, gesture.width(end, style), style)
 }
 
 // Draws the whole feature without lifting the pen or running past its ends.
 pub fn draw_unbroken(feature: Feature, style: Style, dice: Dice) -> List<StrokePoint> {
   claim follows(result, feature, style)
-  claim result.size == 1 + count_steps(feature.piece, 0.0, feature.piece.length(), style)
+  claim result.size == 1 + count_steps(feature.side, 0.0, feature.side.length(), style)
 
-  draw_gesture(feature, Gesture(0.0, feature.piece.length(), dice), style)
+  draw_gesture(feature, Gesture(0.0, feature.side.length(), dice), style)
 }
 
 // Draws the whole feature without lifting the pen, and runs past its far end. It begins at `start`,
@@ -211,16 +209,16 @@ pub fn draw_from(
   style: Style,
   dice: Dice,
 ) -> List<StrokePoint> {
-  claim result.size == count_from(feature.piece, style) and identical(result[0], start)
-  claim every index in 1..result.size { keeps_to(result[index], feature.piece, style) }
+  claim result.size == count_from(feature.side, style) and identical(result[0], start)
+  claim every index in 1..result.size { keeps_to(result[index], feature.side, style) }
 
-  length = feature.piece.length()
+  length = feature.side.length()
   gesture = Gesture(0.0, length, dice)
   settled = min(length, settling_length * min(style.reach(), style.stray_limit(length)))
 
   var points: List<StrokePoint> = [start]
-  for along in gesture.stops(feature.piece, style)[1..] {
-    wobble = gesture.wobble(feature.piece, along, style)
+  for along in gesture.stops(feature.side, style)[1..] {
+    wobble = gesture.wobble(feature.side, along, style)
     own = feature.place(along, wobble, gesture.width(along, style), style)
 
     // Both misses are within the limit, so a mix of them is too. Their sum might not be.
@@ -239,33 +237,31 @@ pub fn draw_from(
 }
 
 // How many points draw_from makes.
-pub fn count_from(piece: Piece, style: Style) -> i128 {
+pub fn count_from(side: Side, style: Style) -> i128 {
   claim never panics
   claim 1 <= result <= 1 << 121
 
-  count = 1 + count_steps(piece, 0.0, piece.length(), style)
+  count = 1 + count_steps(side, 0.0, side.length(), style)
   if style.overshoot != 0.0 and count >= 2 { count + 1 } else { count }
 }
 
 fn draw_gesture(feature: Feature, gesture: Gesture, style: Style) -> List<StrokePoint> {
   claim follows(result, feature, style)
-  claim if gesture.fits(feature.piece) {
-    runs_over(result, feature.piece, gesture.from, gesture.to)
-  }
+  claim if gesture.fits(feature.side) { runs_over(result, feature.side, gesture.from, gesture.to) }
 
-  claim result.size == 1 + count_steps(feature.piece, gesture.from, gesture.to, style)
+  claim result.size == 1 + count_steps(feature.side, gesture.from, gesture.to, style)
   claim gesture.has_ends(result, feature, style)
 
-  stops = gesture.stops(feature.piece, style)
+  stops = gesture.stops(feature.side, style)
   var points = List<StrokePoint>()
   for index, along in stops {
     invariant points.size == index
     invariant every done in 0..index {
-      identical(points[done].ideal, feature.piece.at(stops[done]))
+      identical(points[done].ideal, feature.side.at(stops[done]))
         and is_placed(points[done], feature, stops[done], style)
     }
 
-    wobble = gesture.wobble(feature.piece, along, style)
+    wobble = gesture.wobble(feature.side, along, style)
     points.push(feature.place(along, wobble, gesture.width(along, style), style))
   }
 
@@ -279,7 +275,7 @@ fn Feature.place(self, along: F64, offset: Point, width: F64, style: Style) -> S
 
   room = @room(along, style)
   reach = style.reach()
-  ideal = @piece.at(along)
+  ideal = @side.at(along)
   at = ideal + offset * if reach > room { room / reach } else { 1.0 }
   kept_within(StrokePoint { at, width, ideal }, room)
 }
@@ -296,7 +292,7 @@ fn kept_within(point: StrokePoint, room: F64) -> StrokePoint {
 // How far the pen may stray here. The hand steadies as it nears a smaller neighbor, so that a long
 // edge doesn't bury the notch at its end.
 fn Feature.room(self, along: F64, style: Style) -> F64 {
-  length = @piece.length()
+  length = @side.length()
   nearby = min(@length_before + along, @length_after + (length - along))
   min(style.stray_limit(length), style.stray_limit(nearby))
 }
@@ -314,20 +310,20 @@ fn Gesture.new(from: F64, to: F64, dice: Dice) -> Gesture {
   }
 }
 
-// How far along the piece each point goes.
-fn Gesture.stops(self, piece: Piece, style: Style) -> List<F64> {
-  claim if @fits(piece) { result.has(@from) and result.has(@to) }
-  claim if @fits(piece) {
-    every bend in piece.distances {
+// How far along the side each point goes.
+fn Gesture.stops(self, side: Side, style: Style) -> List<F64> {
+  claim if @fits(side) { result.has(@from) and result.has(@to) }
+  claim if @fits(side) {
+    every bend in side.distances {
       if @from < bend < @to { result.has(bend) }
     }
   }
 
-  claim result.size == 1 + count_steps(piece, @from, @to, style)
+  claim result.size == 1 + count_steps(side, @from, @to, style)
   claim identical(result[0], @from)
-  claim if @fits(piece) and @to > 0.0 { identical(result[result.size - 1], @to) }
+  claim if @fits(side) and @to > 0.0 { identical(result[result.size - 1], @to) }
 
-  parts = stretches(piece, @from, @to, style)
+  parts = stretches(side, @from, @to, style)
   var stops: List<F64> = [@from]
   for index, Stretch { start, end, steps } in parts {
     invariant stops.size == 1 + parts[..index].sum(part => part.steps)
@@ -346,39 +342,39 @@ fn Gesture.stops(self, piece: Piece, style: Style) -> List<F64> {
   stops
 }
 
-// How many points the pen makes between two places on a piece, after the one where it lands.
-pub fn count_steps(piece: Piece, from: F64, to: F64, style: Style) -> i128 {
+// How many points the pen makes between two places on a side, after the one where it lands.
+pub fn count_steps(side: Side, from: F64, to: F64, style: Style) -> i128 {
   claim never panics
   claim 0 <= result <= 1 << 120
 
-  stretches(piece, from, to, style).sum(stretch => i128(stretch.steps))
+  stretches(side, from, to, style).sum(stretch => i128(stretch.steps))
 }
 
-// A stretch ends at each of the piece's own points, so that the ink never cuts across a bend.
-fn stretches(piece: Piece, from: F64, to: F64, style: Style) -> List<Stretch> {
-  spec fits = are_finite(piece.points) and from <= to <= piece.length()
+// A stretch ends at each of the side's own points, so that the ink never cuts across a bend.
+fn stretches(side: Side, from: F64, to: F64, style: Style) -> List<Stretch> {
+  spec fits = are_finite(side.points) and from <= to <= side.length()
 
   claim if fits {
     if result.last() is some(last) { last.end == to } else { from == to }
   }
 
   claim if fits {
-    every bend in piece.distances {
+    every bend in side.distances {
       if from < bend < to { ends_at(result, bend) }
     }
   }
 
   spacing = min(style.tremor_spacing / points_per_tremor, (to - from) / min_points_per_stroke)
   var found = List<Stretch>(), start = from
-  first = piece.distances.partition_point(reached => reached <= from)
-  for index, bend in piece.distances[first..] {
+  first = side.distances.partition_point(reached => reached <= from)
+  for index, bend in side.distances[first..] {
     invariant if fits { start == (found.last()?.end else from) and start <= to }
     invariant identical(
       start,
-      if index == 0 { from } else { min(piece.distances[first + index - 1], to) },
+      if index == 0 { from } else { min(side.distances[first + index - 1], to) },
     )
     invariant if fits {
-      every passed in piece.distances[..first + index] {
+      every passed in side.distances[..first + index] {
         if from < passed < to { ends_at(found, passed) }
       }
     }
@@ -396,14 +392,14 @@ fn stretches(piece: Piece, from: F64, to: F64, style: Style) -> List<Stretch> {
 }
 
 // The sideways error of the hand, which is at most bow + tremor.
-fn Gesture.wobble(self, piece: Piece, along: F64, style: Style) -> Point {
+fn Gesture.wobble(self, side: Side, along: F64, style: Style) -> Point {
   progress = if @to > @from { (along - @from) / (@to - @from) } else { 0.0 }
   phase = along / style.tremor_spacing
   bow = (@arch * 4.0 * progress * (1.0 - progress) + @drift.wave(phase / drift_spacing)) / 2.0
 
   // Averaging over more than the wobble's size keeps it from tying a loop inside a tight bend.
-  size = min(style.bow + style.tremor, style.stray_limit(piece.length()))
-  heading = piece.heading(along, 2.0 * size)
+  size = min(style.bow + style.tremor, style.stray_limit(side.length()))
+  heading = side.heading(along, 2.0 * size)
   heading.perpendicular() * (style.bow * bow + style.tremor * @tremor.wave(phase))
 }
 
@@ -418,13 +414,13 @@ fn Gesture.width(self, along: F64, style: Style) -> F64 {
   style.width * (1.0 + style.pressure_variation * (contact * force - 1.0))
 }
 
-spec fn Gesture.fits(self, piece: Piece) -> Bool {
-  are_finite(piece.points) and @from <= @to <= piece.length()
+spec fn Gesture.fits(self, side: Side) -> Bool {
+  are_finite(side.points) and @from <= @to <= side.length()
 }
 
 spec fn Gesture.has_ends(self, points: [StrokePoint], feature: Feature, style: Style) -> Bool {
   is_placed(points.first(), feature, @from, style)
-    and if @fits(feature.piece) and @to > 0.0 { is_placed(points.last(), feature, @to, style) }
+    and if @fits(feature.side) and @to > 0.0 { is_placed(points.last(), feature, @to, style) }
 }
 
 spec fn ends_at(parts: [Stretch], along: F64) -> Bool {
@@ -441,14 +437,14 @@ spec fn gestures_from(number: Int, from: F64, length: F64, style: Style, dice: D
   [gesture] + gestures_from(number + 1, next, length, style, dice)
 }
 
-spec fn points_of(gestures: [Gesture], piece: Piece, style: Style) -> Int {
+spec fn points_of(gestures: [Gesture], side: Side, style: Style) -> Int {
   claim result >= 0
 
-  gestures.sum(gesture => count_overshooting(piece, gesture, style))
+  gestures.sum(gesture => count_overshooting(side, gesture, style))
 }
 
-pub spec fn points_with_lifts(piece: Piece, style: Style, dice: Dice) -> Int {
+pub spec fn points_with_lifts(side: Side, style: Style, dice: Dice) -> Int {
   claim result >= 0
 
-  points_of(gestures_from(0, 0.0, piece.length(), style, dice), piece, style)
+  points_of(gestures_from(0, 0.0, side.length(), style, dice), side, style)
 }

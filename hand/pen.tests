@@ -1,9 +1,9 @@
 import ../geometry/contour { point }
 
-fn level_line(length: F64) -> Piece { Piece([point(0.0, 0.0), point(length, 0.0)]) }
+fn level_line(length: F64) -> Side { Side([point(0.0, 0.0), point(length, 0.0)]) }
 
-fn alone(piece: Piece) -> Feature {
-  Feature { piece, length_before: piece.length(), length_after: piece.length() }
+fn alone(side: Side) -> Feature {
+  Feature { side, length_before: side.length(), length_after: side.length() }
 }
 
 fn height(points: [StrokePoint]) -> F64 { points.map(one => one.at.y.abs()).max() else 0.0 }
@@ -29,9 +29,9 @@ test "a steady hand draws the ideal line" {
 }
 
 test "the hand steadies near a small neighbor" (seed: Int) {
-  piece = level_line(300.0)
+  side = level_line(300.0)
   points =
-    draw_unbroken(Feature { piece, length_before: 2.0, length_after: 0.0 }, Style {}, Dice(seed))
+    draw_unbroken(Feature { side, length_before: 2.0, length_after: 0.0 }, Style {}, Dice(seed))
   expect points[0].at.length() <= 0.2
   expect points.last()?.at == point(300.0, 0.0)
 }
@@ -44,9 +44,9 @@ test "a stroke is thinnest at its ends, and its pressure stays in range" (seed: 
   expect widths[30] > 1.3 and widths[30] != widths[60]
 }
 
-test "a piece with no length is a dot" {
+test "a side with no length is a dot" {
   at = point(3.0, 4.0)
-  expect draw_unbroken(alone(Piece([at])), Style {}, Dice(1))
+  expect draw_unbroken(alone(Side([at])), Style {}, Dice(1))
     == [StrokePoint { at, width: 1.8, ideal: at }]
 }
 
@@ -57,9 +57,9 @@ test "a stroke runs past both ends, by no more than the overshoot" (seed: Int) {
 }
 
 test "an overshoot doesn't bury a small neighbor" (seed: Int) {
-  piece = level_line(100.0)
+  side = level_line(100.0)
   points = draw_with_lifts(
-    Feature { piece, length_before: 2.0, length_after: 3.0 },
+    Feature { side, length_before: 2.0, length_after: 3.0 },
     Style {},
     Dice(seed),
   )[0]

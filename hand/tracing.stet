@@ -1,6 +1,6 @@
 // What claims mean by a stroke that follows a feature, and by strokes that cover one.
 import ../geometry/path { are_finite, lies_on }
-import ../geometry/piece { Piece }
+import ../geometry/side { Side }
 import ./pen { Feature }
 import ./stroke { StrokePoint }
 import ./style { Style }
@@ -13,15 +13,15 @@ pub spec fn follows(points: [StrokePoint], feature: Feature, style: Style) -> Bo
 pub spec fn is_allowed(point: StrokePoint, feature: Feature, style: Style) -> Bool {
   opaque
 
-  keeps_to(point, feature.piece, style)
+  keeps_to(point, feature.side, style)
     and any along: F64 { spares_neighbors(point, feature, along, style) }
 }
 
-// The point is aimed at the piece, and is within both of the style's limits for it.
-pub spec fn keeps_to(point: StrokePoint, piece: Piece, style: Style) -> Bool {
-  (not are_finite(piece.points) or lies_on(point.ideal, piece.points))
+// The point is aimed at the side, and is within both of the style's limits for it.
+pub spec fn keeps_to(point: StrokePoint, side: Side, style: Style) -> Bool {
+  (not are_finite(side.points) or lies_on(point.ideal, side.points))
     and point.is_within(style.max_stray)
-    and point.is_within(style.max_stray_fraction * piece.length())
+    and point.is_within(style.max_stray_fraction * side.length())
 }
 
 // There is such a point, and it's allowed at just this distance along the feature.
@@ -36,38 +36,38 @@ pub spec fn is_placed(point: StrokePoint?, feature: Feature, along: F64, style: 
 // The fraction also applies to each neighbor's length, plus the distance to that neighbor.
 spec fn spares_neighbors(point: StrokePoint, feature: Feature, along: F64, style: Style) -> Bool {
   behind = feature.length_before + along
-  ahead = feature.length_after + (feature.piece.length() - along)
-  identical(point.ideal, feature.piece.at(along))
+  ahead = feature.length_after + (feature.side.length() - along)
+  identical(point.ideal, feature.side.at(along))
     and point.is_within(style.max_stray_fraction * min(behind, ahead))
 }
 
-// No part of the piece is left out, however the pen is lifted along it.
-pub spec fn covers(strokes: [List<StrokePoint>], piece: Piece) -> Bool {
+// No part of the side is left out, however the pen is lifted along it.
+pub spec fn covers(strokes: [List<StrokePoint>], side: Side) -> Bool {
   every along: F64 {
-    if 0.0 <= along <= piece.length() {
-      any points in strokes { passes(points, piece, along) }
+    if 0.0 <= along <= side.length() {
+      any points in strokes { passes(points, side, along) }
     }
   }
 }
 
-pub spec fn passes(points: [StrokePoint], piece: Piece, along: F64) -> Bool {
+pub spec fn passes(points: [StrokePoint], side: Side, along: F64) -> Bool {
   opaque
 
   any from: F64 {
-    any to: F64 { from <= along <= to and runs_over(points, piece, from, to) }
+    any to: F64 { from <= along <= to and runs_over(points, side, from, to) }
   }
 }
 
-// The stroke aims at both ends of this stretch, and at each of the piece's own points between them.
-pub spec fn runs_over(points: [StrokePoint], piece: Piece, from: F64, to: F64) -> Bool {
-  aims_at(points, piece, from) and aims_at(points, piece, to) and every bend in piece.distances {
-    if from < bend < to { aims_at(points, piece, bend) }
+// The stroke aims at both ends of this stretch, and at each of the side's own points between them.
+pub spec fn runs_over(points: [StrokePoint], side: Side, from: F64, to: F64) -> Bool {
+  aims_at(points, side, from) and aims_at(points, side, to) and every bend in side.distances {
+    if from < bend < to { aims_at(points, side, bend) }
   }
 }
 
 // `stop` can differ from `along` only in the sign of a zero.
-pub spec fn aims_at(points: [StrokePoint], piece: Piece, along: F64) -> Bool {
+pub spec fn aims_at(points: [StrokePoint], side: Side, along: F64) -> Bool {
   any point in points {
-    any stop: F64 { stop == along and identical(point.ideal, piece.at(stop)) }
+    any stop: F64 { stop == along and identical(point.ideal, side.at(stop)) }
   }
 }

@@ -4,7 +4,7 @@ const origin = point(0.0, 0.0)
 const elbow = [origin, point(40.0, 0.0), point(40.0, 30.0)]
 
 fn lengths(contour: Contour, corner_angle: F64 = 30.0) -> List<F64> {
-  split_at_corners(contour, corner_angle).map(piece => piece.length())
+  split_at_corners(contour, corner_angle).map(side => side.length())
 }
 
 expect lengths(Contour.polyline(elbow)) == [40.0, 30.0]
@@ -36,13 +36,13 @@ test "a pill has no corners, however its arcs round" (x: i16, width: u8, height:
   expect lengths(pill).size == 1
 }
 
-test "a piece is measured along its bends" {
-  piece = Piece(elbow)
-  expect piece.at(55.0) == point(40.0, 15.0)
-  expect piece.at(-1.0) == origin and piece.at(99.0) == elbow[2]
-  expect piece.heading(0.0, 5.0) == point(1.0, 0.0)
-  expect piece.heading(40.0, 15.0) == point(0.5, 0.5)
-  expect Piece([origin]).heading(0.0, 5.0) == origin
+test "a side is measured along its bends" {
+  side = Side(elbow)
+  expect side.at(55.0) == point(40.0, 15.0)
+  expect side.at(-1.0) == origin and side.at(99.0) == elbow[2]
+  expect side.heading(0.0, 5.0) == point(1.0, 0.0)
+  expect side.heading(40.0, 15.0) == point(0.5, 0.5)
+  expect Side([origin]).heading(0.0, 5.0) == origin
 }
 
 // Whether a sideways step in the middle of a line is a side of its own, and not a repeated point.

@@ -1,16 +1,17 @@
-// Breaks a contour at its corners, into the pieces that a hand would draw in one movement each.
+// Breaks a contour at its corners, into the sides that a hand would draw in one movement each.
 import ./contour { Contour, Point, distance }
 import ./path { are_finite, are_within, lies_on }
 
 // Round sizes and angles often land right on a threshold. Without a margin, rounding would pick the
-// side, and a shape would flicker as it was dragged.
+// answer, and a shape would flicker as it was dragged.
 pub const tie_margin = 1e-7
 
 // A shape keeps its look while it's this near the origin: a million units, and room for its size.
 const drag_range = F64(1 << 20)
 
-// A line through some points. `distances` says how far along it each of them is.
-pub type Piece { pub readonly points: List<Point>, pub readonly distances: List<F64> }
+// A line through some points, from one corner to the next. `distances` says how far along it each
+// of them is. A barb or a line of hatching is drawn as a side that has just two.
+pub type Side { pub readonly points: List<Point>, pub readonly distances: List<F64> }
   where points.size >= 1 and distances.size == points.size
   claim identical(@distances[0], 0.0)
   claim every to in 1..@points.size {
@@ -21,7 +22,7 @@ pub type Piece { pub readonly points: List<Point>, pub readonly distances: List<
   }
   claim if are_finite(@points) { never_fall(@distances) }
 
-pub fn Piece.new(take points: List<Point>) -> Piece {
+pub fn Side.new(take points: List<Point>) -> Side {
   require points.size >= 1
 
   claim identical(result.points, old points)
@@ -42,13 +43,13 @@ pub fn Piece.new(take points: List<Point>) -> Piece {
     distances[index] = distances[index - 1] + distance(points[index - 1], points[index])
   }
 
-  Piece { points, distances }
+  Side { points, distances }
 }
 
-pub fn Piece.length(self) -> F64 { @distances[@distances.size - 1] }
+pub fn Side.length(self) -> F64 { @distances[@distances.size - 1] }
 
-// The point that's this far along the piece, or the nearer end for a distance that's off it.
-pub fn Piece.at(self, along: F64) -> Point {
+// The point that's this far along the side, or the nearer end for a distance that's off it.
+pub fn Side.at(self, along: F64) -> Point {
   claim if are_finite(@points) { lies_on(result, @points) }
 
   next = @distances.partition_point(reached => reached <= along)
@@ -59,28 +60,28 @@ pub fn Piece.at(self, along: F64) -> Point {
   @points[next - 1].mix(@points[next], fraction)
 }
 
-// The average direction of the piece within `radius` of a place on it. Its length is 1 where the
-// piece is straight, and falls toward 0 where it doubles back.
-pub fn Piece.heading(self, along: F64, radius: F64) -> Point {
+// The average direction of the side within `radius` of a place on it. Its length is 1 where the
+// side is straight, and falls toward 0 where it doubles back.
+pub fn Side.heading(self, along: F64, radius: F64) -> Point {
   from = max(along - radius, 0.0)
   to = min(along + radius, @length())
   if from < to { (@at(to) - @at(from)) / (to - from) } else { Point.zero() }
 }
 
 // A corner is a point where the contour turns by more than `corner_angle` degrees. A closed contour
-// that has none is one piece, which ends where it starts.
-pub fn split_at_corners(contour: Contour, corner_angle: F64) -> List<Piece> {
-  // The pieces make up the whole contour and nothing else, and none runs on past a corner.
+// that has none is one side, which ends where it starts.
+pub fn split_at_corners(contour: Contour, corner_angle: F64) -> List<Side> {
+  // The sides make up the whole contour and nothing else, and none runs on past a corner.
   claim every at: Point { lies_on(at, ideal_path(contour)) == lies_on_any(at, result) }
-  claim every piece in result { has_no_corner(piece.points, corner_angle) }
+  claim every side in result { has_no_corner(side.points, corner_angle) }
   claim if are_finite(contour.points) {
-    every piece in result { are_finite(piece.points) }
+    every side in result { are_finite(side.points) }
   }
 
   var points = distinct_points(contour)
   if points.is_empty() { return [] }
   if contour.is_closed and points.size > 1 {
-    // Start at a corner if there is one, or the seam would cut a piece in two.
+    // Start at a corner if there is one, or the seam would cut a side in two.
     start = first_corner(points, corner_angle) else 0
     proof path.ring_may_start_anywhere(points, start)
     points = points[start..] + points[..start + 1]
@@ -88,10 +89,10 @@ pub fn split_at_corners(contour: Contour, corner_angle: F64) -> List<Piece> {
 
   prove if are_finite(contour.points) { are_finite(points) }
 
-  var pieces = List<Piece>(), from = 0
+  var sides = List<Side>(), from = 0
   for index in 1..points.size - 1 {
     invariant every at: Point {
-      lies_on(at, points) == (lies_on_any(at, pieces) or lies_on(at, points[from..]))
+      lies_on(at, points) == (lies_on_any(at, sides) or lies_on(at, points[from..]))
     }
 
     invariant every passed in from + 1..index {
@@ -99,18 +100,18 @@ pub fn split_at_corners(contour: Contour, corner_angle: F64) -> List<Piece> {
     }
 
     invariant if are_finite(points) {
-      every piece in pieces { are_finite(piece.points) }
+      every side in sides { are_finite(side.points) }
     }
 
     if is_corner(points, index, corner_angle) {
       proof path.may_be_cut(points[from..], index - from)
-      pieces.push(Piece(points[from..index + 1]))
+      sides.push(Side(points[from..index + 1]))
       from = index
     }
   }
 
-  pieces.push(Piece(points[from..]))
-  pieces
+  sides.push(Side(points[from..]))
+  sides
 }
 
 fn first_corner(points: [Point], corner_angle: F64) -> Int? {
@@ -172,37 +173,37 @@ fn rounding_error(points: [Point]) -> F64 {
   max(magnitude, drag_range * min(size, 1.0)) * 8.0 * F64.epsilon()
 }
 
-// Claims measure with `length` and `at`, so these say what those mean. A piece's length is the sum
+// Claims measure with `length` and `at`, so these say what those mean. A side's length is the sum
 // of all its steps.
-pub proof fn length_adds_every_step(piece: Piece) {
-  claim identical(piece.length(), length_to(piece.points, piece.points.size - 1))
+pub proof fn length_adds_every_step(side: Side) {
+  claim identical(side.length(), length_to(side.points, side.points.size - 1))
 
-  distances_add_up(piece, piece.points.size - 1)
+  distances_add_up(side, side.points.size - 1)
 }
 
-proof fn distances_add_up(piece: Piece, to: Int) {
-  require 0 <= to < piece.points.size
+proof fn distances_add_up(side: Side, to: Int) {
+  require 0 <= to < side.points.size
 
-  claim identical(piece.distances[to], length_to(piece.points, to))
+  claim identical(side.distances[to], length_to(side.points, to))
 
-  if to > 0 { distances_add_up(piece, to - 1) }
+  if to > 0 { distances_add_up(side, to - 1) }
 }
 
-// A distance along a piece is in the step that spans it, and the right share of the way.
-pub proof fn at_is_in_its_step(piece: Piece, to: Int, along: F64) {
-  require are_within(piece.points, 1e12), are_finite(piece.points), 1 <= to < piece.points.size
-  require piece.distances[to - 1] <= along < piece.distances[to]
+// A distance along a side is in the step that spans it, and the right share of the way.
+pub proof fn at_is_in_its_step(side: Side, to: Int, along: F64) {
+  require are_within(side.points, 1e12), are_finite(side.points), 1 <= to < side.points.size
+  require side.distances[to - 1] <= along < side.distances[to]
 
-  spec (start, end) = (piece.distances[to - 1], piece.distances[to])
+  spec (start, end) = (side.distances[to - 1], side.distances[to])
 
   claim identical(
-    piece.at(along),
-    piece.points[to - 1].mix(piece.points[to], (along - start) / (end - start)),
+    side.at(along),
+    side.points[to - 1].mix(side.points[to], (along - start) / (end - start)),
   )
-  claim if along == start { piece.at(along) == piece.points[to - 1] }
+  claim if along == start { side.at(along) == side.points[to - 1] }
 
   if along == start {
-    no_share_is_the_start(piece.points[to - 1], piece.points[to], along, start, end)
+    no_share_is_the_start(side.points[to - 1], side.points[to], along, start, end)
   }
 }
 
@@ -215,10 +216,10 @@ proof fn no_share_is_the_start(from: Point, to: Point, along: F64, start: F64, e
   prove (along - start) / (end - start) == 0.0
 }
 
-pub proof fn at_reaches_the_end(piece: Piece) {
-  require are_finite(piece.points)
+pub proof fn at_reaches_the_end(side: Side) {
+  require are_finite(side.points)
 
-  claim identical(piece.at(piece.length()), piece.points[piece.points.size - 1])
+  claim identical(side.at(side.length()), side.points[side.points.size - 1])
 }
 
 spec fn length_to(points: [Point], to: Int) -> F64 {
@@ -269,8 +270,8 @@ spec fn without_repeats(points: [Point], rounding: F64) -> [Point] {
   if kept.last() is some(last) and (last - at).length() <= rounding { kept } else { kept + [at] }
 }
 
-spec fn lies_on_any(at: Point, pieces: [Piece]) -> Bool {
-  any piece in pieces { lies_on(at, piece.points) }
+spec fn lies_on_any(at: Point, sides: [Side]) -> Bool {
+  any side in sides { lies_on(at, side.points) }
 }
 
 spec fn has_no_corner(points: [Point], corner_angle: F64) -> Bool {
