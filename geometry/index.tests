@@ -1,6 +1,7 @@
 import random
 import ./chain { chains_of }
 import ./contour { Contour, point }
+import ./ration { cell_weight }
 
 const everywhere = Bounds.of(point(-1e6, -1e6), point(1e6, 1e6))
 
@@ -16,7 +17,7 @@ fn index_of(lines: [Segment], room: Int, margin_of: fn(Size) -> F64) -> Index {
     chains.append(chains_of(area, Contour.line(line.from, line.to), [], margin_of(area)))
   }
 
-  Index { ..Index(chains, everywhere), room }
+  Index { ..Index(chains, everywhere), tree: Tree(chains, everywhere, room) }
 }
 
 fn Index.search(edit self, line: Segment) -> List<Segment> {
@@ -40,12 +41,18 @@ fn Index.search_areas(edit self, line: Segment, first: Size) -> List<(Size, Bool
 }
 
 // How many entries the latest search had to look at.
-fn Index.work(self) -> Int { @found.sum(number => @cells[number].entries.size) }
+fn Index.work(self) -> Int { @found.cells.sum(number => @tree.cells[number].entries.size) }
+
+// Splits the cells of the latest search, without waiting for them to fall due.
+fn Index.split_found(edit self) {
+  for number in @found.cells { @tree.split(number) }
+}
 
 test "each edge that's near is tried once, and the cells keep to their room" (seed: Int) {
   var rng = random.new(seed)
   lines = List.filled_by(60, _ => any_line(edit rng, 40))
-  var index = index_of(lines, each(300, 100_000), area => F64(area % 4))
+  room = each(300, 100_000)
+  var index = index_of(lines, room, area => F64(area % 4))
   for _ in 0..150 {
     (line, first) = (any_line(edit rng, 20), rng.below(20))
     tried = index.search(line)
@@ -59,7 +66,7 @@ test "each edge that's near is tried once, and the cells keep to their room" (se
       }
     }
 
-    expect index.cells[1..].sum(cell => cell_weight + cell.entries.size) <= lines.size + index.room
+    expect index.tree.cells[1..].sum(cell => cell_weight + cell.entries.size) <= lines.size + room
   }
 }
 
@@ -88,16 +95,16 @@ test "the areas that are around a place are found, however finely the cells are 
   var alone = chains.map(own => Index(own, everywhere, 1 << 20))
   for _ in 0..100 {
     at = point(rng.float(), rng.float()) * 120.0 - point(12.0, 12.0)
-    if all.chains.any(chain => chain.edges.any(edge => edge.is_within(1e-5, at))) { continue }
+    if all.tree.chains.any(chain => chain.edges.any(edge => edge.is_within(1e-5, at))) { continue }
     found = all.search_areas(Segment(at, at), 0)
     for area, contours in shapes {
       is_around = is_inside(at, contours[0]) and not contours[1..].any(hole => is_inside(at, hole))
       expect found.has((area, true)) == is_around and not found.has((area, false))
       expect alone[area].encloses(at) == is_around
-      alone[area].busy = copy alone[area].found
+      alone[area].split_found()
     }
 
-    all.busy = copy all.found
+    all.split_found()
   }
 }
 
@@ -121,7 +128,7 @@ test "a wandering line is told of each area that's near it or around it" (seed: 
       if told.has((area, true)) { expect is_around and not is_near }
     }
 
-    if rng.below(8) == 0 { index.busy = copy index.found }
+    if rng.below(8) == 0 { index.split_found() }
     at = step.to
   }
 }
@@ -184,5 +191,5 @@ test "splitting stops where many edges meet" {
     _ = index.encloses(dot.to)
   }
 
-  expect index.cells.size < 200
+  expect index.tree.cells.size < 200
 }
