@@ -1,14 +1,50 @@
-// Finds which of many numbered areas are near a line or around it.
+// Finds which of an area's edges are near a line, and which of many numbered areas are near it or
+// around it. Searches must keep within the limits that an index was made with.
 import ./bounds { Bounds }
 import ./cell { ends_inside }
-import ./chain { Chain, Picks }
+import ./chain { Chain }
 import ./contour { Point }
 import ./ration { room_for }
 import ./segment { Segment }
 import ./tree { Found, Tree }
+import ./tried { Tried }
 
-// The edges of a chain that a search has tried.
-data Tried { search: Int = 0, picks: Picks = 0 }
+// `found` and `tried` are about the latest search.
+pub type EdgeIndex { tree: Tree, found: Found = Found {}, tried: Tried }
+
+pub fn EdgeIndex.new(take chains: List<Chain>, limits: Bounds) -> EdgeIndex {
+  room = room_for(chains)
+  EdgeIndex { tried: Tried(chains.size), tree: Tree(chains, limits, room) }
+}
+
+// Whether any edge passes a test. It's given each one that may reach the line, at most once, with
+// the chain that it's in.
+pub fn EdgeIndex.any(edit self, line: Segment, passes: fn(Segment, Chain) -> Bool) -> Bool {
+  @tried.start_search()
+  @tree.find(line.from, line.to, edit @found)
+  for number in @found.cells {
+    var misses = 0
+    has_passed = @tree.cells[number].entries.any(entry => {
+      chain = @tree.chains[entry.chain]
+      near = chain.near_line(entry.picks, line, edit misses)
+      near != 0 and chain.any(@tried.add_parts(entry.chain, near), edge => passes(edge, chain))
+    })
+
+    @tree.add_misses(number, misses)
+    if has_passed { return true }
+  }
+
+  false
+}
+
+// Whether the area is around a place, which mustn't be touching a closed edge.
+pub fn EdgeIndex.encloses(edit self, at: Point) -> Bool {
+  @tree.find(at, at, edit @found)
+  number = @found.cells.first() else return false
+  @tree.add_misses(number, @tree.cells[number].entries.sum(entry => entry.picks.count_ones()))
+  cell = @tree.cells[number]
+  ends_inside(Segment(cell.anchor, at), cell.entries, @tree.chains)
+}
 
 // A circle that's inside the area `around`, and out of its edges' reach. If there's no such area,
 // it's outside every one from `first` on, and out of their reach too.
@@ -19,77 +55,53 @@ fn Clearing.holds(self, line: Segment) -> Bool {
     < @radius * @radius
 }
 
-pub type Index {
-  tree: Tree,
-  tried: List<Tried>,
-  found: Found = Found {},
-  clearing: Clearing? = none,
-  searches: Int = 0,
-}
+// `found` and `tried` are about the latest search.
+pub type AreaIndex { tree: Tree, found: Found = Found {}, tried: Tried, clearing: Clearing? = none }
 
-// The chains must be in order of area, and searches must keep within the limits. The cells have
-// room in proportion to the edges, and for `more_room` entries besides.
-pub fn Index.new(take chains: List<Chain>, limits: Bounds, more_room: Int = 0) -> Index {
+// An area may have some of a line, or it's sure to be around all of it, with no edge in reach.
+pub type Presence = possible | all_around
+
+// The chains must be in order of area. The cells have room in proportion to the edges, and for
+// `more_room` entries besides.
+pub fn AreaIndex.new(take chains: List<Chain>, limits: Bounds, more_room: Int) -> AreaIndex {
+  areas = if chains.last() is some(last) { last.area + 1 } else { 0 }
   room = room_for(chains) + more_room
-  Index { tried: List.filled(chains.size, Tried {}), tree: Tree(chains, limits, room) }
-}
-
-// Whether any edge passes a test, which is also told whether its contour is closed. It's given each
-// one that may reach the line, at most once.
-pub fn Index.any_edge(edit self, line: Segment, passes: fn(Segment, Bool) -> Bool) -> Bool {
-  @start_search(line.from, line.to)
-  for turn in 0..@found.cells.size {
-    var misses = 0
-    has_passed = @tree.cells[@found.cells[turn]].entries.any(entry => {
-      chain = @tree.chains[entry.chain]
-      near = chain.near_line(entry.picks, line, edit misses)
-      if near == 0 { return false }
-      edit tried = @tried[entry.chain]
-      if tried.search != @searches { tried = Tried { search: @searches } }
-      untried = near & ~tried.picks
-      tried.picks |= near
-      chain.any(untried, edge => passes(edge, chain.is_closed))
-    })
-
-    @tree.add_misses(@found.cells[turn], misses)
-    if has_passed { return true }
-  }
-
-  false
+  AreaIndex { tried: Tried(areas), tree: Tree(chains, limits, room) }
 }
 
 // Whether any area passes a test. It's given each one from `first` on that may reach the line or be
-// around it, perhaps several times, and in each cell the last comes first. It's also told if the
-// area is sure to be around all of the line, with no edge in reach.
-pub fn Index.any_area(
+// around it, at most once, and in each cell the last comes first.
+pub fn AreaIndex.any(
   edit self,
   line: Segment,
   first: Size,
-  passes: fn(Size, Bool) -> Bool,
+  passes: fn(Size, Presence) -> Bool,
 ) -> Bool {
+  @tried.start_search()
+
   // A stroke's next step is often in the clear space that was found around its last one.
   if @clearing is some(known) and known.holds(line) {
     if known.around is some(area) {
-      if area >= first and passes(area, true) { return true }
+      if area >= first and @tried.add(area) and passes(area, :all_around) { return true }
     } else if first >= known.first {
       return false
     }
   }
 
-  @start_search(line.from, line.to)
+  @tree.find(line.from, line.to, edit @found)
   for turn in 0..@found.cells.size {
-    if @any_area_in(@found.cells[turn], line, first, passes) { return true }
+    if @any_in(@found.cells[turn], line, first, passes) { return true }
   }
 
   false
 }
 
-fn Index.any_area_in(
+fn AreaIndex.any_in(
   edit self,
   number: Size,
   line: Segment,
   first: Size,
-  passes: fn(Size, Bool) -> Bool,
+  passes: fn(Size, Presence) -> Bool,
 ) -> Bool {
   cell = @tree.cells[number]
   (has_end, has_all) = (number == @found.cells[0], @found.cells.size == 1)
@@ -109,7 +121,7 @@ fn Index.any_area_in(
         misses += 1
       } else if chain.near_line(entry.picks, line, edit misses) != 0 {
         (is_near, is_clear) = (true, false)
-        has_passed = passes(area, false)
+        has_passed = @tried.add(area) and passes(area, :possible)
       }
     }
 
@@ -119,7 +131,8 @@ fn Index.any_area_in(
       way = to_end
       if ends_inside(to_end, cell.entries[start..end], @tree.chains) {
         around = area
-        has_passed = passes(area, has_all)
+        has_passed =
+          @tried.add(area) and passes(area, if has_all { :all_around } else { :possible })
       }
     }
 
@@ -138,17 +151,4 @@ fn Index.any_area_in(
 
   @tree.add_misses(number, misses)
   has_passed
-}
-
-// Whether the index's only area is around a place, which mustn't be touching a closed edge.
-pub fn Index.encloses(edit self, at: Point) -> Bool {
-  @start_search(at, at)
-  number = @found.cells.first() else return false
-  @tree.add_misses(number, @tree.cells[number].entries.sum(entry => entry.picks.count_ones()))
-  ends_inside(Segment(@tree.cells[number].anchor, at), @tree.cells[number].entries, @tree.chains)
-}
-
-inline fn Index.start_search(edit self, from: Point, to: Point) {
-  @searches += 1
-  @tree.find(from, to, edit @found)
 }

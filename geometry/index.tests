@@ -11,62 +11,75 @@ fn any_line(edit rng: random.Rng, length: Int) -> Segment {
 }
 
 // Each line is an area of its own.
-fn index_of(lines: [Segment], room: Int, margin_of: fn(Size) -> F64) -> Index {
+fn chains_for(lines: [Segment], margin_of: fn(Size) -> F64) -> List<Chain> {
   var chains = List<Chain>()
   for area, line in lines {
     chains.append(chains_of(area, Contour.line(line.from, line.to), [], margin_of(area)))
   }
 
-  Index { ..Index(chains, everywhere), tree: Tree(chains, everywhere, room) }
+  chains
 }
 
-fn Index.search(edit self, line: Segment) -> List<Segment> {
-  var tried = List<Segment>()
-  _ = @any_edge(line, (edge, _) => {
-    tried.push(edge)
+fn edge_index(chains: [Chain], room: Int) -> EdgeIndex {
+  EdgeIndex { ..EdgeIndex(chains, everywhere), tree: Tree(chains, everywhere, room) }
+}
+
+fn area_index(chains: [Chain], room: Int) -> AreaIndex {
+  AreaIndex(chains, everywhere, room - room_for(chains))
+}
+
+fn EdgeIndex.search(edit self, line: Segment) -> List<Segment> {
+  var given = List<Segment>()
+  _ = @any(line, (edge, _) => {
+    given.push(edge)
     false
   })
 
-  tried
+  given
 }
 
-fn Index.search_areas(edit self, line: Segment, first: Size) -> List<(Size, Bool)> {
-  var tried = List<(Size, Bool)>()
-  _ = @any_area(line, first, (area, is_around) => {
-    tried.push((area, is_around))
+// It also expects that no area is given twice.
+fn AreaIndex.search(edit self, line: Segment, first: Size) -> List<(Size, Presence)> {
+  var given = List<(Size, Presence)>()
+  _ = @any(line, first, (area, presence) => {
+    given.push((area, presence))
     false
   })
 
-  tried
+  expect Set.of(given.map(one => one.0)).size == given.size
+  given
 }
 
 // How many entries the latest search had to look at.
-fn Index.work(self) -> Int { @found.cells.sum(number => @tree.cells[number].entries.size) }
+fn EdgeIndex.work(self) -> Int { @found.cells.sum(number => @tree.cells[number].entries.size) }
 
-// Splits the cells of the latest search, without waiting for them to fall due.
-fn Index.split_found(edit self) {
-  for number in @found.cells { @tree.split(number) }
+// Splits the cells of a search, without waiting for them to fall due.
+fn split_now(edit tree: Tree, found: Found) {
+  for number in found.cells { tree.split(number) }
 }
 
-test "each edge that's near is tried once, and the cells keep to their room" (seed: Int) {
+fn weight(tree: Tree) -> Int { tree.cells[1..].sum(cell => cell_weight + cell.entries.size) }
+
+test "each edge or area that's near is tried once, and the cells keep to their room" (seed: Int) {
   var rng = random.new(seed)
   lines = List.filled_by(60, _ => any_line(edit rng, 40))
   room = each(300, 100_000)
-  var index = index_of(lines, room, area => F64(area % 4))
+  chains = chains_for(lines, area => F64(area % 4))
+  var by_edge = edge_index(chains, room), by_area = area_index(chains, room)
   for _ in 0..150 {
     (line, first) = (any_line(edit rng, 20), rng.below(20))
-    tried = index.search(line)
-    areas = index.search_areas(line, first)
-    expect areas.all(((area, is_around)) => area >= first and not is_around)
+    tried = by_edge.search(line)
+    areas = by_area.search(line, first)
+    expect areas.all(((area, presence)) => area >= first and presence is :possible)
     for area, other in lines {
       (count, copies) = (tried.count(one => one == other), lines.count(one => one == other))
       expect count <= copies
       if line.part_near(other, F64(area % 4) + 1e-7) is not none {
-        expect count > 0 and areas.has((area, false)) == (area >= first)
+        expect count > 0 and areas.has((area, :possible)) == (area >= first)
       }
     }
 
-    expect index.tree.cells[1..].sum(cell => cell_weight + cell.entries.size) <= lines.size + room
+    expect weight(by_edge.tree) <= lines.size + room and weight(by_area.tree) <= lines.size + room
   }
 }
 
@@ -91,20 +104,20 @@ test "the areas that are around a place are found, however finely the cells are 
   var rng = random.new(seed)
   shapes = List.filled_by(5, _ => List.filled_by(1 + rng.below(4), _ => any_contour(edit rng)))
   chains = List.filled_by(5, area => chains_of(area, shapes[area][0], shapes[area][1..], 0.0))
-  var all = Index(chains.flat_map(own => own), everywhere, 1 << 20)
-  var alone = chains.map(own => Index(own, everywhere, 1 << 20))
+  var all = AreaIndex(chains.flat_map(own => own), everywhere, 1 << 20)
+  var alone = chains.map(own => edge_index(own, 1 << 20))
   for _ in 0..100 {
     at = point(rng.float(), rng.float()) * 120.0 - point(12.0, 12.0)
     if all.tree.chains.any(chain => chain.edges.any(edge => edge.is_within(1e-5, at))) { continue }
-    found = all.search_areas(Segment(at, at), 0)
+    found = all.search(Segment(at, at), 0)
     for area, contours in shapes {
       is_around = is_inside(at, contours[0]) and not contours[1..].any(hole => is_inside(at, hole))
-      expect found.has((area, true)) == is_around and not found.has((area, false))
+      expect found.has((area, :all_around)) == is_around and not found.has((area, :possible))
       expect alone[area].encloses(at) == is_around
-      alone[area].split_found()
+      split_now(edit alone[area].tree, alone[area].found)
     }
 
-    all.split_found()
+    split_now(edit all.tree, all.found)
   }
 }
 
@@ -114,28 +127,29 @@ test "a wandering line is told of each area that's near it or around it" (seed: 
   shapes = List.filled_by(4, _ => [any_contour(edit rng), any_contour(edit rng)])
   chains =
     List.filled_by(4, area => chains_of(area, shapes[area][0], shapes[area][1..], F64(area % 2)))
-  var index = Index(chains.flat_map(own => own), everywhere), at = point(50.0, 50.0), first = 0
+  var index = AreaIndex(chains.flat_map(own => own), everywhere, 0)
+  var at = point(50.0, 50.0), first = 0
   for _ in 0..200 {
     step = Segment(at, at + point(rng.float() - 0.5, rng.float() - 0.5) * 6.0)
     if rng.below(4) == 0 { first = rng.below(4) }
-    told = index.search_areas(step, first)
+    told = index.search(step, first)
     expect told.all(one => one.0 >= first)
     for area in first..4 {
       edges = chains[area].flat_map(chain => chain.edges)
       is_near = edges.any(edge => step.part_near(edge, F64(area % 2) + 1e-7) is not none)
       is_around = is_inside(at, shapes[area][0]) and not is_inside(at, shapes[area][1])
       if is_near or is_around { expect told.any(one => one.0 == area) }
-      if told.has((area, true)) { expect is_around and not is_near }
+      if told.has((area, :all_around)) { expect is_around and not is_near }
     }
 
-    if rng.below(8) == 0 { index.split_found() }
+    if rng.below(8) == 0 { split_now(edit index.tree, index.found) }
     at = step.to
   }
 }
 
 test "slanting lines that are far away are soon passed over" {
   lines = List.filled_by(1000, item => Segment(point(F64(item), 0.0), point(F64(item) + 1e4, 1e4)))
-  var index = index_of(lines, 32_000, _ => 1.0)
+  var index = edge_index(chains_for(lines, _ => 1.0), 32_000)
   dot = Segment(point(3000.0, 5000.0), point(3000.0, 5000.0))
   for _ in 0..100 { expect index.search(dot).is_empty() }
   expect index.work() == 0
@@ -150,7 +164,7 @@ test "a place between long lines that run side by side soon has few to try" (
     Segment(point(0.0, F64(lane)).rotate(heading), point(1e5, F64(lane)).rotate(heading))
   })
 
-  var rng = random.new(seed), index = index_of(lines, 4800, _ => 0.1), work = 0
+  var rng = random.new(seed), index = edge_index(chains_for(lines, _ => 0.1), 4800), work = 0
   for search in 0..2000 {
     at = point(rng.float() * 1e5, F64(rng.below(200)) + 0.5).rotate(heading)
     expect index.search(Segment(at, at)).is_empty()
@@ -171,7 +185,7 @@ test "short edges that are beyond the limits don't keep long ones from being par
     }
   })
 
-  var index = index_of(lines, 320_000, _ => 0.0), work = 0
+  var index = edge_index(chains_for(lines, _ => 0.0), 320_000), work = 0
   for search in 0..2000 {
     y = F64(search * 613 % 1999 - 1000) * 800.0
     at = point(y + F64(search * 7919 % 200) * 500.0 + 250.0, y)
@@ -184,7 +198,7 @@ test "short edges that are beyond the limits don't keep long ones from being par
 
 test "splitting stops where many edges meet" {
   lines = List.filled_by(9, item => Segment(point(0.0, 0.0), point(F64(item), 9.0)))
-  var index = index_of(lines, 1_000_000, _ => 0.0)
+  var index = edge_index(chains_for(lines, _ => 0.0), 1_000_000)
   dot = Segment(point(0.0, 0.0), point(0.0, 0.0))
   for _ in 0..5000 {
     expect index.search(dot).size == 9

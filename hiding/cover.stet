@@ -2,7 +2,7 @@
 import ../geometry/bounds { Bounds }
 import ../geometry/chain { Chain }
 import ../geometry/contour { Contour }
-import ../geometry/index { Index }
+import ../geometry/index { EdgeIndex }
 import ../geometry/segment { Segment }
 import ../geometry/span { Span, hull }
 
@@ -23,7 +23,7 @@ data Contact { on: Span, near: Span }
 pub type Mask {
   pub readonly hatching_only: Bool,
   margin: F64,
-  edge_index: Index,
+  edge_index: EdgeIndex,
   contacts: List<Contact> = [],
 }
 
@@ -32,20 +32,20 @@ pub fn Mask.new(cover: Cover, take chains: List<Chain>, bounds: Bounds) -> Mask 
   Mask {
     hatching_only: cover.hatching_only,
     margin: cover.margin,
-    edge_index: Index(chains, bounds),
+    edge_index: EdgeIndex(chains, bounds),
   }
 }
 
 // Adds the spans that are hidden, in any order. Returns true if one of them is all of the ink.
 pub fn Mask.add_hidden(edit self, edit hidden: List<Span>, ink: Segment) -> Bool {
   @contacts.clear()
-  is_all_in_margin = @edge_index.any_edge(ink, (edge, is_closed) => {
+  is_all_in_margin = @edge_index.any(ink, (edge, chain) => {
     if @margin > 0.0 and in_margin(ink, edge, @margin) is some(span) {
       hidden.push(span)
       if span == ink.span { return true }
     }
 
-    if is_closed and contact(ink, edge) is some(found) { @contacts.push(found) }
+    if chain.is_closed and contact(ink, edge) is some(found) { @contacts.push(found) }
     false
   })
 

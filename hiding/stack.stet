@@ -1,7 +1,7 @@
 // Finds what the layers in front hide of a step of ink, from one point of a stroke to the next.
 import ../geometry/bounds { Bounds, nowhere }
 import ../geometry/chain { Chain, chains_of }
-import ../geometry/index { Index }
+import ../geometry/index { AreaIndex }
 import ../geometry/segment { Segment }
 import ../geometry/span { Span, merged }
 import ../hand/stroke { Role, Stroke }
@@ -15,14 +15,8 @@ const room_per_point = 4
 pub data Layer { id: Text, cover: Cover? = none }
 
 // `masks` go from back to front, and `first_in_front` has the first one that's after each layer.
-// Each mask is an area in `mask_index`, and `asked_in` has the latest search that it was asked in.
-pub type Stack {
-  masks: List<Mask>,
-  mask_index: Index,
-  first_in_front: Map<Text, Size>,
-  asked_in: List<Int>,
-  searches: Int = 0,
-}
+// Each mask is an area in `mask_index`.
+pub type Stack { masks: List<Mask>, mask_index: AreaIndex, first_in_front: Map<Text, Size> }
 
 // It can only hide these strokes, since its indexes go no farther than their ink.
 pub fn Stack.new(layers: [Layer], strokes: [Stroke]) -> Stack {
@@ -45,12 +39,7 @@ pub fn Stack.new(layers: [Layer], strokes: [Stroke]) -> Stack {
     first_in_front[layer.id] = masks.size
   }
 
-  Stack {
-    asked_in: List.filled(masks.size, 0),
-    masks,
-    mask_index: Index(chains, bounds, room),
-    first_in_front,
-  }
+  Stack { masks, mask_index: AreaIndex(chains, bounds, room), first_in_front }
 }
 
 // The first mask that can hide a shape's strokes. A shape with no layer is behind them all.
@@ -60,15 +49,13 @@ pub fn Stack.first_over(self, shape_id: Str) -> Size { @first_in_front.get(shape
 pub fn Stack.hidden_on(edit self, step: Segment, role: Role, first: Size) -> List<Span> {
   var hidden = List<Span>(), ink = step.stretch_from(step.span.left)
   loop {
-    @searches += 1
-
     // Once one mask hides all of the ink, there's no need to ask the rest.
-    _ = @mask_index.any_area(ink, first, (number, is_around) => {
-      if replace(edit @asked_in[number], @searches) == @searches { return false }
+    _ = @mask_index.any(ink, first, (number, presence) => {
       edit mask = @masks[number]
       if mask.hatching_only and role is not :hatching { return false }
-      if is_around { hidden.push(ink.span) }
-      is_around or mask.add_hidden(edit hidden, ink)
+      if presence is :possible { return mask.add_hidden(edit hidden, ink) }
+      hidden.push(ink.span)
+      true
     })
 
     if ink.span.right == step.span.right { return merged(hidden) }
