@@ -8,6 +8,7 @@ import ./ration { room_for }
 import ./segment { Segment }
 import ./tree { Found, Tree }
 import ./tried { Tried }
+import ./walk { Clearing, Presence, Walk }
 
 // `found` and `tried` are about the latest search.
 pub type EdgeIndex { tree: Tree, found: Found = Found {}, tried: Tried }
@@ -46,20 +47,8 @@ pub fn EdgeIndex.encloses(edit self, at: Point) -> Bool {
   ends_inside(Segment(cell.anchor, at), cell.entries, @tree.chains)
 }
 
-// A circle that's inside the area `around`, and out of its edges' reach. If there's no such area,
-// it's outside every one from `first` on, and out of their reach too.
-data Clearing { center: Point, radius: F64, first: Size, around: Size? }
-
-fn Clearing.holds(self, line: Segment) -> Bool {
-  max((line.from - @center).length_squared(), (line.to - @center).length_squared())
-    < @radius * @radius
-}
-
 // `found` and `tried` are about the latest search.
 pub type AreaIndex { tree: Tree, found: Found = Found {}, tried: Tried, clearing: Clearing? = none }
-
-// An area may have some of a line, or it's sure to be around all of it, with no edge in reach.
-pub type Presence = possible | all_around
 
 // The chains must be in order of area. The cells have room in proportion to the edges, and for
 // `more_room` entries besides.
@@ -89,66 +78,14 @@ pub fn AreaIndex.any(
   }
 
   @tree.find(line.from, line.to, edit @found)
-  for turn in 0..@found.cells.size {
-    if @any_in(@found.cells[turn], line, first, passes) { return true }
+  for turn, number in @found.cells {
+    var walk = Walk(@tree.cells[number], @tree.chains, line, @found.portion_in(turn), first)
+    has_passed = walk.any((area, presence) => @tried.add(area) and passes(area, presence))
+    if walk.clearing(@found.clearance) is some(clearing) { @clearing = clearing }
+    misses = walk.misses
+    @tree.add_misses(number, misses)
+    if has_passed { return true }
   }
 
   false
-}
-
-fn AreaIndex.any_in(
-  edit self,
-  number: Size,
-  line: Segment,
-  first: Size,
-  passes: fn(Size, Presence) -> Bool,
-) -> Bool {
-  cell = @tree.cells[number]
-  (has_end, has_all) = (number == @found.cells[0], @found.cells.size == 1)
-  var end = cell.entries.size, misses = 0, has_passed = false, is_clear = has_all
-  var way: Segment? = none, around: Size? = none
-  while end > 0 and not has_passed {
-    area = @tree.chains[cell.entries[end - 1].chain].area
-    if area < first { break }
-    var start = end, is_near = false, may_enclose = false
-    while start > 0 and not has_passed {
-      entry = cell.entries[start - 1]
-      chain = @tree.chains[entry.chain]
-      if chain.area != area { break }
-      start -= 1
-      may_enclose = may_enclose or chain.is_closed
-      if is_near {
-        misses += 1
-      } else if chain.near_line(entry.picks, line, edit misses) != 0 {
-        (is_near, is_clear) = (true, false)
-        has_passed = @tried.add(area) and passes(area, :possible)
-      }
-    }
-
-    // An area that has no edge near the line is around all of it or none, so one end will do.
-    if has_end and may_enclose and not is_near {
-      to_end = way else Segment(cell.anchor, line.to)
-      way = to_end
-      if ends_inside(to_end, cell.entries[start..end], @tree.chains) {
-        around = area
-        has_passed =
-          @tried.add(area) and passes(area, if has_all { :all_around } else { :possible })
-      }
-    }
-
-    end = start
-  }
-
-  if is_clear {
-    var radius = @found.clearance
-    for entry in cell.entries[end..] {
-      radius = @tree.chains[entry.chain].gap(entry.picks, line.to, radius)
-    }
-
-    // A chain's reach allows for the rounding near it, but not for that of a great distance.
-    @clearing = Clearing { center: line.to, radius: radius * 0.999, first, around }
-  }
-
-  @tree.add_misses(number, misses)
-  has_passed
 }

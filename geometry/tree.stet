@@ -26,6 +26,13 @@ data Fork { cut: Cut, first: Size }
 // is `clearance` from the nearest cut.
 pub data Found { cells: List<Size> = [], clearance: F64 = 0.0 }
 
+// How much of a line one of its cells has.
+pub type Portion = whole | end | other_part
+
+pub fn Found.portion_in(self, turn: Size) -> Portion {
+  if @cells.size == 1 { :whole } else if turn == 0 { :end } else { :other_part }
+}
+
 // The chains must be in order of area, and searches must keep within the limits.
 pub fn Tree.new(take chains: List<Chain>, limits: Bounds, room: Int) -> Tree {
   var reached = nowhere
