@@ -5,21 +5,13 @@
 
 pub module
 
-part parts/checks
+part parts/checks, parts/planning
 
 import ./geometry/contour
 import ./geometry/path { are_finite }
-import ./geometry/side { Side, split_at_corners }
 import ./hand/budget { Budget }
-import ./hand/dice { Dice }
-import ./hand/hatching {
-  Line, charge_hatching, count_crossings, draw_hatching, follows_route, hatching_points,
-  plan_hatching,
-}
-import ./hand/heads { Heads }
-import ./hand/outline {
-  Ends, aims_along, charge_outline, covers_every_side, draw_outline, follows_a_side, outline_points,
-}
+import ./hand/hatching { draw_hatching, follows_route }
+import ./hand/outline { Ends, aims_along, covers_every_side, draw_outline, follows_a_side }
 import ./hand/stroke { points_in, stay_within, total_size }
 import ./hand/style
 import ./hiding/cover
@@ -101,10 +93,6 @@ HidingProblem is Shown {
     }
   }
 }
-
-// The lines that a shape's strokes follow: the sides of its outline and holes, its barbs, and its
-// hatching.
-data Plan { outline: List<Side>, heads: Heads, holes: List<List<Side>>, hatching: List<List<Line>> }
 
 pub const default_max_points = 10_000_000
 
@@ -304,56 +292,6 @@ pub fn drawn_so_far(strokes: [Stroke], distance: F64) -> List<Stroke> {
   progress.drawn_so_far(strokes, distance)
 }
 
-// Spends what the shape will take before doing the work. Neither planning nor drawing sees a
-// budget, so the limit has no say in how a shape looks.
-fn Shape.plan_within(
-  self,
-  seed: Int,
-  style: Style,
-  edit points: Budget,
-  edit crossings: Budget,
-) -> Plan {
-  // Planning takes time for each crossing, even in rows that leave no ink.
-  crossings.spend(@count_crossings())
-  plan = @plan(seed, style)
-  @charge(plan, seed, style, edit points)
-  plan
-}
-
-fn Shape.count_crossings(self) -> i128 {
-  if @fill is some(fill) { count_crossings(@rings(), fill) } else { 0 }
-}
-
-fn Shape.plan(self, seed: Int, style: Style) -> Plan {
-  claim @has_sides(result, style)
-
-  sides = split_at_corners(@outline, style.corner_angle)
-  heads = Heads(sides, @start_head, @end_head)
-  Plan {
-    outline: sides,
-    heads,
-    holes: @holes.map(hole => split_at_corners(hole, style.corner_angle)),
-    hatching: if @fill is some(fill) { @hatching_plan(fill, seed, style) } else { [] },
-  }
-}
-
-// Spends the points that `draw` would make.
-fn Shape.charge(self, plan: Plan, seed: Int, style: Style, edit budget: Budget) {
-  claim budget.was_charged(old budget, plan.points(@dice(seed), style), succeeds)
-
-  dice = @dice(seed)
-  charge_outline(plan.outline, style, dice.named("outline"), edit budget)
-  plan.heads.charge(style, edit budget)
-  for index, hole in plan.holes {
-    invariant old budget.left - budget.left + plan.hole_points(dice, style, index)
-      == plan.edge_points(dice, style)
-
-    charge_outline(hole, style, dice.named("holes").numbered(index), edit budget)
-  }
-
-  charge_hatching(plan.hatching, style, edit budget)
-}
-
 fn Shape.draw(self, plan: Plan, seed: Int, style: Style) -> List<Stroke> {
   proved require @plan(seed, style) returns _ and identical(plan, @plan(seed, style))
 
@@ -418,18 +356,6 @@ fn Shape.outlines(self, plan: Plan, seed: Int, style: Style) -> List<List<Stroke
   }
 
   outlines
-}
-
-fn Shape.dice(self, seed: Int) -> Dice { Dice(seed).named(@id) }
-
-fn Shape.hatching_plan(self, fill: Fill, seed: Int, style: Style) -> List<List<Line>> {
-  plan_hatching(@rings(), fill, style, @dice(seed).named("fill"))
-}
-
-fn Shape.rings(self) -> List<List<Point>> {
-  var rings = @holes.map(hole => hole.points)
-  rings.insert(0, @outline.points)
-  rings
 }
 
 // A shape has the same strokes in any two drawings, whatever else is in them and whatever their
@@ -509,55 +435,8 @@ pub proof fn revealed_ink_stays(strokes: [Stroke], sooner: F64, later: F64) {
   claim progress.is_start_of(drawn_so_far(strokes, sooner), drawn_so_far(strokes, later))
 }
 
-spec fn Shape.has_sides(self, plan: Plan, style: Style) -> Bool {
-  identical(plan.outline, split_at_corners(@outline, style.corner_angle))
-    and identical(plan.heads, @heads(style))
-    and plan.holes.size == @holes.size
-    and every index, hole in @holes {
-      identical(plan.holes[index], split_at_corners(hole, style.corner_angle))
-    }
-}
-
-spec fn Shape.heads(self, style: Style) -> Heads {
-  Heads(split_at_corners(@outline, style.corner_angle), @start_head, @end_head)
-}
-
 spec fn all_strokes(shapes: [Shape], seed: Int, style: Style) -> [Stroke] {
   shapes.flat_map(shape => shape.draw(shape.plan(seed, style), seed, style))
-}
-
-// The limit applies to the crossings and to the points, each on their own.
-spec fn fit(shapes: [Shape], seed: Int, style: Style, limit: Int) -> Bool {
-  crossings_needed(shapes) <= limit and points_needed(shapes, seed, style) <= limit
-}
-
-spec fn crossings_needed(shapes: [Shape]) -> Int { shapes.sum(shape => shape.count_crossings()) }
-
-spec fn points_needed(shapes: [Shape], seed: Int, style: Style) -> Int {
-  shapes.sum(shape => shape.plan(seed, style).points(shape.dice(seed), style))
-}
-
-spec fn Plan.points(self, dice: Dice, style: Style) -> Int {
-  claim result >= 0
-
-  @edge_points(dice, style) + hatching_points(@hatching, style)
-}
-
-spec fn Plan.edge_points(self, dice: Dice, style: Style) -> Int {
-  outline_points(@outline, style, dice.named("outline"), 0)
-    + @heads.points(style)
-    + @hole_points(dice, style, 0)
-}
-
-// The points that the holes take, from the one at this index on.
-spec fn Plan.hole_points(self, dice: Dice, style: Style, from: Int) -> Int {
-  decreases @holes.size - from
-
-  claim result >= 0
-
-  if not (0 <= from < min(@holes.size, Int.max_value())) { return 0 }
-  outline_points(@holes[from], style, dice.named("holes").numbered(from), 0)
-    + @hole_points(dice, style, from + 1)
 }
 
 spec fn Shape.allows(self, drawn: Stroke, seed: Int, style: Style) -> Bool {
