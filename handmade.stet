@@ -5,14 +5,12 @@
 
 pub module
 
-part parts/checks, parts/planning
+part parts/checks, parts/planning, parts/drawing, parts/terms
 
 import ./geometry/contour
-import ./geometry/path { are_finite }
 import ./hand/budget { Budget }
-import ./hand/hatching { draw_hatching, follows_route }
-import ./hand/outline { Ends, aims_along, covers_every_side, draw_outline, follows_a_side }
-import ./hand/stroke { points_in, stay_within, total_size }
+import ./hand/hatching
+import ./hand/stroke { points_in, stay_within }
 import ./hand/style
 import ./hiding/cover
 import ./hiding/pieces { is_piece_of, pieces_of }
@@ -292,72 +290,6 @@ pub fn drawn_so_far(strokes: [Stroke], distance: F64) -> List<Stroke> {
   progress.drawn_so_far(strokes, distance)
 }
 
-fn Shape.draw(self, plan: Plan, seed: Int, style: Style) -> List<Stroke> {
-  proved require @plan(seed, style) returns _ and identical(plan, @plan(seed, style))
-
-  claim every drawn in result {
-    drawn.shape_id == @id and stay_within(drawn.points, style.max_stray)
-  }
-
-  claim points_in(result) == plan.points(@dice(seed), style)
-  claim if @is_sound(style) {
-    every drawn in result { @allows(drawn, seed, style) }
-  }
-
-  claim if @is_sound(style) { @is_covered_by(outlines_in(result), style) }
-  claim @has_tips(outlines_in(result), seed, style)
-
-  outlines = @outlines(plan, seed, style)
-  var strokes = outlines.map(points => Stroke { shape_id: @id, role: :outline, points })
-
-  if @fill is some(fill) {
-    shading = draw_hatching(plan.hatching, fill, style)
-    strokes.append(shading.map(points => Stroke { shape_id: @id, role: :hatching, points }))
-  }
-
-  prove identical(outlines_in(strokes), outlines)
-  strokes
-}
-
-// The points of each stroke of the outline, then of its heads, and then of the holes.
-fn Shape.outlines(self, plan: Plan, seed: Int, style: Style) -> List<List<StrokePoint>> {
-  proved require @has_sides(plan, style)
-
-  claim every points in result { stay_within(points, style.max_stray) }
-  claim if @is_sound(style) {
-    every points in result { @is_edged_by(points, style) }
-  }
-
-  claim if @is_sound(style) { @is_covered_by(result, style) }
-  claim @has_tips(result, seed, style)
-  claim total_size(result) == plan.edge_points(@dice(seed), style)
-
-  dice = @dice(seed)
-  var outlines =
-    draw_outline(@outline, plan.outline, style, dice.named("outline"), plan.heads.ends())
-  prove if @is_sound(style) and not @outline.is_closed {
-    plan.heads.can_begin_on(outlines, style)
-  } by {
-    heads.lines_steady_for_heads(outlines, plan.outline, @start_head, @end_head, style)
-  }
-
-  outlines.append(plan.heads.draw(outlines, style, dice))
-  for index, hole in @holes {
-    invariant total_size(outlines) + plan.hole_points(dice, style, index)
-      == plan.edge_points(dice, style)
-    invariant if @is_sound(style) {
-      covers_every_side(outlines, @outline, style)
-        and every done in 0..index { covers_every_side(outlines, @holes[done], style) }
-    }
-
-    outlines.append(
-      draw_outline(hole, plan.holes[index], style, dice.named("holes").numbered(index))
-    )
-  }
-
-  outlines
-}
-
 // A shape has the same strokes in any two drawings, whatever else is in them and whatever their
 // limits.
 pub proof fn other_shapes_never_matter(
@@ -416,85 +348,9 @@ pub proof fn outlines_aim_at_their_contours(shapes: [Shape], seed: Int, style: S
   }
 }
 
-proof fn edges_aim_at_contours(shape: Shape, points: [StrokePoint], style: Style) {
-  require shape.is_valid(), shape.is_edged_by(points, style)
-
-  claim shape.is_target_of(points, style)
-}
-
-proof fn valid_shapes_are_sound(shape: Shape, style: Style) {
-  require shape.is_valid(), style.is_valid()
-
-  claim shape.is_sound(style)
-}
-
 // What the pen has drawn is a beginning of what it has drawn later.
 pub proof fn revealed_ink_stays(strokes: [Stroke], sooner: F64, later: F64) {
   require 0.0 < sooner <= later
 
   claim progress.is_start_of(drawn_so_far(strokes, sooner), drawn_so_far(strokes, later))
-}
-
-spec fn all_strokes(shapes: [Shape], seed: Int, style: Style) -> [Stroke] {
-  shapes.flat_map(shape => shape.draw(shape.plan(seed, style), seed, style))
-}
-
-spec fn Shape.allows(self, drawn: Stroke, seed: Int, style: Style) -> Bool {
-  drawn.shape_id == @id and match drawn.role {
-    :outline => @is_edged_by(drawn.points, style)
-    :hatching => @is_shaded_by(drawn.points, seed, style)
-  }
-}
-
-spec fn Shape.is_edged_by(self, points: [StrokePoint], style: Style) -> Bool {
-  follows_a_side(points, @outline, style, @heads(style).ends())
-    or @heads(style).are_followed_by(points, style)
-    or any hole in @holes { follows_a_side(points, hole, style, Ends {}) }
-}
-
-spec fn Shape.is_target_of(self, points: [StrokePoint], style: Style) -> Bool {
-  aims_along(points, @outline)
-    or @heads(style).are_followed_by(points, style)
-    or any hole in @holes { aims_along(points, hole) }
-}
-
-spec fn Shape.is_shaded_by(self, points: [StrokePoint], seed: Int, style: Style) -> Bool {
-  fill = @fill else return false
-  any route in @hatching_plan(fill, seed, style) { follows_route(points, route, fill, style) }
-}
-
-spec fn Shape.is_covered_by(self, outlines: [List<StrokePoint>], style: Style) -> Bool {
-  opaque
-
-  covers_every_side(outlines, @outline, style)
-    and every hole in @holes { covers_every_side(outlines, hole, style) }
-}
-
-// The strokes begin with the outline's own. Its barbs come next, and start where its ink begins or
-// ends.
-spec fn Shape.has_tips(self, outlines: [List<StrokePoint>], seed: Int, style: Style) -> Bool {
-  opaque
-
-  heads = @heads(style)
-  sides = split_at_corners(@outline, style.corner_angle)
-  line = draw_outline(@outline, sides, style, @dice(seed).named("outline"), heads.ends())
-  line.size <= outlines.size
-    and identical(outlines[..line.size], line)
-    and heads.meet_at_tips(line, outlines[line.size..])
-}
-
-// What drawing relies on. It follows from what `sketch` checks.
-spec fn Shape.is_sound(self, style: Style) -> Bool {
-  style.is_valid()
-    and @has_valid_heads()
-    and are_finite(@outline.points)
-    and every hole in @holes { are_finite(hole.points) }
-}
-
-spec fn outlines_in(strokes: [Stroke]) -> [List<StrokePoint>] {
-  strokes.filter(drawn => drawn.role is :outline).map(drawn => drawn.points)
-}
-
-spec fn strokes_of(strokes: [Stroke], id: Str) -> [Stroke] {
-  strokes.filter(drawn => drawn.shape_id == id)
 }
