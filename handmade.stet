@@ -2,10 +2,13 @@
 //
 //     box = Shape { id: "server", outline: Contour.rectangle(point(20.0, 20.0), 160.0, 90.0) }
 //     strokes = handmade.sketch([box], seed: 7)
+//
+// This file has the public types, then the calls with what each promises, and last the promises
+// that take more than one call. The words that those are written in are defined in parts/.
 
 pub module
 
-part parts/checks, parts/planning, parts/drawing, parts/terms
+part parts/checks, parts/planning, parts/drawing, parts/terms, parts/lemmas
 
 import ./geometry/contour
 import ./hand/budget { Budget }
@@ -122,6 +125,7 @@ pub fn sketch(
     }
   }
 
+  // No point is farther from its ideal place than the style allows.
   claim if succeeds {
     every drawn in result { stay_within(drawn.points, style.max_stray) }
   }
@@ -133,10 +137,11 @@ pub fn sketch(
     }
   }
 
+  // The drawing is each shape's own strokes in turn, and nothing else.
   claim if succeeds { identical(result, all_strokes(shapes, seed, style)) }
   claim if succeeds {
     every shape in shapes {
-      identical(strokes_of(result, shape.id), shape.draw(shape.plan(seed, style), seed, style))
+      identical(strokes_of(result, shape.id), shape.strokes(seed, style))
     }
   }
 
@@ -159,59 +164,20 @@ pub fn sketch(
 
   var strokes = List<Stroke>(), points = Budget(max_points), crossings = Budget(max_points)
   for index, shape in shapes {
-    invariant every done in 0..index {
-      shapes[done].count_crossings() returns _ and shapes[done].plan(seed, style) returns _
-    }
-
-    invariant every done in 0..index {
-      shapes[done].draw(shapes[done].plan(seed, style), seed, style) returns _
-    }
-
-    invariant identical(strokes, all_strokes(shapes[..index], seed, style))
+    invariant are_drawn_as(shapes[..index], strokes, seed, style)
     invariant points_in(strokes)
       == max_points - points.left
       == points_needed(shapes[..index], seed, style)
     invariant max_points - crossings.left == crossings_needed(shapes[..index])
-    invariant every done in 0..index {
-      identical(
-        strokes_of(strokes, shapes[done].id),
-        shapes[done].draw(shapes[done].plan(seed, style), seed, style),
-      )
-    }
-
-    invariant every later in index..shapes.size { strokes_of(strokes, shapes[later].id).size == 0 }
-
-    invariant every done in 0..index {
-      shapes[done].is_covered_by(
-        outlines_in(shapes[done].draw(shapes[done].plan(seed, style), seed, style)),
-        style,
-      )
-    }
-
-    invariant every done in 0..index {
-      shapes[done].has_tips(
-        outlines_in(shapes[done].draw(shapes[done].plan(seed, style), seed, style)),
-        seed,
-        style,
-      )
-    }
 
     plan = shape.plan_within(seed, style, edit points, edit crossings) catch _ {
       fail :too_big(shape.id, max_points)
     }
 
-    own = shape.draw(plan, seed, style)
-    prove identical(own, shape.draw(shape.plan(seed, style), seed, style))
-    prove identical(strokes_of(own, shape.id), own)
-    prove every other in 0..shapes.size {
-      other == index or strokes_of(own, shapes[other].id).size == 0
-    }
-
-    proof valid_shapes_are_sound(shape, style)
-    prove shape.is_covered_by(outlines_in(own), style)
-    strokes.append(own)
+    strokes.append(shape.draw(plan, seed, style))
   }
 
+  proof each_shape_keeps_its_promises(shapes, strokes, seed, style)
   strokes
 }
 
@@ -227,6 +193,7 @@ pub fn hide(strokes: [Stroke], stack: [Layer], max_points: Int = default_max_poi
     limit == max_points and any whole in strokes { whole.shape_id == id }
   }
 
+  // Each stroke that shows is a piece of one that was given.
   claim if succeeds {
     every shown in result {
       any whole in strokes { is_piece_of(shown, whole) }
@@ -335,16 +302,7 @@ pub proof fn outlines_aim_at_their_contours(shapes: [Shape], seed: Int, style: S
   }
 
   if sketch(shapes, seed, style, limit) returns strokes {
-    prove every shape in shapes { shape.is_valid() }
-    prove every drawn in strokes {
-      every shape in shapes {
-        if drawn.role is :outline and shape.allows(drawn, seed, style) {
-          shape.is_target_of(drawn.points, style)
-        }
-      }
-    } by {
-      edges_aim_at_contours(shape, drawn.points, style)
-    }
+    allowed_outlines_aim_at_contours(shapes, strokes, seed, style)
   }
 }
 

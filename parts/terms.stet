@@ -1,12 +1,29 @@
-// What the claims in handmade.stet mean by a shape's strokes, and the lemmas behind them.
+// What the claims in handmade.stet mean by a shape's strokes.
 part of handmade
 
 import ../geometry/path { are_finite }
 import ../hand/hatching { follows_route }
 import ../hand/outline { Ends, aims_along, covers_every_side, follows_a_side }
 
+// What a shape is drawn as, whatever else is in the drawing.
+spec fn Shape.strokes(self, seed: Int, style: Style) -> [Stroke] {
+  @draw(@plan(seed, style), seed, style)
+}
+
 spec fn all_strokes(shapes: [Shape], seed: Int, style: Style) -> [Stroke] {
-  shapes.flat_map(shape => shape.draw(shape.plan(seed, style), seed, style))
+  shapes.flat_map(shape => shape.strokes(seed, style))
+}
+
+// No shape has panicked or stalled, and these are their strokes.
+spec fn are_drawn_as(shapes: [Shape], strokes: [Stroke], seed: Int, style: Style) -> Bool {
+  (every shape in shapes { shape.finishes(seed, style) })
+    and identical(strokes, all_strokes(shapes, seed, style))
+}
+
+spec fn Shape.finishes(self, seed: Int, style: Style) -> Bool {
+  @count_crossings() returns _
+    and @plan(seed, style) returns _
+    and @draw(@plan(seed, style), seed, style) returns _
 }
 
 spec fn strokes_of(strokes: [Stroke], id: Str) -> [Stroke] {
@@ -67,16 +84,4 @@ spec fn Shape.is_sound(self, style: Style) -> Bool {
     and @has_valid_heads()
     and are_finite(@outline.points)
     and every hole in @holes { are_finite(hole.points) }
-}
-
-proof fn valid_shapes_are_sound(shape: Shape, style: Style) {
-  require shape.is_valid(), style.is_valid()
-
-  claim shape.is_sound(style)
-}
-
-proof fn edges_aim_at_contours(shape: Shape, points: [StrokePoint], style: Style) {
-  require shape.is_valid(), shape.is_edged_by(points, style)
-
-  claim shape.is_target_of(points, style)
 }
