@@ -187,7 +187,7 @@ A *side* here runs from corner to corner of an outline or a hole, or is the whol
 - A silhouette is the ink of a round pen, and keeps what earlier frames showed, to within 6% of the pen's radius.
 - A stroke can be painted whatever numbers are in it.
 - Hiding leaves the same pieces as a plain model of the rules above, in the same order, even where ink touches an edge and after a drag. So no hidden ink is left, and no other ink is moved or lost.
-- `hide` doesn't panic, whatever numbers are in its strokes and covers. Neither far covers nor a cover's far detail stall it, with the ink sorted or scattered (test/hiding.stet, test/scattered.stet and test/mazes.stet).
-- Large drawings take time in proportion to their points (test/large.stet), and those that are too big are refused quickly (test/limit.stet). Memory was measured by hand.
+- `hide` doesn't panic, whatever numbers are in its strokes and covers. Neither far covers nor a cover's far detail stall it, with the ink sorted or scattered (the `hide_` scripts in test/).
+- Large drawings take time in proportion to their points (test/sketch_large.stet), and those that are too big are refused quickly (test/sketch_limit.stet). Memory was measured by hand.
 - `sketch` doesn't panic, at sizes and spacings from the least to the greatest.
 - Nine recorded drawings keep every point and width, to six decimal places (tests/saved.tests).

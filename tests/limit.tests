@@ -1,4 +1,4 @@
-// test/limit.stet has the drawings that are too large for these.
+// test/sketch_limit.stet has the drawings that are too large for these.
 import handmade { Contour, Fill, Pattern, Shape, Style, point, sketch }
 import ./helpers { Figure, Level, box }
 

@@ -1,5 +1,7 @@
-// Tries the limit on points at its real size.
+// Tries the limit on a sketch's points at its real size.
 import handmade { Contour, Fill, Pattern, Shape, Stroke, Style, default_max_points, point, sketch }
+import ./common/drawings { boxes_in_a_row }
+import ./common/timing { timed }
 
 const card = Shape { id: "card", outline: Contour.rectangle(point(20.0, 20.0), 160.0, 90.0) }
 
@@ -9,15 +11,13 @@ fn shaded_card(pattern: Pattern, gap: F64) -> Shape {
 
 fn must_refuse(title: Str, shapes: [Shape], style: Style = Style {}) {
   for (limit, patience) in [(1000, 1s), (default_max_points, 10s)] {
-    start = Clock.monotonic()
-    answer = fingerprint(sketch(shapes, 7, style, limit)) catch problem { "{problem}" }
-    elapsed = Clock.monotonic() - start
-    Console.print("{title}: {answer}, in {elapsed}")
-    if answer != "shape 'card' takes the drawing past its limit of {limit} points" {
-      panic("it wasn't refused for its size")
-    }
+    answer = timed("{title}, within {limit}", patience, () => {
+      fingerprint(sketch(shapes, 7, style, limit)) catch problem { "{problem}" }
+    })
 
-    if elapsed > patience { panic("the time is out of proportion to the limit") }
+    if answer != "shape 'card' takes the drawing past its limit of {limit} points" {
+      panic("it wasn't refused for its size: {answer}")
+    }
   }
 }
 
@@ -79,11 +79,9 @@ fn main() {
     "10228483 points, 6296016275791212951",
   )
 
-  boxes = List.filled_by(10_000, number => Shape {
-    id: "{number}",
-    outline: Contour.rectangle(point(F64(number) * 100.0, 0.0), 80.0, 40.0),
-    fill: Fill { pattern: :crossed },
-  })
-
-  must_look_as_saved("10,000 boxes", sketch(boxes, seed: 7), "3841887 points, -8830753608686802468")
+  must_look_as_saved(
+    "10,000 boxes",
+    sketch(boxes_in_a_row(), seed: 7),
+    "3841887 points, -8830753608686802468",
+  )
 }

@@ -1,8 +1,10 @@
 // Hides ink that's scattered through mazes of thin walls, and never comes near one. However the
 // walls are laid out, turned or made into covers, and whatever order the ink is in, that's quick.
-import handmade { Contour, Cover, Layer, Point, Stroke, StrokePoint, hide, point }
+import handmade { Contour, Cover, Point, Stroke, point }
 import math { tau }
 import random
+import ./common/drawings { wire }
+import ./common/timing { expect_left }
 
 // There are this many walls, or turns of one, and they're about this far apart.
 const count = 4000
@@ -64,22 +66,7 @@ fn Build.covers(self, walls: [List<Point>]) -> List<Cover> {
 }
 
 fn dash(start: Point) -> Stroke {
-  places = List.filled_by(5, n => start + point(F64(n), F64(n % 2)))
-  Stroke {
-    shape_id: "dash",
-    role: :outline,
-    points: places.map(at => StrokePoint { at, width: 2.0, ideal: at }),
-  }
-}
-
-fn expect_left(title: Str, strokes: [Stroke], covers: [Cover], expected: [Stroke]) {
-  stack = List.filled_by(covers.size, n => Layer { id: "cover {n}", cover: covers[n] })
-  start = Clock.monotonic()
-  shown = hide(strokes, stack) catch problem { panic("{problem}") }
-  elapsed = Clock.monotonic() - start
-  Console.print("{title}: {elapsed}")
-  if shown != expected { panic("the wrong ink was left") }
-  if elapsed > 5s { panic("it took too long") }
+  wire(List.filled_by(5, n => start + point(F64(n), F64(n % 2))))
 }
 
 fn main() {

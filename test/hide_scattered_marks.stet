@@ -1,5 +1,7 @@
 // Hides 100,000 small marks that are scattered among covers, and far from every edge.
-import handmade { Contour, Cover, Layer, Point, Shape, Stroke, hide, point, sketch }
+import handmade { Contour, Cover, Point, Shape, Stroke, point }
+import ./common/drawings { sketched, square }
+import ./common/timing { expect_left }
 
 fn marks_at(places: [Point]) -> List<Stroke> {
   shapes = List.filled_by(places.size, number => Shape {
@@ -7,21 +9,7 @@ fn marks_at(places: [Point]) -> List<Stroke> {
     outline: Contour.rectangle(places[number], 3.0, 3.0),
   })
 
-  sketch(shapes, seed: 7) catch problem { panic("{problem}") }
-}
-
-fn square(half: F64) -> Contour {
-  Contour.rectangle(point(-half, -half), 2.0 * half, 2.0 * half)
-}
-
-fn expect_left(title: Str, strokes: [Stroke], covers: [Cover], expected: [Stroke]) {
-  stack = List.filled_by(covers.size, n => Layer { id: "cover {n}", cover: covers[n] })
-  start = Clock.monotonic()
-  shown = hide(strokes, stack) catch problem { panic("{problem}") }
-  elapsed = Clock.monotonic() - start
-  Console.print("{title}: {elapsed}")
-  if shown != expected { panic("the wrong ink was left") }
-  if elapsed > 5s { panic("it took too long") }
+  sketched(shapes)
 }
 
 // The marks are on each side of the chart's noisy burst in turn.
@@ -54,7 +42,7 @@ fn try_chart() {
 fn try_frames() {
   frames = List.filled_by(10_000, k => {
     half = 200.0 * F64(k + 1)
-    Cover { outline: square(half), holes: [square(half - 1.0)] }
+    Cover { outline: square(-half, half), holes: [square(1.0 - half, half - 1.0)] }
   })
 
   strokes = marks_at(List.filled_by(100_000, i => {

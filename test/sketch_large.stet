@@ -1,13 +1,6 @@
 // Sketches drawings that are far larger than the tests', where any quadratic step would stall.
 import handmade { Contour, Fill, Pattern, Point, Shape, Style, point }
-
-fn crowd(count: Size) -> List<Shape> {
-  List.filled_by(count, number => Shape {
-    id: "box {number}",
-    outline: Contour.rectangle(point(F64(number) * 100.0, 0.0), 80.0, 40.0),
-    fill: Fill { pattern: :crossed },
-  })
-}
+import ./common/drawings { boxes_in_a_row }
 
 fn sieve(side: Size) -> Shape {
   Shape {
@@ -102,7 +95,7 @@ fn measure(title: Str, shapes: [Shape], style: Style = Style {}) -> F64 {
 }
 
 fn main() {
-  usual = measure("10,000 boxes", crowd(10_000))
+  usual = measure("10,000 boxes", boxes_in_a_row())
   for shape in [sieve(100), comb(20_000), bitten(1e6), lattice(40_000)] {
     fill = shape.fill else panic("a shape has no fill")
     for pattern in Pattern.all {
