@@ -2,7 +2,7 @@ import handmade {
   Contour, Cover, Layer, Point, Shape, Stroke, StrokePoint, Style, hide, point, sketch, stack_of,
 }
 import ./helpers { Drag, Figure, Hand, HeadSize, Level, distance_to, expect_carried, moved }
-import ./wires { corners }
+import ./covers { corners }
 
 const steady = Style { bow: 0.0, tremor: 0.0, overshoot: 0.0 }
 

@@ -1,16 +1,13 @@
 import handmade { Contour, Cover, Layer, Stroke, StrokePoint, hide, point }
-import ./wires { block, corners, expect_left, over_wire, wire, wire_at, wire_through }
-
-// Each mark is an x and a width.
-fn tapered(marks: [(F64, F64)]) -> Stroke {
-  points = marks.map(((x, width)) => StrokePoint { at: point(x, 0.0), width, ideal: point(x, 1.0) })
-  Stroke { ..wire, points }
-}
+import ./covers { block, corners, expect_left, over_wire, wire, wire_at }
+import ./strokes { stroke_of, stroke_through }
 
 test "a new end's width and ideal place are in proportion, whether or not its stroke has a layer" {
   stack = over_wire([block])[each(0, 1)..]
-  expect hide([tapered([(0.0, 1.0), (100.0, 3.0)])], stack)
-    == [tapered([(0.0, 1.0), (40.0, 1.8)]), tapered([(60.0, 2.2), (100.0, 3.0)])]
+  expect hide([stroke_of([(0.0, 0.0, 1.0), (100.0, 0.0, 3.0)])], stack) == [
+    stroke_of([(0.0, 0.0, 1.0), (40.0, 0.0, 1.8)]),
+    stroke_of([(60.0, 0.0, 2.2), (100.0, 0.0, 3.0)]),
+  ]
 }
 
 test "only a later layer hides a stroke" {
@@ -86,8 +83,8 @@ test "a hole has a margin too, even outside the outline" {
 test "a point that's touching the edge ends its piece, with no new point beside it" {
   (margin, miss) = (each(0.0, 5.0), each(0.0, 1e-9, -1e-9))
   places = [0.0, 40.0 - margin + miss, 60.0 + margin - miss, 100.0].map(x => point(x, 0.0))
-  expect hide([wire_through(places)], over_wire([Cover { ..block, margin }]))
-    == [wire_through(places[..2]), wire_through(places[2..])]
+  expect hide([stroke_through(places)], over_wire([Cover { ..block, margin }]))
+    == [stroke_through(places[..2]), stroke_through(places[2..])]
 }
 
 fn gap_until(x: F64) -> List<Cover> {
@@ -99,23 +96,27 @@ fn gap_until(x: F64) -> List<Cover> {
 test "a cut piece that's no longer than it's wide is dropped" {
   expect_left(wire, gap_until(each(50.0, 51.5, 52.0)), [(0, 20), (80, 100)])
   expect_left(wire, gap_until(53.0), [(0, 20), (50, 53), (80, 100)])
-  expect_left(tapered([(39.0, 2.0), (61.0, 2.0)]), [block], [])
+  expect_left(stroke_of([(39.0, 0.0, 2.0), (61.0, 0.0, 2.0)]), [block], [])
 }
 
 test "a speck goes by its own greatest width, and by its length along the ink" {
-  expect_left(tapered([(39.0, 0.0), (40.0, 0.5), (60.0, 0.5), (63.0, 3.0)]), [block], [(39, 40)])
-  there_and_back = tapered([(40.0, 2.0), (38.5, 2.0), (50.0, 2.0)])
+  expect_left(
+    stroke_of([(39.0, 0.0, 0.0), (40.0, 0.0, 0.5), (60.0, 0.0, 0.5), (63.0, 0.0, 3.0)]),
+    [block],
+    [(39, 40)],
+  )
+  there_and_back = stroke_of([(40.0, 0.0, 2.0), (38.5, 0.0, 2.0), (50.0, 0.0, 2.0)])
   expect hide([there_and_back], over_wire([block]))
-    == [tapered([(40.0, 2.0), (38.5, 2.0), (40.0, 2.0)])]
+    == [stroke_of([(40.0, 0.0, 2.0), (38.5, 0.0, 2.0), (40.0, 0.0, 2.0)])]
 }
 
 test "a hidden dot goes, but a stroke that loses nothing stays, however short" {
   count = each(1, 3)
-  expect hide([wire_through(List.filled(count, point(50.0, 0.0)))], over_wire([block])).is_empty()
+  expect hide([stroke_through(List.filled(count, point(50.0, 0.0)))], over_wire([block])).is_empty()
 
   short = [
-    wire_through(List.filled(count, point(40.0, 0.0))),
-    wire_through([point(39.0, 0.0), point(40.0, 0.0)]),
+    stroke_through(List.filled(count, point(40.0, 0.0))),
+    stroke_through([point(39.0, 0.0), point(40.0, 0.0)]),
   ]
   expect hide(short, over_wire([block])) == short
 }
@@ -130,13 +131,13 @@ test "a stroke is first read as painting reads it" {
 
   expect_left(bent, [block], [(0, 40), (60, 100)])
 
-  expect hide([tapered([(0.0, -1.0), (1.1e15, 2.0), (1.0, 2.0)])], [])
-    == [tapered([(0.0, 0.0), (1.0, 2.0)])]
-  expect hide([tapered([]), tapered([(0.0, F64.infinity())])], []).is_empty()
+  expect hide([stroke_of([(0.0, 0.0, -1.0), (1.1e15, 0.0, 2.0), (1.0, 0.0, 2.0)])], [])
+    == [stroke_of([(0.0, 0.0, 0.0), (1.0, 0.0, 2.0)])]
+  expect hide([stroke_of([]), stroke_of([(0.0, 0.0, F64.infinity())])], []).is_empty()
 }
 
 test "the longest stroke is cut as finely as a short one, even by the largest cover" {
-  longest = wire_through([point(-1e15, 0.0), point(1e15, 0.0)])
+  longest = stroke_through([point(-1e15, 0.0), point(1e15, 0.0)])
   (end, edge) = (10.pow(15), 10.pow(12))
   expect_left(
     longest,
@@ -159,8 +160,8 @@ test "of thousands of dots, just those that a cover hides are gone" {
     away.x >= 40.0 or away.y >= 40.0 or (away.x <= 10.0 and away.y <= 5.0)
   })
 
-  expect hide(places.map(at => wire_through([at])), over_wire([wide]))
-    == showing.map(at => wire_through([at]))
+  expect hide(places.map(at => stroke_through([at])), over_wire([wide]))
+    == showing.map(at => stroke_through([at]))
 }
 
 // From so far away, rounding can make the near dot seem to be short of the wedge's tip.
@@ -170,6 +171,6 @@ test "a dot that's just inside a cover is hidden, even after one that's very far
     [point(0.0, 0.0), point(9.0, 5.0), point(9.0, -5.0)].map(at => at.rotate(heading))
   )
   wall = Contour.line(point(-1e12, -1e12), point(-1e12, 1e12))
-  dots = [heading * -4e11, heading * 1e-5].map(at => wire_through([at]))
+  dots = [heading * -4e11, heading * 1e-5].map(at => stroke_through([at]))
   expect hide(dots, over_wire([Cover { outline: wedge }, Cover { outline: wall }])) == dots[..1]
 }

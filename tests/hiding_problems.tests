@@ -1,6 +1,7 @@
 import handmade { Contour, Cover, Layer, Stroke, StrokePoint, hide, point }
 import ./helpers { Number }
-import ./wires { block, over_wire, wire, wire_through }
+import ./covers { block, over_wire, wire }
+import ./strokes { OddStroke, stroke_through }
 
 fn message(stack: [Layer], limit: Int) -> Text {
   _ = hide([wire], stack, limit) catch problem { return "{problem}" }
@@ -14,7 +15,7 @@ test "the limit is on the points that are returned" {
     == "shape 'wire' takes the drawing past its limit of 3 points"
   expect hide([wire], [], max_points: 1) fails :too_big("wire", 1)
 
-  two_specks = wire_through([point(39.0, 0.0), point(61.0, 0.0)])
+  two_specks = stroke_through([point(39.0, 0.0), point(61.0, 0.0)])
   expect hide([two_specks], over_wire([block]), max_points: 0).is_empty()
 }
 
@@ -88,23 +89,16 @@ fn OddContour.contour(self) -> Contour {
 }
 
 test "any stroke can be hidden by any good stack, and leaves only points that can be painted" (
-  marks: List<(Number, Number, Number)>,
-  aim: Number,
+  odd: OddStroke,
   layers: List<(OddContour, OddContour, Number)>,
 ) {
-  points = marks.map(((x, y, width)) => StrokePoint {
-    at: point(x.value(), y.value()),
-    width: width.value(),
-    ideal: point(aim.value(), 0.0),
-  })
-
   covers = layers.map(((outline, hole, margin)) => Cover {
     outline: outline.contour(),
     holes: [hole.contour()],
     margin: in_range(margin).abs(),
   })
 
-  for piece in hide([Stroke { ..wire, points }], over_wire(covers)) {
+  for piece in hide([odd.stroke()], over_wire(covers)) {
     expect not piece.points.is_empty()
     expect piece.points.all(
       one => one.at.x.abs() <= 1e15 and one.at.y.abs() <= 1e15 and 0.0 <= one.width <= 1e15

@@ -3,14 +3,7 @@ import handmade {
   silhouette, sketch, svg_path,
 }
 import ./helpers { Cell, Figure, Hand, Level, distance_to, edges, probes, winding }
-
-fn stroke_through(points: [Point], width: F64) -> Stroke {
-  Stroke {
-    shape_id: "a",
-    role: :outline,
-    points: points.map(at => StrokePoint { at, width, ideal: at }),
-  }
-}
+import ./strokes { stroke_of, stroke_through }
 
 test "a silhouette covers what a round pen would, however sharply it turns" (
   cells: List<(Cell, Cell)>,
@@ -28,8 +21,7 @@ test "a silhouette covers what a round pen would, however sharply it turns" (
 }
 
 test "a silhouette swells with the pressure" {
-  var stroke = stroke_through([point(0.0, 0.0), point(10.0, 0.0), point(20.0, 0.0)], 1.0)
-  stroke.points[1].width = 6.0
+  stroke = stroke_of([(0.0, 0.0, 1.0), (10.0, 0.0, 6.0), (20.0, 0.0, 1.0)])
   expect silhouette(stroke).has(point(10.0, 3.0)) and silhouette(stroke).has(point(10.0, -3.0))
 }
 
@@ -127,12 +119,10 @@ test "a silhouette is the ink of a round pen, however fast its width changes" (
   marks: List<(Cell, Cell, Cell)>,
   zoom: Level,
 ) {
-  var stroke = stroke_through([], 0.0)
-  for (x, y, width) in marks.first_items(6) {
-    at = point(F64(x), F64(y)) * [1.0, 0.0, 0.1, 5.0][zoom]
-    stroke.points.push(StrokePoint { at, width: F64(width), ideal: at })
-  }
-
+  scale = [1.0, 0.0, 0.1, 5.0][zoom]
+  stroke = stroke_of(
+    marks.first_items(6).map(((x, y, width)) => (F64(x) * scale, F64(y) * scale, F64(width)))
+  )
   edge = edges(Contour.polygon(silhouette(stroke)))
   steps = steps_of(stroke)
   for (from, to) in steps {
@@ -143,9 +133,7 @@ test "a silhouette is the ink of a round pen, however fast its width changes" (
 }
 
 test "a turn doesn't cut into the taper that follows it" {
-  var stroke = stroke_through([point(4.0, 1.0), point(1.0, 4.0), point(6.0, 5.0)], 0.0)
-  stroke.points[0].width = 1.0
-  stroke.points[1].width = 7.0
+  stroke = stroke_of([(4.0, 1.0, 1.0), (1.0, 4.0, 7.0), (6.0, 5.0, 0.0)])
   edge = edges(Contour.polygon(silhouette(stroke)))
   for (from, to) in steps_of(stroke) {
     expect_covered(pen_between(from, to, each(0.1, 0.5, 0.9)), edge)

@@ -3,15 +3,10 @@ import handmade { Stroke, StrokePoint, point, silhouette, svg_path }
 import sim
 import tasks
 import ./helpers { Number }
+import ./strokes { OddStroke, stroke_of }
 
 const nan = F64.nan()
 const infinity = F64.infinity()
-
-// Each mark is an x, a y and a width.
-fn stroke_of(marks: [(F64, F64, F64)]) -> Stroke {
-  points = marks.map(((x, y, width)) => StrokePoint { at: point(x, y), width, ideal: point(x, y) })
-  Stroke { shape_id: "a", role: :outline, points }
-}
 
 fn bar(first: F64, middle: F64, last: F64) -> Stroke {
   stroke_of([(0.0, 0.0, first), (10.0, 0.0, middle), (20.0, 0.0, last)])
@@ -45,15 +40,9 @@ test "a negative width counts as 0" {
   expect_painted_alike(bar(2.0, -2.0, 2.0), bar(2.0, 0.0, 2.0))
 }
 
-test "any stroke is painted as its good points are, with none narrower than 0" (
-  numbers: List<(Number, Number, Number)>,
-  aim: Number,
-) {
-  marks = numbers.map(((x, y, width)) => (x.value(), y.value(), width.value()))
-  var stroke = stroke_of(marks)
-  for edit one in stroke.points { one.ideal.x = aim.value() }
-
-  good = marks.filter(((x, y, width)) => [x, y, width].all(number => -1e15 <= number <= 1e15))
+test "any stroke is painted as its good points are, with none narrower than 0" (odd: OddStroke) {
+  stroke = odd.stroke()
+  good = odd.marks().filter(((x, y, width)) => [x, y, width].all(number => -1e15 <= number <= 1e15))
   expect_painted_alike(stroke, stroke_of(good.map(((x, y, width)) => (x, y, max(width, 0.0)))))
   expect silhouette(stroke).is_empty() == good.is_empty()
   expect silhouette(stroke).all(at => at.max_abs_component() <= 2e15)
@@ -66,12 +55,8 @@ test "a point is painted if its numbers are within 10^15, and no farther" {
   expect silhouette(dot).is_empty() != is_painted
 }
 
-test "any stroke can be painted partway through" (
-  numbers: List<(Number, Number, Number)>,
-  distance: Number,
-) {
-  stroke = stroke_of(numbers.map(((x, y, width)) => (x.value(), y.value(), width.value())))
-  for shown in handmade.drawn_so_far([stroke], distance.value()) {
+test "any stroke can be painted partway through" (odd: OddStroke, distance: Number) {
+  for shown in handmade.drawn_so_far([odd.stroke()], distance.value()) {
     expect silhouette(shown).all(at => at.is_finite())
   }
 }

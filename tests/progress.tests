@@ -2,17 +2,14 @@ import handmade {
   Contour, Cover, Fill, Shape, Stroke, StrokePoint, drawn_so_far, hide, pen_distance, point, sketch,
 }
 import ./helpers { Figure, Number, box, distance_to, ink, slack }
-import ./wires { corners, over_wire, wire, wire_through }
-
-fn mark(x: F64, width: F64) -> StrokePoint {
-  StrokePoint { at: point(x, 0.0), width, ideal: point(x, 1.0) }
-}
+import ./covers { corners, over_wire, wire }
+import ./strokes { OddStroke, stroke_of, stroke_through }
 
 test "the pen can stop between two points" {
-  stroke = Stroke { shape_id: "a", role: :hatching, points: [mark(0.0, 1.0), mark(8.0, 3.0)] }
+  stroke = Stroke { ..stroke_of([(0.0, 0.0, 1.0), (8.0, 0.0, 3.0)]), role: :hatching }
   expect pen_distance([stroke, stroke]) == 16.0
   expect drawn_so_far([stroke, stroke], 10.0)
-    == [stroke, Stroke { ..stroke, points: [mark(0.0, 1.0), mark(2.0, 1.5)] }]
+    == [stroke, Stroke { ..stroke_of([(0.0, 0.0, 1.0), (2.0, 0.0, 1.5)]), role: :hatching }]
 }
 
 test "nothing shows before the pen has moved" {
@@ -46,8 +43,6 @@ test "ink appears at a steady rate, stays where it is, and all arrives" (
   expect drawn_so_far(strokes, F64.infinity()) == strokes
 }
 
-fn through(places: [(F64, F64)]) -> Stroke { wire_through(places.map(((x, y)) => point(x, y))) }
-
 test "the pen goes straight past a bad point, and a stroke with no good ones is dropped" {
   (at, width) = each(
     (point(F64.nan(), 0.0), 2.0),
@@ -56,29 +51,30 @@ test "the pen goes straight past a bad point, and a stroke with no good ones is 
     (point(15.0, 40.0), F64.nan()),
   )
 
-  good = through([(0.0, 0.0), (10.0, 0.0), (20.0, 0.0)])
-  long = through([(0.0, 50.0), (1000.0, 50.0)])
+  good = stroke_through([point(0.0, 0.0), point(10.0, 0.0), point(20.0, 0.0)])
+  long = stroke_through([point(0.0, 50.0), point(1000.0, 50.0)])
   var strokes: List<Stroke> = [good, long]
   strokes[0].points.insert(2, StrokePoint { at, width, ideal: at })
-  if each(false, true) { strokes.insert(1, through([(F64.nan(), 0.0)])) }
+  if each(false, true) { strokes.insert(1, stroke_through([point(F64.nan(), 0.0)])) }
 
   expect pen_distance(strokes) == 1020.0
-  expect drawn_so_far(strokes, 11.0) == [through([(0.0, 0.0), (10.0, 0.0), (11.0, 0.0)])]
-  expect drawn_so_far(strokes, 520.0) == [good, through([(0.0, 50.0), (500.0, 50.0)])]
+  expect drawn_so_far(strokes, 11.0)
+    == [stroke_through([point(0.0, 0.0), point(10.0, 0.0), point(11.0, 0.0)])]
+  expect drawn_so_far(strokes, 520.0)
+    == [good, stroke_through([point(0.0, 50.0), point(500.0, 50.0)])]
   expect drawn_so_far(strokes, 1020.0) == [good, long]
 }
 
 test "a negative width is revealed as 0" {
-  stroke = Stroke { shape_id: "a", role: :outline, points: [mark(0.0, -2.0), mark(10.0, 2.0)] }
-  expect drawn_so_far([stroke], 5.0)
-    == [Stroke { ..stroke, points: [mark(0.0, 0.0), mark(5.0, 1.0)] }]
+  stroke = stroke_of([(0.0, 0.0, -2.0), (10.0, 0.0, 2.0)])
+  expect drawn_so_far([stroke], 5.0) == [stroke_of([(0.0, 0.0, 0.0), (5.0, 0.0, 1.0)])]
 }
 
 // With these numbers, two ties round so that the tip would be 0.125 past the end of its step.
 test "rounding never takes the pen's tip beyond what can be painted" {
   strokes = [
-    through([(0.0, 0.0), (0.375, 0.0)]),
-    through([(-200_000_000_000_000.40625, 0.0), (1e15, 0.0)]),
+    stroke_through([point(0.0, 0.0), point(0.375, 0.0)]),
+    stroke_through([point(-200_000_000_000_000.40625, 0.0), point(1e15, 0.0)]),
   ]
   expect drawn_so_far(strokes, 1_200_000_000_000_000.75) == strokes
 }
@@ -87,16 +83,8 @@ test "any strokes are revealed as hiding reads them, and more never takes ink ba
   marks: List<List<(Number, Number, Number)>>,
   distances: List<Number>,
 ) {
-  strokes = marks.map(own => Stroke {
-    shape_id: "a",
-    role: :outline,
-    points: own.map(((x, y, width)) => StrokePoint {
-      at: point(x.value(), y.value()),
-      width: width.value(),
-      ideal: point(0.0, 0.0),
-    }),
-  })
-
+  // An aim that's NaN would make no two strokes equal.
+  strokes = marks.map(numbers => OddStroke { numbers, aim: :small(0) }.stroke())
   finished = hide(strokes, [])
   total = pen_distance(strokes)
   expect total == pen_distance(finished)

@@ -4,7 +4,7 @@ import handmade {
   stack_of,
 }
 import ./helpers { Drag, Figure, Hand, Level, box, expect_carried, moved }
-import ./wires { corners }
+import ./covers { corners }
 
 test "each shape covers with its own outline and holes" {
   card = Shape { ..box("card", 0.0, 0.0, 9.0, 9.0), holes: [corners(1.0, 1.0, 2.0, 2.0)] }

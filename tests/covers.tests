@@ -1,12 +1,8 @@
-// Plain strokes and covers, for the tests of hiding.
-import handmade { Contour, Cover, Layer, Point, Stroke, StrokePoint, hide, point }
+// Plain covers and a wire to put behind them, for any test that hides ink.
+import handmade { Contour, Cover, Layer, Stroke, hide, point }
+import ./strokes { stroke_through }
 
-pub fn wire_through(places: [Point], width: F64 = 2.0) -> Stroke {
-  points = places.map(at => StrokePoint { at, width, ideal: at })
-  Stroke { shape_id: "wire", role: :outline, points }
-}
-
-pub fn wire_at(y: F64) -> Stroke { wire_through([point(0.0, y), point(100.0, y)]) }
+pub fn wire_at(y: F64) -> Stroke { stroke_through([point(0.0, y), point(100.0, y)]) }
 
 pub fn corners(x: F64, y: F64, far_x: F64, far_y: F64) -> Contour {
   Contour.polygon([point(x, y), point(far_x, y), point(far_x, far_y), point(x, far_y)])
