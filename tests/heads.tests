@@ -1,7 +1,7 @@
 import handmade {
   Contour, Cover, Layer, Point, Shape, Stroke, StrokePoint, Style, hide, point, sketch, stack_of,
 }
-import ./helpers { Drag, Figure, Hand, HeadSize, Level, distance_to, expect_carried, moved }
+import ./helpers { Drag, Figure, Hand, HeadSize, Level, Scene, distance_to, expect_carried, moved }
 import ./covers { corners }
 
 const steady = Style { bow: 0.0, tremor: 0.0, overshoot: 0.0 }
@@ -135,27 +135,17 @@ test "at any size and place, barbs meet their line at one tip and keep to the li
   connector: Connector,
   hand: Hand,
   overshoot: Level,
-  size: Level,
-  is_far: Bool,
+  scene: Scene,
   seed: Int,
 ) {
-  scale = [1.0, 1e-160, 1e-6, 1e9][size]
-  shift = point(1.0, -1.0) * if is_far { 8e11 } else { 0.0 }
-  unit = max(scale, 1e-6)
   shape = Shape {
     id: "link",
-    outline: Contour.polyline(connector.figure.contour().points.map(at => at * scale + shift)),
-    start_head: connector.start.length * scale,
-    end_head: connector.end.length * scale,
+    outline: Contour.polyline(scene.points(connector.figure)),
+    start_head: connector.start.length * scene.scale(),
+    end_head: connector.end.length * scene.scale(),
   }
 
-  style = Style {
-    ..hand.style(),
-    overshoot: [5.0, 0.0, 40.0, 1e12][overshoot],
-    tremor_spacing: 9.0 * unit,
-    lift_spacing: 50.0 * unit,
-  }
-
+  style = Style { ..scene.style(hand), overshoot: [5.0, 0.0, 40.0, 1e12][overshoot] }
   Parts { line, start, end, holes } = parts(shape, seed, style)
   expect holes.is_empty()
   expect start.all(barb => landing(barb) == landing(line[0]))

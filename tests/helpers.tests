@@ -44,6 +44,23 @@ pub fn Hand.style(self) -> Style {
   }
 }
 
+// A drawing's units, from so small that their squares vanish to huge, and whether it's far out.
+pub data Scene { size: Level, is_far: Bool }
+
+pub fn Scene.scale(self) -> F64 { [1.0, 1e-160, 1e-6, 1e9][@size] }
+
+// What to scale a spacing by, since it can't be as small as a shape can.
+pub fn Scene.unit(self) -> F64 { max(@scale(), 1e-6) }
+
+pub fn Scene.points(self, figure: Figure) -> List<Point> {
+  shift = point(1.0, -1.0) * if @is_far { 8e11 } else { 0.0 }
+  figure.contour().points.map(at => at * @scale() + shift)
+}
+
+pub fn Scene.style(self, hand: Hand) -> Style {
+  Style { ..hand.style(), tremor_spacing: 9.0 * @unit(), lift_spacing: 50.0 * @unit() }
+}
+
 // Numbers that are as far out as one may be, just too far, or so small that their squares vanish.
 const odd_numbers: List<F64> = [
   F64.nan(),
