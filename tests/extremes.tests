@@ -1,4 +1,4 @@
-import handmade { Contour, Fill, Pattern, Shape, Style, point, silhouette, sketch }
+import handmade { Contour, Fill, Pattern, Shape, silhouette, sketch }
 import ./helpers { Figure, Hand, Scene }
 
 test "every number is finite and in its limit, at any size and place" (

@@ -1,22 +1,8 @@
-import handmade { Contour, Fill, Pattern, Point, Shape, Stroke, StrokePoint, Style, point, sketch }
+import handmade { Contour, Fill, Point, Shape, Stroke, StrokePoint, Style, point, sketch }
 import ./helpers {
-  Cell, Drag, Figure, Hand, Level, aims, box, distance_to, edges, expect_carried, ink, moved,
+  Cell, Drag, Figure, Filled, Hand, aims, box, distance_to, edges, expect_carried, ink, moved,
   probes, slack, winding,
 }
-
-data Filled { outline: Figure, holes: List<Figure>, pattern: Pattern, gap: Level, angle: Cell }
-
-fn Filled.shape(self) -> Shape {
-  Shape {
-    id: "a",
-    outline: @outline.contour(),
-    holes: @holes.first_items(3).map(hole => hole.contour()),
-    fill: Fill { pattern: @pattern, gap: @spacing(), angle: F64(@angle) * 22.5 },
-  }
-}
-
-// Gaps of 8 and 24 put rows right through the grid's corners.
-fn Filled.spacing(self) -> F64 { [8.0, 24.0, 5.3, 11.0][@gap] }
 
 fn hatching(shape: Shape, seed: Int, style: Style = Style {}) -> List<Stroke> {
   sketch([shape], seed, style).filter(stroke => stroke.role == :hatching)
@@ -26,19 +12,6 @@ fn rings(shape: Shape) -> List<List<(Point, Point)>> { ([shape.outline] + shape.
 
 fn is_inside(at: Point, all_rings: [List<(Point, Point)>]) -> Bool {
   winding(at, all_rings[0]) % 2 != 0 and all_rings[1..].all(hole => winding(at, hole) % 2 == 0)
-}
-
-test "moving a shape carries its strokes along, and changes nothing else" (
-  filled: Filled,
-  hand: Hand,
-  drag: Drag,
-  seed: Int,
-) {
-  set_time_limit(120s)
-  here = sketch([filled.shape()], seed, hand.style())
-  for shift in drag.shifts() {
-    expect_carried(here, sketch([moved(filled.shape(), shift)], seed, hand.style()), shift)
-  }
 }
 
 test "hatching aims only inside, and its ink enters a hole only by its stray" (

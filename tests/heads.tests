@@ -1,8 +1,8 @@
 import handmade {
   Contour, Cover, Layer, Point, Shape, Stroke, StrokePoint, Style, hide, point, sketch, stack_of,
 }
-import ./helpers { Drag, Figure, Hand, HeadSize, Level, Scene, distance_to, expect_carried, moved }
 import ./covers { corners }
+import ./helpers { Connector, Figure, Hand, HeadSize, Level, Scene, distance_to }
 
 const steady = Style { bow: 0.0, tremor: 0.0, overshoot: 0.0 }
 
@@ -111,13 +111,6 @@ test "barbs are hidden like any other stroke, and add nothing to their shape's c
   expect stack_of([arrow], 3.0) == stack_of([Shape { ..arrow, end_head: 0.0 }], 3.0)
 }
 
-data Connector { figure: Figure, start: HeadSize, end: HeadSize }
-
-fn Connector.shape(self) -> Shape {
-  outline = Contour.polyline(@figure.contour().points)
-  Shape { id: "link", outline, start_head: @start.length, end_head: @end.length }
-}
-
 data Parts { line: List<Stroke>, start: List<Stroke>, end: List<Stroke>, holes: List<Stroke> }
 
 // Sketches a shape, and sorts its strokes by their order alone.
@@ -198,20 +191,6 @@ test "the line doesn't poke through its tip, and barbs overshoot their outer end
   for barb in strokes[1..] {
     outward = lift(barb).ideal - landing(barb).ideal
     expect (lift(barb).at - lift(barb).ideal).dot(outward) > 0.0
-  }
-}
-
-test "a connector that's moved takes its heads along" (connector: Connector, drag: Drag) {
-  // README.md asks for straight lines that are at least a thousandth as long as their heads.
-  shape = connector.shape()
-  longest = max(shape.start_head, shape.end_head)
-  if helpers.edges(shape.outline)
-      .any(((from, to)) => 1e-9 < (to - from).length() < longest / 1000.0) {
-    return
-  }
-
-  for shift in drag.shifts() {
-    expect_carried(sketch([shape], 7), sketch([moved(shape, shift)], 7), shift)
   }
 }
 

@@ -1,5 +1,5 @@
 // Generated drawings, and plain geometry that shares no code with the package.
-import handmade { Contour, Point, Shape, Style, point }
+import handmade { Contour, Fill, Pattern, Point, Shape, Stroke, Style, point }
 
 // Corners are on a coarse grid, so that edges often touch, overlap and repeat.
 pub type Cell = Int where 0 <= it <= 8
@@ -30,6 +30,27 @@ pub table HeadSize | length: F64 {
   tiny             | 0.01
   usual            | 14.0
   long             | 400.0
+}
+
+pub data Filled { outline: Figure, holes: List<Figure>, pattern: Pattern, gap: Level, angle: Cell }
+
+pub fn Filled.shape(self) -> Shape {
+  Shape {
+    id: "a",
+    outline: @outline.contour(),
+    holes: @holes.first_items(3).map(hole => hole.contour()),
+    fill: Fill { pattern: @pattern, gap: @spacing(), angle: F64(@angle) * 22.5 },
+  }
+}
+
+// Gaps of 8 and 24 put rows right through the grid's corners.
+pub fn Filled.spacing(self) -> F64 { [8.0, 24.0, 5.3, 11.0][@gap] }
+
+pub data Connector { figure: Figure, start: HeadSize, end: HeadSize }
+
+pub fn Connector.shape(self) -> Shape {
+  outline = Contour.polyline(@figure.contour().points)
+  Shape { id: "link", outline, start_head: @start.length, end_head: @end.length }
 }
 
 pub data Hand { bow: Level, tremor: Level, stray: Level, fraction: Level, corner: Level }
@@ -148,11 +169,11 @@ pub fn probes(lines: [(Point, Point)]) -> List<Point> {
   lines.map(line => line.0) + lines.map(line => line.0.mix(line.1, 0.4))
 }
 
-pub fn ink(strokes: [handmade.Stroke]) -> List<(Point, Point)> {
+pub fn ink(strokes: [Stroke]) -> List<(Point, Point)> {
   strokes.flat_map(stroke => edges(Contour.polyline(stroke.points.map(one => one.at))))
 }
 
-pub fn aims(strokes: [handmade.Stroke]) -> List<(Point, Point)> {
+pub fn aims(strokes: [Stroke]) -> List<(Point, Point)> {
   strokes.flat_map(stroke => edges(Contour.polyline(stroke.points.map(one => one.ideal))))
 }
 
@@ -167,15 +188,15 @@ pub fn winding(at: Point, ring: [(Point, Point)]) -> Int {
 }
 
 // Expects the same strokes in both, point for point, with those `there` moved by `shift`.
-pub fn expect_carried(here: [handmade.Stroke], there: [handmade.Stroke], shift: Point) {
+pub fn expect_carried(here: [Stroke], there: [Stroke], shift: Point, tolerance: F64 = 1e-6) {
   expect there.map(stroke => (stroke.role, stroke.points.size))
     == here.map(stroke => (stroke.role, stroke.points.size))
   for number, stroke in here {
     for index, one in stroke.points {
       other = there[number].points[index]
-      expect (other.at - shift - one.at).length() <= 1e-6
-      expect (other.ideal - shift - one.ideal).length() <= 1e-6
-      expect (other.width - one.width).abs() <= 1e-6
+      expect (other.at - shift - one.at).length() < tolerance
+      expect (other.ideal - shift - one.ideal).length() < tolerance
+      expect (other.width - one.width).abs() < tolerance
     }
   }
 }

@@ -1,6 +1,6 @@
-import handmade { Contour, Cover, Layer, Stroke, StrokePoint, hide, point }
-import ./helpers { Number }
+import handmade { Contour, Cover, Layer, Stroke, hide, point }
 import ./covers { block, over_wire, wire }
+import ./helpers { Number }
 import ./strokes { OddStroke, stroke_through }
 
 fn message(stack: [Layer], limit: Int) -> Text {

@@ -1,8 +1,8 @@
 import handmade {
   Contour, Cover, Fill, Shape, Stroke, StrokePoint, drawn_so_far, hide, pen_distance, point, sketch,
 }
-import ./helpers { Figure, Number, box, distance_to, ink, slack }
 import ./covers { corners, over_wire, wire }
+import ./helpers { Figure, Number, box, distance_to, ink, slack }
 import ./strokes { OddStroke, stroke_of, stroke_through }
 
 test "the pen can stop between two points" {

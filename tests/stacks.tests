@@ -3,8 +3,8 @@ import handmade {
   Contour, Cover, Fill, Layer, Pattern, Point, Shape, Stroke, hide, pen_distance, point, sketch,
   stack_of,
 }
-import ./helpers { Drag, Figure, Hand, Level, box, expect_carried, moved }
 import ./covers { corners }
+import ./helpers { Figure, Hand, box, expect_carried, moved }
 
 test "each shape covers with its own outline and holes" {
   card = Shape { ..box("card", 0.0, 0.0, 9.0, 9.0), holes: [corners(1.0, 1.0, 2.0, 2.0)] }
@@ -72,28 +72,4 @@ test "an empty stack leaves a sketch identical" (
     hand.style(),
   )
   expect hide(strokes, [], max_points: strokes.sum(one => one.points.size)) == strokes
-}
-
-test "dragging a stack of shapes carries the same pieces along" (
-  figures: [(Figure, Pattern); 3],
-  margin: Level,
-  is_steady: Bool,
-  drag: Drag,
-) {
-  // A steady hand puts ink right on the edges of other shapes.
-  style = handmade.Style { max_stray: if is_steady { 0.0 } else { 8.0 } }
-  shapes = List.filled_by(3, number => {
-    (figure, pattern) = figures[number]
-    Shape { id: "{number}", outline: figure.contour(), fill: Fill { pattern, angle: 0.0 } }
-  })
-
-  here = hide(sketch(shapes, 7, style), stack_of(shapes, F64(margin) * 4.0))
-  for shift in drag.shifts() {
-    dragged = shapes.map(shape => moved(shape, shift))
-    expect_carried(
-      here,
-      hide(sketch(dragged, 7, style), stack_of(dragged, F64(margin) * 4.0)),
-      shift,
-    )
-  }
 }

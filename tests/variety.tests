@@ -23,6 +23,12 @@ fn each_movement() -> Style {
   each(Style { tremor: 0.0, overshoot: 0.0 }, Style { bow: 0.0, overshoot: 0.0 })
 }
 
+test "another id or another seed gives another look" {
+  first = sketch([box("a", 0.0, 0.0, 90.0, 40.0)], 1)[0].points
+  expect sketch([box("b", 0.0, 0.0, 90.0, 40.0)], 1)[0].points != first
+  expect sketch([box("a", 0.0, 0.0, 90.0, 40.0)], 2)[0].points != first
+}
+
 fn equal_squares() -> Shape {
   Shape {
     ..box("a", 0.0, 0.0, 90.0, 90.0),
