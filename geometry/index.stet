@@ -8,7 +8,7 @@ import ./ration { room_for }
 import ./segment { Segment }
 import ./tree { Found, Tree }
 import ./tried { Tried }
-import ./walk { Clearing, Presence, Walk }
+import ./walk { Clearing, Presence, Query, Walk }
 
 // `found` and `tried` are about the latest search.
 pub type EdgeIndex { tree: Tree, found: Found = Found {}, tried: Tried }
@@ -79,7 +79,8 @@ pub fn AreaIndex.any(
 
   @tree.find(line.from, line.to, edit @found)
   for turn, number in @found.cells {
-    var walk = Walk(@tree.cells[number], @tree.chains, line, @found.portion_in(turn), first)
+    query = Query { line, portion: @found.portion_in(turn), first }
+    var walk = Walk(@tree.cells[number], @tree.chains, query)
     has_passed = walk.any((area, presence) => @tried.add(area) and passes(area, presence))
     if walk.clearing(@found.clearance) is some(clearing) { @clearing = clearing }
     misses = walk.misses

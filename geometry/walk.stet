@@ -8,45 +8,44 @@ import ./tree { Portion }
 // An area may have some of a line, or it's sure to be around all of it, with no edge in reach.
 pub type Presence = possible | all_around
 
-// The cell has a `portion` of the line, and only the areas from `first` on count. The entries
-// before `left` are still to come, and `around` is the latest area that was around the line's end.
+// The cell has a `portion` of the line, and only the areas from `first` on count.
+pub data Query { line: read Segment, portion: Portion, first: Size }
+
+// The entries before `left` are still to come. The way from the cell's anchor to the line's end is
+// only measured once it's needed.
 pub type Walk {
   anchor: Point,
   entries: [Entry],
   chains: [Chain],
-  line: read Segment,
-  portion: Portion,
-  first: Size,
+  query: Query,
   left: Size,
-  pub readonly misses: Int = 0,
-  has_met_edge: Bool = false,
-  around: Size? = none,
   way_to_end: Segment? = none,
+  seen: Seen = :clear(none),
+  pub readonly misses: Int = 0,
 }
 
-pub inline fn Walk.new(
-  cell: Cell,
-  chains: [Chain],
-  line: Segment,
-  portion: Portion,
-  first: Size,
-) -> Walk {
+// Until a walk meets an edge, it keeps the latest area that was around the line's end.
+type Seen = clear(Size?) | edge
+
+pub inline fn Walk.new(cell: Cell, chains: [Chain], query: Query) -> Walk {
   Cell { anchor, entries, .. } = cell
-  Walk { anchor, entries, chains, line, portion, first, left: entries.size }
+  Walk { anchor, entries, chains, query, left: entries.size }
 }
 
 // Walks on until an area passes a test, and returns false if none does.
 pub inline fn Walk.any(edit self, passes: fn(Size, Presence) -> Bool) -> Bool {
-  while @next_area() is some(area) and area >= @first {
+  while @next_area() is some(area) and area >= @query.first {
     end = @left
     if @walk_to_near_edge(area) {
-      @has_met_edge = true
+      @seen = :edge
       if passes(area, :possible) { return true }
       @skip(area)
     } else if @ends_inside(@left, end) {
       // An area that has no edge near the line is around all of it or none, so one end will do.
-      @around = area
-      if passes(area, if @portion is :whole { :all_around } else { :possible }) { return true }
+      if @seen is not :edge { @seen = :clear(area) }
+      if passes(area, if @query.portion is :whole { :all_around } else { :possible }) {
+        return true
+      }
     }
   }
 
@@ -62,7 +61,7 @@ inline fn Walk.walk_to_near_edge(edit self, area: Size) -> Bool {
   while @next_area() == area {
     @left -= 1
     entry = @entries[@left]
-    if @chains[entry.chain].near_line(entry.picks, @line, edit @misses) != 0 { return true }
+    if @chains[entry.chain].near_line(entry.picks, @query.line, edit @misses) != 0 { return true }
   }
 
   false
@@ -78,11 +77,11 @@ inline fn Walk.skip(edit self, area: Size) {
 // Whether the line ends in this cell, and inside the area that has these entries.
 inline fn Walk.ends_inside(edit self, start: Size, end: Size) -> Bool {
   entries = @entries[start..end]
-  if @portion is :other_part or not entries.any(entry => @chains[entry.chain].is_closed) {
+  if @query.portion is :other_part or not entries.any(entry => @chains[entry.chain].is_closed) {
     return false
   }
 
-  way = @way_to_end else Segment(@anchor, @line.to)
+  way = @way_to_end else Segment(@anchor, @query.line.to)
   @way_to_end = way
   ends_inside(way, entries, @chains)
 }
@@ -90,14 +89,15 @@ inline fn Walk.ends_inside(edit self, start: Size, end: Size) -> Bool {
 // The clear space around the line's end, if the walk has shown that there's one. That end is
 // `clearance` inside the cell.
 pub inline fn Walk.clearing(self, clearance: F64) -> Clearing? {
-  if @has_met_edge or @portion is not :whole { return none }
+  :clear(around) = @seen else return none
+  if @query.portion is not :whole { return none }
   var radius = clearance
   for entry in @entries[@left..] {
-    radius = @chains[entry.chain].gap(entry.picks, @line.to, radius)
+    radius = @chains[entry.chain].gap(entry.picks, @query.line.to, radius)
   }
 
   // A chain's reach allows for the rounding near it, but not for that of a great distance.
-  Clearing { center: @line.to, radius: radius * 0.999, first: @first, around: @around }
+  Clearing { center: @query.line.to, radius: radius * 0.999, first: @query.first, around }
 }
 
 // A circle that's inside the area `around`, and out of its edges' reach. If there's no such area,
