@@ -199,6 +199,7 @@ pub proof fn lines_steady_for_heads(
     tips_keep_to_barbs(tip, feature, 0.0, head.second, style)
   }
 
+  // The same goes for both barbs at the other end.
   if heads.end is some(head) and last_point(line) is some(tip) {
     feature = outline.side_feature(sides, sides.size - 1, false, heads.ends())
     tips_keep_to_barbs(tip, feature, feature.side.length(), head.first, style)

@@ -32,19 +32,23 @@ pub fn draw_outline(
 
   var strokes = List<List<StrokePoint>>()
   for index, side in sides {
-    // The sides so far are counted and covered, and the ink runs from their start to their end.
+    // The sides so far are counted.
     invariant total_size(strokes) + outline_points(sides, style, dice, index)
       == outline_points(sides, style, dice, 0)
+
+    // No part of them is left out.
     invariant if is_sound {
       every done in 0..index { covers(strokes, sides[done]) }
     }
 
+    // The ink begins where the first one starts.
     invariant if index == 0 {
       strokes.is_empty()
     } else {
       is_placed(first_point(strokes), side_feature(sides, 0, contour.is_closed, ends), 0.0, style)
     }
 
+    // It stops where the latest one ends.
     invariant if is_sound and index > 0 {
       ends_side(strokes, side_feature(sides, index - 1, contour.is_closed, ends), style)
     }

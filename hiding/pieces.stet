@@ -25,6 +25,8 @@ pub fn pieces_of(stroke: Stroke, edit stack: Stack, edit budget: Budget) -> List
   var pieces = List<Stroke>(), piece: List<StrokePoint> = [start], is_cut = false
   for index in 1..points.size {
     invariant budget.left == old budget.left - points_in(pieces)
+
+    // The pieces that are kept are runs of the stroke, and so far the one in hand is too.
     invariant every kept in pieces { is_piece_of(kept, stroke) }
     invariant 1 <= piece.size and runs_up_to(piece, points, index)
 
