@@ -28,9 +28,10 @@ fn main() {
     outline: Contour.circle(point(20.0, 20.0) + on_grid(number, 40.0, 40.0), 12.0),
   })
 
+  spotted = [sheet] + circles
   for margin in [0.0, 2.0] {
     expect_spared("boxes, margin {margin}", boxes, margin, id => id == "9999")
-    expect_spared("circles, margin {margin}", [sheet] + circles, margin, id => id != "sheet")
+    expect_spared("circles, margin {margin}", spotted, margin, id => id != "sheet")
   }
 
   sieve = Shape {
@@ -41,7 +42,6 @@ fn main() {
 
   teeth = List.filled_by(100_000, n => point(F64(n) / 25.0, F64(n % 2) * 4.0 + 2000.0))
   comb = Shape { id: "comb", outline: Contour.polygon(teeth + [point(2000.0, 9000.0)]) }
-  for cover in [sieve, comb] {
-    expect_spared("one {cover.id}", [sheet, cover], 0.0, id => id != "sheet")
-  }
+  expect_spared("one sieve", [sheet, sieve], 0.0, id => id != "sheet")
+  expect_spared("one comb", [sheet, comb], 0.0, id => id != "sheet")
 }
